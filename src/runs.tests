@@ -1,0 +1,24 @@
+const sample = `{"scenario":"idle","page_size":4096,"outcome":{"exited":0},"stacks":[{"task":"can","size":65536,"copies":2,"status":"measured","depth":8192}]}`
+
+test "a saved run is read" {
+  expect Run.decode(sample) == Run {
+    scenario: "idle",
+    page_size: 4096,
+    outcome: :exited(0),
+    stacks: [Measurement { task: "can", size: 65536, copies: 2, status: :measured, depth: 8192 }],
+  }
+}
+
+test "a run reads back as it was saved" (run: Run) { expect Run.decode(run.encode()) == run }
+
+test "a run that makes no sense is refused" {
+  (from, to) = each(
+    (`"depth":8192`, `"depth":-1`),
+    (`,"depth":8192`, ""),
+    (`"measured"`, `"fully_present"`),
+    (`"page_size":4096`, `"page_size":0`),
+    (`"can"`, `"a\nb"`),
+    (`"idle"`, `" "`),
+  )
+  expect Run.decode(sample.replace(from, to)) fails json.Error { .. }
+}
