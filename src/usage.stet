@@ -1,0 +1,68 @@
+// Merges the runs of many scenarios into what is known about each task.
+import ./runs { Copies, Measurement, Name, Run, Status }
+import ./sizing { Bytes }
+
+// The deepest that a task was seen to go, and where.
+pub data Peak { depth: Bytes, scenario: Name, status: Status }
+
+// A scenario in which the task may have gone deeper than was seen.
+pub data Gap { scenario: Name, status: Status }
+
+// `size` is the smallest stack that the task was given, and `copies` is the most that it had at
+// once. It has no peak if it was never measurable.
+pub data Usage { size: Bytes, copies: Copies, peak: Peak? = none, gaps: List<Gap> = [] }
+
+// A tie goes to a scenario that was seen to move the stack, and then to the first name in order, so
+// that the order of the files doesn't matter.
+fn Peak.beats(self, other: Peak) -> Bool {
+  if @depth != other.depth { return @depth > other.depth }
+  (@status is :unchanged, @scenario[..]) < (other.status is :unchanged, other.scenario[..])
+}
+
+// Whether `usage` allows for all that this measurement saw, and for what it may have missed.
+pub spec fn accounts_for(usage: Usage, stack: Measurement) -> Bool {
+  (if stack.depth is some(depth) { usage.peak is some(peak) and peak.depth >= depth })
+    and (stack.status.evidence is :complete or usage.gaps.size > 0)
+    and usage.copies >= stack.copies
+}
+
+// Whether the scenario that `peak` names really drove the task to that depth.
+pub spec fn was_seen(runs: [Run], task: Str, peak: Peak) -> Bool {
+  any run in runs {
+    run.scenario == peak.scenario
+      and any stack in run.stacks { stack.task == task and stack.depth == peak.depth }
+  }
+}
+
+fn Usage.add(edit self, scenario: Name, stack: Measurement) {
+  @size = min(@size, stack.size)
+  @copies = max(@copies, stack.copies)
+  if stack.status.evidence is not :complete { @gaps.push(Gap { scenario, status: stack.status }) }
+
+  depth = stack.depth else return
+  peak = Peak { depth, scenario, status: stack.status }
+  if @peak is some(best) and not peak.beats(best) { return }
+  @peak = peak
+}
+
+pub fn by_task(runs: [Run]) -> Map<Text, Usage> {
+  claim every run in runs {
+    every stack in run.stacks {
+      result.get(stack.task) is some(usage) and accounts_for(usage, stack)
+    }
+  }
+
+  claim every task, usage in result {
+    if usage.peak is some(peak) { was_seen(runs, task, peak) }
+  }
+
+  var usages = Map<Text, Usage>()
+  for run in runs {
+    for stack in run.stacks {
+      edit usage = usages.get_or_insert(stack.task, Usage { size: stack.size, copies: 1 })
+      usage.add(run.scenario, stack)
+    }
+  }
+
+  usages
+}
