@@ -12,7 +12,8 @@ pub table Finding | label: Str {
 
 pub data Row { task: Text, usage: Usage, suggested: Int?, findings: List<Finding> }
 
-pub data Budget { page_size: PageSize, margin: Margin, rows: List<Row> }
+// `warnings` are about whole scenarios.
+pub data Budget { page_size: PageSize, margin: Margin, rows: List<Row>, warnings: List<Text> }
 
 // Depths are as coarse as the pages that they were counted in, so such runs can't be compared.
 pub data MixedPageSizes { first: PageSize, other: PageSize }
@@ -38,6 +39,11 @@ fn findings_for(usage: Usage, margin: Margin) -> List<Finding> {
 fn row_for(task: Str, usage: Usage, margin: Margin, page_size: PageSize) -> Row {
   suggested = usage.peak.map(peak => suggested_size(peak.depth, margin, page_size))
   Row { task, usage, suggested, findings: findings_for(usage, margin) }
+}
+
+// A scenario that failed may not have got as far as its deepest calls.
+fn warnings_for(runs: [Run]) -> List<Text> {
+  runs.filter_map(run => run.outcome.failure().map(how => "scenario {run.scenario} {how}"))
 }
 
 pub fn Budget.of(runs: [Run], margin: Margin) -> Budget {
@@ -69,7 +75,13 @@ pub fn Budget.of(runs: [Run], margin: Margin) -> Budget {
 
   var rows = by_task(runs).map((task, usage) => row_for(task, usage, margin, page_size))
   rows.sort_by(row => row.task[..])
-  Budget { page_size, margin, rows }
+  Budget { page_size, margin, rows, warnings: warnings_for(runs) }
+}
+
+pub fn Budget.needs_attention(self) -> Bool {
+  claim result == (@warnings.size > 0 or any row in @rows { row.findings.size > 0 })
+
+  not @warnings.is_empty() or @rows.any(row => not row.findings.is_empty())
 }
 
 // The memory for all the stacks that have a suggested size, with every copy of each.

@@ -1,0 +1,79 @@
+// Lays a budget out as a table, with its total and notes below.
+import unicode { Align }
+import ./budget { Budget, Row }
+import ./runs { Status }
+import ./usage { Usage }
+
+table Column | title: Str  | align: Align {
+  task       | "TASK"      | :left
+  stack      | "STACK"     | :right
+  deepest    | "DEEPEST"   | :right
+  scenario   | "SCENARIO"  | :left
+  margin     | "MARGIN"    | :right
+  suggested  | "SUGGESTED" | :right
+  status     | "STATUS"    | :left
+}
+
+const no_value = "-"
+
+fn bounded(bytes: i128, is_lower_bound: Bool) -> Text {
+  if is_lower_bound { ">={bytes}" } else { "{bytes}" }
+}
+
+// A number that rests on a task's peak, and so is only a lower bound if the task has gaps.
+fn estimate(bytes: Int, usage: Usage) -> Text { bounded(bytes, not usage.gaps.is_empty()) }
+
+fn cell(budget: Budget, row: Row, column: Column) -> Text? {
+  usage = row.usage
+  match column {
+    :task => if usage.copies > 1 { "{row.task} (x{usage.copies})" } else { row.task }
+    :stack => "{usage.size}"
+    :deepest => estimate((try usage.peak).depth, usage)
+    :scenario => (try usage.peak).scenario
+    :margin => "{budget.margin.bytes_for((try usage.peak).depth)}"
+    :suggested => estimate(try row.suggested, usage)
+    :status => if row.findings.is_empty() {
+      "ok"
+    } else {
+      row.findings.map(finding => finding.label).join(", ")
+    }
+  }
+}
+
+fn table_text(budget: Budget) -> Text {
+  columns = Column.all
+  var lines: List<List<Text>> = [columns.map(column => copy column.title)]
+  for row in budget.rows {
+    lines.push(columns.map(column => cell(budget, row, column) else no_value))
+  }
+
+  unicode.format_table(lines, columns.map(column => column.align))
+}
+
+fn note(task: Str, scenario: Str, status: Status) -> Text {
+  "{task} in {scenario}: {status.explanation}"
+}
+
+fn notes(budget: Budget) -> List<Text> {
+  var lines = budget.warnings.sorted()
+  for row in budget.rows {
+    if row.usage.peak is some(peak) and peak.status is :unchanged and peak.depth > 0 {
+      lines.push(note(row.task, peak.scenario, peak.status))
+    }
+
+    lines.append(row.usage.gaps.map(gap => note(row.task, gap.scenario, gap.status)).sorted())
+  }
+
+  lines.dedup()
+  lines
+}
+
+pub fn render(budget: Budget) -> Text {
+  has_gaps = budget.rows.any(row => not row.usage.gaps.is_empty())
+  var text =
+    "Host measurements in bytes. Page size: {budget.page_size}. Margin: {budget.margin}.\n\n"
+  text.add(table_text(budget))
+  text.add("\nTotal suggested: {bounded(budget.total(), has_gaps)}\n")
+  for line in notes(budget) { text.add("Note: {line}\n") }
+  text
+}
