@@ -1,19 +1,36 @@
 // The stack budget: a suggested size for each task, and what about it needs attention.
 import ./runs { Measurement, Run }
-import ./sizing { Margin, PageSize, has_room, suggested_size }
-import ./usage { Usage, by_task, was_seen }
+import ./sizing { Bytes, Margin, PageSize, has_room, suggested_size }
+import ./usage { Usage, accounts_for, by_task, was_seen }
 
 pub table Finding | label: Str {
+  regression      | "regression"
   unmeasurable    | "unmeasurable"
   incomplete      | "incomplete"
   never_ran       | "never ran"
   too_small       | "too small"
 }
 
-pub data Row { task: Text, usage: Usage, suggested: Int?, findings: List<Finding> }
+// `tolerance` is how much deeper than in the baseline a task may go without being a regression.
+pub data Policy { margin: Margin, tolerance: Bytes = 0 }
 
-// `warnings` are about whole scenarios.
-pub data Budget { page_size: PageSize, margin: Margin, rows: List<Row>, warnings: List<Text> }
+// `baseline` is none if the baseline doesn't have the task.
+pub data Row {
+  task: Text,
+  usage: Usage,
+  baseline: Usage?,
+  suggested: Int?,
+  findings: List<Finding>,
+}
+
+// `warnings` are about what has no row: whole scenarios, and tasks that only the baseline has.
+pub data Budget {
+  page_size: PageSize,
+  margin: Margin,
+  has_baseline: Bool,
+  rows: List<Row>,
+  warnings: List<Text>,
+}
 
 // Depths are as coarse as the pages that they were counted in, so such runs can't be compared.
 pub data MixedPageSizes { first: PageSize, other: PageSize }
@@ -22,37 +39,98 @@ pub data MixedPageSizes { first: PageSize, other: PageSize }
 spec fn provides_for(row: Row, stack: Measurement, margin: Margin, page_size: PageSize) -> Bool {
   row.task == stack.task
     and (if stack.depth is some(depth) {
-      row.suggested is some(size) and size % page_size == 0 and has_room(size, depth, margin)
+      row.usage.peak is some(peak)
+        and peak.depth >= depth
+        and row.suggested is some(size)
+        and size % page_size == 0
+        and has_room(size, depth, margin)
     })
     and (stack.status.evidence is :complete or row.findings.size > 0)
 }
 
-fn findings_for(usage: Usage, margin: Margin) -> List<Finding> {
+// Whether the baseline measured this task, and always found it over `tolerance` short of `depth`.
+spec fn has_regressed(baseline: [Run], task: Str, depth: Int, tolerance: Int) -> Bool {
+  (any run in baseline {
+    any stack in run.stacks { stack.task == task and stack.depth is not none }
+  })
+    and every run in baseline {
+      every stack in run.stacks {
+        if stack.task == task and stack.depth is some(before) { depth > before + tolerance }
+      }
+    }
+}
+
+// Comparing with the baseline's peak is the same as comparing with each of its measurements.
+proof fn peak_decides(baseline: [Run], task: Str, merged: Usage?, depth: Int, tolerance: Int) {
+  require every run in baseline {
+    every stack in run.stacks {
+      if stack.task == task { merged is some(usage) and accounts_for(usage, stack) }
+    }
+  }
+
+  require if merged?.peak is some(peak) { was_seen(baseline, task, peak) }
+  claim has_regressed(baseline, task, depth, tolerance)
+    == (merged?.peak is some(peak) and depth > peak.depth + tolerance)
+}
+
+// How much deeper a task went than in the baseline, if it has a depth in both.
+pub fn growth(usage: Usage, baseline: Usage?) -> Int? {
+  (try usage.peak).depth - (try baseline?.peak).depth
+}
+
+fn findings_for(usage: Usage, baseline: Usage?, policy: Policy) -> List<Finding> {
   peak = usage.peak else return [:unmeasurable]
   var findings = List<Finding>()
+  if growth(usage, baseline) is some(bytes) and bytes > policy.tolerance {
+    findings.push(:regression)
+  }
+
   if not usage.gaps.is_empty() { findings.push(:incomplete) }
   if peak.depth == 0 { findings.push(:never_ran) }
-  if usage.size < peak.depth + margin.bytes_for(peak.depth) { findings.push(:too_small) }
+  if usage.size < peak.depth + policy.margin.bytes_for(peak.depth) { findings.push(:too_small) }
   findings
 }
 
-fn row_for(task: Str, usage: Usage, margin: Margin, page_size: PageSize) -> Row {
-  suggested = usage.peak.map(peak => suggested_size(peak.depth, margin, page_size))
-  Row { task, usage, suggested, findings: findings_for(usage, margin) }
+fn row_for(task: Str, usage: Usage, baseline: Usage?, policy: Policy, page_size: PageSize) -> Row {
+  suggested = usage.peak.map(peak => suggested_size(peak.depth, policy.margin, page_size))
+  Row { task, usage, baseline, suggested, findings: findings_for(usage, baseline, policy) }
 }
 
-// A scenario that failed may not have got as far as its deepest calls.
-fn warnings_for(runs: [Run]) -> List<Text> {
+fn task_names(runs: [Run]) -> Set<Text> {
+  var names = Set<Text>()
+  for run in runs {
+    for stack in run.stacks { names.add(stack.task) }
+  }
+
+  names
+}
+
+// A scenario that failed may not have got as far as its deepest calls. One that's missing, like a
+// missing task, would make the budget look better than the baseline's.
+fn warnings_for(runs: [Run], baseline: [Run]) -> List<Text> {
+  scenarios =
+    (Set.of(baseline.map(run => run.scenario))).difference(Set.of(runs.map(run => run.scenario)))
+  tasks = task_names(baseline).difference(task_names(runs))
   runs.filter_map(run => run.outcome.failure().map(how => "scenario {run.scenario} {how}"))
+    + scenarios.map(name => "scenario {name} is only in the baseline")
+    + tasks.map(name => "task {name} is only in the baseline")
 }
 
-pub fn Budget.of(runs: [Run], margin: Margin) -> Budget {
+fn check_page_sizes(runs: [Run], page_size: PageSize) {
+  if runs.first_where(run => run.page_size != page_size) is some(run) {
+    fail MixedPageSizes { first: page_size, other: run.page_size }
+  }
+}
+
+pub fn Budget.of(runs: [Run], baseline: [Run], policy: Policy) -> Budget {
   require not runs.is_empty()
-  claim succeeds == every run in runs { run.page_size == runs[0].page_size }
+  claim succeeds
+    == ((every run in runs { run.page_size == runs[0].page_size })
+      and every run in baseline { run.page_size == runs[0].page_size })
   claim if succeeds {
     every run in runs {
       every stack in run.stacks {
-        any row in result.rows { provides_for(row, stack, margin, run.page_size) }
+        any row in result.rows { provides_for(row, stack, policy.margin, run.page_size) }
       }
     }
   }
@@ -68,14 +146,39 @@ pub fn Budget.of(runs: [Run], margin: Margin) -> Budget {
     }
   }
 
-  page_size = runs[0].page_size
-  if runs.first_where(run => run.page_size != page_size) is some(run) {
-    fail MixedPageSizes { first: page_size, other: run.page_size }
+  // Every regression is reported, and nothing else is called one.
+  claim if succeeds {
+    every row in result.rows {
+      row.findings.has(:regression)
+        == (row.usage.peak is some(peak)
+          and has_regressed(baseline, row.task, peak.depth, policy.tolerance))
+    }
   }
 
-  var rows = by_task(runs).map((task, usage) => row_for(task, usage, margin, page_size))
+  page_size = runs[0].page_size
+  check_page_sizes(runs, page_size)
+  check_page_sizes(baseline, page_size)
+
+  earlier = by_task(baseline)
+  var rows =
+    by_task(runs).map((task, usage) => row_for(task, usage, earlier.get(task), policy, page_size))
+  prove every row in rows {
+    if row.usage.peak is some(peak) {
+      row.findings.has(:regression)
+        == has_regressed(baseline, row.task, peak.depth, policy.tolerance)
+    }
+  } by {
+    peak_decides(baseline, row.task, row.baseline, row.usage.peak?.depth else 0, policy.tolerance)
+  }
+
   rows.sort_by(row => row.task[..])
-  Budget { page_size, margin, rows, warnings: warnings_for(runs) }
+  Budget {
+    page_size,
+    margin: policy.margin,
+    has_baseline: not baseline.is_empty(),
+    rows,
+    warnings: warnings_for(runs, baseline),
+  }
 }
 
 pub fn Budget.needs_attention(self) -> Bool {

@@ -1,6 +1,8 @@
 import ./samples { run_of, stack }
 
-fn only_row(stacks: [Measurement]) -> Row { Budget.of([run_of("s", stacks)], :percent(25)).rows[0] }
+const usual = Policy { margin: :percent(25) }
+
+fn only_row(stacks: [Measurement]) -> Row { Budget.of([run_of("s", stacks)], [], usual).rows[0] }
 
 test "a task is sized for its deepest scenario" {
   budget = Budget.of(
@@ -8,7 +10,8 @@ test "a task is sized for its deepest scenario" {
       run_of("idle", [stack("log", 4096), stack("can", 4096)]),
       run_of("storm", [stack("can", 20480)]),
     ],
-    :percent(25),
+    [],
+    usual,
   )
 
   expect budget.rows.map(row => (row.task, row.suggested)) == [("can", 28672), ("log", 8192)]
@@ -40,13 +43,40 @@ test "a stack is too small once the margin doesn't fit" {
 
 test "the total has every copy of a task" {
   pool = run_of("pool", [Measurement { ..stack("worker", 8192), copies: 3 }])
-  expect Budget.of([pool], :bytes(0)).total() == 24576
+  expect Budget.of([pool], [], Policy { margin: :bytes(0) }).total() == 24576
 }
 
 test "runs with different pages are refused" {
   small = run_of("x86", [stack("can", 4096)])
-  expect Budget.of([small, Run { ..small, page_size: 16384 }], :bytes(0)) fails MixedPageSizes {
-    first: 4096,
-    other: 16384,
-  }
+  large = Run { ..small, page_size: 16384 }
+  expect Budget.of([small, large], [], usual) fails MixedPageSizes { first: 4096, other: 16384 }
+  expect Budget.of([small], [large], usual) fails MixedPageSizes { first: 4096, other: 16384 }
+}
+
+fn is_regression(before: Bytes, after: Bytes, tolerance: Bytes) -> Bool {
+  baseline = [run_of("a", [stack("can", 0)]), run_of("b", [stack("can", before)])]
+  budget = Budget.of([run_of("a", [stack("can", after)])], baseline, Policy { ..usual, tolerance })
+  budget.rows[0].findings.has(:regression)
+}
+
+test is_regression {
+  8192, 4096, 0     => false
+  8192, 8192, 0     => false
+  8192, 12288, 0    => true
+  8192, 12288, 4096 => false
+  8192, 12288, 4095 => true
+}
+
+test "a lower bound can show a regression" {
+  crash = run_of("s", [stack("can", 8192, :unfinished)])
+  budget = Budget.of([crash], [run_of("s", [stack("can", 4096)])], usual)
+  expect budget.rows[0].findings == [:regression, :incomplete]
+}
+
+test "what only the baseline has needs attention, but a new task doesn't" {
+  one = [run_of("a", [stack("can", 4096)])]
+  two = [one[0], run_of("b", [stack("log", 4096)])]
+  expect not Budget.of(two, one, usual).needs_attention()
+  expect Budget.of(one, two, usual).warnings
+    == ["scenario b is only in the baseline", "task log is only in the baseline"]
 }

@@ -1,6 +1,6 @@
 // Lays a budget out as a table, with its total and notes below.
 import unicode { Align }
-import ./budget { Budget, Row }
+import ./budget { Budget, Row, growth }
 import ./runs { Status }
 import ./usage { Usage }
 
@@ -11,6 +11,8 @@ table Column | title: Str  | align: Align {
   scenario   | "SCENARIO"  | :left
   margin     | "MARGIN"    | :right
   suggested  | "SUGGESTED" | :right
+  baseline   | "BASELINE"  | :right
+  change     | "CHANGE"    | :right
   status     | "STATUS"    | :left
 }
 
@@ -23,6 +25,10 @@ fn bounded(bytes: i128, is_lower_bound: Bool) -> Text {
 // A number that rests on a task's peak, and so is only a lower bound if the task has gaps.
 fn estimate(bytes: Int, usage: Usage) -> Text { bounded(bytes, not usage.gaps.is_empty()) }
 
+fn signed(bytes: Int) -> Text {
+  if bytes > 0 { "+{bytes}" } else { "{bytes}" }
+}
+
 fn cell(budget: Budget, row: Row, column: Column) -> Text? {
   usage = row.usage
   match column {
@@ -32,6 +38,8 @@ fn cell(budget: Budget, row: Row, column: Column) -> Text? {
     :scenario => (try usage.peak).scenario
     :margin => "{budget.margin.bytes_for((try usage.peak).depth)}"
     :suggested => estimate(try row.suggested, usage)
+    :baseline => estimate((try row.baseline?.peak).depth, try row.baseline)
+    :change => if row.baseline is none { "new" } else { signed(try growth(usage, row.baseline)) }
     :status => if row.findings.is_empty() {
       "ok"
     } else {
@@ -41,7 +49,7 @@ fn cell(budget: Budget, row: Row, column: Column) -> Text? {
 }
 
 fn table_text(budget: Budget) -> Text {
-  columns = Column.all
+  columns = Column.all.filter(column => budget.has_baseline or column is not :baseline | :change)
   var lines: List<List<Text>> = [columns.map(column => copy column.title)]
   for row in budget.rows {
     lines.push(columns.map(column => cell(budget, row, column) else no_value))

@@ -1,7 +1,8 @@
 import cli
 import io
+import ./budget { Policy }
 import ./report
-import ./sizing { Margin }
+import ./sizing { Bytes, Margin }
 
 // Measures how deep each task's stack grows, and turns the measurements into a stack budget.
 type Action =
@@ -12,9 +13,16 @@ type RunFiles = List<cli.File> where it.size > 0
 
 data ReportOptions {
   margin: Margin = :percent(25),  // room beyond the deepest use, in bytes or as a percentage
+  baseline: List<cli.File>,  // an earlier run, or a folder of them, to look for regressions against
+  tolerance: Bytes = 0,  // growth over the baseline that isn't a regression
 }
 
-ReportOptions is cli.Cli { margin as "-m --margin MARGIN" }
+ReportOptions is cli.Cli {
+  margin as "-m --margin MARGIN"
+  baseline as "-b --baseline RUNS"
+  tolerance as "--tolerance BYTES"
+}
+
 Action is cli.Cli
 
 // Returns true if nothing needs attention.
@@ -22,7 +30,8 @@ fn perform(action: Action) -> Bool {
   match action {
     :report(files, options) => {
       runs = files.flat_map(file => report.read_runs(file.path()))
-      report.print(runs, options.margin)
+      baseline = options.baseline.flat_map(file => report.read_runs(file.path()))
+      report.print(runs, baseline, Policy { margin: options.margin, tolerance: options.tolerance })
     }
   }
 }

@@ -65,6 +65,26 @@ test "a budget that needs attention says why, and exits with 1" with scenarios {
   })
 }
 
+test "a baseline adds its columns, and a regression exits with 1" with scenarios {
+  with_runs([idle(), storm(), run_of("update", [stack("flash", 4096)])], () => {
+    write_file("old/idle.json", run_of("idle", [stack("can", 16384), stack("log", 16384)]).encode())
+    expected = """
+      Host measurements in bytes. Page size: 4096. Margin: 25%.
+
+      TASK   STACK  DEEPEST  SCENARIO  MARGIN  SUGGESTED  BASELINE  CHANGE  STATUS
+      can    65536    20480  storm       5120      28672     16384   +4096  regression
+      flash  65536     4096  update      1024       8192         -     new  ok
+      log    65536    12288  idle        3072      16384     16384   -4096  ok
+
+      Total suggested: 53248
+
+      """
+    expect run_command("report runs -b old") == CommandResult { exit_code: 1, stdout: expected }
+    expect run_command("report runs -b old --tolerance 4096")
+      == CommandResult { stdout: expected.replace("regression", "ok") }
+  })
+}
+
 test "a failed scenario is enough to exit with 1" with scenarios {
   with_runs([Run { ..idle(), outcome: :exited(3) }], () => {
     result = run_command("report runs")

@@ -2,10 +2,9 @@
 import error
 import io
 import system { unquoted_line }
-import ./budget { Budget, MixedPageSizes }
+import ./budget { Budget, MixedPageSizes, Policy }
 import ./layout
 import ./runs { Run }
-import ./sizing { Margin }
 
 fn read_run(path: Path) -> Run {
   contents = io.read(path)
@@ -22,8 +21,8 @@ pub fn read_runs(path: Path) -> List<Run> {
 }
 
 // Returns true if nothing needs attention.
-pub fn print(runs: [Run], margin: Margin) -> Bool {
-  budget = Budget.of(runs, margin) catch MixedPageSizes { first, other } {
+pub fn print(runs: [Run], baseline: [Run], policy: Policy) -> Bool {
+  budget = Budget.of(runs, baseline, policy) catch MixedPageSizes { first, other } {
     fail error.other("runs with pages of {first} and {other} bytes can't be combined")
   }
 
