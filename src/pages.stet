@@ -1,0 +1,72 @@
+// Works out a stack's depth from its entries in /proc/PID/pagemap.
+import ./sizing { Bytes, PageSize }
+
+pub type Address = Int where 0 <= it <= 1 << 56
+
+// A stack's addresses, from `low` up to but not including `high`. It grows down from `high`.
+pub data Range { low: Address, high: Address } where low < high
+
+pub fn Range.size(self) -> Bytes { @high - @low }
+
+pub fn Range.overlaps(self, other: Range) -> Bool { @low < other.high and other.low < @high }
+
+// These are from the kernel's Documentation/admin-guide/mm/pagemap.rst.
+const present_bit: u64 = 1 << 63
+const swapped_bit: u64 = 1 << 62
+const guard_bit: u64 = 1 << 58
+
+// The kernel shows a guard page from MADV_GUARD_INSTALL as swapped, though nothing can touch it.
+pub fn is_touched(entry: u64) -> Bool {
+  claim if (entry >> 63) == 1 { result }
+  claim if (entry >> 62) == 1 and ((entry >> 58) & 1) == 0 { result }
+  claim if (entry >> 62) == 0 { not result }
+
+  (entry & present_bit) != 0 or (entry & (swapped_bit | guard_bit)) == swapped_bit
+}
+
+// What the page table says of one stack. `depth` reaches from its top to the far end of its deepest
+// touched page, since any byte of that page may have been used.
+pub data Survey { depth: Bytes = 0, is_fully_present: Bool = true }
+
+spec fn depth_to(page: Int, page_size: Int, range: Range) -> Int {
+  range.high - max(page * page_size, range.low)
+}
+
+// Takes in the entries of the stack's pages from number `first` on.
+fn Survey.add(edit self, range: Range, page_size: PageSize, first: Address, entries: [u64]) {
+  require (first + entries.size - 1) * page_size < range.high
+  claim @depth >= old @depth
+  claim every at, entry in entries {
+    if is_touched(entry) { @depth >= depth_to(first + at, page_size, range) }
+  }
+
+  claim @depth == old @depth or any at, entry in entries {
+    is_touched(entry) and @depth == depth_to(first + at, page_size, range)
+  }
+
+  claim @is_fully_present
+    == (old @is_fully_present and every entry in entries { is_touched(entry) })
+
+  @is_fully_present = @is_fully_present and entries.all(entry => is_touched(entry))
+  deepest = entries.find_where(entry => is_touched(entry)) else return
+  @depth = max(@depth, range.high - max((first + deepest) * page_size, range.low))
+}
+
+// A stack may be gigabytes of untouched address space, so its entries are read in pieces.
+const pages_per_read = 8192
+
+// `read_entries(first, count)` returns that many entries, or none if the process has gone.
+pub fn survey<E>(
+  range: Range,
+  page_size: PageSize,
+  read_entries: fn(Int, Int) -> List<u64>? fails E,
+) -> Survey? {
+  var found = Survey {}
+  end = range.high.ceil_div(page_size)
+  for first in range.low / page_size..end by pages_per_read {
+    entries = try read_entries(first, min(pages_per_read, end - first))
+    found.add(range, page_size, first, entries)
+  }
+
+  found
+}

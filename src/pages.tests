@@ -1,0 +1,54 @@
+// Entries as the kernel writes them.
+table Page   | entry: u64            | is_used: Bool {
+  absent     | 0                     | false
+  soft_dirty | 0x0080_0000_0000_0000 | false
+  guard      | 0x4400_0000_0000_009f | false
+  present    | 0x8180_0000_0012_3456 | true
+  swapped    | 0x4080_0000_0000_0420 | true
+}
+
+fn survey_of(memory: [Page], low: Address, high: Address, page_size: PageSize = 4096) -> Survey? {
+  survey(
+    Range { low, high },
+    page_size,
+    (first, count) => memory[first..first + count].map(page => page.entry),
+  )
+}
+
+test "the deepest touched page counts, even past untouched ones" {
+  memory: [Page] = [:absent, :present, :absent, :absent, :present]
+  expect survey_of(memory, 0, 20480) == Survey { depth: 16384, is_fully_present: false }
+}
+
+test "a swapped page counts as touched, and a guard page doesn't" {
+  expect survey_of([:guard, :swapped, :present], 0, 12288)?.depth == 8192
+  expect survey_of([:swapped, :present], 0, 8192) == Survey { depth: 8192, is_fully_present: true }
+}
+
+test "a stack that takes several reads" {
+  var memory = List.filled(20_000, Page.absent)
+  deepest = each(0, 8191, 8192, 16_384, 19_999)
+  memory[deepest] = :swapped
+  memory[19_999] = :present
+  expect survey_of(memory, 0, 20_000 * 4096)?.depth == (20_000 - deepest) * 4096
+}
+
+test "a process that has gone has no survey" {
+  expect survey(Range { low: 0, high: 4096 }, 4096, (_, _) => none) is none
+}
+
+type Offset = Int where 0 <= it < 32
+
+test "a survey agrees with a look at every byte" (memory: [Page; 8], a: Offset, b: Offset) {
+  (low, high) = (min(a, b), max(a, b) + 1)
+  var expected = Survey {}
+  for address in reverse low..high {
+    if memory[address / 4].is_used {
+      expected.depth = high - address
+    } else {
+      expected.is_fully_present = false
+    }
+  }
+
+  expect survey_of(memory, low, high, 4) == expected
+}
