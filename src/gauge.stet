@@ -1,0 +1,96 @@
+// Follows one stack, from its announcement to its measurement.
+import ./pages { Range, Survey }
+import ./runs { Copies, Measurement, Name, Status }
+import ./sizing { Bytes }
+
+// What one look at a stack found. It's `:missing` if it isn't mapped, and `:gone` if its process
+// has ended or become another program.
+pub type Look = seen(Survey) | shared | missing | gone
+
+// `status` is `:measured` until something casts doubt on `depth`.
+pub type Gauge {
+  pub readonly task: Name,
+  pub readonly range: Range,
+  pub readonly depth: Bytes,
+  pub readonly status: Status,
+  start_depth: Bytes,
+  copies: Copies,
+}
+
+pub spec fn is_unmeasurable(status: Status) -> Bool { status.evidence is :unmeasurable }
+
+// Returns none if the range isn't a stack at all.
+pub fn Gauge.start(task: Name, range: Range, copies: Copies, look: Look) -> Gauge? {
+  claim (result is none) == (look is :missing)
+  claim if result is some(gauge) and look is :seen(survey) {
+    gauge.depth == survey.depth
+      and (if survey.is_fully_present { gauge.status is :fully_present })
+      and (if not survey.is_fully_present and survey.depth < range.size() {
+        gauge.status is :measured
+      })
+  }
+
+  status: Status = match look {
+    :seen(survey) if survey.is_fully_present => :fully_present
+    :seen(survey) if survey.depth == range.size() => :last_present
+    :seen(_) => :measured
+    :shared => :shared_memory
+    :gone => :unfinished
+    :missing => return none
+  }
+
+  depth = if look is :seen(survey) { survey.depth } else { 0 }
+  Gauge { task, range, depth, status, start_depth: depth, copies }
+}
+
+// Notes that the task may have gone deeper than was seen. The first reason is kept.
+pub fn Gauge.doubt(edit self, reason: Status) {
+  proved require reason.evidence is :lower_bound
+
+  if @status is :measured { @status = reason }
+}
+
+pub fn Gauge.observe(edit self, look: Look) {
+  claim @depth == if look is :seen(survey) { max(old @depth, survey.depth) } else { old @depth }
+
+  // No later look clears a doubt, or makes a stack measurable.
+  claim if old @status is not :measured { @status == old @status }
+
+  // It stays complete just if all that was seen before is still there.
+  claim if old @status is :measured {
+    if look is :seen(survey) and survey.depth >= old @depth {
+      @status is :measured
+    } else {
+      @status.evidence is :lower_bound
+    }
+  }
+
+  match look {
+    :seen(survey) if survey.depth >= @depth => @depth = survey.depth
+    :seen(_) | :shared | :missing => @doubt(:released)
+    :gone => @doubt(:unfinished)
+  }
+}
+
+pub fn Gauge.measurement(self) -> Measurement {
+  claim result.depth == if is_unmeasurable(@status) { none } else { some(@depth) }
+  claim is_unmeasurable(result.status) == is_unmeasurable(@status)
+  claim if result.status.evidence is :complete {
+    @status.evidence is :complete and @depth != @range.size()
+  }
+
+  size = @range.size()
+  if @status.evidence is :unmeasurable {
+    return Measurement { task: @task, size, copies: @copies, status: @status, depth: none }
+  }
+
+  status: Status = if @depth == size {
+    :exhausted
+  } else if @status is :measured and @depth == @start_depth {
+    :unchanged
+  } else {
+    @status
+  }
+
+  Measurement { task: @task, size, copies: @copies, status, depth: @depth }
+}
