@@ -1,13 +1,27 @@
 import cli
 import io
 import ./budget { Policy }
+import ./record { Plan }
 import ./report
+import ./runs { Name }
 import ./sizing { Bytes, Margin }
 
 // Measures how deep each task's stack grows, and turns the measurements into a stack budget.
 type Action =
+  // run a test build, and save how deep its stacks grew
+  | record(program: cli.Setting, arguments: cli.Rest, RecordOptions)
   // print the budget for these saved runs, or folders of them
   | report(runs: RunFiles, ReportOptions)
+
+data RecordOptions {
+  scenario: Name,  // what to call this run in a report
+  out: cli.File,   // where to save it
+}
+
+RecordOptions is cli.Cli {
+  scenario as "-s --scenario NAME"
+  out as "-o --out FILE"
+}
 
 type RunFiles = List<cli.File> where it.size > 0
 
@@ -28,10 +42,22 @@ Action is cli.Cli
 // Returns true if nothing needs attention.
 fn perform(action: Action) -> Bool {
   match action {
+    :record(program, arguments, options) => {
+      plan = Plan {
+        scenario: options.scenario,
+        program: program.text(),
+        arguments: arguments.texts(),
+      }
+
+      record.save(plan, options.out.path())
+    }
     :report(files, options) => {
-      runs = files.flat_map(file => report.read_runs(file.path()))
+      current = files.flat_map(file => report.read_runs(file.path()))
       baseline = options.baseline.flat_map(file => report.read_runs(file.path()))
-      report.print(runs, baseline, Policy { margin: options.margin, tolerance: options.tolerance })
+      report.print(current, baseline, Policy {
+        margin: options.margin,
+        tolerance: options.tolerance,
+      })
     }
   }
 }

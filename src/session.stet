@@ -38,6 +38,11 @@ pub fn Session.finish_process<E>(edit self, pid: Int, look: fn(Range) -> Look fa
   @finish(pid, _ => true, look)
 }
 
+// Ends every task that's left, with what has been seen of it.
+pub fn Session.abandon_all(edit self) {
+  while @watched.first()?.pid is some(pid) { @finish_process(pid, _ => :gone) }
+}
+
 fn Session.announce(edit self, pid: Int, task: Name, range: Range, first_look: Look) {
   // A stack whose memory has gone to a new task can't be measured any further.
   @finish(pid, older => older.overlaps(range), _ => :missing)

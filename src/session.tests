@@ -27,7 +27,7 @@ test "processes that use the same addresses are kept apart" {
   session.hear(2, "task 10000 20000 log", 0)
   session.sample(2, _ => :seen(Survey { depth: 12288, is_fully_present: false }))
   session.hear(1, "done 10000", 4096)
-  session.finish_process(2, _ => :gone)
+  session.abandon_all()
   expect session.results() == [("can", :measured, 4096), ("log", :unfinished, 12288)]
 }
 

@@ -1,0 +1,129 @@
+/* Announces a test build's stacks to `stackdepth record`. Outside a recording, these do nothing.
+ * Build with -D_GNU_SOURCE -pthread.
+ *
+ *   stackdepth_thread("can_rx");             first thing in a thread, or in main
+ *
+ *   stackdepth_task("can_rx", stack, size);  before a task runs on a stack of your own
+ *   stackdepth_done(stack);                  before you free or reuse that stack
+ *
+ * A thread is done when it ends, and every task is done when its process calls exit or returns
+ * from main. Call stackdepth_exit() yourself before _exit or exec. */
+#ifndef STACKDEPTH_H
+#define STACKDEPTH_H
+
+#include <errno.h>
+#include <inttypes.h>
+#include <pthread.h>
+#include <stdio.h>
+#include <stdlib.h>
+#include <string.h>
+#include <sys/prctl.h>
+#include <sys/socket.h>
+#include <sys/un.h>
+#include <unistd.h>
+
+/* Carrying on would leave a task out of the budget. */
+static inline void stackdepth_require_(int is_ok, const char *message) {
+  if (is_ok) return;
+  fputs(message, stderr);
+  abort();
+}
+
+static inline const char *stackdepth_socket_(void) { return getenv("STACKDEPTH_SOCKET"); }
+
+/* Repeats a call that a signal interrupts, as a simulated timer tick does. */
+#define STACKDEPTH_RETRY_(result, call) do { result = call; } while (result < 0 && errno == EINTR)
+
+static inline int stackdepth_write_(int fd, const char *bytes, size_t size) {
+  while (size > 0) {
+    ssize_t sent;
+    STACKDEPTH_RETRY_(sent, send(fd, bytes, size, MSG_NOSIGNAL));
+    if (sent < 0) return 0;
+    bytes += sent;
+    size -= (size_t)sent;
+  }
+  return 1;
+}
+
+/* Sends one line, and waits until the recorder has looked. */
+static inline void stackdepth_send_(const char *message, const char *name) {
+  const char *path = stackdepth_socket_();
+  if (path == NULL) return;
+
+  int saved_errno = errno;
+  struct sockaddr_un address;
+  memset(&address, 0, sizeof address);
+  address.sun_family = AF_UNIX;
+  memcpy(address.sun_path, path, strnlen(path, sizeof address.sun_path - 1));
+
+  int fd = socket(AF_UNIX, SOCK_STREAM | SOCK_CLOEXEC, 0), connected;
+  STACKDEPTH_RETRY_(connected, connect(fd, (struct sockaddr *)&address, sizeof address));
+  char reply[3];
+  ssize_t received = 0;
+  if (connected == 0 && stackdepth_write_(fd, message, strlen(message)) &&
+      stackdepth_write_(fd, name, strlen(name)) && stackdepth_write_(fd, "\n", 1)) {
+    STACKDEPTH_RETRY_(received, recv(fd, reply, sizeof reply, 0));
+  }
+  stackdepth_require_(received > 0, "stackdepth: the recorder didn't answer\n");
+  close(fd);
+  errno = saved_errno;
+}
+
+/* This stands in for snprintf, which would add a kilobyte or two to the caller's depth. */
+static inline void stackdepth_put_address_(char *digits, uint64_t address) {
+  for (int at = 15; at >= 0; at--, address >>= 4) digits[at] = "0123456789abcdef"[address & 15];
+}
+
+static inline void stackdepth_task(const char *name, void *low, size_t size) {
+  if (stackdepth_socket_() == NULL) return;
+
+  /* With transparent huge pages, one touch can make megabytes present. */
+  prctl(PR_SET_THP_DISABLE, 1UL, 0UL, 0UL, 0UL);
+
+  char message[] = "task ................ ................ ";
+  stackdepth_put_address_(message + 5, (uintptr_t)low);
+  stackdepth_put_address_(message + 22, (uintptr_t)low + size);
+  stackdepth_send_(message, name);
+}
+
+static inline void stackdepth_done(void *low) {
+  char message[] = "done ................";
+  stackdepth_put_address_(message + 5, (uintptr_t)low);
+  stackdepth_send_(message, "");
+}
+
+__attribute__((destructor)) static inline void stackdepth_exit(void) { stackdepth_send_("exit", ""); }
+
+/* A key's destructor runs before the C library gives an ended thread's pages back. */
+static pthread_key_t stackdepth_key_;
+
+static inline void stackdepth_create_key_(void) {
+  stackdepth_require_(pthread_key_create(&stackdepth_key_, stackdepth_done) == 0,
+                      "stackdepth: no thread key is left\n");
+}
+
+static inline void stackdepth_thread(const char *name) {
+  if (stackdepth_socket_() == NULL) return;
+
+  static pthread_once_t once = PTHREAD_ONCE_INIT;
+  pthread_attr_t attributes;
+  void *low;
+  size_t size;
+  stackdepth_require_(pthread_getattr_np(pthread_self(), &attributes) == 0 &&
+                          pthread_attr_getstack(&attributes, &low, &size) == 0,
+                      "stackdepth: can't find this thread's stack\n");
+  pthread_attr_destroy(&attributes);
+
+  /* After `ulimit -s unlimited`, main's range takes in the terabytes that the heap grows into. */
+  const size_t max_main_size = (size_t)1 << 30;
+  if (gettid() == getpid() && size > max_main_size) {
+    low = (char *)low + (size - max_main_size);
+    size = max_main_size;
+  }
+
+  pthread_once(&once, stackdepth_create_key_);
+  stackdepth_require_(pthread_setspecific(stackdepth_key_, low) == 0, "stackdepth: out of memory\n");
+  stackdepth_task(name, low, size);
+}
+
+#endif

@@ -1,0 +1,88 @@
+// Looks at another process's stacks through /proc.
+import error
+import io
+import unix
+import ./gauge { Look }
+import ./maps { Maps, UnknownFormat }
+import ./page_table { Errno, PageTable, PageTables }
+import ./pages { Range }
+import ./sizing { PageSize }
+
+pub type AddressSpace { pid: Int, page_size: PageSize, page_table: PageTable }
+
+fn unreadable(pid: Int, errno: Errno) -> error.Error {
+  error.other(
+    "can't read the page table of process {pid}: {unix.SystemError { number: errno.number }}"
+  )
+}
+
+// Returns none if the thread has exited.
+fn read_maps(thread_id: Int) -> List<u8>? {
+  contents = io.read("/proc/{thread_id}/maps") catch e {
+    if e.reason is not :missing and io.exists("/proc/{thread_id}") { fail e }
+    return none
+  }
+
+  if contents.is_empty() { none } else { contents }
+}
+
+// Returns the first answer that one of a process's threads gives. That's usually the main one, but
+// after main calls pthread_exit, only the others still lead to the memory.
+fn ask_threads<T: Owned, E>(pid: Int, ask: fn(Int) -> T? fails E | io.Error) -> T? {
+  if take ask(pid) is some(answer) { return answer }
+  names = io.list_names("/proc/{pid}/task") catch e {
+    if e.reason is not :missing and io.exists("/proc/{pid}") { fail e }
+    return none
+  }
+
+  for thread_id in names.filter_map(name => name.to_int()) {
+    if take ask(thread_id) is some(answer) { return answer }
+  }
+
+  none
+}
+
+// Returns none if the process has gone.
+pub fn AddressSpace.attach(pid: Int, page_size: PageSize) -> AddressSpace? {
+  ask_threads(pid, thread_id => {
+    page_table = PageTables.open(thread_id) catch errno {
+      if read_maps(thread_id) is none { return none }
+      fail unreadable(pid, errno)
+    }
+
+    // Some kernels open an exited thread's page table, and give it no entries.
+    space = AddressSpace { pid, page_size, page_table }
+    if space.is_gone() { none } else { space }
+  })
+}
+
+fn AddressSpace.entries(self, first: Int, count: Int) -> List<u64>? {
+  entries = @page_table.entries(first, count) catch errno { fail unreadable(@pid, errno) }
+  if entries.size == count { entries } else { none }
+}
+
+// Whether the process has ended, or become another program.
+pub fn AddressSpace.is_gone(self) -> Bool { @entries(0, 1) is none }
+
+// Returns none if the address space has gone.
+pub fn AddressSpace.maps(self) -> Maps? {
+  contents = try ask_threads(@pid, thread_id => read_maps(thread_id))
+
+  // This comes after the read, so that the mappings are known to be whole, and this process's.
+  if @is_gone() { return none }
+  Maps.parse(contents) catch UnknownFormat {} {
+    fail error.other("the mappings of process {@pid} aren't in a known format")
+  }
+}
+
+// `maps` is what `maps()` has just returned.
+pub fn AddressSpace.look(self, maps: Maps?, stack: Range) -> Look {
+  match (maps else return :gone).backing(stack) {
+    :missing => :missing
+    :shared => :shared
+    :private => {
+      survey = pages.survey(stack, @page_size, (first, count) => @entries(first, count))
+      :seen(survey else return :gone)
+    }
+  }
+}

@@ -1,0 +1,84 @@
+// The `record` command: runs a test build, measures the stacks that it announces, and saves them.
+import error
+import exec
+import io
+import system { unquoted_line }
+import tasks
+import unix { Machine, Terminal }
+import ./inbox { Inbox }
+import ./recorder { Recorder }
+import ./runs { Name, Outcome, Run }
+import ./sizing { PageSize }
+
+pub data Plan { scenario: Name, program: Text, arguments: List<Text> }
+
+fn host_page_size() -> PageSize {
+  :ok(memory) = Machine.memory() else fail error.other("can't find out the page size")
+  PageSize.of(memory.page) else panic("no machine has pages over 1 GiB")
+}
+
+fn start(plan: Plan, socket: Path) -> exec.Child {
+  options = exec.Start {
+    // A tree isn't in the terminal's foreground, so a read from the terminal would stop it.
+    input: if Terminal.is_terminal(:input) { :discard } else { :inherit },
+    output: :inherit,
+    error: :inherit,
+    group: :tree(0s),
+    settings: [exec.any_env("STACKDEPTH_SOCKET", "{socket}")],
+  }
+
+  match exec.start(exec.any_program(plan.program, plan.arguments), options) {
+    :started(child) => child
+    :not_runnable => fail error.other("{plan.program} isn't a program")
+    :failed(reason) => fail error.other("can't start {plan.program}: {reason}")
+  }
+}
+
+// Answers the program's messages until it ends.
+fn serve(child: exec.Child, edit inbox: Inbox, edit recorder: Recorder) -> Outcome {
+  loop {
+    (_, ending) = tasks.race(() => inbox.wait(), () => exec.wait_for_end(child))
+    while inbox.next() is some(letter) {
+      recorder.handle(letter.pid, letter.line)
+      inbox.acknowledge(letter)
+    }
+
+    match ending {
+      :exited(code) => return :exited(code)
+      :killed(signal) => return :killed(signal)
+      :gone => panic("only this loop waits for the child")
+      :timed_out => if tasks.is_canceled() { fail error.other("interrupted") }
+    }
+  }
+}
+
+fn measure(plan: Plan, socket: Path) -> Run {
+  page_size = host_page_size()
+  var inbox = Inbox.open(socket), recorder = Recorder.new(page_size)
+  outcome = serve(start(plan, socket), edit inbox, edit recorder)
+  stacks = recorder.into_measurements()
+  if stacks.is_empty() {
+    fail error.other(
+      "{plan.program} {unquoted_line(outcome.failure() else "ended")} without announcing a stack"
+    )
+  }
+
+  Run { scenario: plan.scenario, page_size, outcome, stacks }
+}
+
+data Writable {}
+
+// Tries a save and gives it up, so that a wrong path is found before a long run and not after it.
+fn check_writable(out: Path) {
+  io.save_with(out, _ => fail Writable {}) catch Writable {} {}
+}
+
+// Returns true if the scenario ran to its end.
+pub fn save(plan: Plan, out: Path) -> Bool {
+  check_writable(out)
+  run = io.with_temp_folder(folder => measure(plan, "{folder}/socket"))
+  io.save(out, run.encode())
+  failure = run.outcome.failure() else return true
+  Log.line("stackdepth: {plan.program} {unquoted_line(failure)}")
+  false
+}

@@ -1,0 +1,50 @@
+// Answers a test build's messages from the real page tables of its processes.
+import error
+import system { unquoted_line }
+import ./address_space { AddressSpace }
+import ./protocol { Refusal }
+import ./runs { Measurement }
+import ./session { Session }
+import ./sizing { PageSize }
+
+pub type Recorder { page_size: PageSize, session: Session, spaces: Map<Int, AddressSpace> }
+
+pub fn Recorder.new(page_size: PageSize) -> Recorder {
+  Recorder { page_size, session: Session.new(), spaces: Map() }
+}
+
+// Ends the tasks of processes that have gone, since their IDs may be used again.
+fn Recorder.forget_gone(edit self) {
+  for pid in @spaces.keys() {
+    if @spaces.get(pid) is some(space) and space.is_gone() {
+      @session.finish_process(pid, _ => :gone)
+      _ = @spaces.swap_remove(pid)
+    }
+  }
+}
+
+fn Recorder.handle_line(edit self, pid: Int, line: [u8]) {
+  message = protocol.parse(line)
+  @forget_gone()
+  if not @spaces.has(pid) and take AddressSpace.attach(pid, @page_size) is some(attached) {
+    @spaces[pid] = attached
+  }
+
+  space = @spaces.get(pid) else return @session.handle(pid, message, _ => :gone)
+  maps = space.maps()
+  @session.handle(pid, message, range => space.look(maps, range))
+}
+
+// A refused message fails the run, or its task would be silently missing from the budget.
+pub fn Recorder.handle(edit self, pid: Int, line: [u8]) {
+  @handle_line(pid, line) catch Refusal(refusal) {
+    fail error.other("the program sent {line.utf8_lossy()}: {unquoted_line(refusal.reason)}")
+  }
+}
+
+// Returns the run's measurements, once its processes have ended.
+pub fn Recorder.into_measurements(take self) -> List<Measurement> {
+  var session = take @session
+  session.abandon_all()
+  session.finished
+}

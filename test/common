@@ -1,0 +1,46 @@
+# Helpers for the scripts that record real programs. They run in an empty folder.
+project=$(cd "$(dirname "$0")/.." && pwd)
+page=$(getconf PAGESIZE)
+
+fail() {
+  echo "$*"
+  cat out err table 2> /dev/null
+  exit 1
+}
+
+# Builds a C program from the project, with the header that users get.
+build() {
+  cc -O1 -Wall -Wextra -Werror -D_GNU_SOURCE -pthread -I"$project/include" -o "$1" "$project/$2"
+}
+
+# Runs a command, saves what it prints in the files out and err, and checks its exit code.
+expect_exit() {
+  expected_code=$1
+  shift
+  code=0
+  "$@" > out 2> err || code=$?
+  [ "$code" = "$expected_code" ] || fail "$*: expected exit code $expected_code, but got $code"
+}
+
+expect_text() { grep -qF -- "$2" "$1" || fail "expected '$2' in $1"; }
+
+# record CODE ARGUMENTS...: records a scenario named s, and puts its report in the file table.
+record() {
+  record_code=$1
+  shift
+  rm -f run.json
+  expect_exit "$record_code" "$PROGRAM" record -s s -o run.json "$@"
+  "$PROGRAM" report run.json > table || [ $? = 1 ]
+}
+
+# expect_row TASK DEEPEST STATUS
+expect_row() {
+  row=$(awk -F '  +' -v task="$1" '$1 == task { print $3, $7 }' table)
+  [ "$row" = "$2 $3" ] || fail "$1: expected '$2 $3', but got '$row'"
+}
+
+# expect_between TASK LOW HIGH: for real call frames, whose size depends on the compiler.
+expect_between() {
+  depth=$(awk -F '  +' -v task="$1" '$1 == task { print $3 }' table)
+  [ "$depth" -ge "$2" ] && [ "$depth" -le "$3" ] || fail "$1: '$depth' isn't from $2 to $3"
+}

@@ -1,0 +1,51 @@
+#!/bin/sh
+# Records real programs, and checks what the real kernel's page tables say of them.
+set -eu
+. "$(dirname "$0")/common"
+build subject test/subject.c
+
+# Outside a recording, the header does nothing.
+expect_exit 0 ./subject threads
+
+record 0 ./subject pages
+expect_row three $((3 * page)) ok
+expect_row freed $((5 * page)) ok
+expect_row all ">=$((16 * page))" 'incomplete, too small'
+expect_row idle 0 'never ran'
+expect_row lost '>=0' 'incomplete, never ran'
+expect_row populated - unmeasurable
+expect_text table 'populated in s: its stack was already fully present at the start'
+expect_row shared - unmeasurable
+
+for limit in 8192 "$(ulimit -Hs)"; do
+  record 0 sh -c "ulimit -Ss $limit && ./subject threads; exit"
+  expect_between main $((2 << 20)) $(((2 << 20) + 4 * page))
+  expect_between early $((1 << 20)) $(((1 << 20) + 4 * page))
+  expect_between late $((1 << 20)) $(((1 << 20) + 4 * page))
+done
+
+record 0 ./subject processes
+expect_row parent $((2 * page)) ok
+expect_row child '>=0' 'incomplete, never ran'
+expect_row three $((3 * page)) ok
+
+# The program keeps its streams, and a failed scenario is saved as one.
+echo hello | record 1 sh -c './subject pages; cat; exit 3'
+expect_text out hello
+expect_text err 'sh exited with 3'
+expect_text table 'scenario s exited with 3'
+
+# Nothing is saved if the run can't be trusted.
+expect_refusal() {
+  message=$1
+  shift
+  expect_exit 2 "$PROGRAM" record -s s "$@"
+  expect_text err "$message"
+  [ ! -e refused.json ] || fail "$*: a run was saved"
+}
+
+expect_refusal "isn't all writable memory" -o refused.json ./subject unmapped
+expect_refusal 'without announcing a stack' -o refused.json true
+expect_refusal "can't start" -o refused.json ./missing
+expect_refusal 'no such file or folder' -o nowhere/run.json touch started
+[ ! -e started ] || fail 'the program ran though its result could not be saved'

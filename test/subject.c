@@ -1,0 +1,84 @@
+// Programs for the scripts to record. The first argument chooses one.
+#include "stackdepth.h"
+#include <assert.h>
+#include <sys/mman.h>
+#include <sys/wait.h>
+
+static size_t page;
+
+// Announces a stack of 16 pages that nothing runs on, so that its depth is exactly what's touched.
+static char *new_stack(const char *name, int flags) {
+  char *low = mmap(NULL, 16 * page, PROT_READ | PROT_WRITE, MAP_ANONYMOUS | flags, -1, 0);
+  assert(low != MAP_FAILED);
+  stackdepth_task(name, low, 16 * page);
+  return low;
+}
+
+static void touch(volatile char *low, size_t pages_deep) { low[(16 - pages_deep) * page] = 1; }
+
+__attribute__((noinline)) static void use_kib(size_t kib) {
+  volatile char frame[kib * 1024];
+  frame[0] = 1;
+  (void)frame[0];
+}
+
+static void pages(void) {
+  touch(new_stack("three", MAP_PRIVATE), 3);
+  touch(new_stack("all", MAP_PRIVATE), 16);
+  new_stack("idle", MAP_PRIVATE);
+  new_stack("populated", MAP_PRIVATE | MAP_POPULATE);
+  new_stack("shared", MAP_SHARED);
+
+  char *freed = new_stack("freed", MAP_PRIVATE), *lost = new_stack("lost", MAP_PRIVATE);
+  touch(freed, 5);
+  stackdepth_done(freed);
+  munmap(freed, 16 * page);
+  munmap(lost, 16 * page);
+}
+
+static void *deep_thread(void *name) {
+  stackdepth_thread(name);
+  use_kib(1024);
+  return NULL;
+}
+
+static void *late_thread(void *main_thread) {
+  pthread_join((pthread_t)main_thread, NULL);
+  return deep_thread("late");
+}
+
+// The C library gives back an ended thread's pages. The last thread only starts after main's end.
+static void threads(void) {
+  pthread_t thread;
+  pthread_attr_t attributes;
+  pthread_attr_init(&attributes);
+  pthread_attr_setstacksize(&attributes, 8 << 20);
+  stackdepth_thread("main");
+  use_kib(2048);
+  pthread_create(&thread, &attributes, deep_thread, "early");
+  pthread_join(thread, NULL);
+  pthread_create(&thread, &attributes, late_thread, (void *)pthread_self());
+  pthread_exit(NULL);
+}
+
+// Three address spaces have a stack at the same address: a parent, its child, and the child's exec.
+static void processes(char *program) {
+  char *low = new_stack("parent", MAP_PRIVATE);
+  if (fork() == 0) {
+    stackdepth_task("child", low, 16 * page);
+    execl(program, program, "pages", NULL);
+  }
+
+  wait(NULL);
+  touch(low, 2);
+}
+
+int main(int argc, char **argv) {
+  assert(argc >= 2);
+  page = sysconf(_SC_PAGESIZE);
+  if (strcmp(argv[1], "pages") == 0) pages();
+  if (strcmp(argv[1], "threads") == 0) threads();
+  if (strcmp(argv[1], "processes") == 0) processes(argv[0]);
+  if (strcmp(argv[1], "unmapped") == 0) stackdepth_task("wild", (void *)page, page);
+  return 0;
+}
