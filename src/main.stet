@@ -13,9 +13,13 @@ type Action =
   // print the budget for these saved runs, or folders of them
   | report(runs: RunFiles, ReportOptions)
 
+type Span = Duration where it > 0s, "has to be more than 0"
+
 data RecordOptions {
   scenario: Name,  // what to call this run in a report
   out: cli.File,   // where to save it
+  // the time between looks at running tasks, which is all that a crash leaves
+  interval: Span = 50ms,
 }
 
 RecordOptions is cli.Cli {
@@ -47,6 +51,7 @@ fn perform(action: Action) -> Bool {
         scenario: options.scenario,
         program: program.text(),
         arguments: arguments.texts(),
+        interval: options.interval,
       }
 
       record.save(plan, options.out.path())

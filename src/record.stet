@@ -5,12 +5,12 @@ import io
 import system { unquoted_line }
 import tasks
 import unix { Machine, Terminal }
-import ./inbox { Inbox }
+import ./inbox { Inbox, Letter }
 import ./recorder { Recorder }
 import ./runs { Name, Outcome, Run }
 import ./sizing { PageSize }
 
-pub data Plan { scenario: Name, program: Text, arguments: List<Text> }
+pub data Plan { scenario: Name, program: Text, arguments: List<Text>, interval: Duration }
 
 fn host_page_size() -> PageSize {
   :ok(memory) = Machine.memory() else fail error.other("can't find out the page size")
@@ -34,12 +34,23 @@ fn start(plan: Plan, socket: Path) -> exec.Child {
   }
 }
 
-// Answers the program's messages until it ends.
-fn serve(child: exec.Child, edit inbox: Inbox, edit recorder: Recorder) -> Outcome {
+// Answers the program's messages until it ends, or returns none if it's still running at
+// `deadline`.
+fn serve<E>(
+  child: exec.Child,
+  edit inbox: Inbox,
+  deadline: MonotonicTime,
+  handle: fn(Letter) fails E,
+) -> Outcome? {
   loop {
-    (_, ending) = tasks.race(() => inbox.wait(), () => exec.wait_for_end(child))
+    (_, ending, _) = tasks.race(
+      () => inbox.wait(),
+      () => exec.wait_for_end(child),
+      () => tasks.sleep(deadline - Clock.monotonic()),
+    )
+
     while inbox.next() is some(letter) {
-      recorder.handle(letter.pid, letter.line)
+      handle(letter)
       inbox.acknowledge(letter)
     }
 
@@ -49,13 +60,25 @@ fn serve(child: exec.Child, edit inbox: Inbox, edit recorder: Recorder) -> Outco
       :gone => panic("only this loop waits for the child")
       :timed_out => if tasks.is_canceled() { fail error.other("interrupted") }
     }
+
+    if Clock.monotonic() >= deadline { return none }
+  }
+}
+
+fn watch(plan: Plan, child: exec.Child, edit inbox: Inbox, edit recorder: Recorder) -> Outcome {
+  loop {
+    next_sample = Clock.monotonic() + plan.interval
+    ending =
+      serve(child, edit inbox, next_sample, letter => recorder.handle(letter.pid, letter.line))
+    if ending is some(outcome) { return outcome }
+    recorder.sample()
   }
 }
 
 fn measure(plan: Plan, socket: Path) -> Run {
   page_size = host_page_size()
   var inbox = Inbox.open(socket), recorder = Recorder.new(page_size)
-  outcome = serve(start(plan, socket), edit inbox, edit recorder)
+  outcome = watch(plan, start(plan, socket), edit inbox, edit recorder)
   stacks = recorder.into_measurements()
   if stacks.is_empty() {
     fail error.other(

@@ -42,6 +42,15 @@ pub fn Recorder.handle(edit self, pid: Int, line: [u8]) {
   }
 }
 
+// Looks at every stack, so that a crash still leaves a lower bound.
+pub fn Recorder.sample(edit self) {
+  @forget_gone()
+  for pid, space in @spaces {
+    maps = space.maps()
+    @session.sample(pid, range => space.look(maps, range))
+  }
+}
+
 // Returns the run's measurements, once its processes have ended.
 pub fn Recorder.into_measurements(take self) -> List<Measurement> {
   var session = take @session

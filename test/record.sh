@@ -29,6 +29,13 @@ expect_row parent $((2 * page)) ok
 expect_row child '>=0' 'incomplete, never ran'
 expect_row three $((3 * page)) ok
 
+record 1 --interval 5ms ./subject crash
+expect_row doomed ">=$((4 * page))" incomplete
+expect_row trimmed ">=$((7 * page))" incomplete
+expect_text table 'scenario s was killed by signal 9'
+expect_text table 'doomed in s: the process ended before the task was done'
+expect_text table 'trimmed in s: its pages were given back'
+
 # The program keeps its streams, and a failed scenario is saved as one.
 echo hello | record 1 sh -c './subject pages; cat; exit 3'
 expect_text out hello

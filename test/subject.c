@@ -1,6 +1,7 @@
 // Programs for the scripts to record. The first argument chooses one.
 #include "stackdepth.h"
 #include <assert.h>
+#include <signal.h>
 #include <sys/mman.h>
 #include <sys/wait.h>
 
@@ -73,12 +74,24 @@ static void processes(char *program) {
   touch(low, 2);
 }
 
+// Each pause leaves time for many samples.
+static void crash(void) {
+  char *trimmed = new_stack("trimmed", MAP_PRIVATE);
+  touch(trimmed, 7);
+  touch(new_stack("doomed", MAP_PRIVATE), 4);
+  sleep(1);
+  madvise(trimmed, 16 * page, MADV_DONTNEED);
+  stackdepth_done(trimmed);
+  raise(SIGKILL);
+}
+
 int main(int argc, char **argv) {
   assert(argc >= 2);
   page = sysconf(_SC_PAGESIZE);
   if (strcmp(argv[1], "pages") == 0) pages();
   if (strcmp(argv[1], "threads") == 0) threads();
   if (strcmp(argv[1], "processes") == 0) processes(argv[0]);
+  if (strcmp(argv[1], "crash") == 0) crash();
   if (strcmp(argv[1], "unmapped") == 0) stackdepth_task("wild", (void *)page, page);
   return 0;
 }
