@@ -16,8 +16,9 @@ type Action =
 type Span = Duration where it > 0s, "has to be more than 0"
 
 data RecordOptions {
-  scenario: Name,  // what to call this run in a report
-  out: cli.File,   // where to save it
+  scenario: Name,   // what to call this run in a report
+  out: cli.File,    // where to save it
+  duration: Span?,  // measure and stop the program after this long, as in 30s
   // the time between looks at running tasks, which is all that a crash leaves
   interval: Span = 50ms,
 }
@@ -51,6 +52,7 @@ fn perform(action: Action) -> Bool {
         scenario: options.scenario,
         program: program.text(),
         arguments: arguments.texts(),
+        duration: options.duration,
         interval: options.interval,
       }
 

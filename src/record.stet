@@ -1,7 +1,8 @@
 // The `record` command: runs a test build, measures the stacks that it announces, and saves them.
 import error
-import exec
+import exec { Exec }
 import io
+import sockets
 import system { unquoted_line }
 import tasks
 import unix { Machine, Terminal }
@@ -10,7 +11,16 @@ import ./recorder { Recorder }
 import ./runs { Name, Outcome, Run }
 import ./sizing { PageSize }
 
-pub data Plan { scenario: Name, program: Text, arguments: List<Text>, interval: Duration }
+pub data Plan {
+  scenario: Name,
+  program: Text,
+  arguments: List<Text>,
+  interval: Duration,
+  duration: Duration?,
+}
+
+// How long a program has to obey SIGTERM before it's killed.
+const shutdown_time = 2s
 
 fn host_page_size() -> PageSize {
   :ok(memory) = Machine.memory() else fail error.other("can't find out the page size")
@@ -65,14 +75,27 @@ fn serve<E>(
   }
 }
 
+// What a program does as it shuts down isn't part of the scenario, but its messages need answers.
+fn shut_down(child: exec.Child, edit inbox: Inbox) {
+  _ = Exec.signal(child, :term, true)  // If this fails, the kill below ends it.
+  if serve(child, edit inbox, Clock.monotonic() + shutdown_time, _ => {}) is none {
+    _ = exec.stop(child, :kill, 0s)
+  }
+}
+
 fn watch(plan: Plan, child: exec.Child, edit inbox: Inbox, edit recorder: Recorder) -> Outcome {
-  loop {
-    next_sample = Clock.monotonic() + plan.interval
+  end = Clock.monotonic() + (plan.duration else forever)
+  while Clock.monotonic() < end {
+    next_sample = min(Clock.monotonic() + plan.interval, end)
     ending =
       serve(child, edit inbox, next_sample, letter => recorder.handle(letter.pid, letter.line))
     if ending is some(outcome) { return outcome }
     recorder.sample()
   }
+
+  recorder.finish_all()
+  shut_down(child, edit inbox)
+  :stopped
 }
 
 fn measure(plan: Plan, socket: Path) -> Run {
@@ -99,7 +122,13 @@ fn check_writable(out: Path) {
 // Returns true if the scenario ran to its end.
 pub fn save(plan: Plan, out: Path) -> Bool {
   check_writable(out)
-  run = io.with_temp_folder(folder => measure(plan, "{folder}/socket"))
+
+  // A signal ends the program under test and removes the socket, and nothing is saved.
+  (run, signal) = sockets.until_signal([:int, :term, :hup], 5s, () => {
+    io.with_temp_folder(folder => measure(plan, "{folder}/socket"))
+  })
+
+  if signal is some(kind) { Signals.exit_with_signal(kind) }
   io.save(out, run.encode())
   failure = run.outcome.failure() else return true
   Log.line("stackdepth: {plan.program} {unquoted_line(failure)}")

@@ -51,6 +51,14 @@ pub fn Recorder.sample(edit self) {
   }
 }
 
+// Measures every task as it stands, for a program that doesn't end by itself.
+pub fn Recorder.finish_all(edit self) {
+  for pid, space in @spaces {
+    maps = space.maps()
+    @session.finish_process(pid, range => space.look(maps, range))
+  }
+}
+
 // Returns the run's measurements, once its processes have ended.
 pub fn Recorder.into_measurements(take self) -> List<Measurement> {
   var session = take @session

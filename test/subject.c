@@ -85,6 +85,19 @@ static void crash(void) {
   raise(SIGKILL);
 }
 
+static void exit_at_signal(int number) { exit(number); }
+
+// A control loop never ends by itself. This one leaves its process ID in the file pid.
+static void endless(void (*on_term)(int)) {
+  signal(SIGTERM, on_term);
+  touch(new_stack("loop", MAP_PRIVATE), 6);
+  FILE *file = fopen("pid", "w");
+  fprintf(file, "%d\n", getpid());
+  fclose(file);
+  sleep(60);
+  abort();
+}
+
 int main(int argc, char **argv) {
   assert(argc >= 2);
   page = sysconf(_SC_PAGESIZE);
@@ -92,6 +105,8 @@ int main(int argc, char **argv) {
   if (strcmp(argv[1], "threads") == 0) threads();
   if (strcmp(argv[1], "processes") == 0) processes(argv[0]);
   if (strcmp(argv[1], "crash") == 0) crash();
+  if (strcmp(argv[1], "endless") == 0) endless(exit_at_signal);
+  if (strcmp(argv[1], "stubborn") == 0) endless(SIG_IGN);
   if (strcmp(argv[1], "unmapped") == 0) stackdepth_task("wild", (void *)page, page);
   return 0;
 }
