@@ -10,6 +10,7 @@ expect_exit 0 ./subject threads
 record 0 ./subject pages
 expect_row three $((3 * page)) ok
 expect_row freed $((5 * page)) ok
+expect_row vast $((1001 * page)) ok
 expect_row all ">=$((16 * page))" 'incomplete, too small'
 expect_row idle 0 'never ran'
 expect_row lost '>=0' 'incomplete, never ran'
@@ -52,6 +53,11 @@ expect_refusal() {
 }
 
 expect_refusal "isn't all writable memory" -o refused.json ./subject unmapped
+newline='
+'
+expect_refusal 'expected task LOW HIGH NAME' -o refused.json ./subject raw "hello$newline"
+expect_refusal 'without a newline' -o refused.json ./subject raw exit
+expect_refusal 'two lines' -o refused.json ./subject raw "exit${newline}exit$newline"
 expect_refusal 'without announcing a stack' -o refused.json true
 expect_refusal "can't start" -o refused.json ./missing
 expect_refusal 'no such file or folder' -o nowhere/run.json touch started

@@ -34,6 +34,14 @@ static void pages(void) {
   touch(freed, 5);
   stackdepth_done(freed);
   munmap(freed, 16 * page);
+
+  // This has room for huge pages, and asks for them.
+  size_t size = 1 << 30;
+  char *vast = mmap(NULL, size, PROT_READ | PROT_WRITE, MAP_ANONYMOUS | MAP_PRIVATE | MAP_NORESERVE, -1, 0);
+  madvise(vast, size, MADV_HUGEPAGE);
+  stackdepth_task("vast", vast, size);
+  vast[size - 1001 * page] = 1;
+
   munmap(lost, 16 * page);
 }
 
@@ -98,6 +106,18 @@ static void endless(void (*on_term)(int)) {
   abort();
 }
 
+// Sends these bytes as a client without the header might.
+static void send_raw(const char *bytes) {
+  struct sockaddr_un address = {.sun_family = AF_UNIX};
+  strcpy(address.sun_path, getenv("STACKDEPTH_SOCKET"));
+  int fd = socket(AF_UNIX, SOCK_STREAM, 0);
+  assert(connect(fd, (struct sockaddr *)&address, sizeof address) == 0);
+  assert(stackdepth_write_(fd, bytes, strlen(bytes)));
+  shutdown(fd, SHUT_WR);
+  char reply;
+  recv(fd, &reply, 1, 0);
+}
+
 int main(int argc, char **argv) {
   assert(argc >= 2);
   page = sysconf(_SC_PAGESIZE);
@@ -107,6 +127,7 @@ int main(int argc, char **argv) {
   if (strcmp(argv[1], "crash") == 0) crash();
   if (strcmp(argv[1], "endless") == 0) endless(exit_at_signal);
   if (strcmp(argv[1], "stubborn") == 0) endless(SIG_IGN);
+  if (strcmp(argv[1], "raw") == 0) send_raw(argv[2]);
   if (strcmp(argv[1], "unmapped") == 0) stackdepth_task("wild", (void *)page, page);
   return 0;
 }
