@@ -12,3 +12,15 @@
 4. A task's depth is the deepest of all my scenarios, and the scenario that's named really drove it that deep.
 5. A measurement that may have missed something never passes for a complete one.
 6. A task that went deeper than in the baseline, by more than my tolerance, is reported as a regression.
+
+## Other rules
+- A suggested size is at least one page.
+- If scenarios tie, one that was seen to move the stack wins, and then the first name in order.
+- Tasks with the same name share a row, which shows the smallest of their stacks. The total counts as many copies as were alive at once, shown as `(x4)`.
+- A depth that's no greater than at the announcement counts, with a note that the task may need less.
+- A task or a scenario that only the baseline has makes the report exit with 1. A new task doesn't.
+- Runs with different page sizes can't be merged or compared.
+- A message that can't be understood, a range that isn't writable memory, a run with no stacks, or a signal to `record` ends the run, and an earlier result is left as it was.
+- Announcing a stack that overlaps one that isn't done ends the older one, as a lower bound. A `done` for no known stack is ignored.
+- The header aborts the test build if the recorder doesn't answer, and announces at most 1 GiB of the main thread's stack.
+- The test build keeps the recorder's standard streams, except that it can't read from a terminal. Any processes that it leaves behind are killed.
