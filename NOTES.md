@@ -1,10 +1,5 @@
 # Notes
 
-## Open questions about the spec
-- **Is a stack unmeasurable if only its last page is present at the start?** The spec names only a stack that's fully present. But a canary, or a neighbor in the same page, pins the deepest touched page just as well. We call that unmeasurable too, with a reason of its own.
-- **What is suggested for a task that only some scenarios could measure?** We give the size that the measured ones need, marked as a lower bound, and the report exits with 1.
-- **How does a test build announce a stack, and what are a margin and a regression?** The spec doesn't say. README.md has our choices.
-
 ## Rules that must always hold
 1. A suggested size is a whole number of pages, and never below the deepest observed use plus the margin.
 2. A page that my task touched is counted, even if it has been swapped out or given back since it was seen.
@@ -14,6 +9,9 @@
 6. A task that went deeper than in the baseline, by more than my tolerance, is reported as a regression.
 
 ## Other rules
+- A stack whose last page alone is present at the start is unmeasurable too, with a reason of its own.
+- A task that only some scenarios could measure gets the size that those need, marked as a lower bound, and the report exits with 1.
+- Stacks are announced, and margins and regressions are worked out, as README.md says.
 - A suggested size is at least one page.
 - If scenarios tie, one that was seen to move the stack wins, and then the first name in order.
 - Tasks with the same name share a row, which shows the smallest of their stacks. The total counts as many copies as were alive at once, shown as `(x4)`.
