@@ -93,6 +93,47 @@ test "a failed scenario is enough to exit with 1" with scenarios {
   })
 }
 
+test "a task that a crash cut short isn't said to have never run" with scenarios {
+  check = Run { ..run_of("check", [stack("control", 0, :unfinished)]), outcome: :killed(6) }
+  with_runs([check], () => {
+    expected = """
+      Host measurements in bytes. Page size: 4096. Margin: 25%.
+
+      TASK     STACK  DEEPEST  SCENARIO  MARGIN  SUGGESTED  STATUS
+      control  65536      >=0  check          0     >=4096  incomplete
+
+      Total suggested: >=4096
+      Note: scenario check was killed by signal 6
+      Note: control in check: the process ended before the task was done
+
+      """
+    expect run_command("report runs") == CommandResult { exit_code: 1, stdout: expected }
+  })
+}
+
+test "a task only never ran if every scenario could tell" with scenarios {
+  spare = stack("spare", 0, :unchanged)
+  saved = [
+    run_of("idle", [stack("flash", 0, :unchanged), spare]),
+    run_of("update", [stack("flash", none, :fully_present), spare]),
+  ]
+
+  with_runs(saved, () => {
+    expected = """
+      Host measurements in bytes. Page size: 4096. Margin: 25%.
+
+      TASK   STACK  DEEPEST  SCENARIO  MARGIN  SUGGESTED  STATUS
+      flash  65536      >=0  idle           0     >=4096  incomplete
+      spare  65536        0  idle           0       4096  never ran
+
+      Total suggested: >=8192
+      Note: flash in update: its stack was already fully present at the start
+
+      """
+    expect run_command("report runs") == CommandResult { exit_code: 1, stdout: expected }
+  })
+}
+
 type TaskName = can | log
 type Pages = Int where 0 <= it <= 12
 type Percentage = Int where 0 <= it <= 200

@@ -13,7 +13,7 @@ expect_row freed $((5 * page)) ok
 expect_row vast $((1001 * page)) ok
 expect_row all ">=$((16 * page))" 'incomplete, too small'
 expect_row idle 0 'never ran'
-expect_row lost '>=0' 'incomplete, never ran'
+expect_row lost '>=0' incomplete
 expect_row populated - unmeasurable
 expect_text table 'populated in s: its stack was already fully present at the start'
 expect_row shared - unmeasurable
@@ -27,7 +27,7 @@ done
 
 record 0 ./subject processes
 expect_row parent $((2 * page)) ok
-expect_row child '>=0' 'incomplete, never ran'
+expect_row child '>=0' incomplete
 expect_row three $((3 * page)) ok
 
 record 1 --interval 5ms ./subject crash
