@@ -48,6 +48,15 @@ spec fn provides_for(row: Row, stack: Measurement, margin: Margin, page_size: Pa
     and (stack.status.evidence is :complete or row.findings.size > 0)
 }
 
+// Whether every measurement of this task is complete, and has a depth of 0.
+spec fn was_always_idle(runs: [Run], task: Str) -> Bool {
+  every run in runs {
+    every stack in run.stacks {
+      if stack.task == task { stack.status.evidence is :complete and stack.depth == 0 }
+    }
+  }
+}
+
 // Whether the baseline measured this task, and always found it over `tolerance` short of `depth`.
 spec fn has_regressed(baseline: [Run], task: Str, depth: Int, tolerance: Int) -> Bool {
   (any run in baseline {
@@ -152,6 +161,13 @@ pub fn Budget.of(runs: [Run], baseline: [Run], policy: Policy) -> Budget {
       row.findings.has(:regression)
         == (row.usage.peak is some(peak)
           and has_regressed(baseline, row.task, peak.depth, policy.tolerance))
+    }
+  }
+
+  // A task that may have run is never said not to have, and one that surely didn't always is.
+  claim if succeeds {
+    every row in result.rows {
+      row.findings.has(:never_ran) == was_always_idle(runs, row.task)
     }
   }
 

@@ -34,6 +34,15 @@ pub spec fn was_seen(runs: [Run], task: Str, peak: Peak) -> Bool {
   }
 }
 
+// Whether some measurement of this task may have missed something.
+pub spec fn was_in_doubt(runs: [Run], task: Str) -> Bool {
+  any run in runs {
+    any stack in run.stacks {
+      stack.task == task and stack.status.evidence is not :complete
+    }
+  }
+}
+
 fn Usage.add(edit self, scenario: Name, stack: Measurement) {
   @size = min(@size, stack.size)
   @copies = max(@copies, stack.copies)
@@ -54,6 +63,11 @@ pub fn by_task(runs: [Run]) -> Map<Text, Usage> {
 
   claim every task, usage in result {
     if usage.peak is some(peak) { was_seen(runs, task, peak) }
+  }
+
+  // No doubt is made up, and only a doubt leaves a task without a depth.
+  claim every task, usage in result {
+    if usage.gaps.size > 0 { was_in_doubt(runs, task) } else { usage.peak is not none }
   }
 
   var usages = Map<Text, Usage>()
