@@ -7,6 +7,7 @@
 4. A task's depth is the deepest of all my scenarios, and the scenario that's named really drove it that deep.
 5. A measurement that may have missed something never passes for a complete one.
 6. A task that went deeper than in the baseline, by more than my tolerance, is reported as a regression.
+7. A task that may have run is never called `never ran`.
 
 ## Other rules
 - A stack whose last page alone is present at the start is unmeasurable too, with a reason of its own.

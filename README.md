@@ -44,7 +44,7 @@ Your compiler may give other numbers:
 | regression | It went deeper than in any run of the baseline, by more than the tolerance. |
 | unmeasurable | Its stack was already fully present at the start, as after `mlockall` or a fill pattern. Or its last page was, as when it has a canary or isn't aligned to a page. Or it's in shared memory. |
 | incomplete | Some scenario may have gone deeper than was seen, so its numbers are marked `>=`. A note says why: a crash, pages that were given back, a stack used to its last page, or one that was unmeasurable there. |
-| never ran | No page of its stack was touched. |
+| never ran | Every measurement of it is complete, and none found a page of its stack touched. |
 | too small | Its present stack has no room for the margin. |
 
 ## What the numbers mean
@@ -67,6 +67,7 @@ For any runs that `report` has read:
 - A task's deepest use is the greatest in all the runs, and the scenario that's named has a measurement of that depth. A task with no measured depth gets no size.
 - A task with a depth is called a regression exactly when that's over the tolerance beyond all of its depths in the baseline, and there's at least one.
 - A task with any measurement that's a lower bound or unmeasurable isn't `ok`.
+- A task is called `never ran` exactly when all of its measurements are complete and have a depth of 0.
 
 And of a single stack in `record`:
 - A present or swapped page counts as touched, apart from the kernel's guard markers. In each batch of page table entries, the deepest touched page is the one that's found.

@@ -95,7 +95,7 @@ fn findings_for(usage: Usage, baseline: Usage?, policy: Policy) -> List<Finding>
   }
 
   if not usage.gaps.is_empty() { findings.push(:incomplete) }
-  if peak.depth == 0 { findings.push(:never_ran) }
+  if usage.gaps.is_empty() and peak.depth == 0 { findings.push(:never_ran) }
   if usage.size < peak.depth + policy.margin.bytes_for(peak.depth) { findings.push(:too_small) }
   findings
 }
