@@ -9,6 +9,12 @@ test "a saved run is read" {
   }
 }
 
+test "a saved run that reached a last page keeps its depth, whether or not the page was shared" {
+  saved = sample.replace("65536", "20000").replace("8192", "20000").replace("measured", "exhausted")
+  expect Run.decode(saved).stacks
+    == [Measurement { task: "can", size: 20000, copies: 2, status: :exhausted, depth: 20000 }]
+}
+
 test "a run reads back as it was saved" (run: Run) { expect Run.decode(run.encode()) == run }
 
 test "a run that makes no sense is refused" {

@@ -106,6 +106,24 @@ static void endless(void (*on_term)(int)) {
   abort();
 }
 
+// Follows its arguments: "map" takes 32 fresh pages, "task LOW HIGH NAME" announces a range of them,
+// and "touch AT" writes a byte.
+static void steps(char **word) {
+  char *base = NULL;
+  for (; *word != NULL; word++) {
+    if (strcmp(*word, "map") == 0) {
+      base = mmap(NULL, 32 * page, PROT_READ | PROT_WRITE, MAP_ANONYMOUS | MAP_PRIVATE, -1, 0);
+      assert(base != MAP_FAILED);
+    } else if (strcmp(*word, "touch") == 0) {
+      ((volatile char *)base)[atoi(*++word)] = 1;
+    } else {
+      assert(strcmp(*word, "task") == 0);
+      stackdepth_task(word[3], base + atoi(word[1]), atoi(word[2]) - atoi(word[1]));
+      word += 3;
+    }
+  }
+}
+
 // Sends these bytes as a client without the header might.
 static void send_raw(const char *bytes) {
   struct sockaddr_un address = {.sun_family = AF_UNIX};
@@ -127,6 +145,7 @@ int main(int argc, char **argv) {
   if (strcmp(argv[1], "crash") == 0) crash();
   if (strcmp(argv[1], "endless") == 0) endless(exit_at_signal);
   if (strcmp(argv[1], "stubborn") == 0) endless(SIG_IGN);
+  if (strcmp(argv[1], "steps") == 0) steps(argv + 2);
   if (strcmp(argv[1], "raw") == 0) send_raw(argv[2]);
   if (strcmp(argv[1], "unmapped") == 0) stackdepth_task("wild", (void *)page, page);
   return 0;
