@@ -1,3 +1,5 @@
+import arrays
+
 fn at(depth: Bytes) -> Look { :seen(Survey { depth, is_fully_present: false }) }
 
 const full: Look = :seen(Survey { depth: 65536, is_fully_present: true })
@@ -28,4 +30,69 @@ test "a stack that's lost early keeps its depth, as a lower bound" {
   expect reading([:gone]) == (:unfinished, 0)
   expect reading([at(0), at(20480), each(at(4096), :missing, :shared)]) == (:released, 20480)
   expect reading([at(0), at(20480), at(4096), at(24576)]) == (:released, 24576)
+}
+
+// A small world: three pages of three bytes, so that a stack may begin and end anywhere in a page.
+const tiny_page = 3
+
+type Offset = Int where 0 <= it < 9
+
+// Which of its pages are touched.
+type Memory = [Bool; 3]
+
+// `memory` is none once the process has gone.
+fn look_at(range: Range, memory: Memory?) -> Look {
+  entries: [u64; 3] =
+    arrays.map(memory else return :gone, is_used => if is_used { 1 << 63 } else { 0 })
+  found = pages.survey(range, tiny_page, (first, count) => copy entries[first..first + count])
+  :seen(found else panic("every read is answered"))
+}
+
+// What a measurement should say, worked out a byte at a time from the rules: its depth, and its
+// note if that's about its last page.
+fn expected_reading(range: Range, history: [Memory?]) -> (Bytes?, Text?) {
+  last_page = range.low / tiny_page
+  if history[0] is some(start) and start[last_page] { return (none, none) }
+
+  var is_shared = false
+  for address in last_page * tiny_page..(last_page + 1) * tiny_page {
+    if not range.low <= address < range.high { is_shared = true }
+  }
+
+  var depth: Bytes = 0, note: Text? = none
+  for seen in history {
+    memory = seen else continue
+    for address in range.low..range.high {
+      if not memory[address / tiny_page] { continue }
+      if address / tiny_page == last_page and is_shared {
+        note = "its last page was touched, by the task or by memory that shares the page"
+        continue
+      }
+
+      if address == range.low { note = "it reached its last page, and may have overflowed" }
+      depth = max(depth, range.high - address)
+    }
+  }
+
+  (depth, note)
+}
+
+test "any stack is charged for each touched page, apart from a shared last one" (
+  a: Offset,
+  b: Offset,
+  start: Memory?,
+  later: List<Memory?>,
+) {
+  range = Range { low: min(a, b), high: max(a, b) + 1 }
+  var gauge = Gauge.start("can", range, 1, look_at(range, start)) else panic("the stack is mapped")
+  for memory in later { gauge.observe(look_at(range, memory)) }
+
+  Measurement { depth, status, .. } = gauge.measurement()
+  (expected_depth, note) = expected_reading(range, [start] + later)
+  expect depth == expected_depth
+  if note is some(text) {
+    expect (status.evidence, status.explanation) == (:lower_bound, text)
+  } else if depth is not none {
+    expect not status.explanation.contains("last page")
+  }
 }
