@@ -1,13 +1,14 @@
 # Notes
 
 ## Rules that must always hold
-1. A suggested size is a whole number of pages, and never below the deepest observed use plus the margin.
-2. A page that my task touched is counted, even if it has been swapped out or given back since it was seen.
+1. A suggested size is a whole number of pages, and never below the deepest use in its row plus the margin.
+2. A page that my task touched is counted, even if it has been swapped out or given back since it was seen. The one exception is a shared last page (rule 8).
 3. A stack that was already fully present at the start is reported as unmeasurable, and never given a depth.
 4. A task's depth is the deepest of all my scenarios, and the scenario that's named really drove it that deep.
 5. A measurement that may have missed something never passes for a complete one.
 6. A task that went deeper than in the baseline, by more than my tolerance, is reported as a regression.
 7. A task that may have run is never called `never ran`.
+8. A touch of a shared last page, which has a byte outside the announced range, never adds to a task's depth, and never lets that task pass as `ok`.
 
 ## Other rules
 - A stack whose last page alone is present at the start is unmeasurable too, with a reason of its own.
@@ -15,6 +16,7 @@
 - Stacks are announced, and margins and regressions are worked out, as README.md says.
 - A suggested size is at least one page.
 - If scenarios tie, one that was seen to move the stack wins, and then the first name in order.
+- A measurement has one note. If its last page was touched, that's the one, even after a crash or pages that were given back.
 - Tasks with the same name share a row, which shows the smallest of their stacks. The total counts as many copies as were alive at once, shown as `(x4)`.
 - A depth that's no greater than at the announcement counts, with a note that the task may need less.
 - A task or a scenario that only the baseline has makes the report exit with 1. A new task doesn't.

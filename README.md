@@ -43,12 +43,16 @@ Your compiler may give other numbers:
 |-|-|
 | regression | It went deeper than in any run of the baseline, by more than the tolerance. |
 | unmeasurable | Its stack was already fully present at the start, as after `mlockall` or a fill pattern. Or its last page was, as when it has a canary or isn't aligned to a page. Or it's in shared memory. |
-| incomplete | Some scenario may have gone deeper than was seen, so its numbers are marked `>=`. A note says why: a crash, pages that were given back, a stack used to its last page, or one that was unmeasurable there. |
+| incomplete | Some scenario may have gone deeper than was seen, so its numbers are marked `>=`. A note says why: a crash, pages that were given back, a stack used to its last page, a shared last page that was touched, or one that was unmeasurable there. |
 | never ran | Every measurement of it is complete, and none found a page of its stack touched. |
 | too small | Its present stack has no room for the margin. |
 
 ## What the numbers mean
 These are host measurements, to the nearest page above. They have the host's call frames, its C library, its signal frames, the announcement itself and a thread's local storage, so the hardware's will differ. A path that no scenario takes isn't seen, and nor is the end of a buffer that's never touched. Stacks are taken to grow down.
+
+**Align your stacks to pages, at both ends, if you can.** A stack's last page is *shared* if any byte of it lies outside the announced range, as when stacks lie side by side in an array. Nobody can tell who touched such a page. If it's touched after the announcement, it adds nothing to the depth, which is that of the deepest touched page above it, or 0 if there's none. The row is then `incomplete`, and its margin, suggested size, `too small` and `regression` all go by that lower bound. So a real overflow into that page looks just like a neighbor's touch. Aligning stacks to pages avoids this limit. A touch of any other page counts, even if a neighbor made it in the stack's top page.
+
+A saved run keeps the depths that it was recorded with. If one from an earlier version counted a shared last page, record it again, or as a baseline it can hide a regression.
 
 ## Without the header
 Connect to the Unix socket that `STACKDEPTH_SOCKET` names, send one line, and wait for `ok`. Use a new connection for each line. Addresses are in hexadecimal.
@@ -70,12 +74,13 @@ For any runs that `report` has read:
 - A task is called `never ran` exactly when all of its measurements are complete and have a depth of 0.
 
 And of a single stack in `record`:
-- A present or swapped page counts as touched, apart from the kernel's guard markers. In each batch of page table entries, the deepest touched page is the one that's found.
+- A present or swapped page counts as touched, apart from the kernel's guard markers. In each batch of page table entries, the deepest touched page is the one that's found, leaving out a shared last page, whose touch is noted apart.
 - A stack that's found fully present at its first look is unmeasurable, and has no depth, whatever is seen later.
 - Its depth is the greatest of its looks. If a look finds less than before, or finds it gone, or it reaches its last page, the measurement isn't complete.
+- If any later look finds a measurable stack's shared last page touched, the measurement is a lower bound that gives that reason.
 
 ## What's only tested
-Reading /proc and joining the batches, taking each look at the right time, the socket, the header, the saved files, the printed table, the total and the exit codes. The scripts in test/ record real programs, with up to 500 threads at once. Swapped pages are tested on made-up entries, and not on a machine that swaps.
+Reading /proc and joining the batches, taking each look at the right time, the socket, the header, the saved files, the printed table, the total and the exit codes. The scripts in test/ record real programs, with up to 500 threads at once. Shared last pages are also tested against a model, on drawn ranges and looks. Swapped pages are tested on made-up entries, and not on a machine that swaps.
 
 src/page_table.c opens and reads the pagemap, which Stet's own file calls don't allow. It's trusted code that runs in the tool's process, and the proofs assume that it behaves.
 

@@ -1,3 +1,4 @@
+import ./runs { Status }
 import ./samples { run_of, stack }
 
 const usual = Policy { margin: :percent(25) }
@@ -26,7 +27,8 @@ test "an unmeasurable task gets no size" {
 }
 
 test "a lower bound makes a task incomplete, even if it isn't the deepest" {
-  row = only_row([stack("can", 8192), stack("can", 4096, each(:unfinished, :released, :exhausted))])
+  status: Status = each(:unfinished, :released, :exhausted, :last_shared)
+  row = only_row([stack("can", 8192), stack("can", 4096, status)])
   expect row.suggested == 12288
   expect row.findings == [:incomplete]
 }

@@ -13,6 +13,7 @@ pub type Gauge {
   pub readonly range: Range,
   pub readonly depth: Bytes,
   pub readonly status: Status,
+  pub readonly was_shared_page_touched: Bool = false,
   start_depth: Bytes,
   copies: Copies,
 }
@@ -24,15 +25,20 @@ pub fn Gauge.start(task: Name, range: Range, copies: Copies, look: Look) -> Gaug
   claim (result is none) == (look is :missing)
   claim if result is some(gauge) and look is :seen(survey) {
     gauge.depth == survey.depth
+      and not gauge.was_shared_page_touched
       and (if survey.is_fully_present { gauge.status is :fully_present })
-      and (if not survey.is_fully_present and survey.depth < range.size() {
-        gauge.status is :measured
+      and (if not survey.is_fully_present {
+        if survey.depth == range.size() or survey.is_shared_page_touched {
+          gauge.status is :last_present
+        } else {
+          gauge.status is :measured
+        }
       })
   }
 
   status: Status = match look {
     :seen(survey) if survey.is_fully_present => :fully_present
-    :seen(survey) if survey.depth == range.size() => :last_present
+    :seen(survey) if survey.depth == range.size() or survey.is_shared_page_touched => :last_present
     :seen(_) => :measured
     :shared => :shared_memory
     :gone => :unfinished
@@ -53,6 +59,9 @@ pub fn Gauge.doubt(edit self, reason: Status) {
 pub fn Gauge.observe(edit self, look: Look) {
   claim @depth == if look is :seen(survey) { max(old @depth, survey.depth) } else { old @depth }
 
+  claim @was_shared_page_touched
+    == (old @was_shared_page_touched or (look is :seen(survey) and survey.is_shared_page_touched))
+
   // No later look clears a doubt, or makes a stack measurable.
   claim if old @status is not :measured { @status == old @status }
 
@@ -65,6 +74,7 @@ pub fn Gauge.observe(edit self, look: Look) {
     }
   }
 
+  if look is :seen(survey) and survey.is_shared_page_touched { @was_shared_page_touched = true }
   match look {
     :seen(survey) if survey.depth >= @depth => @depth = survey.depth
     :seen(_) | :shared | :missing => @doubt(:released)
@@ -76,7 +86,11 @@ pub fn Gauge.measurement(self) -> Measurement {
   claim result.depth == if is_unmeasurable(@status) { none } else { some(@depth) }
   claim is_unmeasurable(result.status) == is_unmeasurable(@status)
   claim if result.status.evidence is :complete {
-    @status.evidence is :complete and @depth != @range.size()
+    @status.evidence is :complete and @depth != @range.size() and not @was_shared_page_touched
+  }
+
+  claim if @was_shared_page_touched and not is_unmeasurable(@status) {
+    result.status is :last_shared
   }
 
   size = @range.size()
@@ -84,7 +98,9 @@ pub fn Gauge.measurement(self) -> Measurement {
     return Measurement { task: @task, size, copies: @copies, status: @status, depth: none }
   }
 
-  status: Status = if @depth == size {
+  status: Status = if @was_shared_page_touched {
+    :last_shared
+  } else if @depth == size {
     :exhausted
   } else if @status is :measured and @depth == @start_depth {
     :unchanged

@@ -32,6 +32,16 @@ test "a stack that's lost early keeps its depth, as a lower bound" {
   expect reading([at(0), at(20480), at(4096), at(24576)]) == (:released, 24576)
 }
 
+test "a touch of a shared last page is remembered, and outranks any other doubt" {
+  touched: Look =
+    :seen(Survey { depth: 8192, is_fully_present: false, is_shared_page_touched: true })
+  other = each(at(4096), :gone, :missing)
+  expect reading([at(8192), touched]) == (:last_shared, 8192)
+  expect reading([at(0), touched, other]) == (:last_shared, 8192)
+  expect reading([at(0), at(20480), other, touched]) == (:last_shared, 20480)
+  expect reading([touched, other]) == (:last_present, none)
+}
+
 // A small world: three pages of three bytes, so that a stack may begin and end anywhere in a page.
 const tiny_page = 3
 

@@ -25,8 +25,19 @@ pub fn is_touched(entry: u64) -> Bool {
 }
 
 // What the page table says of one stack. `depth` reaches from its top to the far end of its deepest
-// touched page, since any byte of that page may have been used.
-pub data Survey { depth: Bytes = 0, is_fully_present: Bool = true }
+// touched page, since any byte of that page may have been used. But a last page that holds other
+// memory too is left out, since nobody can tell who touched it.
+pub data Survey {
+  depth: Bytes = 0,
+  is_fully_present: Bool = true,
+  is_shared_page_touched: Bool = false,
+}
+
+// Whether this page holds the stack's lowest byte, and some byte that's outside the stack.
+spec fn is_shared_last(page: Int, page_size: Int, range: Range) -> Bool {
+  (start, end) = (page * page_size, (page + 1) * page_size)
+  start <= range.low < end and (start < range.low or range.high < end)
+}
 
 spec fn depth_to(page: Int, page_size: Int, range: Range) -> Int {
   range.high - max(page * page_size, range.low)
@@ -34,22 +45,43 @@ spec fn depth_to(page: Int, page_size: Int, range: Range) -> Int {
 
 // Takes in the entries of the stack's pages from number `first` on.
 fn Survey.add(edit self, range: Range, page_size: PageSize, first: Address, entries: [u64]) {
-  require (first + entries.size - 1) * page_size < range.high
+  require range.low < (first + 1) * page_size
+    and (first + entries.size - 1) * page_size < range.high
   claim @depth >= old @depth
   claim every at, entry in entries {
-    if is_touched(entry) { @depth >= depth_to(first + at, page_size, range) }
+    if is_touched(entry) and not is_shared_last(first + at, page_size, range) {
+      @depth >= depth_to(first + at, page_size, range)
+    }
   }
 
   claim @depth == old @depth or any at, entry in entries {
-    is_touched(entry) and @depth == depth_to(first + at, page_size, range)
+    is_touched(entry)
+      and not is_shared_last(first + at, page_size, range)
+      and @depth == depth_to(first + at, page_size, range)
+  }
+
+  claim @is_shared_page_touched
+    == (old @is_shared_page_touched or any at, entry in entries {
+      is_touched(entry) and is_shared_last(first + at, page_size, range)
+    })
+
+  // A stack is only ever found used up if all of its last page is its own.
+  claim if old @depth < range.size() and @depth >= range.size() {
+    range.low % page_size == 0 and range.size() >= page_size
   }
 
   claim @is_fully_present
     == (old @is_fully_present and every entry in entries { is_touched(entry) })
 
   @is_fully_present = @is_fully_present and entries.all(entry => is_touched(entry))
-  deepest = entries.find_where(entry => is_touched(entry)) else return
-  @depth = max(@depth, range.high - max((first + deepest) * page_size, range.low))
+  var deepest = entries.find_where(entry => is_touched(entry)) else return
+  start = (first + deepest) * page_size
+  if start < range.low or (start == range.low and range.size() < page_size) {
+    @is_shared_page_touched = true
+    deepest = 1 + (entries[1..].find_where(entry => is_touched(entry)) else return)
+  }
+
+  @depth = max(@depth, range.high - (first + deepest) * page_size)
 }
 
 // A stack may be gigabytes of untouched address space, so its entries are read in pieces.

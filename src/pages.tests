@@ -33,6 +33,18 @@ test "a stack that takes several reads" {
   expect survey_of(memory, 0, 20_000 * 4096)?.depth == (20_000 - deepest) * 4096
 }
 
+test "only the first of several reads has a shared last page" {
+  var memory = List.filled(20_000, Page.absent)
+  deepest = each(1, 8191, 8192, 16_384, 19_999)
+  memory[0] = each(:present, :swapped)
+  memory[deepest] = :present
+  expect survey_of(memory, 200, 20_000 * 4096) == Survey {
+    depth: (20_000 - deepest) * 4096,
+    is_fully_present: false,
+    is_shared_page_touched: true,
+  }
+}
+
 test "a process that has gone has no survey" {
   expect survey(Range { low: 0, high: 4096 }, 4096, (_, _) => none) is none
 }
@@ -41,12 +53,15 @@ type Offset = Int where 0 <= it < 32
 
 test "a survey agrees with a look at every byte" (memory: [Page; 8], a: Offset, b: Offset) {
   (low, high) = (min(a, b), max(a, b) + 1)
+  is_last_shared = [0, 1, 2, 3].any(offset => not (low <= low / 4 * 4 + offset < high))
   var expected = Survey {}
   for address in reverse low..high {
-    if memory[address / 4].is_used {
-      expected.depth = high - address
-    } else {
+    if not memory[address / 4].is_used {
       expected.is_fully_present = false
+    } else if address / 4 == low / 4 and is_last_shared {
+      expected.is_shared_page_touched = true
+    } else {
+      expected.depth = high - address
     }
   }
 

@@ -16,6 +16,7 @@ pub table Status | evidence: Evidence | explanation: Str {
   unfinished     | :lower_bound       | "the process ended before the task was done"
   released       | :lower_bound       | "its pages were given back before the task was done"
   exhausted      | :lower_bound       | "it reached its last page, and may have overflowed"
+  last_shared    | :lower_bound       | "its last page was touched, by the task or by memory that shares the page"
   fully_present  | :unmeasurable      | "its stack was already fully present at the start"
   last_present   | :unmeasurable      | "its last page was already present at the start"
   shared_memory  | :unmeasurable      | "its stack is in shared memory, which hides swapped pages"
