@@ -187,6 +187,10 @@ pub fn Budget.of(runs: [Run], baseline: [Run], policy: Policy) -> Budget {
     peak_decides(baseline, row.task, row.baseline, row.usage.peak?.depth else 0, policy.tolerance)
   }
 
+  prove every row in rows {
+    row.findings.has(:never_ran) == was_always_idle(runs, row.task)
+  }
+
   rows.sort_by(row => row.task[..])
   Budget {
     page_size,
