@@ -1,5 +1,3 @@
-import arrays
-
 fn at(depth: Bytes) -> Look { :seen(Survey { depth, is_fully_present: false }) }
 
 const full: Look = :seen(Survey { depth: 65536, is_fully_present: true })
@@ -52,8 +50,8 @@ type Memory = [Bool; 3]
 
 // `memory` is none once the process has gone.
 fn look_at(range: Range, memory: Memory?) -> Look {
-  entries: [u64; 3] =
-    arrays.map(memory else return :gone, is_used => if is_used { 1 << 63 } else { 0 })
+  used = memory else return :gone
+  entries: List<u64> = used.map(is_used => if is_used { 1 << 63 } else { 0 })
   found = pages.survey(range, tiny_page, (first, count) => copy entries[first..first + count])
   :seen(found else panic("every read is answered"))
 }
