@@ -20,6 +20,7 @@
 - Tasks with the same name share a row, which shows the smallest of their stacks. The total counts as many copies as were alive at once, shown as `(x4)`.
 - A depth that's no greater than at the announcement counts, with a note that the task may need less.
 - A task or a scenario that only the baseline has makes the report exit with 1. A new task doesn't.
+- `report` refuses a saved run with a number that no recording could give: a page size that isn't a power of two from 4096 up, a stack of 0 bytes, a depth beyond its stack, a depth that contradicts its status, or an exit code or signal that Linux doesn't have. A count of copies is taken as it's written.
 - Runs with different page sizes can't be merged or compared.
 - A message that can't be understood, a range that isn't writable memory, a run with no stacks, or a signal to `record` ends the run, and an earlier result is left as it was.
 - Announcing a stack that overlaps one that isn't done ends the older one, as a lower bound. A `done` for no known stack is ignored.

@@ -164,7 +164,12 @@ test "the printed table agrees with a simple model" (trials: Trials, percent: Pe
     with scenarios {
   saved = List.filled_by(trials.size, number => {
     Trial { task, pages } = trials[number]
-    status: Status = if pages is none { :fully_present } else { :measured }
+    status: Status = match pages {
+      none => :fully_present
+      some(0) => :unchanged
+      else => :measured
+    }
+
     run_of("s{number}", [stack(task.name, pages.map(count => count * 4096), status)])
   })
 
@@ -193,5 +198,15 @@ test "input that can't be used prints no budget, and exits with 2" with scenario
       == refusal("runs with pages of 4096 and 16384 bytes can't be combined")
     expect run_command("report runs/idle.json --margin lots").exit_code == 2
     expect run_command("report").exit_code == 2
+  })
+}
+
+test "a run that no recording could give is refused, even as a baseline" with scenarios {
+  too_deep = run_of("deep", [Measurement { ..stack("can", 8192), size: 4096 }])
+  with_runs([idle(), too_deep, Run { ..storm(), page_size: 3 }], () => {
+    expect run_command(each("report runs", "report runs/idle.json -b runs/deep.json"))
+      == refusal(`"runs/deep.json" isn't a saved run: task can is deeper than its stack`)
+    expect run_command("report runs/storm.json")
+      == refusal(`"runs/storm.json" isn't a saved run: no machine has pages of 3 bytes`)
   })
 }

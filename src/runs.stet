@@ -48,4 +48,68 @@ pub Run is Json { is_saved = true }
 
 pub fn Run.encode(self) -> Text { json.pretty(json.encode(self)) + "\n" }
 
-pub fn Run.decode(contents: [u8]) -> Run { json.decode_saved<Run>(contents) }
+// Whether a recording could give this measurement.
+pub spec fn is_possible(stack: Measurement) -> Bool {
+  stack.size > 0
+    and if stack.depth is some(depth) {
+      match stack.status {
+        :exhausted => depth == stack.size
+        :measured => 0 < depth < stack.size
+        else => depth < stack.size
+      }
+    }
+}
+
+// What shows that a run was damaged or edited after it was recorded.
+pub type Flaw = page_size(PageSize) | outcome | empty(Name) | too_deep(Name) | status(Name)
+
+pub Flaw is Shown {
+  fn text(self) -> LogLine {
+    match self {
+      :page_size(bytes) => "no machine has pages of {bytes} bytes"
+      :outcome => "no program ends with its exit code or signal"
+      :empty(task) => "task {task} has a stack of 0 bytes"
+      :too_deep(task) => "task {task} is deeper than its stack"
+      :status(task) => "task {task} has a depth that contradicts its status"
+    }
+  }
+}
+
+fn Measurement.check(self) {
+  claim succeeds == is_possible(self)
+
+  if @size == 0 { fail Flaw.empty(@task) }
+  depth = @depth else return
+  if depth > @size { fail Flaw.too_deep(@task) }
+  if (depth == @size) != (@status is :exhausted) or (depth == 0 and @status is :measured) {
+    fail Flaw.status(@task)
+  }
+}
+
+// Linux's pages are a power of two, and none is under 4 KiB.
+spec fn is_real_page_size(bytes: Int) -> Bool {
+  any shift in 12..=30 { bytes == 1 << shift }
+}
+
+fn Run.check(self) {
+  claim succeeds
+    == (is_real_page_size(@page_size)
+      and (if @outcome is :exited(code) { 0 <= code <= 255 })
+      and (if @outcome is :killed(signal) { 1 <= signal <= 127 })
+      and every stack in @stacks { is_possible(stack) })
+
+  if @page_size < 4096 or (@page_size & (@page_size - 1)) != 0 { fail Flaw.page_size(@page_size) }
+  if @outcome is not :exited(0..=255) | :killed(1..=127) | :stopped { fail Flaw.outcome }
+  for stack in @stacks { stack.check() }
+}
+
+// Refuses numbers that no recording could give, since a budget that rests on them would be wrong.
+pub fn Run.decode(contents: [u8]) -> Run {
+  claim if succeeds {
+    is_real_page_size(result.page_size) and every stack in result.stacks { is_possible(stack) }
+  }
+
+  run = json.decode_saved<Run>(contents)
+  run.check()
+  run
+}
