@@ -43,27 +43,39 @@ spec fn depth_to(page: Int, page_size: Int, range: Range) -> Int {
   range.high - max(page * page_size, range.low)
 }
 
+// Whether `depth` takes in each touched page of a batch, apart from a shared last one.
+spec fn reaches_all(depth: Int, range: Range, page_size: Int, first: Int, entries: [u64]) -> Bool {
+  every at, entry in entries {
+    if is_touched(entry) and not is_shared_last(first + at, page_size, range) {
+      depth >= depth_to(first + at, page_size, range)
+    }
+  }
+}
+
+// Whether `depth` is that of a touched page of a batch, which isn't a shared last one.
+spec fn reaches_one(depth: Int, range: Range, page_size: Int, first: Int, entries: [u64]) -> Bool {
+  any at, entry in entries {
+    is_touched(entry)
+      and not is_shared_last(first + at, page_size, range)
+      and depth == depth_to(first + at, page_size, range)
+  }
+}
+
+spec fn touches_shared_page(range: Range, page_size: Int, first: Int, entries: [u64]) -> Bool {
+  any at, entry in entries {
+    is_touched(entry) and is_shared_last(first + at, page_size, range)
+  }
+}
+
 // Takes in the entries of the stack's pages from number `first` on.
 fn Survey.add(edit self, range: Range, page_size: PageSize, first: Address, entries: [u64]) {
   require range.low < (first + 1) * page_size
     and (first + entries.size - 1) * page_size < range.high
-  claim @depth >= old @depth
-  claim every at, entry in entries {
-    if is_touched(entry) and not is_shared_last(first + at, page_size, range) {
-      @depth >= depth_to(first + at, page_size, range)
-    }
-  }
-
-  claim @depth == old @depth or any at, entry in entries {
-    is_touched(entry)
-      and not is_shared_last(first + at, page_size, range)
-      and @depth == depth_to(first + at, page_size, range)
-  }
-
+  claim @depth >= old @depth and reaches_all(@depth, range, page_size, first, entries)
+  claim @depth == old @depth or reaches_one(@depth, range, page_size, first, entries)
   claim @is_shared_page_touched
-    == (old @is_shared_page_touched or any at, entry in entries {
-      is_touched(entry) and is_shared_last(first + at, page_size, range)
-    })
+    == (old @is_shared_page_touched or touches_shared_page(range, page_size, first, entries))
+  claim @depth <= max(old @depth, range.size())
 
   // A stack is only ever found used up if all of its last page is its own.
   claim if old @depth < range.size() and @depth >= range.size() {
@@ -87,16 +99,78 @@ fn Survey.add(edit self, range: Range, page_size: PageSize, first: Address, entr
 // A stack may be gigabytes of untouched address space, so its entries are read in pieces.
 const pages_per_read = 8192
 
+// Every read goes through here, so that claims can name the reads.
+fn read_batch<E>(
+  first: Int,
+  count: Int,
+  read_entries: fn(Int, Int) -> List<u64>? fails E,
+) -> List<u64>? {
+  claim if succeeds and result is some(entries) { entries.size == count }
+
+  entries = try read_entries(first, count)
+  if entries.size != count { panic("a read gives all of its entries, or none") }
+  entries
+}
+
+// Whether this page's entry has been read.
+spec fn was_read(page: Int) -> Bool {
+  any read_batch(first, _, _) returned batch {
+    batch is some(entries) and first <= page < first + entries.size
+  }
+}
+
+// Whether `found` says just what the reads so far have shown, whichever batch had which page.
+spec fn matches_reads(found: Survey, range: Range, page_size: PageSize) -> Bool {
+  (every read_batch(first, _, _) returned batch {
+    batch is some(entries) and reaches_all(found.depth, range, page_size, first, entries)
+  })
+    and (found.depth == 0 or any read_batch(first, _, _) returned batch {
+      batch is some(entries) and reaches_one(found.depth, range, page_size, first, entries)
+    })
+    and found.is_shared_page_touched == (any read_batch(first, _, _) returned batch {
+      batch is some(entries) and touches_shared_page(range, page_size, first, entries)
+    })
+    and found.is_fully_present == every read_batch(_, _, _) returned batch {
+      batch is some(entries) and every entry in entries { is_touched(entry) }
+    }
+}
+
 // `read_entries(first, count)` returns that many entries, or none if the process has gone.
 pub fn survey<E>(
   range: Range,
   page_size: PageSize,
   read_entries: fn(Int, Int) -> List<u64>? fails E,
 ) -> Survey? {
+  // All of the stack's pages are read, and no others are.
+  claim if succeeds and result is not none {
+    every page in range.low / page_size..range.high.ceil_div(page_size) { was_read(page) }
+  }
+
+  claim before read_batch(first, count, _) {
+    count > 0
+      and range.low < (first + 1) * page_size
+      and (first + count - 1) * page_size < range.high
+  }
+
+  claim if succeeds and result is some(found) { matches_reads(found, range, page_size) }
+  claim if succeeds { (result is none) == (read_batch returned none) }
+
+  // No depth is beyond the stack, and a stack whose last page is shared is never found used up.
+  claim if succeeds and result is some(found) {
+    found.depth < range.size()
+      or (found.depth == range.size() and range.low % page_size == 0 and range.size() >= page_size)
+  }
+
   var found = Survey {}
   end = range.high.ceil_div(page_size)
   for first in range.low / page_size..end by pages_per_read {
-    entries = try read_entries(first, min(pages_per_read, end - first))
+    invariant every page in range.low / page_size..min(first, end) { was_read(page) }
+    invariant matches_reads(found, range, page_size)
+    invariant found.depth <= range.size()
+    invariant found.depth < range.size()
+      or (range.low % page_size == 0 and range.size() >= page_size)
+
+    entries = try read_batch(first, min(pages_per_read, end - first), read_entries)
     found.add(range, page_size, first, entries)
   }
 
