@@ -48,7 +48,10 @@ pub fn Maps.backing(self, stack: Range) -> Backing {
   var covered_from = stack.high, is_shared = false, can_grow = false
   end = @writable.partition_point(mapping => mapping.range.low < stack.high)
   for mapping in reverse @writable[..end] {
-    if covered_from <= stack.low or mapping.range.high < covered_from { break }
+    if mapping.range.high <= stack.low { break }
+
+    // The main stack can't grow through other memory, whose pages would pass for its own.
+    if mapping.range.high < covered_from { return :missing }
     covered_from = mapping.range.low
     is_shared = is_shared or mapping.is_shared
     can_grow = can_grow or mapping.is_main_stack

@@ -25,6 +25,9 @@ test backing_of {
   0xd000, 0xf000   => :missing
   0x30000, 0x35000 => :missing
   0x20000, 0x30000 => :missing
+  0xe000, 0x33000  => :private  // all the room that the main stack has
+  0xd000, 0x33000  => :missing  // past that room, into shared memory
+  0x2000, 0x33000  => :missing  // and into the program's own data
 }
 
 test "a mapping that's listed again after a merge" {
@@ -35,4 +38,38 @@ test "a mapping that's listed again after a merge" {
 
 test "a line that isn't a mapping is refused" {
   expect Maps.parse(each("x", "1000 rw-p", "2000-1000 rw-p", "1000-z rw-p")) fails UnknownFormat {}
+}
+
+// A small world: six addresses, each with a line of its own unless it's a hole.
+table Cell | flags: Str | name: Str {
+  hole     | ""         | ""
+  guard    | "---p"     | ""
+  code     | "r-xs"     | "/opt/ecu"
+  heap     | "rw-p"     | "[heap]"
+  shared   | "rw-s"     | "/dev/zero (deleted)"
+  main     | "rw-p"     | "[stack]"
+}
+
+fn expected_backing(cells: [Cell]) -> Backing {
+  // The main stack can grow into what's below it, as far as the next writable memory.
+  used_from = cells.find_where(cell => cell is :heap | :shared | :main) else return :missing
+  if used_from > 0 and not cells.has(:main) { return :missing }
+  if cells[used_from..].any(cell => cell is :hole | :guard | :code) { return :missing }
+  if cells.has(:shared) { :shared } else { :private }
+}
+
+test "any listing and range agree with a look at every address" (memory: [Cell; 6]) {
+  var text = ""
+  for at, cell in memory {
+    if cell is not :hole {
+      text.add("{at}-{at + 1} {cell.flags} 0 00:00 0   {cell.name}\n")
+    }
+  }
+
+  maps = Maps.parse(text)
+  for low in 0..6 {
+    for high in low + 1..=6 {
+      expect maps.backing(Range { low, high }) == expected_backing(memory[low..high])
+    }
+  }
 }

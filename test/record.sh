@@ -53,6 +53,7 @@ expect_refusal() {
 }
 
 expect_refusal "isn't all writable memory" -o refused.json ./subject unmapped
+expect_refusal "isn't all writable memory" -o refused.json ./subject overreach
 newline='
 '
 expect_refusal 'expected task LOW HIGH NAME' -o refused.json ./subject raw "hello$newline"

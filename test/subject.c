@@ -124,6 +124,16 @@ static void steps(char **word) {
   }
 }
 
+// Announces more of the main stack than it has room for, and then uses the memory that's in the way.
+static void overreach(void) {
+  char *high = (char *)((uintptr_t)__builtin_frame_address(0) / page * page), *low = high - (64 << 20);
+  volatile char *other = mmap(low + page, page, PROT_READ | PROT_WRITE,
+                              MAP_ANONYMOUS | MAP_PRIVATE | MAP_FIXED_NOREPLACE, -1, 0);
+  assert(other == low + page);
+  stackdepth_task("main", low, high - low);
+  *other = 1;
+}
+
 // Sends these bytes as a client without the header might.
 static void send_raw(const char *bytes) {
   struct sockaddr_un address = {.sun_family = AF_UNIX};
@@ -146,6 +156,7 @@ int main(int argc, char **argv) {
   if (strcmp(argv[1], "endless") == 0) endless(exit_at_signal);
   if (strcmp(argv[1], "stubborn") == 0) endless(SIG_IGN);
   if (strcmp(argv[1], "steps") == 0) steps(argv + 2);
+  if (strcmp(argv[1], "overreach") == 0) overreach();
   if (strcmp(argv[1], "raw") == 0) send_raw(argv[2]);
   if (strcmp(argv[1], "unmapped") == 0) stackdepth_task("wild", (void *)page, page);
   return 0;
