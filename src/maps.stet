@@ -7,8 +7,12 @@ pub type Backing = private | shared | missing
 // The main thread's stack is only mapped as far down as it has grown.
 data Mapping { range: Range, is_shared: Bool, is_main_stack: Bool }
 
-// A process's writable mappings, in order and without overlaps.
+// A process's writable mappings.
 pub type Maps { writable: List<Mapping> }
+  // They're in order, and don't overlap.
+  claim every later, upper in @writable {
+    every lower in @writable[..later] { lower.range.high <= upper.range.low }
+  }
 
 pub data UnknownFormat {}
 
@@ -43,15 +47,53 @@ pub fn Maps.parse(contents: [u8]) -> Maps {
   Maps { writable }
 }
 
+spec fn Maps.is_writable(self, address: Int) -> Bool {
+  any mapping in @writable { mapping.range.low <= address < mapping.range.high }
+}
+
+// Whether the stack is writable from some address up to its top, and nowhere below that.
+spec fn Maps.is_unbroken(self, stack: Range) -> Bool {
+  every address in stack.low + 1..stack.high {
+    if @is_writable(address - 1) { @is_writable(address) }
+  }
+}
+
 // A stack is `:missing` unless all of it is writable memory, or room for the main stack to grow.
 pub fn Maps.backing(self, stack: Range) -> Backing {
+  claim (result is not :missing)
+    == (@is_unbroken(stack)
+      and (@is_writable(stack.low)
+        or any mapping in @writable { mapping.is_main_stack and mapping.range.overlaps(stack) }))
+  claim if result is not :missing {
+    (result is :shared)
+      == any mapping in @writable { mapping.is_shared and mapping.range.overlaps(stack) }
+  }
+
+  // A stack that's all writable memory is never refused.
+  claim if every address in stack.low..stack.high { @is_writable(address) } {
+    result is not :missing
+  }
+
   var covered_from = stack.high, is_shared = false, can_grow = false
   end = @writable.partition_point(mapping => mapping.range.low < stack.high)
-  for mapping in reverse @writable[..end] {
+  for at, mapping in reverse @writable[..end] {
+    invariant covered_from <= stack.high
+    invariant every address in covered_from..stack.high { @is_writable(address) }
+    invariant every upper in @writable[at..] { upper.range.low >= covered_from }
+    invariant covered_from == if at < end { @writable[at].range.low } else { stack.high }
+    invariant every upper in @writable[at..end] { upper.range.overlaps(stack) }
+    invariant is_shared == any upper in @writable[at..end] { upper.is_shared }
+    invariant can_grow == any upper in @writable[at..end] { upper.is_main_stack }
+
     if mapping.range.high <= stack.low { break }
 
     // The main stack can't grow through other memory, whose pages would pass for its own.
-    if mapping.range.high < covered_from { return :missing }
+    if mapping.range.high < covered_from {
+      prove @is_writable(mapping.range.high - 1) and not @is_writable(mapping.range.high)
+      prove not @is_unbroken(stack)
+      return :missing
+    }
+
     covered_from = mapping.range.low
     is_shared = is_shared or mapping.is_shared
     can_grow = can_grow or mapping.is_main_stack

@@ -8,7 +8,12 @@ pub data Range { low: Address, high: Address } where low < high
 
 pub fn Range.size(self) -> Bytes { @high - @low }
 
-pub fn Range.overlaps(self, other: Range) -> Bool { @low < other.high and other.low < @high }
+pub fn Range.overlaps(self, other: Range) -> Bool {
+  // They overlap just if some address is in both, and so if the higher of their lowest ones is.
+  claim result == (max(@low, other.low) < min(@high, other.high))
+
+  @low < other.high and other.low < @high
+}
 
 // These are from the kernel's Documentation/admin-guide/mm/pagemap.rst.
 const present_bit: u64 = 1 << 63
