@@ -1,6 +1,6 @@
 // Follows one stack, from its announcement to its measurement.
 import ./pages { Range, Survey }
-import ./runs { Copies, Measurement, Name, Status }
+import ./runs { Copies, Measurement, Name, Status, is_possible }
 import ./sizing { Bytes }
 
 // What one look at a stack found. It's `:missing` if it isn't mapped, and `:gone` if its process
@@ -14,15 +14,28 @@ pub type Gauge {
   pub readonly depth: Bytes,
   pub readonly status: Status,
   pub readonly was_shared_page_touched: Bool = false,
+  pub readonly copies: Copies,
   start_depth: Bytes,
-  copies: Copies,
 }
+  // `start_depth` is that of the first look, and no look makes a depth smaller.
+  claim @start_depth <= @depth
+  claim @status is not :unchanged | :exhausted | :last_shared
 
 pub spec fn is_unmeasurable(status: Status) -> Bool { status.evidence is :unmeasurable }
 
 // Returns none if the range isn't a stack at all.
 pub fn Gauge.start(task: Name, range: Range, copies: Copies, look: Look) -> Gauge? {
   claim (result is none) == (look is :missing)
+  claim if result is some(gauge) {
+    (gauge.task, gauge.range, gauge.copies) == (task, range, copies)
+  }
+
+  // A first look that saw no pages is no evidence of a depth.
+  claim if result is some(gauge) and look is :shared { gauge.status is :shared_memory }
+  claim if result is some(gauge) and look is :gone {
+    gauge.status is :unfinished and gauge.depth == 0
+  }
+
   claim if result is some(gauge) and look is :seen(survey) {
     gauge.depth == survey.depth
       and not gauge.was_shared_page_touched
@@ -50,13 +63,14 @@ pub fn Gauge.start(task: Name, range: Range, copies: Copies, look: Look) -> Gaug
 }
 
 // Notes that the task may have gone deeper than was seen. The first reason is kept.
-pub fn Gauge.doubt(edit self, reason: Status) {
-  proved require reason.evidence is :lower_bound
+fn Gauge.doubt(edit self, reason: Status) {
+  proved require reason is :released | :unfinished
 
   if @status is :measured { @status = reason }
 }
 
 pub fn Gauge.observe(edit self, look: Look) {
+  claim (@task, @range, @copies) == (old @task, old @range, old @copies)
   claim @depth == if look is :seen(survey) { max(old @depth, survey.depth) } else { old @depth }
 
   claim @was_shared_page_touched
@@ -83,14 +97,19 @@ pub fn Gauge.observe(edit self, look: Look) {
 }
 
 pub fn Gauge.measurement(self) -> Measurement {
+  claim (result.task, result.size, result.copies) == (@task, @range.size(), @copies)
   claim result.depth == if is_unmeasurable(@status) { none } else { some(@depth) }
   claim is_unmeasurable(result.status) == is_unmeasurable(@status)
-  claim if result.status.evidence is :complete {
-    @status.evidence is :complete and @depth != @range.size() and not @was_shared_page_touched
-  }
+  claim (result.status.evidence is :complete)
+    == (@status.evidence is :complete and @depth != @range.size() and not @was_shared_page_touched)
 
   claim if @was_shared_page_touched and not is_unmeasurable(@status) {
     result.status is :last_shared
+  }
+
+  // `report` accepts it, given depths like those that `pages.survey` finds.
+  claim if @depth < @range.size() or (@depth == @range.size() and not @was_shared_page_touched) {
+    is_possible(result)
   }
 
   size = @range.size()

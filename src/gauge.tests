@@ -1,3 +1,6 @@
+import ./runs { Run }
+import ./samples { run_of }
+
 fn at(depth: Bytes) -> Look { :seen(Survey { depth, is_fully_present: false }) }
 
 const full: Look = :seen(Survey { depth: 65536, is_fully_present: true })
@@ -103,4 +106,8 @@ test "any stack is charged for each touched page, apart from a shared last one" 
   } else if depth is not none {
     expect not status.explanation.contains("last page")
   }
+
+  // `report` doesn't refuse anything that `record` can save.
+  run = run_of("s", [gauge.measurement()])
+  expect Run.decode(run.encode()) == run
 }
