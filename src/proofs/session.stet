@@ -1,0 +1,31 @@
+// Lemmas for `Session.end`.
+part of session
+
+// How many of the stacks that are ending have this label.
+spec fn ending_as(watched: [Watched], pid: Int, is_over: fn(Range) -> Bool, label: Label) -> Int {
+  watched.count(
+    each => each.pid == pid and is_over(each.gauge.range) and each.stack().label() == label
+  )
+}
+
+proof fn each_stays_or_ends(
+  watched: [Watched],
+  pid: Int,
+  is_over: fn(Range) -> Bool,
+  label: Label,
+) {
+  claim watched_as(watched, label)
+    == watched_as(
+      watched.filter(stack => stack.pid != pid or not is_over(stack.gauge.range)),
+      label,
+    ) + ending_as(watched, pid, is_over, label)
+}
+
+proof fn others_stay(watched: [Watched], pid: Int, is_over: fn(Range) -> Bool) {
+  claim identical(
+    watched
+      .filter(stack => stack.pid != pid or not is_over(stack.gauge.range))
+      .filter(each => each.pid != pid),
+    watched.filter(each => each.pid != pid),
+  )
+}
