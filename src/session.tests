@@ -53,3 +53,120 @@ test "a range that isn't mapped is refused" {
   var session = Session.new()
   expect session.handle(1, protocol.parse("task 1 2 can"), _ => :missing) fails :not_writable
 }
+
+// A small world, in which names and addresses often collide. A slot is 100 bytes.
+type Pid = Int where 1 <= it <= 2
+type Slot = Int where 0 <= it <= 2
+type TaskName = can | log
+type Step = task(TaskName, Slot, Slot) | done(Slot) | exit | sample | crash
+
+// `depth` is what a look finds at this step, in a stack that starts in slot 0. It's one more for
+// each slot above that, so that a look at the wrong stack shows.
+data Event { pid: Pid, step: Step, depth: Slot }
+
+// `depths` has what each look found, and `loss` is why the stack ended without a last one.
+data ModelStack {
+  pid: Int,
+  task: Text,
+  low: Int,
+  high: Int,
+  copies: Int,
+  depths: List<Int>,
+  is_alive: Bool = true,
+  loss: Status? = none,
+}
+
+fn ModelStack.end(edit self, loss: Status?) {
+  @is_alive = false
+  @loss = loss
+}
+
+fn ModelStack.expected(self) -> (Text, Int, Int, Text, Int?) {
+  deepest = @depths.max() else panic("there's a look at the announcement")
+  status: Status = if not @depths.is_sorted() {
+    :released
+  } else {
+    @loss else if deepest == @depths[0] { :unchanged } else { :measured }
+  }
+
+  (@task, @high - @low, @copies, status.name, deepest)
+}
+
+fn follow(edit model: List<ModelStack>, event: Event) {
+  for edit stack in model {
+    if stack.pid != event.pid or not stack.is_alive { continue }
+    depth = event.depth + stack.low / 100
+    match event.step {
+      :task(_, a, b) => if min(a, b) * 100 < stack.high and stack.low <= max(a, b) * 100 {
+        stack.end(:released)
+      }
+      :done(slot) if slot * 100 != stack.low => {}
+      :done(_) | :exit => {
+        stack.depths.push(depth)
+        stack.end(none)
+      }
+      :sample => stack.depths.push(depth)
+      :crash => stack.end(:unfinished)
+    }
+  }
+
+  :task(name, a, b) = event.step else return
+  model.push(ModelStack {
+    pid: event.pid,
+    task: name.name,
+    low: min(a, b) * 100,
+    high: max(a, b) * 100 + 100,
+    copies: 1 + model.count(stack => stack.is_alive and stack.task == name.name),
+    depths: [event.depth + min(a, b)],
+  })
+}
+
+fn Event.look(self, range: Range) -> Look {
+  :seen(Survey { depth: @depth + range.low / 100, is_fully_present: false })
+}
+
+fn Session.follow(edit self, event: Event) {
+  message: Message = match event.step {
+    :task(name, a, b) =>
+      :task(name.name, Range { low: min(a, b) * 100, high: max(a, b) * 100 + 100 })
+    :done(slot) => :done(slot * 100)
+    :exit => :exit
+    :sample => return @sample(event.pid, range => event.look(range))
+    :crash => return @finish_process(event.pid, _ => :gone)
+  }
+
+  @handle(event.pid, message, range => event.look(range))
+}
+
+test "each stack is measured by its own looks, whatever other processes do" (events: List<Event>) {
+  var session = Session.new(), model = List<ModelStack>()
+  for event in events {
+    session.follow(event)
+    follow(edit model, event)
+  }
+
+  session.abandon_all()
+  for pid in 1..=2 { follow(edit model, Event { pid, step: :crash, depth: 0 }) }
+
+  found: List<(Text, Int, Int, Text, Int?)> = session.finished.map(
+    stack => (stack.task, stack.size, stack.copies, stack.status.name, stack.depth)
+  )
+  expected = model.map(stack => stack.expected())
+  expect found.sorted_by(row => "{row}") == expected.sorted_by(row => "{row}")
+}
+
+data Unreadable {}
+
+test "a look that fails loses no stack, and doubles none" {
+  var session = Session.new()
+  session.hear(1, "task 10000 20000 can", 0)
+  session.hear(1, "task 20000 30000 log", 0)
+  expect session.finish_process(1, range => if range.low == 0x10000 {
+    :gone
+  } else {
+    fail Unreadable {}
+  }) fails Unreadable {}
+
+  session.abandon_all()
+  expect session.results() == [("can", :unfinished, 0), ("log", :unfinished, 0)]
+}
