@@ -4,7 +4,7 @@ import system { unquoted_line }
 import ./address_space { AddressSpace }
 import ./protocol { Refusal }
 import ./runs { Measurement }
-import ./session { Session }
+import ./session { Label, Session, measured_as }
 import ./sizing { PageSize }
 
 pub type Recorder { page_size: PageSize, session: Session, spaces: Map<Int, AddressSpace> }
@@ -30,7 +30,12 @@ fn Recorder.handle_line(edit self, pid: Int, line: [u8]) {
     @spaces[pid] = attached
   }
 
-  space = @spaces.get(pid) else return @session.handle(pid, message, _ => :gone)
+  space = @spaces.get(pid) else {
+    // The sender has died, and `forget_gone` only knows the processes that were attached.
+    @session.handle(pid, message, _ => :gone)
+    return @session.finish_process(pid, _ => :gone)
+  }
+
   maps = space.maps()
   @session.handle(pid, message, range => space.look(maps, range))
 }
@@ -61,6 +66,11 @@ pub fn Recorder.finish_all(edit self) {
 
 // Returns the run's measurements, once its processes have ended.
 pub fn Recorder.into_measurements(take self) -> List<Measurement> {
+  // Each stack that was announced has exactly one, and there are no others.
+  claim every label: Label {
+    measured_as(result, label) == (old @session.announced).count_of(label)
+  }
+
   var session = take @session
   session.abandon_all()
   session.finished
