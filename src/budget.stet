@@ -1,7 +1,7 @@
 // The stack budget: a suggested size for each task, and what about it needs attention.
 import ./runs { Measurement, Run }
 import ./sizing { Bytes, Margin, PageSize, has_room, suggested_size }
-import ./usage { Usage, accounts_for, by_task, was_seen }
+import ./usage { Usage, accounts_for, by_task, had_copies, had_size, was_seen }
 
 pub table Finding | label: Str {
   regression      | "regression"
@@ -38,6 +38,8 @@ pub data MixedPageSizes { first: PageSize, other: PageSize }
 // Whether this row is a safe answer to one measurement of its task.
 spec fn provides_for(row: Row, stack: Measurement, margin: Margin, page_size: PageSize) -> Bool {
   row.task == stack.task
+    and row.usage.size <= stack.size
+    and row.usage.copies >= stack.copies
     and (if stack.depth is some(depth) {
       row.usage.peak is some(peak)
         and peak.depth >= depth
@@ -46,6 +48,15 @@ spec fn provides_for(row: Row, stack: Measurement, margin: Margin, page_size: Pa
         and has_room(size, depth, margin)
     })
     and (stack.status.evidence is :complete or row.findings.size > 0)
+}
+
+// Whether no depth or scenario of this row is made up, and its size wastes no page. So a task that
+// was never measurable has no size.
+spec fn is_no_more_than_needed(row: Row, runs: [Run], margin: Margin, page_size: Int) -> Bool {
+  peak = row.usage.peak else return row.suggested is none
+  was_seen(runs, row.task, peak)
+    and row.suggested is some(size)
+    and (size == page_size or not has_room(size - page_size, peak.depth, margin))
 }
 
 // Whether every measurement of this task is complete, and has a depth of 0.
@@ -137,6 +148,10 @@ pub fn Budget.of(runs: [Run], baseline: [Run], policy: Policy) -> Budget {
     == ((every run in runs { run.page_size == runs[0].page_size })
       and every run in baseline { run.page_size == runs[0].page_size })
   claim if succeeds {
+    result.page_size == runs[0].page_size and result.margin == policy.margin
+  }
+
+  claim if succeeds {
     every run in runs {
       every stack in run.stacks {
         any row in result.rows { provides_for(row, stack, policy.margin, run.page_size) }
@@ -144,14 +159,20 @@ pub fn Budget.of(runs: [Run], baseline: [Run], policy: Policy) -> Budget {
     }
   }
 
-  // No depth, scenario or size is made up, so a task that was never measurable has none.
+  // No task has two rows, and each row is of a task that was measured.
+  claim if succeeds {
+    every at in 1..result.rows.size { result.rows[at - 1].task < result.rows[at].task }
+  }
+
   claim if succeeds {
     every row in result.rows {
-      if row.usage.peak is some(peak) {
-        was_seen(runs, row.task, peak)
-      } else {
-        row.suggested is none
-      }
+      had_size(runs, row.task, row.usage.size) and had_copies(runs, row.task, row.usage.copies)
+    }
+  }
+
+  claim if succeeds {
+    every row in result.rows {
+      is_no_more_than_needed(row, runs, policy.margin, result.page_size)
     }
   }
 
@@ -191,6 +212,9 @@ pub fn Budget.of(runs: [Run], baseline: [Run], policy: Policy) -> Budget {
     row.findings.has(:never_ran) == was_always_idle(runs, row.task)
   }
 
+  // This shortens the search.
+  prove every row in rows { is_no_more_than_needed(row, runs, policy.margin, page_size) }
+
   rows.sort_by(row => row.task[..])
   Budget {
     page_size,
@@ -209,6 +233,8 @@ pub fn Budget.needs_attention(self) -> Bool {
 
 // The memory for all the stacks that have a suggested size, with every copy of each.
 pub fn Budget.total(self) -> i128 {
+  claim result == @rows.sum(row => (row.suggested else 0) * row.usage.copies)
+
   var total: i128 = 0
   for row in @rows {
     if row.suggested is some(size) { total += i128(size) * row.usage.copies }

@@ -24,6 +24,14 @@ pub spec fn accounts_for(usage: Usage, stack: Measurement) -> Bool {
   (if stack.depth is some(depth) { usage.peak is some(peak) and peak.depth >= depth })
     and (stack.status.evidence is :complete or usage.gaps.size > 0)
     and usage.copies >= stack.copies
+    and usage.size <= stack.size
+}
+
+// Whether each of these measurements is accounted for under its task's name.
+pub spec fn covers(usages: Map<Text, Usage>, stacks: [Measurement]) -> Bool {
+  every stack in stacks {
+    usages.get(stack.task) is some(usage) and accounts_for(usage, stack)
+  }
 }
 
 // Whether the scenario that `peak` names really drove the task to that depth.
@@ -43,6 +51,20 @@ pub spec fn was_in_doubt(runs: [Run], task: Str) -> Bool {
   }
 }
 
+// Whether this task was really given a stack of this size.
+pub spec fn had_size(runs: [Run], task: Str, size: Int) -> Bool {
+  any run in runs {
+    any stack in run.stacks { stack.task == task and stack.size == size }
+  }
+}
+
+// Whether this task really had this many stacks at once.
+pub spec fn had_copies(runs: [Run], task: Str, copies: Int) -> Bool {
+  any run in runs {
+    any stack in run.stacks { stack.task == task and stack.copies == copies }
+  }
+}
+
 fn Usage.add(edit self, scenario: Name, stack: Measurement) {
   @size = min(@size, stack.size)
   @copies = max(@copies, stack.copies)
@@ -55,11 +77,7 @@ fn Usage.add(edit self, scenario: Name, stack: Measurement) {
 }
 
 pub fn by_task(runs: [Run]) -> Map<Text, Usage> {
-  claim every run in runs {
-    every stack in run.stacks {
-      result.get(stack.task) is some(usage) and accounts_for(usage, stack)
-    }
-  }
+  claim every run in runs { covers(result, run.stacks) }
 
   claim every task, usage in result {
     if usage.peak is some(peak) { was_seen(runs, task, peak) }
@@ -70,9 +88,21 @@ pub fn by_task(runs: [Run]) -> Map<Text, Usage> {
     if usage.gaps.size > 0 { was_in_doubt(runs, task) } else { usage.peak is not none }
   }
 
+  // Nor is a task, a size or a count of copies.
+  claim every task, usage in result {
+    had_size(runs, task, usage.size) and had_copies(runs, task, usage.copies)
+  }
+
   var usages = Map<Text, Usage>()
-  for run in runs {
-    for stack in run.stacks {
+  for done, run in runs {
+    // The search finds these invariants by itself, but slowly.
+    invariant every earlier in runs[..done] { covers(usages, earlier.stacks) }
+
+    for at, stack in run.stacks {
+      // Merging a measurement keeps what was true of the earlier ones.
+      invariant every earlier in runs[..done] { covers(usages, earlier.stacks) }
+      invariant covers(usages, run.stacks[..at])
+
       edit usage = usages.get_or_insert(stack.task, Usage { size: stack.size, copies: 1 })
       usage.add(run.scenario, stack)
     }
