@@ -1,7 +1,9 @@
 // The stack budget: a suggested size for each task, and what about it needs attention.
+part proofs/budget
+
 import ./runs { Measurement, Run }
 import ./sizing { Bytes, Margin, PageSize, has_room, suggested_size }
-import ./usage { Usage, accounts_for, by_task, had_copies, had_size, was_seen }
+import ./usage { Usage, accounts_for, by_task, had_copies, had_size, was_in_doubt, was_seen }
 
 pub table Finding | label: Str {
   regression      | "regression"
@@ -68,29 +70,41 @@ spec fn was_always_idle(runs: [Run], task: Str) -> Bool {
   }
 }
 
-// Whether the baseline measured this task, and always found it over `tolerance` short of `depth`.
-spec fn has_regressed(baseline: [Run], task: Str, depth: Int, tolerance: Int) -> Bool {
-  (any run in baseline {
+spec fn was_measured(runs: [Run], task: Str) -> Bool {
+  any run in runs {
     any stack in run.stacks { stack.task == task and stack.depth is not none }
-  })
-    and every run in baseline {
-      every stack in run.stacks {
-        if stack.task == task and stack.depth is some(before) { depth > before + tolerance }
-      }
-    }
+  }
 }
 
-// Comparing with the baseline's peak is the same as comparing with each of its measurements.
-proof fn peak_decides(baseline: [Run], task: Str, merged: Usage?, depth: Int, tolerance: Int) {
-  require every run in baseline {
-    every stack in run.stacks {
-      if stack.task == task { merged is some(usage) and accounts_for(usage, stack) }
+// Whether some stack of this task has no room for `depth` and the margin.
+spec fn lacks_room(runs: [Run], task: Str, depth: Int, margin: Margin) -> Bool {
+  any run in runs {
+    any stack in run.stacks {
+      stack.task == task and not has_room(stack.size, depth, margin)
     }
   }
+}
 
-  require if merged?.peak is some(peak) { was_seen(baseline, task, peak) }
-  claim has_regressed(baseline, task, depth, tolerance)
-    == (merged?.peak is some(peak) and depth > peak.depth + tolerance)
+// Whether the baseline measured this task, and always found it over `tolerance` short of `depth`.
+spec fn has_regressed(baseline: [Run], task: Str, depth: Int, tolerance: Int) -> Bool {
+  was_measured(baseline, task) and every run in baseline {
+    every stack in run.stacks {
+      if stack.task == task and stack.depth is some(before) { depth > before + tolerance }
+    }
+  }
+}
+
+// Whether a row has each finding exactly when the measurements call for it.
+spec fn has_right_findings(row: Row, runs: [Run], baseline: [Run], policy: Policy) -> Bool {
+  row.findings.has(:unmeasurable) == (not was_measured(runs, row.task))
+    and row.findings.has(:incomplete)
+      == (was_measured(runs, row.task) and was_in_doubt(runs, row.task))
+    and row.findings.has(:never_ran) == was_always_idle(runs, row.task)
+    and row.findings.has(:too_small)
+      == (row.usage.peak is some(peak) and lacks_room(runs, row.task, peak.depth, policy.margin))
+    and row.findings.has(:regression)
+      == (row.usage.peak is some(peak)
+        and has_regressed(baseline, row.task, peak.depth, policy.tolerance))
 }
 
 // How much deeper a task went than in the baseline, if it has a depth in both.
@@ -176,20 +190,8 @@ pub fn Budget.of(runs: [Run], baseline: [Run], policy: Policy) -> Budget {
     }
   }
 
-  // Every regression is reported, and nothing else is called one.
   claim if succeeds {
-    every row in result.rows {
-      row.findings.has(:regression)
-        == (row.usage.peak is some(peak)
-          and has_regressed(baseline, row.task, peak.depth, policy.tolerance))
-    }
-  }
-
-  // A task that may have run is never said not to have, and one that surely didn't always is.
-  claim if succeeds {
-    every row in result.rows {
-      row.findings.has(:never_ran) == was_always_idle(runs, row.task)
-    }
+    every row in result.rows { has_right_findings(row, runs, baseline, policy) }
   }
 
   page_size = runs[0].page_size
@@ -199,17 +201,9 @@ pub fn Budget.of(runs: [Run], baseline: [Run], policy: Policy) -> Budget {
   earlier = by_task(baseline)
   var rows =
     by_task(runs).map((task, usage) => row_for(task, usage, earlier.get(task), policy, page_size))
-  prove every row in rows {
-    if row.usage.peak is some(peak) {
-      row.findings.has(:regression)
-        == has_regressed(baseline, row.task, peak.depth, policy.tolerance)
-    }
-  } by {
+  prove every row in rows { has_right_findings(row, runs, baseline, policy) } by {
+    usage_decides(runs, row.task, row.usage, policy.margin)
     peak_decides(baseline, row.task, row.baseline, row.usage.peak?.depth else 0, policy.tolerance)
-  }
-
-  prove every row in rows {
-    row.findings.has(:never_ran) == was_always_idle(runs, row.task)
   }
 
   // This shortens the search.
