@@ -107,6 +107,44 @@ spec fn has_right_findings(row: Row, runs: [Run], baseline: [Run], policy: Polic
         and has_regressed(baseline, row.task, peak.depth, policy.tolerance))
 }
 
+spec fn has_scenario(runs: [Run], scenario: Str) -> Bool {
+  any run in runs { run.scenario == scenario }
+}
+
+spec fn has_task(runs: [Run], task: Str) -> Bool {
+  any run in runs {
+    any stack in run.stacks { stack.task == task }
+  }
+}
+
+// Whether every scenario ran to its end, and none of the baseline's scenarios or tasks is missing.
+spec fn is_whole(runs: [Run], baseline: [Run]) -> Bool {
+  (every run in runs { run.outcome is :exited(0) | :stopped }) and every run in baseline {
+    has_scenario(runs, run.scenario) and every stack in run.stacks { has_task(runs, stack.task) }
+  }
+}
+
+// Whether one measurement gives a user nothing to look into.
+spec fn is_fine(stack: Measurement, runs: [Run], baseline: [Run], policy: Policy) -> Bool {
+  stack.status.evidence is :complete
+    and stack.depth is some(depth)
+    and not was_always_idle(runs, stack.task)
+    and not lacks_room(runs, stack.task, depth, policy.margin)
+    and not has_regressed(baseline, stack.task, depth, policy.tolerance)
+}
+
+spec fn all_are_fine(runs: [Run], baseline: [Run], policy: Policy) -> Bool {
+  opaque
+  every run in runs {
+    every stack in run.stacks { is_fine(stack, runs, baseline, policy) }
+  }
+}
+
+// Whether a user can rely on these runs as they are. This says nothing of rows or findings.
+pub spec fn is_all_well(runs: [Run], baseline: [Run], policy: Policy) -> Bool {
+  is_whole(runs, baseline) and all_are_fine(runs, baseline, policy)
+}
+
 // How much deeper a task went than in the baseline, if it has a depth in both.
 pub fn growth(usage: Usage, baseline: Usage?) -> Int? {
   (try usage.peak).depth - (try baseline?.peak).depth
@@ -130,7 +168,15 @@ fn row_for(task: Str, usage: Usage, baseline: Usage?, policy: Policy, page_size:
   Row { task, usage, baseline, suggested, findings: findings_for(usage, baseline, policy) }
 }
 
+fn scenario_names(runs: [Run]) -> Set<Text> {
+  claim every scenario: Text { result.has(scenario) == has_scenario(runs, scenario) }
+
+  Set.of(runs.map(run => run.scenario))
+}
+
 fn task_names(runs: [Run]) -> Set<Text> {
+  claim every task: Text { result.has(task) == has_task(runs, task) }
+
   var names = Set<Text>()
   for run in runs {
     for stack in run.stacks { names.add(stack.task) }
@@ -142,10 +188,19 @@ fn task_names(runs: [Run]) -> Set<Text> {
 // A scenario that failed may not have got as far as its deepest calls. One that's missing, like a
 // missing task, would make the budget look better than the baseline's.
 fn warnings_for(runs: [Run], baseline: [Run]) -> List<Text> {
-  scenarios =
-    (Set.of(baseline.map(run => run.scenario))).difference(Set.of(runs.map(run => run.scenario)))
+  claim result.is_empty() == is_whole(runs, baseline)
+
+  failures =
+    runs.filter_map(run => run.outcome.failure().map(how => "scenario {run.scenario} {how}"))
+  prove failures.is_empty() == every run in runs { run.outcome is :exited(0) | :stopped }
+  scenarios = scenario_names(baseline).difference(scenario_names(runs))
+  prove scenarios.is_empty() == every run in baseline { has_scenario(runs, run.scenario) }
   tasks = task_names(baseline).difference(task_names(runs))
-  runs.filter_map(run => run.outcome.failure().map(how => "scenario {run.scenario} {how}"))
+  prove tasks.is_empty() == every run in baseline {
+    every stack in run.stacks { has_task(runs, stack.task) }
+  }
+
+  failures
     + scenarios.map(name => "scenario {name} is only in the baseline")
     + tasks.map(name => "task {name} is only in the baseline")
 }
@@ -173,7 +228,7 @@ pub fn Budget.of(runs: [Run], baseline: [Run], policy: Policy) -> Budget {
     }
   }
 
-  // No task has two rows, and each row is of a task that was measured.
+  // No task has two rows, and no row's task, stack or copies are made up.
   claim if succeeds {
     every at in 1..result.rows.size { result.rows[at - 1].task < result.rows[at].task }
   }
@@ -194,6 +249,11 @@ pub fn Budget.of(runs: [Run], baseline: [Run], policy: Policy) -> Budget {
     every row in result.rows { has_right_findings(row, runs, baseline, policy) }
   }
 
+  // Nothing that's wrong passes unnoticed, and there's no false alarm.
+  claim if succeeds {
+    result.needs_attention() == (not is_all_well(runs, baseline, policy))
+  }
+
   page_size = runs[0].page_size
   check_page_sizes(runs, page_size)
   check_page_sizes(baseline, page_size)
@@ -207,9 +267,24 @@ pub fn Budget.of(runs: [Run], baseline: [Run], policy: Policy) -> Budget {
   }
 
   // This shortens the search.
-  prove every row in rows { is_no_more_than_needed(row, runs, policy.margin, page_size) }
+  prove every row in rows {
+    is_no_more_than_needed(row, runs, policy.margin, page_size)
+      and had_size(runs, row.task, row.usage.size)
+      and had_copies(runs, row.task, row.usage.copies)
+  }
+
+  // So do these two, which carry the map's distinct names through the sort.
+  prove every i in 0..rows.size {
+    every j in 0..i { rows[j].task != rows[i].task }
+  }
 
   rows.sort_by(row => row.task[..])
+  prove every at in 1..rows.size { rows[at - 1].task < rows[at].task }
+
+  prove has_no_findings(rows) == all_are_fine(runs, baseline, policy) by {
+    findings_decide(rows, runs, baseline, policy, page_size)
+  }
+
   Budget {
     page_size,
     margin: policy.margin,

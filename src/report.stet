@@ -2,7 +2,7 @@
 import error
 import io
 import system { unquoted_line }
-import ./budget { Budget, MixedPageSizes, Policy }
+import ./budget { Budget, MixedPageSizes, Policy, is_all_well }
 import ./layout
 import ./runs { Run }
 
@@ -22,6 +22,8 @@ pub fn read_runs(path: Path) -> List<Run> {
 
 // Returns true if nothing needs attention.
 pub fn print(runs: [Run], baseline: [Run], policy: Policy) -> Bool {
+  claim if succeeds { result == is_all_well(runs, baseline, policy) }
+
   budget = Budget.of(runs, baseline, policy) catch MixedPageSizes { first, other } {
     fail error.other("runs with pages of {first} and {other} bytes can't be combined")
   }

@@ -33,3 +33,58 @@ proof fn usage_decides(runs: [Run], task: Str, usage: Usage, margin: Margin) {
       == (usage.size < peak.depth + margin.bytes_for(peak.depth))
   }
 }
+
+spec fn has_no_findings(rows: [Row]) -> Bool {
+  every row in rows { row.findings.size == 0 }
+}
+
+// The rows have no findings just if every measurement is fine.
+proof fn findings_decide(
+  rows: [Row],
+  runs: [Run],
+  baseline: [Run],
+  policy: Policy,
+  page_size: PageSize,
+) {
+  require every run in runs {
+    every stack in run.stacks {
+      any row in rows { provides_for(row, stack, policy.margin, page_size) }
+    }
+  }
+
+  require every row in rows {
+    has_task(runs, row.task)
+      and is_no_more_than_needed(row, runs, policy.margin, page_size)
+      and has_right_findings(row, runs, baseline, policy)
+  }
+
+  claim has_no_findings(rows) == all_are_fine(runs, baseline, policy)
+
+  if has_no_findings(rows) {
+    prove every run in runs {
+      every stack in run.stacks { is_fine(stack, runs, baseline, policy) }
+    }
+  }
+
+  if all_are_fine(runs, baseline, policy) {
+    prove every row in rows { row.findings.size == 0 } by {
+      fine_row(row, runs, baseline, policy, page_size)
+    }
+  }
+}
+
+proof fn fine_row(row: Row, runs: [Run], baseline: [Run], policy: Policy, page_size: PageSize) {
+  require every run in runs {
+    every stack in run.stacks { is_fine(stack, runs, baseline, policy) }
+  }
+
+  require has_task(runs, row.task)
+    and is_no_more_than_needed(row, runs, policy.margin, page_size)
+    and has_right_findings(row, runs, baseline, policy)
+  claim row.findings.size == 0
+
+  if row.findings.size > 0 {
+    prove row.findings.has(row.findings[0])
+    prove not row.findings.has(row.findings[0]) by { cases row.findings[0] }
+  }
+}
