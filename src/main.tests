@@ -1,6 +1,7 @@
 // These tests run the real main on a simulated machine. The scripts in test/ record real programs.
 import server/scenarios { CommandResult, run_command, write_file }
-import ./runs { Measurement, Run, Status }
+import ./model { Trial }
+import ./runs { Measurement, Run }
 import ./samples { run_of, stack }
 
 // Runs a test's commands on a machine that has each run in runs/SCENARIO.json.
@@ -134,52 +135,17 @@ test "a task only never ran if every scenario could tell" with scenarios {
   })
 }
 
-type TaskName = can | log
-type Pages = Int where 0 <= it <= 12
-type Percentage = Int where 0 <= it <= 200
-
-// `pages` is none for a stack that was fully present.
-data Trial { task: TaskName, pages: Pages? }
-type Trials = List<Trial> where 1 <= it.size <= 8
-
-// The cells from DEEPEST to SUGGESTED, worked out from the spec. Trial n is the scenario sn.
-fn expected_cells(trials: [Trial], task: TaskName, percent: Int) -> List<Text> {
-  var deepest: (Int, Int)? = none, mark = ""
-  for number, trial in trials {
-    if trial.task != task { continue }
-    if trial.pages is none { mark = ">=" }
-    if trial.pages is some(pages) and pages * 4096 > (deepest?.0 else -1) {
-      deepest = (pages * 4096, number)
-    }
-  }
-
-  (depth, number) = deepest else return ["-", "-", "-", "-"]
-  margin = (depth * percent).ceil_div(100)
-  var size = 4096
-  while size < depth + margin { size += 4096 }
-  ["{mark}{depth}", "s{number}", "{margin}", "{mark}{size}"]
+// Saves each run under its position, since a scenario may have several.
+fn write_runs(folder: Str, saved: [Run]) {
+  for number, run in saved { write_file("{folder}/{number}.json", run.encode()) }
 }
 
-test "the printed table agrees with a simple model" (trials: Trials, percent: Percentage)
-    with scenarios {
-  saved = List.filled_by(trials.size, number => {
-    Trial { task, pages } = trials[number]
-    status: Status = match pages {
-      none => :fully_present
-      some(0) => :unchanged
-      else => :measured
-    }
-
-    run_of("s{number}", [stack(task.name, pages.map(count => count * 4096), status)])
-  })
-
-  with_runs(saved, () => {
-    printed = run_command("report runs --margin {percent}%").stdout
-    for trial in trials {
-      row = printed.lines().first_where(line => line.starts_with(trial.task.name))
-        else panic("no row")
-      expect row.words().map(word => copy word)[2..6] == expected_cells(trials, trial.task, percent)
-    }
+test "the whole report and its exit code agree with a simple model" (trial: Trial) with scenarios {
+  scenarios.run(main, autostart: false, () => {
+    write_runs("runs", trial.runs())
+    write_runs("old", trial.baseline())
+    (stdout, exit_code) = trial.expected()
+    expect run_command("report runs {trial.options("old")}") == CommandResult { exit_code, stdout }
   })
 }
 

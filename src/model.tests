@@ -1,0 +1,227 @@
+// A plain model of `report`, from README.md and NOTES.md. It shares no logic with the program.
+import ./budget { Policy }
+import ./runs { Measurement, Outcome, Run, Status }
+import ./sizing { Margin }
+
+// There are few names and numbers, so that ties and near misses are common.
+type TaskName = can | log | worker
+type ScenarioName = idle | storm | update
+type Ending = finished | stopped | failed | crashed
+type Few = Int where 0 <= it <= 3
+type Percentage = Int where 0 <= it <= 200
+type Amount = Int where 0 <= it <= 20_000
+type DrawnMargin = usual | percent(Percentage) | bytes(Amount) | pages(Few)
+
+// A stack with no `status` is complete, or hardly any report would be clean.
+data DrawnStack {
+  task: TaskName,
+  status: Status?,
+  has_moved: Bool,
+  pages: Few,
+  spare: Few,
+  is_aligned: Bool,
+  others: Few,
+}
+
+type DrawnStacks = List<DrawnStack> where 1 <= it.size <= 4
+data DrawnRun { scenario: ScenarioName, ending: Ending?, stacks: DrawnStacks }
+type DrawnRuns = List<DrawnRun> where it.size <= 3
+
+pub type Trial {
+  first: DrawnRun,
+  rest: DrawnRuns,
+  earlier: DrawnRuns,
+  margin: DrawnMargin,
+  tolerance_pages: Few,
+  has_large_pages: Bool,
+}
+
+fn DrawnStack.saved(self, page: Int) -> Measurement {
+  status: Status = @status else if @has_moved { :measured } else { :unchanged }
+  pages = if status is :measured | :exhausted { max(@pages, 1) } else { @pages }
+  depth = if pages == 0 or @is_aligned { pages * page } else { pages * page - 200 }
+  Measurement {
+    task: @task.name,
+    size: if status is :exhausted { depth } else { depth + (@spare * @spare + 1) * page },
+    copies: @others + 1,
+    status,
+    depth: if status is :fully_present | :last_present | :shared_memory { none } else { depth },
+  }
+}
+
+fn DrawnRun.saved(self, page: Int) -> Run {
+  outcome: Outcome = match @ending else :finished {
+    :finished => :exited(0)
+    :stopped => :stopped
+    :failed => :exited(3)
+    :crashed => :killed(11)
+  }
+
+  Run {
+    scenario: @scenario.name,
+    page_size: page,
+    outcome,
+    stacks: @stacks.map(stack => stack.saved(page)),
+  }
+}
+
+fn Trial.page(self) -> Int {
+  if @has_large_pages { 16384 } else { 4096 }
+}
+
+pub fn Trial.runs(self) -> List<Run> { ([@first] + @rest).map(run => run.saved(@page())) }
+
+pub fn Trial.baseline(self) -> List<Run> { @earlier.map(run => run.saved(@page())) }
+
+fn Trial.margin_text(self) -> Text {
+  match @margin {
+    :usual => "25%"
+    :percent(percent) => "{percent}%"
+    :bytes(bytes) => "{bytes}"
+    :pages(pages) => "{pages * @page()}"
+  }
+}
+
+fn Trial.margin_for(self, depth: Int) -> Int {
+  match @margin {
+    :usual => depth.ceil_div(4)
+    :percent(percent) => (depth * percent).ceil_div(100)
+    :bytes(bytes) => bytes
+    :pages(pages) => pages * @page()
+  }
+}
+
+pub fn Trial.options(self, baseline_folder: Str) -> Text {
+  var words: List<Text> = ["--tolerance {@tolerance_pages * @page()}"]
+  if @margin is not :usual { words.push("--margin {@margin_text()}") }
+  if not @earlier.is_empty() { words.push("--baseline {baseline_folder}") }
+  words.join(" ")
+}
+
+// What those options mean.
+pub fn Trial.policy(self) -> Policy {
+  Policy {
+    margin: Margin.read(@margin_text()) else panic("it's a margin"),
+    tolerance: @tolerance_pages * @page(),
+  }
+}
+
+data Sighting { scenario: Text, stack: Measurement }
+
+fn sightings(saved: [Run], task: Str) -> List<Sighting> {
+  saved.flat_map(run => run.stacks
+    .filter(stack => stack.task == task)
+    .map(stack => Sighting { scenario: run.scenario, stack }))
+}
+
+fn Sighting.is_doubtful(self) -> Bool { @stack.status is not :measured | :unchanged }
+
+fn Sighting.note(self) -> Text { "{@stack.task} in {@scenario}: {@stack.status.explanation}" }
+
+fn mark(seen: [Sighting]) -> Text {
+  if seen.any(each => each.is_doubtful()) { ">=" } else { "" }
+}
+
+fn deepest(seen: [Sighting]) -> Int? { seen.filter_map(each => each.stack.depth).max() }
+
+// `cells` has all nine columns, and `memory` is the row's share of the total.
+data ModelRow { cells: List<Text>, memory: Int, notes: List<Text> }
+
+fn Trial.row(self, task: Str) -> ModelRow {
+  (seen, earlier) = (sightings(@runs(), task), sightings(@baseline(), task))
+  size = seen.map(each => each.stack.size).min() else panic("the task was seen")
+  copies = seen.map(each => each.stack.copies).max() else panic("the task was seen")
+  before = deepest(earlier)
+  var cells: List<Text> = [task, "{size}", "-", "-", "-", "-", "-", "-", "unmeasurable"]
+  if copies > 1 { cells[0] = "{task} (x{copies})" }
+  if before is some(bytes) { cells[6] = "{mark(earlier)}{bytes}" }
+  if earlier.is_empty() { cells[7] = "new" }
+  var notes =
+    Set.of(seen.filter(each => each.is_doubtful()).map(each => each.note())).keys().sorted()
+  depth = deepest(seen) else return ModelRow { cells, memory: 0, notes }
+
+  tied = seen.filter(each => each.stack.depth == depth).sorted_by(each => each.scenario[..])
+  named = tied.first_where(each => each.stack.status is not :unchanged) else tied[0]
+  if named.stack.status is :unchanged and depth > 0 { notes.insert(0, named.note()) }
+
+  margin = @margin_for(depth)
+  var suggested = @page()
+  while suggested < depth + margin { suggested += @page() }
+  cells[2] = "{mark(seen)}{depth}"
+  cells[3] = named.scenario
+  cells[4] = "{margin}"
+  cells[5] = "{mark(seen)}{suggested}"
+
+  var statuses = List<Text>()
+  if before is some(bytes) {
+    cells[7] = if depth > bytes { "+{depth - bytes}" } else { "{depth - bytes}" }
+    if depth > bytes + @tolerance_pages * @page() { statuses.push("regression") }
+  }
+
+  if mark(seen) != "" {
+    statuses.push("incomplete")
+  } else if depth == 0 {
+    statuses.push("never ran")
+  }
+
+  if size < depth + margin { statuses.push("too small") }
+  cells[8] = if statuses.is_empty() { "ok" } else { statuses.join(", ") }
+  ModelRow { cells, memory: suggested * copies, notes }
+}
+
+fn Trial.warnings(self) -> List<Text> {
+  var lines = Set<Text>()
+  for run in [@first] + @rest {
+    if run.ending == :failed { lines.add("scenario {run.scenario.name} exited with 3") }
+    if run.ending == :crashed {
+      lines.add("scenario {run.scenario.name} was killed by signal 11")
+    }
+  }
+
+  for earlier in @baseline() {
+    if @runs().all(run => run.scenario != earlier.scenario) {
+      lines.add("scenario {earlier.scenario} is only in the baseline")
+    }
+
+    for stack in earlier.stacks {
+      if sightings(@runs(), stack.task).is_empty() {
+        lines.add("task {stack.task} is only in the baseline")
+      }
+    }
+  }
+
+  lines.keys().sorted()
+}
+
+// Words go to the left of their columns, and numbers to the right.
+fn lay_out(rows: [ModelRow], has_baseline: Bool) -> Text {
+  titles = "TASK STACK DEEPEST SCENARIO MARGIN SUGGESTED BASELINE CHANGE STATUS".words()
+    .map(word => copy word)
+  lines = [titles] + rows.map(row => row.cells)
+  var text = ""
+  for cells in lines {
+    for column in 0..if has_baseline { 8 } else { 6 } {
+      width = lines.map(line => line[column].size).max() else 0
+      text.add(
+        if column is 0 | 3 { cells[column].pad_end(width) } else { cells[column].pad_start(width) }
+      )
+      text.add("  ")
+    }
+
+    text.add("{cells[8]}\n")
+  }
+
+  text
+}
+
+// What `report` should print, and its exit code.
+pub fn Trial.expected(self) -> (Text, u8) {
+  tasks = TaskName.all.filter(task => not sightings(@runs(), task.name).is_empty())
+  rows = tasks.map(task => @row(task.name))
+  total_mark = mark(tasks.flat_map(task => sightings(@runs(), task.name)))
+  var text = "Host measurements in bytes. Page size: {@page()}. Margin: {@margin_text()}.\n\n"
+  text.add(lay_out(rows, not @earlier.is_empty()))
+  text.add("\nTotal suggested: {total_mark}{rows.sum(row => row.memory)}\n")
+  for line in @warnings() + rows.flat_map(row => row.notes) { text.add("Note: {line}\n") }
+  (text, if @warnings().is_empty() and rows.all(row => row.cells[8] == "ok") { 0 } else { 1 })
+}
