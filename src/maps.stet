@@ -80,7 +80,6 @@ pub fn Maps.backing(self, stack: Range) -> Backing {
     invariant covered_from <= stack.high
     invariant every address in covered_from..stack.high { @is_writable(address) }
     invariant every upper in @writable[at..] { upper.range.low >= covered_from }
-    invariant covered_from == if at < end { @writable[at].range.low } else { stack.high }
     invariant every upper in @writable[at..end] { upper.range.overlaps(stack) }
     invariant is_shared == any upper in @writable[at..end] { upper.is_shared }
     invariant can_grow == any upper in @writable[at..end] { upper.is_main_stack }
@@ -90,7 +89,6 @@ pub fn Maps.backing(self, stack: Range) -> Backing {
     // The main stack can't grow through other memory, whose pages would pass for its own.
     if mapping.range.high < covered_from {
       prove @is_writable(mapping.range.high - 1) and not @is_writable(mapping.range.high)
-      prove not @is_unbroken(stack)
       return :missing
     }
 

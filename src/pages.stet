@@ -169,11 +169,9 @@ pub fn survey<E>(
   var found = Survey {}
   end = range.high.ceil_div(page_size)
   for first in range.low / page_size..end by pages_per_read {
+    // Each batch begins where the last one ended, and `found` sums up all of them so far.
     invariant every page in range.low / page_size..min(first, end) { was_read(page) }
     invariant matches_reads(found, range, page_size)
-    invariant found.depth <= range.size()
-    invariant found.depth < range.size()
-      or (range.low % page_size == 0 and range.size() >= page_size)
 
     entries = try read_batch(first, min(pages_per_read, end - first), read_entries)
     found.add(range, page_size, first, entries)

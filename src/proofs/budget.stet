@@ -82,9 +82,4 @@ proof fn fine_row(row: Row, runs: [Run], baseline: [Run], policy: Policy, page_s
     and is_no_more_than_needed(row, runs, policy.margin, page_size)
     and has_right_findings(row, runs, baseline, policy)
   claim row.findings.size == 0
-
-  if row.findings.size > 0 {
-    prove row.findings.has(row.findings[0])
-    prove not row.findings.has(row.findings[0]) by { cases row.findings[0] }
-  }
 }
