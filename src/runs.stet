@@ -91,12 +91,15 @@ spec fn is_real_page_size(bytes: Int) -> Bool {
   any shift in 12..=30 { bytes == 1 << shift }
 }
 
+spec fn has_possible_numbers(run: Run) -> Bool {
+  is_real_page_size(run.page_size)
+    and (if run.outcome is :exited(code) { 0 <= code <= 255 })
+    and (if run.outcome is :killed(signal) { 1 <= signal <= 127 })
+    and every stack in run.stacks { is_possible(stack) }
+}
+
 fn Run.check(self) {
-  claim succeeds
-    == (is_real_page_size(@page_size)
-      and (if @outcome is :exited(code) { 0 <= code <= 255 })
-      and (if @outcome is :killed(signal) { 1 <= signal <= 127 })
-      and every stack in @stacks { is_possible(stack) })
+  claim succeeds == has_possible_numbers(self)
 
   if @page_size < 4096 or (@page_size & (@page_size - 1)) != 0 { fail Flaw.page_size(@page_size) }
   if @outcome is not :exited(0..=255) | :killed(1..=127) | :stopped { fail Flaw.outcome }
@@ -105,9 +108,7 @@ fn Run.check(self) {
 
 // Refuses numbers that no recording could give, since a budget that rests on them would be wrong.
 pub fn Run.decode(contents: [u8]) -> Run {
-  claim if succeeds {
-    is_real_page_size(result.page_size) and every stack in result.stacks { is_possible(stack) }
-  }
+  claim if succeeds { has_possible_numbers(result) }
 
   run = json.decode_saved<Run>(contents)
   run.check()
