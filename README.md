@@ -35,17 +35,17 @@ Your compiler may give other numbers:
 - `--duration 30s` is for a program that never ends. After that long its tasks are measured, and it gets SIGTERM, and SIGKILL two seconds later.
 - `--interval 50ms` is the time between looks at running tasks. Those looks are all that's left after a crash.
 
-**`report RUNS...`** takes files, or folders of .json files. It exits with 0 if every task is `ok` and no scenario failed or is missing, with 1 if something needs attention, and with 2 for input that it can't use.
+**`report RUNS...`** takes files, or folders of .json files. It exits with 0 if every task is `ok` and no scenario failed or is missing, with 1 if something needs attention, and with 2 for input that it can't use, such as a saved run with a depth beyond its stack.
 - `--margin` is a percentage of the depth or a number of bytes. It's 25% by default.
 - `--baseline` names earlier runs, and `--tolerance BYTES` is the growth that's allowed. Linux starts the main thread's stack at a random offset, so allow a page or two if you measure that one.
 
 | Status | Meaning |
 |-|-|
 | regression | It went deeper than in any run of the baseline, by more than the tolerance. |
-| unmeasurable | Its stack was already fully present at the start, as after `mlockall` or a fill pattern. Or its last page was, as when it has a canary or isn't aligned to a page. Or it's in shared memory. |
-| incomplete | Some scenario may have gone deeper than was seen, so its numbers are marked `>=`. A note says why: a crash, pages that were given back, a stack used to its last page, a shared last page that was touched, or one that was unmeasurable there. |
+| unmeasurable | No scenario could measure it. Its stack was already fully present at the start, as after `mlockall` or a fill pattern. Or its last page was, as when it has a canary or isn't aligned to a page. Or it's in shared memory. |
+| incomplete | Some scenario may have gone deeper than was seen, so its depth, its suggested size and the total are marked `>=`. A note says why: a crash, pages that were given back, a stack used to its last page, a shared last page that was touched, or one that was unmeasurable there. |
 | never ran | Every measurement of it is complete, and none found a page of its stack touched. |
-| too small | Its present stack has no room for the margin. |
+| too small | Its present stack, or the smallest if it has several, has no room for the margin. |
 
 ## What the numbers mean
 These are host measurements, to the nearest page above. They have the host's call frames, its C library, its signal frames, the announcement itself and a thread's local storage, so the hardware's will differ. A path that no scenario takes isn't seen, and nor is the end of a buffer that's never touched. Stacks are taken to grow down.
@@ -66,21 +66,47 @@ Connect to the Unix socket that `STACKDEPTH_SOCKET` names, send one line, and wa
 Turn transparent huge pages off too, as the header does, or depths can be megabytes too high.
 
 ## What's proved
-For any runs that `report` has read:
-- A suggested size is a whole number of pages, and has room for every depth measured for its task plus the margin. The formula wastes no page.
+**For any runs that `report` has read:**
+- Each page size is a power of two from 4096 up, and each exit code or signal is in Linux's range. No stack is empty or smaller than its depth, and only one that's marked as used up is as deep as its size.
+- The budget has exactly one row for each task, with the smallest of its stacks and the most copies.
+- A suggested size is the smallest whole number of pages, from one up, that has room for every depth measured for its task plus the margin. The total is the sum of each size times its copies.
 - A task's deepest use is the greatest in all the runs, and the scenario that's named has a measurement of that depth. A task with no measured depth gets no size.
-- A task with a depth is called a regression exactly when that's over the tolerance beyond all of its depths in the baseline, and there's at least one.
-- A task with any measurement that's a lower bound or unmeasurable isn't `ok`.
-- A task is called `never ran` exactly when all of its measurements are complete and have a depth of 0.
+- A task has each status exactly when it should:
+  - `regression` if its depth is over the tolerance beyond all of its depths in the baseline, and there's at least one.
+  - `unmeasurable` if none of its measurements has a depth.
+  - `incomplete` if one has a depth, and one is a lower bound or unmeasurable.
+  - `never ran` if all of them are complete and have a depth of 0.
+  - `too small` if one of its stacks has no room for its depth plus the margin.
+- The report needs attention exactly when a task has one of those, a scenario failed, or only the baseline has some scenario or task.
 
-And of a single stack in `record`:
-- A present or swapped page counts as touched, apart from the kernel's guard markers. In each batch of page table entries, the deepest touched page is the one that's found, leaving out a shared last page, whose touch is noted apart.
-- A stack that's found fully present at its first look is unmeasurable, and has no depth, whatever is seen later.
-- Its depth is the greatest of its looks. If a look finds less than before, or finds it gone, or it reaches its last page, the measurement isn't complete.
+These stop at the budget and its verdict. Printing it, with its `>=` marks and notes, is only tested, and so are the exit code and which scenario wins a tie.
+
+**For any messages that `record` has understood:**
+- Each stack that's announced and accepted gives exactly one measurement, with its name and size, and there are no others.
+- A message ends just the stacks that it should. Acting on it changes no stack of another process, and no measurement that has been made.
+- A stack's copies are itself and the others with its name that haven't ended. So no task has more stacks at once than one of its measurements says.
+
+Getting each message that far is only tested. So is noticing that a process has died, and giving each stack its own looks, including a last one.
+
+**For one look at a stack:**
+- Given the writable mappings, a range is accepted exactly when it's all writable, or takes in the main stack and is writable from some address up and nowhere below. An accepted range counts as shared exactly when any of it is in shared memory. Reading the mappings from their text is only tested.
+- All of the stack's page table entries are read, and no others. A present or swapped page counts as touched, apart from the kernel's guard markers.
+- The depth is that of the deepest touched page in the whole stack, leaving out a shared last page, whose touch is noted apart. The stack is fully present exactly when all of its pages are touched.
+
+That each read gives as many entries as were asked for is checked at run time.
+
+**For the looks at one stack:**
+- A stack that's found fully present or in shared memory at its first look is unmeasurable, and has no depth, whatever is seen later. So is one whose last page was present then.
+- Otherwise its depth is the greatest of its looks. The measurement is complete exactly when every look saw its pages, none found less than an earlier one, and none found its last page touched.
 - If any later look finds a measurable stack's shared last page touched, the measurement is a lower bound that gives that reason.
 
 ## What's only tested
-Reading /proc and joining the batches, taking each look at the right time, the socket, the header, the saved files, the printed table, the total and the exit codes. The scripts in test/ record real programs, with up to 500 threads at once. Shared last pages are also tested against a model, on drawn ranges and looks. Swapped pages are tested on made-up entries, and not on a machine that swaps.
+Apart from what's named above: reading /proc, taking each look at the right time, the socket, the header, and writing and reading the JSON.
+- The whole printed report and its exit code are compared with a plain model, on drawn runs, baselines, margins and tolerances. There are also models of the messages from two processes, of the mappings, and of the looks at a stack.
+- The scripts in test/ record real programs, with up to 500 threads at once.
+- Swapped pages are tested on a made-up page table, and not on a machine that swaps.
+
+A saved run that has been edited to other possible numbers, or has had a measurement taken out, is believed.
 
 src/page_table.c opens and reads the pagemap, which Stet's own file calls don't allow. It's trusted code that runs in the tool's process, and the proofs assume that it behaves.
 
