@@ -4,5 +4,8 @@ set -eu
 . "$(dirname "$0")/common"
 build endings test/endings.c
 
-record 0 --interval 1h ./endings late_cancel
-expect_between worker $((200 << 10)) $(((200 << 10) + 4 * page))
+for ending in return pthread_exit exit main_returns cancel async_cancel early_cancel late_cancel; do
+  echo "$ending"
+  record 0 --interval 1h ./endings $ending
+  expect_between worker $((200 << 10)) $(((200 << 10) + 4 * page))
+done
