@@ -50,7 +50,10 @@ static inline void stackdepth_send_(const char *message, const char *name) {
   const char *path = stackdepth_socket_();
   if (path == NULL) return;
 
-  int saved_errno = errno;
+  /* The socket calls are cancellation points, and a canceled thread's message would be lost. */
+  int saved_errno = errno, cancel_state;
+  pthread_setcancelstate(PTHREAD_CANCEL_DISABLE, &cancel_state);
+
   struct sockaddr_un address;
   memset(&address, 0, sizeof address);
   address.sun_family = AF_UNIX;
@@ -66,6 +69,7 @@ static inline void stackdepth_send_(const char *message, const char *name) {
   }
   stackdepth_require_(received > 0, "stackdepth: the recorder didn't answer\n");
   close(fd);
+  pthread_setcancelstate(cancel_state, &cancel_state);
   errno = saved_errno;
 }
 
