@@ -1,10 +1,11 @@
-// A thread named worker goes 200 KiB deep, and ends.
-// Usage: endings ENDING
+// A thread named worker goes 200 KiB deep in one place, and ends.
+// Usage: endings PLACE ENDING
 #include "stackdepth.h"
 #include <assert.h>
 #include <stdatomic.h>
 
-static const char *ending;
+static const char *place, *ending;
+static pthread_key_t newer_key;
 static atomic_int is_ready, is_canceled;
 
 __attribute__((noinline)) static void go_deep(void) {
@@ -15,10 +16,17 @@ __attribute__((noinline)) static void go_deep(void) {
 
 static int ends_by(const char *name) { return strcmp(ending, name) == 0; }
 
+// Each place in the thread's life calls this with its name.
+static void reach(void *name) {
+  if (strcmp(place, name) == 0) go_deep();
+}
+
 static void *worker(void *unused) {
   if (ends_by("early_cancel")) pthread_cancel(pthread_self());
   stackdepth_thread("worker");
-  go_deep();
+  pthread_key_create(&newer_key, reach);
+  pthread_setspecific(newer_key, "newer_key");
+  reach("body");
   if (ends_by("async_cancel")) pthread_setcanceltype(PTHREAD_CANCEL_ASYNCHRONOUS, NULL);
   is_ready = 1;
 
@@ -33,8 +41,9 @@ static void *worker(void *unused) {
 }
 
 int main(int argc, char **argv) {
-  assert(argc == 2);
-  ending = argv[1];
+  assert(argc == 3);
+  place = argv[1];
+  ending = argv[2];
 
   pthread_t thread;
   assert(pthread_create(&thread, NULL, worker, NULL) == 0);
