@@ -5,7 +5,7 @@
 #include <stdatomic.h>
 
 static const char *place, *ending;
-static pthread_key_t newer_key;
+static pthread_key_t older_key, newer_key;
 static atomic_int is_ready, is_canceled;
 
 __attribute__((noinline)) static void go_deep(void) {
@@ -21,11 +21,13 @@ static void reach(void *name) {
   if (strcmp(place, name) == 0) go_deep();
 }
 
-static void *worker(void *unused) {
-  if (ends_by("early_cancel")) pthread_cancel(pthread_self());
-  stackdepth_thread("worker");
-  pthread_key_create(&newer_key, reach);
-  pthread_setspecific(newer_key, "newer_key");
+// Setting a key from a destructor brings another round of destructors.
+static void destroy_newer(void *name) {
+  reach(name);
+  if (strcmp(name, "newer_key") == 0) pthread_setspecific(newer_key, "second_round");
+}
+
+__attribute__((noinline)) static void work(void) {
   reach("body");
   if (ends_by("async_cancel")) pthread_setcanceltype(PTHREAD_CANCEL_ASYNCHRONOUS, NULL);
   is_ready = 1;
@@ -37,6 +39,21 @@ static void *worker(void *unused) {
   if (ends_by("pthread_exit")) pthread_exit(NULL);
   if (ends_by("exit")) exit(0);
   if (!ends_by("return") && !ends_by("late_cancel")) pause();
+}
+
+static void *worker(void *unused) {
+  if (ends_by("early_cancel")) pthread_cancel(pthread_self());
+
+  // Destructors run in the order of their keys, and the header's key is between these two.
+  pthread_key_create(&older_key, reach);
+  stackdepth_thread("worker");
+  pthread_key_create(&newer_key, destroy_newer);
+  pthread_setspecific(older_key, "older_key");
+  pthread_setspecific(newer_key, "newer_key");
+
+  pthread_cleanup_push(reach, "cleanup");
+  work();
+  pthread_cleanup_pop(1);
   return unused;
 }
 

@@ -1,5 +1,6 @@
 #!/bin/sh
-# A thread gets its whole depth, however it ends. The long interval leaves that to the last look.
+# A thread gets its whole depth, wherever it goes deepest and however it ends. The long interval
+# leaves that to the last look.
 set -eu
 . "$(dirname "$0")/common"
 build endings test/endings.c
@@ -11,8 +12,12 @@ expect_deep() {
   expect_between worker $((200 << 10)) $(((200 << 10) + 4 * page))
 }
 
-for ending in return pthread_exit exit main_returns cancel async_cancel early_cancel late_cancel; do
-  expect_deep body $ending
+for place in body cleanup older_key newer_key second_round; do
+  for ending in return pthread_exit cancel async_cancel early_cancel late_cancel; do
+    expect_deep $place $ending
+  done
 done
 
-expect_deep newer_key return
+# These end the whole process, so only the thread's body runs.
+expect_deep body exit
+expect_deep body main_returns
