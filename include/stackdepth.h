@@ -13,6 +13,7 @@
 
 #include <errno.h>
 #include <inttypes.h>
+#include <limits.h>
 #include <pthread.h>
 #include <stdio.h>
 #include <stdlib.h>
@@ -101,8 +102,16 @@ __attribute__((destructor)) static inline void stackdepth_exit(void) { stackdept
 /* A key's destructor runs before the C library gives an ended thread's pages back. */
 static pthread_key_t stackdepth_key_;
 
+/* The program's own destructors use the stack too, so this sets its key again to run after them.
+ * It leaves the very last round to sanitizers, which forget the thread there. */
+static inline void stackdepth_end_thread_(void *low) {
+  static __thread int rounds;
+  if (++rounds < PTHREAD_DESTRUCTOR_ITERATIONS - 1) pthread_setspecific(stackdepth_key_, low);
+  else stackdepth_done(low);
+}
+
 static inline void stackdepth_create_key_(void) {
-  stackdepth_require_(pthread_key_create(&stackdepth_key_, stackdepth_done) == 0,
+  stackdepth_require_(pthread_key_create(&stackdepth_key_, stackdepth_end_thread_) == 0,
                       "stackdepth: no thread key is left\n");
 }
 
