@@ -8,9 +8,12 @@ fail() {
   exit 1
 }
 
-# Builds a C program from the project, with the header that users get.
+# build OUTPUT SOURCE [FLAGS...]: builds C from the project, with the header that users get.
 build() {
-  cc -O1 -Wall -Wextra -Werror -D_GNU_SOURCE -pthread -I"$project/include" -o "$1" "$project/$2"
+  output=$1
+  source=$project/$2
+  shift 2
+  cc -O1 -Wall -Wextra -Werror -D_GNU_SOURCE -pthread -I"$project/include" -o "$output" "$source" "$@"
 }
 
 # Runs a command, saves what it prints in the files out and err, and checks its exit code.
