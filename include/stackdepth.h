@@ -7,7 +7,10 @@
  *   stackdepth_done(stack);                  before you free or reuse that stack
  *
  * A thread is done when it ends, and every task is done when its process calls exit or returns
- * from main. Call stackdepth_exit() yourself before _exit or exec. */
+ * from main. Call stackdepth_exit() yourself before _exit or exec.
+ *
+ * Before you unload a library that has this header, end the threads that it announced, and call
+ * stackdepth_done for its other stacks. */
 #ifndef STACKDEPTH_H
 #define STACKDEPTH_H
 
@@ -74,6 +77,23 @@ static inline void stackdepth_send_(const char *message, const char *name) {
   errno = saved_errno;
 }
 
+static inline void stackdepth_exit(void) { stackdepth_send_("exit", ""); }
+
+/* A destructor also runs when its library is unloaded, while the tasks go on. An atexit handler
+ * tells the two apart: it runs before the destructors at exit, and after them in dlclose. */
+static int stackdepth_is_exiting_;
+
+static inline void stackdepth_note_exit_(void) { stackdepth_is_exiting_ = 1; }
+
+__attribute__((constructor)) static inline void stackdepth_watch_exit_(void) {
+  if (stackdepth_socket_() == NULL) return;
+  stackdepth_require_(atexit(stackdepth_note_exit_) == 0, "stackdepth: out of memory\n");
+}
+
+__attribute__((destructor)) static inline void stackdepth_destruct_(void) {
+  if (stackdepth_is_exiting_) stackdepth_exit();
+}
+
 /* This stands in for snprintf, which would add a kilobyte or two to the caller's depth. */
 static inline void stackdepth_put_address_(char *digits, uint64_t address) {
   for (int at = 15; at >= 0; at--, address >>= 4) digits[at] = "0123456789abcdef"[address & 15];
@@ -81,6 +101,10 @@ static inline void stackdepth_put_address_(char *digits, uint64_t address) {
 
 static inline void stackdepth_task(const char *name, void *low, size_t size) {
   if (stackdepth_socket_() == NULL) return;
+
+  /* A handler from a linked library's constructor would only run after the destructors. */
+  static pthread_once_t once = PTHREAD_ONCE_INIT;
+  pthread_once(&once, stackdepth_watch_exit_);
 
   /* With transparent huge pages, one touch can make megabytes present. */
   prctl(PR_SET_THP_DISABLE, 1UL, 0UL, 0UL, 0UL);
@@ -96,8 +120,6 @@ static inline void stackdepth_done(void *low) {
   stackdepth_put_address_(message + 5, (uintptr_t)low);
   stackdepth_send_(message, "");
 }
-
-__attribute__((destructor)) static inline void stackdepth_exit(void) { stackdepth_send_("exit", ""); }
 
 /* A key's destructor runs before the C library gives an ended thread's pages back. */
 static pthread_key_t stackdepth_key_;
