@@ -55,7 +55,7 @@ These are host measurements, to the nearest page above. They have the host's cal
 A saved run keeps the depths that it was recorded with. If one from an earlier version counted a shared last page, record it again, or as a baseline it can hide a regression.
 
 ## Without the header
-Connect to the Unix socket that `STACKDEPTH_SOCKET` names, send one line, and wait for `ok`. Use a new connection for each line. Addresses are in hexadecimal.
+Connect to the Unix socket that `STACKDEPTH_SOCKET` names, send one line in one write, and wait for `ok`. Use a new connection for each line. Addresses are in hexadecimal.
 
 | Line | When |
 |-|-|

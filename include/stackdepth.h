@@ -38,15 +38,18 @@ static inline const char *stackdepth_socket_(void) { return getenv("STACKDEPTH_S
 /* Repeats a call that a signal interrupts, as a simulated timer tick does. */
 #define STACKDEPTH_RETRY_(result, call) do { result = call; } while (result < 0 && errno == EINTR)
 
-static inline int stackdepth_write_(int fd, const char *bytes, size_t size) {
-  while (size > 0) {
-    ssize_t sent;
-    STACKDEPTH_RETRY_(sent, send(fd, bytes, size, MSG_NOSIGNAL));
-    if (sent < 0) return 0;
-    bytes += sent;
-    size -= (size_t)sent;
-  }
-  return 1;
+/* The line goes in one call, so that a process that ends meanwhile leaves all of it or none. */
+static inline int stackdepth_write_line_(int fd, const char *message, const char *name) {
+  struct iovec parts[] = {
+      {(void *)message, strlen(message)}, {(void *)name, strlen(name)}, {(void *)"\n", 1}};
+  struct msghdr line;
+  memset(&line, 0, sizeof line);
+  line.msg_iov = parts;
+  line.msg_iovlen = 3;
+
+  ssize_t sent;
+  STACKDEPTH_RETRY_(sent, sendmsg(fd, &line, MSG_NOSIGNAL));
+  return sent == (ssize_t)(parts[0].iov_len + parts[1].iov_len + 1);
 }
 
 /* Sends one line, and waits until the recorder has looked. */
@@ -67,8 +70,7 @@ static inline void stackdepth_send_(const char *message, const char *name) {
   STACKDEPTH_RETRY_(connected, connect(fd, (struct sockaddr *)&address, sizeof address));
   char reply[3];
   ssize_t received = 0;
-  if (connected == 0 && stackdepth_write_(fd, message, strlen(message)) &&
-      stackdepth_write_(fd, name, strlen(name)) && stackdepth_write_(fd, "\n", 1)) {
+  if (connected == 0 && stackdepth_write_line_(fd, message, name)) {
     STACKDEPTH_RETRY_(received, recv(fd, reply, sizeof reply, 0));
   }
   stackdepth_require_(received > 0, "stackdepth: the recorder didn't answer\n");

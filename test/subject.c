@@ -140,7 +140,7 @@ static void send_raw(const char *bytes) {
   strcpy(address.sun_path, getenv("STACKDEPTH_SOCKET"));
   int fd = socket(AF_UNIX, SOCK_STREAM, 0);
   assert(connect(fd, (struct sockaddr *)&address, sizeof address) == 0);
-  assert(stackdepth_write_(fd, bytes, strlen(bytes)));
+  assert(write(fd, bytes, strlen(bytes)) == (ssize_t)strlen(bytes));
   shutdown(fd, SHUT_WR);
   char reply;
   recv(fd, &reply, 1, 0);
