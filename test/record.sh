@@ -30,6 +30,11 @@ expect_row parent $((2 * page)) ok
 expect_row child '>=0' incomplete
 expect_row three $((3 * page)) ok
 
+record 0 ./subject restart
+expect_row before $((2 * page)) ok
+expect_row late '>=0' incomplete
+expect_row after $((3 * page)) ok
+
 record 1 --interval 5ms ./subject crash
 expect_row doomed ">=$((4 * page))" incomplete
 expect_row trimmed ">=$((7 * page))" incomplete

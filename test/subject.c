@@ -82,6 +82,45 @@ static void processes(char *program) {
   touch(low, 2);
 }
 
+static int connect_to_recorder(void) {
+  struct sockaddr_un address = {.sun_family = AF_UNIX};
+  strcpy(address.sun_path, getenv("STACKDEPTH_SOCKET"));
+  int fd = socket(AF_UNIX, SOCK_STREAM, 0);
+  assert(connect(fd, (struct sockaddr *)&address, sizeof address) == 0);
+  return fd;
+}
+
+static void signal_recorder(int number) {
+  struct ucred recorder;
+  socklen_t size = sizeof recorder;
+  int fd = connect_to_recorder();
+  assert(getsockopt(fd, SOL_SOCKET, SO_PEERCRED, &recorder, &size) == 0);
+  close(fd);
+  kill(recorder.pid, number);
+}
+
+static void *late_starter(void *unused) {
+  stackdepth_thread("late");
+  return unused;
+}
+
+// A thread announces its stack as the process calls exec. The recorder is paused until that's over.
+static void restart(char *program) {
+  touch(new_stack("before", MAP_PRIVATE), 2);
+  stackdepth_exit();
+  signal_recorder(SIGSTOP);
+  usleep(100000);
+  pthread_t thread;
+  pthread_create(&thread, NULL, late_starter, NULL);
+  sleep(1);
+  execl(program, program, "restarted", NULL);
+}
+
+static void restarted(void) {
+  signal_recorder(SIGCONT);
+  touch(new_stack("after", MAP_PRIVATE), 3);
+}
+
 // Each pause leaves time for many samples.
 static void crash(void) {
   char *trimmed = new_stack("trimmed", MAP_PRIVATE);
@@ -136,10 +175,7 @@ static void overreach(void) {
 
 // Sends these bytes as a client without the header might.
 static void send_raw(const char *bytes) {
-  struct sockaddr_un address = {.sun_family = AF_UNIX};
-  strcpy(address.sun_path, getenv("STACKDEPTH_SOCKET"));
-  int fd = socket(AF_UNIX, SOCK_STREAM, 0);
-  assert(connect(fd, (struct sockaddr *)&address, sizeof address) == 0);
+  int fd = connect_to_recorder();
   assert(write(fd, bytes, strlen(bytes)) == (ssize_t)strlen(bytes));
   shutdown(fd, SHUT_WR);
   char reply;
@@ -152,6 +188,8 @@ int main(int argc, char **argv) {
   if (strcmp(argv[1], "pages") == 0) pages();
   if (strcmp(argv[1], "threads") == 0) threads();
   if (strcmp(argv[1], "processes") == 0) processes(argv[0]);
+  if (strcmp(argv[1], "restart") == 0) restart(argv[0]);
+  if (strcmp(argv[1], "restarted") == 0) restarted();
   if (strcmp(argv[1], "crash") == 0) crash();
   if (strcmp(argv[1], "endless") == 0) endless(exit_at_signal);
   if (strcmp(argv[1], "stubborn") == 0) endless(SIG_IGN);
