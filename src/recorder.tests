@@ -74,3 +74,39 @@ test "a page table that can't be read fails the run" {
   expect recorder.handle(7, "done 10000") fails error.Error { .. }
   expect recorder.sample() fails error.Error { .. }
 }
+
+test "no message that an exec overtook ends the run, or changes the new program's measurement" {
+  var recorder = Recorder.new(4096)
+  start()
+  recorder.handle(7, "task 10000 20000 can")
+  recorder.handle(7, "exit")
+  PageTables.is_alive = false
+  recorder.sample()
+
+  // The new program has nothing, or only a part, of what the old one announced.
+  start()
+  overtaken = each("task 20000000 20010000 can", "task 0 20000 can", "done 10000", "exit")
+  for _ in 0..each(1, 2) { recorder.handle(7, overtaken) }
+  recorder.handle(7, "task 30000 40000 can")
+  PageTables.by_page[0x1e] = present
+  PageTables.by_page[0x3d] = present
+  recorder.handle(7, "exit")
+
+  var stacks = recorder.into_measurements()
+  expect stacks.pop() == Measurement { task: "can", size: 65536, status: :measured, depth: 12288 }
+  cut_short = stacks[1..]
+  expect cut_short.is_empty() == (not overtaken.starts_with("task"))
+  expect cut_short.all(stack => stack.status is :unfinished and stack.depth == 0)
+}
+
+test "a range that isn't writable ends the run, even if another process has gone" {
+  var recorder = Recorder.new(4096)
+  start()
+  Fs.files["/proc/8/maps"] = copy "10000-20000 rw-p 00000000 00:00 0\n".bytes
+  recorder.handle(8, "exit")
+  PageTables.is_alive = false
+  recorder.sample()
+
+  start()
+  expect recorder.handle(7, "task 0 20000 can") fails error.Error { .. }
+}
