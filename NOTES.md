@@ -23,6 +23,7 @@
 - `report` refuses a saved run with a number that no recording could give: a page size that isn't a power of two from 4096 up, a stack of 0 bytes, a depth beyond its stack, a depth that contradicts its status, or an exit code or signal that Linux doesn't have. A count of copies is taken as it's written.
 - Runs with different page sizes can't be merged or compared.
 - A message that can't be understood, a range that isn't writable memory, a run with no stacks, or a signal to `record` ends the run, and an earlier result is left as it was.
+- Once a process that has sent a message calls exec, a range of its that isn't writable gives a lower bound of 0 instead, since it may be the old program's. The same goes for a process ID that's used again.
 - The main thread's range may take in the room that its stack has yet to grow into, but no other writable memory beyond a gap. Such a range ends the run, and if the memory only appears later, the measurement is a lower bound.
 - Announcing a stack that overlaps one that isn't done ends the older one, as a lower bound. A `done` for no known stack is ignored.
 - The header aborts the test build if the recorder doesn't answer, and announces at most 1 GiB of the main thread's stack.

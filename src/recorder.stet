@@ -7,10 +7,16 @@ import ./runs { Measurement }
 import ./session { Label, Session, measured_as }
 import ./sizing { PageSize }
 
-pub type Recorder { page_size: PageSize, session: Session, spaces: Map<Int, AddressSpace> }
+// `gone` has the ID of each process that has ended or become another program.
+pub type Recorder {
+  page_size: PageSize,
+  session: Session,
+  spaces: Map<Int, AddressSpace>,
+  gone: Set<Int>,
+}
 
 pub fn Recorder.new(page_size: PageSize) -> Recorder {
-  Recorder { page_size, session: Session.new(), spaces: Map() }
+  Recorder { page_size, session: Session.new(), spaces: Map(), gone: Set() }
 }
 
 // Ends the tasks of processes that have gone, since their IDs may be used again.
@@ -19,6 +25,7 @@ fn Recorder.forget_gone(edit self) {
     if @spaces.get(pid) is some(space) and space.is_gone() {
       @session.finish_process(pid, _ => :gone)
       _ = @spaces.swap_remove(pid)
+      @gone.add(pid)
     }
   }
 }
@@ -37,6 +44,12 @@ fn Recorder.handle_line(edit self, pid: Int, line: [u8]) {
   }
 
   maps = space.maps()
+  if message is :task(_, range) and @gone.has(pid) and maps?.backing(range) is some(:missing) {
+    // A thread may have sent this just before an exec took it and its stack away.
+    @session.handle(pid, message, _ => :gone)
+    return @session.handle(pid, :done(range.low), _ => :gone)
+  }
+
   @session.handle(pid, message, range => space.look(maps, range))
 }
 
