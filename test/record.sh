@@ -18,6 +18,9 @@ expect_row populated - unmeasurable
 expect_text table 'populated in s: its stack was already fully present at the start'
 expect_row shared - unmeasurable
 
+record 0 ./subject in_file
+expect_row data $((2 * page)) ok
+
 for limit in 8192 "$(ulimit -Hs)"; do
   record 0 sh -c "ulimit -Ss $limit && ./subject threads; exit"
   expect_between main $((2 << 20)) $(((2 << 20) + 4 * page))

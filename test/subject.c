@@ -45,6 +45,19 @@ static void pages(void) {
   munmap(lost, 16 * page);
 }
 
+// A stack in .data, or a section of its own, is a private mapping of a file, like this one.
+// The task goes two pages deep, and reads the variables on each side of its stack.
+static void in_file(void) {
+  FILE *file = fopen("image", "w+");
+  for (size_t at = 0; at < 18 * page; at++) fputc(1, file);
+  fflush(file);
+  char *image = mmap(NULL, 18 * page, PROT_READ | PROT_WRITE, MAP_PRIVATE, fileno(file), 0);
+  assert(image != MAP_FAILED);
+  stackdepth_task("data", image + page, 16 * page);
+  touch(image + page, 2);
+  for (size_t at = 0; at < 18 * page; at += 17 * page) (void)((volatile char *)image)[at];
+}
+
 static void *deep_thread(void *name) {
   stackdepth_thread(name);
   use_kib(1024);
@@ -186,6 +199,7 @@ int main(int argc, char **argv) {
   assert(argc >= 2);
   page = sysconf(_SC_PAGESIZE);
   if (strcmp(argv[1], "pages") == 0) pages();
+  if (strcmp(argv[1], "in_file") == 0) in_file();
   if (strcmp(argv[1], "threads") == 0) threads();
   if (strcmp(argv[1], "processes") == 0) processes(argv[0]);
   if (strcmp(argv[1], "restart") == 0) restart(argv[0]);
