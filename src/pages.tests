@@ -1,10 +1,12 @@
-// Entries as the kernel writes them.
-table Page   | entry: u64            | is_used: Bool {
-  absent     | 0                     | false
-  soft_dirty | 0x0080_0000_0000_0000 | false
-  guard      | 0x4400_0000_0000_009f | false
-  present    | 0x8180_0000_0012_3456 | true
-  swapped    | 0x4080_0000_0000_0420 | true
+// Entries as the kernel writes them. A file's page is one that nobody has written to.
+table Page    | entry: u64            | is_there: Bool | is_used: Bool {
+  absent      | 0                     | false          | false
+  soft_dirty  | 0x0080_0000_0000_0000 | false          | false
+  guard       | 0x4400_0000_0000_009f | false          | false
+  file        | 0xa180_0000_0012_3456 | true           | false
+  moving_file | 0x6080_0000_0000_041d | true           | false
+  present     | 0x8180_0000_0012_3456 | true           | true
+  swapped     | 0x4080_0000_0000_0420 | true           | true
 }
 
 fn survey_of(memory: [Page], low: Address, high: Address, page_size: PageSize = 4096) -> Survey? {
@@ -56,9 +58,9 @@ test "a survey agrees with a look at every byte" (memory: [Page; 8], a: Offset, 
   is_last_shared = [0, 1, 2, 3].any(offset => not (low <= low / 4 * 4 + offset < high))
   var expected = Survey {}
   for address in reverse low..high {
-    if not memory[address / 4].is_used {
-      expected.is_fully_present = false
-    } else if address / 4 == low / 4 and is_last_shared {
+    if not memory[address / 4].is_there { expected.is_fully_present = false }
+    if not memory[address / 4].is_used { continue }
+    if address / 4 == low / 4 and is_last_shared {
       expected.is_shared_page_touched = true
     } else {
       expected.depth = high - address
