@@ -11,6 +11,7 @@
 8. A touch of a shared last page, which has a byte outside the announced range, never adds to a task's depth, and never lets that task pass as `ok`.
 
 ## Other rules
+- In a stack that's mapped from a file, as one in .data is, only a write touches a page. A page that's merely present there still counts toward `unmeasurable` at the start.
 - A stack whose last page alone is present at the start is unmeasurable too, with a reason of its own.
 - A task that only some scenarios could measure gets the size that those need, marked as a lower bound, and the report exits with 1.
 - Stacks are announced, and margins and regressions are worked out, as README.md says.

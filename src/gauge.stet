@@ -41,7 +41,7 @@ pub fn Gauge.start(task: Name, range: Range, copies: Copies, look: Look) -> Gaug
       and not gauge.was_shared_page_touched
       and (if survey.is_fully_present { gauge.status is :fully_present })
       and (if not survey.is_fully_present {
-        if survey.depth == range.size() or survey.is_shared_page_touched {
+        if survey.is_last_present {
           gauge.status is :last_present
         } else {
           gauge.status is :measured
@@ -51,7 +51,7 @@ pub fn Gauge.start(task: Name, range: Range, copies: Copies, look: Look) -> Gaug
 
   status: Status = match look {
     :seen(survey) if survey.is_fully_present => :fully_present
-    :seen(survey) if survey.depth == range.size() or survey.is_shared_page_touched => :last_present
+    :seen(survey) if survey.is_last_present => :last_present
     :seen(_) => :measured
     :shared => :shared_memory
     :gone => :unfinished

@@ -1,9 +1,11 @@
 import ./runs { Run }
 import ./samples { run_of }
 
-fn at(depth: Bytes) -> Look { :seen(Survey { depth, is_fully_present: false }) }
+fn at(depth: Bytes) -> Look {
+  :seen(Survey { depth, is_fully_present: false, is_last_present: depth == 65536 })
+}
 
-const full: Look = :seen(Survey { depth: 65536, is_fully_present: true })
+const full: Look = :seen(Survey { depth: 65536, is_fully_present: true, is_last_present: true })
 
 // Measures a stack of 64 KiB by these looks, of which the first is at its announcement.
 fn reading(looks: [Look]) -> (Status, Bytes?) {
@@ -34,8 +36,13 @@ test "a stack that's lost early keeps its depth, as a lower bound" {
 }
 
 test "a touch of a shared last page is remembered, and outranks any other doubt" {
-  touched: Look =
-    :seen(Survey { depth: 8192, is_fully_present: false, is_shared_page_touched: true })
+  touched: Look = :seen(Survey {
+    depth: 8192,
+    is_fully_present: false,
+    is_last_present: true,
+    is_shared_page_touched: true,
+  })
+
   other = each(at(4096), :gone, :missing)
   expect reading([at(8192), touched]) == (:last_shared, 8192)
   expect reading([at(0), touched, other]) == (:last_shared, 8192)

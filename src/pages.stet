@@ -18,15 +18,23 @@ pub fn Range.overlaps(self, other: Range) -> Bool {
 // These are from the kernel's Documentation/admin-guide/mm/pagemap.rst.
 const present_bit: u64 = 1 << 63
 const swapped_bit: u64 = 1 << 62
+const file_bit: u64 = 1 << 61
 const guard_bit: u64 = 1 << 58
 
-// The kernel shows a guard page from MADV_GUARD_INSTALL as swapped, though nothing can touch it.
-pub fn is_touched(entry: u64) -> Bool {
-  claim if (entry >> 63) == 1 { result }
-  claim if (entry >> 62) == 1 and ((entry >> 58) & 1) == 0 { result }
-  claim if (entry >> 62) == 0 { not result }
+// Whether a page is in memory or swapped out. The kernel shows a guard page from MADV_GUARD_INSTALL
+// as swapped, though nothing can touch it.
+pub fn is_present(entry: u64) -> Bool {
+  claim result == ((entry >> 63) == 1 or ((entry >> 62) == 1 and ((entry >> 58) & 1) == 0))
 
   (entry & present_bit) != 0 or (entry & (swapped_bit | guard_bit)) == swapped_bit
+}
+
+// A read of one page of a file, as in .data, makes its neighbors present too. A write gives the
+// process a copy of its own, so a page that's still the file's has never held a frame.
+pub fn is_touched(entry: u64) -> Bool {
+  claim result == (is_present(entry) and ((entry >> 61) & 1) == 0)
+
+  is_present(entry) and (entry & file_bit) == 0
 }
 
 // What the page table says of one stack. `depth` reaches from its top to the far end of its deepest
@@ -35,6 +43,7 @@ pub fn is_touched(entry: u64) -> Bool {
 pub data Survey {
   depth: Bytes = 0,
   is_fully_present: Bool = true,
+  is_last_present: Bool = false,
   is_shared_page_touched: Bool = false,
 }
 
@@ -72,6 +81,12 @@ spec fn touches_shared_page(range: Range, page_size: Int, first: Int, entries: [
   }
 }
 
+spec fn shows_last_page(range: Range, page_size: Int, first: Int, entries: [u64]) -> Bool {
+  any at, entry in entries {
+    is_present(entry) and (first + at) * page_size <= range.low < (first + at + 1) * page_size
+  }
+}
+
 // Takes in the entries of the stack's pages from number `first` on.
 fn Survey.add(edit self, range: Range, page_size: PageSize, first: Address, entries: [u64]) {
   require range.low < (first + 1) * page_size
@@ -88,9 +103,15 @@ fn Survey.add(edit self, range: Range, page_size: PageSize, first: Address, entr
   }
 
   claim @is_fully_present
-    == (old @is_fully_present and every entry in entries { is_touched(entry) })
+    == (old @is_fully_present and every entry in entries { is_present(entry) })
+  claim @is_last_present
+    == (old @is_last_present or shows_last_page(range, page_size, first, entries))
 
-  @is_fully_present = @is_fully_present and entries.all(entry => is_touched(entry))
+  @is_fully_present = @is_fully_present and entries.all(entry => is_present(entry))
+  if first * page_size <= range.low and entries is [last, ..] and is_present(last) {
+    @is_last_present = true
+  }
+
   var deepest = entries.find_where(entry => is_touched(entry)) else return
   start = (first + deepest) * page_size
   if start < range.low or (start == range.low and range.size() < page_size) {
@@ -135,8 +156,11 @@ spec fn matches_reads(found: Survey, range: Range, page_size: PageSize) -> Bool 
     and found.is_shared_page_touched == (any read_batch(first, _, _) returned batch {
       batch is some(entries) and touches_shared_page(range, page_size, first, entries)
     })
+    and found.is_last_present == (any read_batch(first, _, _) returned batch {
+      batch is some(entries) and shows_last_page(range, page_size, first, entries)
+    })
     and found.is_fully_present == every read_batch(_, _, _) returned batch {
-      batch is some(entries) and every entry in entries { is_touched(entry) }
+      batch is some(entries) and every entry in entries { is_present(entry) }
     }
 }
 

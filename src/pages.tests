@@ -24,7 +24,8 @@ test "the deepest touched page counts, even past untouched ones" {
 
 test "a swapped page counts as touched, and a guard page doesn't" {
   expect survey_of([:guard, :swapped, :present], 0, 12288)?.depth == 8192
-  expect survey_of([:swapped, :present], 0, 8192) == Survey { depth: 8192, is_fully_present: true }
+  expect survey_of([:swapped, :present], 0, 8192)
+    == Survey { depth: 8192, is_fully_present: true, is_last_present: true }
 }
 
 test "a stack that takes several reads" {
@@ -43,6 +44,7 @@ test "only the first of several reads has a shared last page" {
   expect survey_of(memory, 200, 20_000 * 4096) == Survey {
     depth: (20_000 - deepest) * 4096,
     is_fully_present: false,
+    is_last_present: true,
     is_shared_page_touched: true,
   }
 }
@@ -56,7 +58,7 @@ type Offset = Int where 0 <= it < 32
 test "a survey agrees with a look at every byte" (memory: [Page; 8], a: Offset, b: Offset) {
   (low, high) = (min(a, b), max(a, b) + 1)
   is_last_shared = [0, 1, 2, 3].any(offset => not (low <= low / 4 * 4 + offset < high))
-  var expected = Survey {}
+  var expected = Survey { is_last_present: memory[low / 4].is_there }
   for address in reverse low..high {
     if not memory[address / 4].is_there { expected.is_fully_present = false }
     if not memory[address / 4].is_used { continue }

@@ -9,6 +9,7 @@ with Fs, Disk, FileInfo, FileControl = FakeDisk.new(), PageTables = FakePageTabl
 
 const present: u64 = 0x8180_0000_0012_3456
 const swapped: u64 = 0x4080_0000_0000_0420
+const unwritten: u64 = 0xa180_0000_0012_3456
 
 // Starts process 7, with 256 MiB to put stacks in, from page 0x10 up to page 0x10010.
 fn start() {
@@ -36,10 +37,19 @@ test "a page that has been swapped out still counts, in any batch of a large sta
 test "a stack that's all present or swapped out at the start is unmeasurable" {
   var recorder = Recorder.new(4096)
   start()
-  for page in 0x10..0x12 { PageTables.by_page[page] = each(present, swapped) }
+  for page in 0x10..0x12 { PageTables.by_page[page] = each(present, swapped, unwritten) }
   recorder.handle(7, "task 10000 12000 can")
   recorder.handle(7, "exit")
   expect recorder.results() == [("can", :fully_present, none)]
+}
+
+test "so is one whose last page alone is there, even if it's still a file's" {
+  var recorder = Recorder.new(4096)
+  start()
+  PageTables.by_page[0x10] = each(present, swapped, unwritten)
+  recorder.handle(7, each("task 10000 12000 can", "task 10100 12000 can"))
+  recorder.handle(7, "exit")
+  expect recorder.results() == [("can", :last_present, none)]
 }
 
 test "a process ID that's used again doesn't complete the dead process's stack" {
