@@ -27,5 +27,6 @@
 - Once a process that has sent a message calls exec, a range of its that isn't writable gives a lower bound of 0 instead, since it may be the old program's. The same goes for a process ID that's used again.
 - The main thread's range may take in the room that its stack has yet to grow into, but no other writable memory beyond a gap. Such a range ends the run, and if the memory only appears later, the measurement is a lower bound.
 - Announcing a stack that overlaps one that isn't done ends the older one, as a lower bound. A `done` for no known stack is ignored.
+- The socket is in a private folder in `$TMPDIR`, or in /tmp if that path is relative or too long for a socket.
 - The header aborts the test build if the recorder doesn't answer, and announces at most 1 GiB of the main thread's stack.
 - The test build keeps the recorder's standard streams, except that it can't read from a terminal. Any processes that it leaves behind are killed.

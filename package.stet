@@ -4,7 +4,7 @@ stet 55 sha384:26ddffcae810c9e652173bd82c143449b901fbec22662ef3d37be99e9c436ea6b
 limits src/main.stet
   may read args, /proc
   may edit $--out, $TMPDIR, /tmp
-  // The socket is always in a temporary folder, though check warns that it loses track of it.
+  // The socket is always in a new private folder, though check warns that it loses track of it.
   may listen on $TMPDIR, /tmp
   may run anything
   only src/record may use exec.any_program

@@ -1,6 +1,7 @@
 // The `record` command: runs a test build, measures the stacks that it announces, and saves them.
 import error
 import exec { Exec }
+import file_changes
 import io
 import sockets
 import system { unquoted_line }
@@ -112,6 +113,20 @@ fn measure(plan: Plan, socket: Path) -> Run {
   Run { scenario: plan.scenario, page_size, outcome, stacks }
 }
 
+// Linux's `sun_path` has room for this many bytes, and a zero.
+const max_socket_path = 107
+
+// Whether a program can connect to this path, whatever its working folder is.
+fn is_reachable(socket: Str) -> Bool { socket.starts_with("/") and socket.size <= max_socket_path }
+
+// Calls `f` with a path in a private folder, which is in /tmp if $TMPDIR won't do.
+fn with_socket_path<E>(f: fn(Path) -> Run fails E | io.Error) -> Run {
+  io.with_temp_folder(folder => {
+    if is_reachable("{folder}/socket") { return f("{folder}/socket") }
+    file_changes.with_temp_folder_in("/tmp", (name, _) => f("/tmp/{name}/socket"))
+  })
+}
+
 data Writable {}
 
 // Tries a save and gives it up, so that a wrong path is found before a long run and not after it.
@@ -125,7 +140,7 @@ pub fn save(plan: Plan, out: Path) -> Bool {
 
   // A signal ends the program under test and removes the socket, and nothing is saved.
   (run, signal) = sockets.until_signal([:int, :term, :hup], 5s, () => {
-    io.with_temp_folder(folder => measure(plan, "{folder}/socket"))
+    with_socket_path(socket => measure(plan, socket))
   })
 
   if signal is some(kind) { Signals.exit_with_signal(kind) }

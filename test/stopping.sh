@@ -4,7 +4,7 @@ set -eu
 . "$(dirname "$0")/common"
 build subject test/subject.c
 
-# A socket's path can't be long, so this can't be inside the current folder.
+# The socket only goes in a TMPDIR with a short path, which the current folder may not have.
 TMPDIR=$(mktemp -d /tmp/stackdepth.XXXXXX)
 export TMPDIR
 trap 'rm -r "$TMPDIR"' EXIT
