@@ -47,6 +47,7 @@ spec fn provides_for(row: Row, stack: Measurement, margin: Margin, page_size: Pa
         and peak.depth >= depth
         and row.suggested is some(size)
         and size % page_size == 0
+        and size >= page_size
         and has_room(size, depth, margin)
     })
     and (stack.status.evidence is :complete or row.findings.size > 0)

@@ -30,6 +30,13 @@ pub fn Gauge.start(task: Name, range: Range, copies: Copies, look: Look) -> Gaug
     (gauge.task, gauge.range, gauge.copies) == (task, range, copies)
   }
 
+  // It's unmeasurable just if no later look could show how deep it goes.
+  claim if result is some(gauge) {
+    is_unmeasurable(gauge.status)
+      == (look is :shared
+        or (look is :seen(survey) and (survey.is_fully_present or survey.is_last_present)))
+  }
+
   // A first look that saw no pages is no evidence of a depth.
   claim if result is some(gauge) and look is :shared { gauge.status is :shared_memory }
   claim if result is some(gauge) and look is :gone {
