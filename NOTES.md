@@ -1,5 +1,17 @@
 # Notes
 
+## Open questions about the spec
+The first two can give a depth that's too low, and still `ok`.
+- **Should a forked child's use of an inherited stack count?** It doesn't unless the child announces that stack itself, so a child that went 500 KiB deep left `main` at 8 KiB. The header could announce it at each fork, but then every fork and exec would leave an `incomplete` row.
+- **Is it enough to ask for `done` before pages are given back?** Pages that are touched and given back between two looks are missed, as when a thread ends without `done`. Calling every stack without a `done` of its own a lower bound would catch most of that, but would flag tasks that run until `exit`.
+- **Should `record` turn off glibc's reuse of thread stacks?** It leaves the environment alone. A thread that asks for 64 KiB may get an ended thread's 256 KiB, which hides `too small`, and up to 24 KiB of its depth. README.md has the setting.
+- **May a library stay loaded until the threads that it announced have ended?** The header doesn't keep it, since a reload would no longer reset it. So such a thread crashes as it ends, and the scenario fails.
+- **Is growth over a lower bound in the baseline a regression?** It is now, with the baseline marked `>=`, though the task may have gone as deep before. Growth over an unmeasurable baseline is `ok`.
+- **Should unwritable memory in the main stack's room to grow be refused?** It's allowed, for guard pages. A read-only anonymous page there that had been read gave a false depth of 4 MiB.
+- **Should `report` follow a link that leads out of a folder of runs?** It exits with 2. Naming the files works.
+- **Do saved runs need a checksum?** One that's edited to other possible numbers, or loses a measurement, is believed. A checksum would rule out runs written by hand.
+- **Does any build have thousands of threads?** The time grows with their square, to about 20 s for 2,000 threads with two stacks each.
+
 ## Rules that must always hold
 1. A suggested size is a whole number of pages, and never below the deepest use in its row plus the margin.
 2. A page that my task touched is counted, even if it has been swapped out or given back since it was seen. The one exception is a shared last page (rule 8).
@@ -16,7 +28,7 @@
 - A task that only some scenarios could measure gets the size that those need, marked as a lower bound, and the report exits with 1.
 - Stacks are announced, and margins and regressions are worked out, as README.md says.
 - A suggested size is at least one page.
-- If scenarios tie, one that was seen to move the stack wins, and then the first name in order.
+- If scenarios tie, one with a complete measurement that never moved the stack loses, and then the first name in order wins. A lower bound doesn't say whether it moved.
 - A measurement has one note. If its last page was touched, that's the one, even after a crash or pages that were given back.
 - Tasks with the same name share a row, which shows the smallest of their stacks. The total counts as many copies as were alive at once, shown as `(x4)`.
 - A depth that's no greater than at the announcement counts, with a note that the task may need less.

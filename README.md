@@ -31,13 +31,13 @@ Your compiler may give other numbers:
     Total suggested: 139264
 
 ## Commands
-**`record -s SCENARIO -o FILE PROGRAM [ARGUMENTS...]`** runs the program, which may be a script, and may fork. It exits with 0 if the program does, with 1 if the program failed, and with 2 if nothing could be saved.
+**`record -s SCENARIO -o FILE PROGRAM [ARGUMENTS...]`** runs the program, which may be a script, and may fork. A forked child has to announce each stack that it runs on, even one that it inherited, or its use isn't counted. `record` exits with 0 if the program does, with 1 if the program failed, and with 2 if nothing could be saved.
 - `--duration 30s` is for a program that never ends. After that long its tasks are measured, and it gets SIGTERM, and SIGKILL two seconds later.
 - `--interval 50ms` is the time between looks at running tasks. Those looks are all that's left after a crash.
 
 **`report RUNS...`** takes files, or folders of .json files. It exits with 0 if every task is `ok` and no scenario failed or is missing, with 1 if something needs attention, and with 2 for input that it can't use, such as a saved run with a depth beyond its stack.
 - `--margin` is a percentage of the depth or a number of bytes. It's 25% by default.
-- `--baseline` names earlier runs, and `--tolerance BYTES` is the growth that's allowed. Linux starts the main thread's stack at a random offset, so allow a page or two if you measure that one.
+- `--baseline` names one earlier run or a folder of them, and can be repeated. Don't give it a wildcard, since all but the first file would be taken for current runs. `--tolerance BYTES` is the growth that's allowed. Linux starts the main thread's stack at a random offset, so allow a page or two if you measure that one.
 
 | Status | Meaning |
 |-|-|
@@ -50,7 +50,11 @@ Your compiler may give other numbers:
 ## What the numbers mean
 These are host measurements, to the nearest page above. They have the host's call frames, its C library, its signal frames, the announcement itself and a thread's local storage, so the hardware's will differ. A path that no scenario takes isn't seen, and nor is the end of a buffer that's never touched. Stacks are taken to grow down.
 
-**Align your stacks to pages, at both ends, if you can.** A stack's last page is *shared* if any byte of it lies outside the announced range, as when stacks lie side by side in an array. Nobody can tell who touched such a page. If it's touched after the announcement, it adds nothing to the depth, which is that of the deepest touched page above it, or 0 if there's none. The row is then `incomplete`, and its margin, suggested size, `too small` and `regression` all go by that lower bound. So a real overflow into that page looks just like a neighbor's touch. Aligning stacks to pages avoids this limit. A touch of any other page counts, even if a neighbor made it in the stack's top page.
+A thread is measured until it ends, including its cleanup handlers and two rounds of key destructors. Whatever runs after `exit` is called may be missed. Lock memory or fill a stack with a pattern after its announcement, and it looks used up.
+
+glibc gives a new thread the stack of one that has ended, which may be larger than it asked for and partly touched. If your threads come and go, record with `GLIBC_TUNABLES=glibc.pthread.stack_cache_size=0`.
+
+**Align your stacks to pages, at both ends, if you can.** A stack's last page is *shared* if any byte of it lies outside the announced range, as when stacks lie side by side in an array. Nobody can tell who touched such a page. If it's touched after the announcement, it adds nothing to the depth, which is that of the deepest touched page above it, or 0 if there's none. The row is then `incomplete`, and its margin, suggested size, `too small` and `regression` all go by that lower bound. So a real overflow into that page looks just like a neighbor's touch. Aligning stacks to pages avoids this limit. A touch of any other page counts, even if a neighbor made it in the stack's top page. In a stack that's mapped from a file, as one in .data is, only a write is a touch.
 
 A saved run keeps the depths that it was recorded with. If one from an earlier version counted a shared last page, record it again, or as a baseline it can hide a regression.
 
@@ -90,8 +94,8 @@ Getting each message that far is only tested. So is noticing that a process has 
 
 **For one look at a stack:**
 - Given the writable mappings, a range is accepted exactly when it's all writable, or takes in the main stack and is writable from some address up and nowhere below. An accepted range counts as shared exactly when any of it is in shared memory. Reading the mappings from their text is only tested.
-- All of the stack's page table entries are read, and no others. A present or swapped page counts as touched, apart from the kernel's guard markers.
-- The depth is that of the deepest touched page in the whole stack, leaving out a shared last page, whose touch is noted apart. The stack is fully present exactly when all of its pages are touched.
+- All of the stack's page table entries are read, and no others. A page counts as present exactly when it's in memory or swapped out, apart from the kernel's guard markers. It's touched exactly when it's present and isn't a file's unwritten page.
+- The depth is that of the deepest touched page in the whole stack, leaving out a shared last page, whose touch is noted apart. A look also says exactly whether all of its pages are present, and whether its last one is.
 
 That each read gives as many entries as were asked for is checked at run time.
 
@@ -103,7 +107,7 @@ That each read gives as many entries as were asked for is checked at run time.
 ## What's only tested
 Apart from what's named above: reading /proc, taking each look at the right time, the socket, the header, and writing and reading the JSON.
 - The whole printed report and its exit code are compared with a plain model, on drawn runs, baselines, margins and tolerances. There are also models of the messages from two processes, of the mappings, and of the looks at a stack.
-- The scripts in test/ record real programs, with up to 500 threads at once.
+- The scripts in test/ record real programs, with up to 500 threads at once. They cancel threads, unload libraries, and kill a process at each of its system calls.
 - Swapped pages are tested on a made-up page table, and not on a machine that swaps.
 
 A saved run that has been edited to other possible numbers, or has had a measurement taken out, is believed.

@@ -9,6 +9,8 @@
  * A thread is done when it ends, and every task is done when its process calls exit or returns
  * from main. Call stackdepth_exit() yourself before _exit or exec.
  *
+ * A forked child has to announce the stacks that it runs on, even inherited ones.
+ *
  * Before you unload a library that has this header, end the threads that it announced, and call
  * stackdepth_done for its other stacks. */
 #ifndef STACKDEPTH_H

@@ -12,8 +12,8 @@ pub data Gap { scenario: Name, status: Status }
 // once. It has no peak if it was never measurable.
 pub data Usage { size: Bytes, copies: Copies, peak: Peak? = none, gaps: List<Gap> = [] }
 
-// A tie goes to a scenario that was seen to move the stack, and then to the first name in order, so
-// that the order of the files doesn't matter.
+// A tie goes against a scenario that's known not to have moved the stack, and then to the first
+// name in order, so that the order of the files doesn't matter.
 fn Peak.beats(self, other: Peak) -> Bool {
   if @depth != other.depth { return @depth > other.depth }
   (@status is :unchanged, @scenario[..]) < (other.status is :unchanged, other.scenario[..])
