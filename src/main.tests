@@ -176,3 +176,27 @@ test "a run that no recording could give is refused, even as a baseline" with sc
       == refusal(`"runs/storm.json" isn't a saved run: no machine has pages of 3 bytes`)
   })
 }
+
+test "a tie goes to a scenario that's known to have moved the stack" with scenarios {
+  saved = [
+    run_of("a", [stack("can", 8192, :unchanged), stack("log", 8192, :unchanged)]),
+    run_of("b", [stack("can", 8192, :unfinished), stack("log", 8192, :unfinished)]),
+    run_of("c", [stack("can", 8192), stack("log", 4096)]),
+  ]
+
+  with_runs(saved, () => {
+    expected = """
+      Host measurements in bytes. Page size: 4096. Margin: 25%.
+
+      TASK  STACK  DEEPEST  SCENARIO  MARGIN  SUGGESTED  STATUS
+      can   65536   >=8192  c           2048    >=12288  incomplete
+      log   65536   >=8192  b           2048    >=12288  incomplete
+
+      Total suggested: >=24576
+      Note: can in b: the process ended before the task was done
+      Note: log in b: the process ended before the task was done
+
+      """
+    expect run_command("report runs") == CommandResult { exit_code: 1, stdout: expected }
+  })
+}
