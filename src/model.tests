@@ -141,7 +141,9 @@ fn Trial.row(self, task: Str) -> ModelRow {
   depth = deepest(seen) else return ModelRow { cells, memory: 0, notes }
 
   tied = seen.filter(each => each.stack.depth == depth).sorted_by(each => each.scenario[..])
-  named = tied.first_where(each => each.stack.status is not :unchanged) else tied[0]
+  named = tied.first_where(each => each.stack.status is :measured)
+    else tied.first_where(each => each.is_doubtful())
+    else tied[0]
   if named.stack.status is :unchanged and depth > 0 { notes.insert(0, named.note()) }
 
   margin = @margin_for(depth)

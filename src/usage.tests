@@ -20,6 +20,21 @@ test "a tie goes to the first name that moved the stack, in any order" {
   expect by_task(all).get("can")?.peak?.scenario == "b"
 }
 
+test "a tie goes by what's known of each measurement, and then by name" {
+  best_first: List<List<Status>> = [
+    [:measured],
+    Status.all.filter(status => status.evidence is :lower_bound),
+    [:unchanged],
+  ]
+  (a, b) = (each(0..3), each(0..3))
+  var both = [
+    run_of("a", [stack("can", 8192, each(best_first[a]))]),
+    run_of("b", [stack("can", 8192, each(best_first[b]))]),
+  ]
+  if each(false, true) { both.reverse() }
+  expect by_task(both).get("can")?.peak?.scenario == if a <= b { "a" } else { "b" }
+}
+
 test "a scenario that couldn't measure a task leaves a gap, and no depth" {
   locked = run_of("locked", [stack("can", none, :fully_present)])
   gaps: List<Gap> = [Gap { scenario: "locked", status: :fully_present }]
