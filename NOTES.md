@@ -28,7 +28,7 @@ The first two can give a depth that's too low, and still `ok`.
 - A task that only some scenarios could measure gets the size that those need, marked as a lower bound, and the report exits with 1.
 - Stacks are announced, and margins and regressions are worked out, as README.md says.
 - A suggested size is at least one page.
-- If scenarios tie, one with a complete measurement that never moved the stack loses, and then the first name in order wins. A lower bound doesn't say whether it moved.
+- Among equal depths, a complete measurement that moved the stack comes first, then a lower bound, then a complete one that didn't move. Within each, the first name in order wins.
 - A measurement has one note. If its last page was touched, that's the one, even after a crash or pages that were given back.
 - Tasks with the same name share a row, which shows the smallest of their stacks. The total counts as many copies as were alive at once, shown as `(x4)`.
 - A depth that's no greater than at the announcement counts, with a note that the task may need less.

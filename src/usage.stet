@@ -12,11 +12,18 @@ pub data Gap { scenario: Name, status: Status }
 // once. It has no peak if it was never measurable.
 pub data Usage { size: Bytes, copies: Copies, peak: Peak? = none, gaps: List<Gap> = [] }
 
-// A tie goes against a scenario that's known not to have moved the stack, and then to the first
-// name in order, so that the order of the files doesn't matter.
+// A scenario that's known to have moved the stack comes first, and one that's known not to have
+// comes last. A lower bound doesn't say.
+table tie_rank(status: Status) -> Int {
+  :measured  => 0
+  :unchanged => 2
+  else       => 1
+}
+
+// The first name in order wins within a rank, so that the order of the files doesn't matter.
 fn Peak.beats(self, other: Peak) -> Bool {
   if @depth != other.depth { return @depth > other.depth }
-  (@status is :unchanged, @scenario[..]) < (other.status is :unchanged, other.scenario[..])
+  (tie_rank(@status), @scenario[..]) < (tie_rank(other.status), other.scenario[..])
 }
 
 // Whether `usage` allows for all that this measurement saw, and for what it may have missed.
