@@ -200,3 +200,32 @@ test "a tie goes to a scenario that's known to have moved the stack" with scenar
     expect run_command("report runs") == CommandResult { exit_code: 1, stdout: expected }
   })
 }
+
+const misplaced_runs = "current runs go first, and each baseline needs its own --baseline"
+
+test "a wildcard after --baseline doesn't pass old runs off as new" with scenarios {
+  with_runs([run_of("idle", [stack("can", 8192)])], () => {
+    write_file("old/idle.json", run_of("idle", [stack("can", 49152)]).encode())
+    write_file("old/storm.json", run_of("storm", [stack("can", 40960)]).encode())
+    for command in [
+      "report runs --baseline old/idle.json old/storm.json",
+      "report -b old/idle.json old/storm.json runs",
+      "report runs --baseline=old/idle.json --margin 25% old/storm.json",
+    ] {
+      expect run_command(command) == refusal(misplaced_runs)
+    }
+
+    expected = """
+      Host measurements in bytes. Page size: 4096. Margin: 25%.
+
+      TASK  STACK  DEEPEST  SCENARIO  MARGIN  SUGGESTED  BASELINE  CHANGE  STATUS
+      can   65536     8192  idle        2048      12288     49152  -40960  ok
+
+      Total suggested: 12288
+      Note: scenario storm is only in the baseline
+
+      """
+    expect run_command("report -b old/idle.json -b old/storm.json runs")
+      == CommandResult { exit_code: 1, stdout: expected }
+  })
+}
