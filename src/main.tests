@@ -229,3 +229,24 @@ test "a wildcard after --baseline doesn't pass old runs off as new" with scenari
       == CommandResult { exit_code: 1, stdout: expected }
   })
 }
+
+// Each letter of an order is a current run (r), a baseline (b), another option (m) or `--` (e).
+test "a current run may follow a baseline only if it's the only one" with scenarios {
+  allowed = ["rb", "br", "bmr", "ber", "brb", "bbr", "rrb", "rmrbb", "rrbe"]
+  refused = ["rbr", "brr", "rbmr", "rber", "berr", "brbr", "rbrb", "rrbr", "bbrr"]
+  is_allowed = each(true, false)
+  order = each(if is_allowed { allowed } else { refused })
+  baseline = each("-b old", "-bold", "--baseline old", "--baseline=old")
+  words = order.bytes.map(letter => match letter {
+    'r' => "runs"
+    'b' => baseline
+    'm' => "-m 25%"
+    else => "--"
+  })
+
+  with_runs([idle()], () => {
+    write_runs("old", [idle(), storm()])
+    expect run_command("report {words.join(" ")}")
+      == if is_allowed { run_command("report runs -b old") } else { refusal(misplaced_runs) }
+  })
+}
