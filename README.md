@@ -37,7 +37,7 @@ Your compiler may give other numbers:
 
 **`report RUNS...`** takes files, or folders of .json files. It exits with 0 if every task is `ok` and no scenario failed or is missing, with 1 if something needs attention, and with 2 for input that it can't use, such as a saved run with a depth beyond its stack.
 - `--margin` is a percentage of the depth or a number of bytes. It's 25% by default.
-- `--baseline` names one earlier run or a folder of them, and can be repeated. Don't give it a wildcard, since all but the first file would be taken for current runs. `--tolerance BYTES` is the growth that's allowed. Linux starts the main thread's stack at a random offset, so allow a page or two if you measure that one.
+- `--baseline` names one earlier run or a folder of them, and can be repeated. Current runs go first: one may follow a `--baseline` only if it's the only file or folder of current runs that's named. So `report new --baseline old/*.json` is refused if the wildcard finds several files. `--tolerance BYTES` is the growth that's allowed. Linux starts the main thread's stack at a random offset, so allow a page or two if you measure that one.
 
 | Status | Meaning |
 |-|-|

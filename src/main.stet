@@ -1,4 +1,5 @@
 import cli
+import error
 import io
 import ./budget { Policy }
 import ./record { Plan }
@@ -11,7 +12,7 @@ type Action =
   // run a test build, and save how deep its stacks grew
   | record(program: cli.Setting, arguments: cli.Rest, RecordOptions)
   // print the budget for these saved runs, or folders of them
-  | report(runs: RunFiles, ReportOptions)
+  | report(ReportOptions)
 
 type Span = Duration where it > 0s, "has to be more than 0"
 
@@ -28,21 +29,48 @@ RecordOptions is cli.Cli {
   out as "-o --out FILE"
 }
 
-type RunFiles = List<cli.File> where it.size > 0
+// These share a list, which keeps their order on the command line.
+type Input =
+  | current(cli.File)
+  | baseline(cli.File)  // an earlier run, or a folder of them, to look for regressions against
+
+Input is cli.Cli {
+  current as "RUNS"
+  baseline as "-b --baseline RUNS"
+}
 
 data ReportOptions {
   margin: Margin = :percent(25),  // room beyond the deepest use, in bytes or as a percentage
-  baseline: List<cli.File>,  // an earlier run, or a folder of them, to look for regressions against
+  inputs: List<Input>,
   tolerance: Bytes = 0,  // growth over the baseline that isn't a regression
 }
 
 ReportOptions is cli.Cli {
   margin as "-m --margin MARGIN"
-  baseline as "-b --baseline RUNS"
   tolerance as "--tolerance BYTES"
 }
 
 Action is cli.Cli
+
+// Returns the current runs, and the baseline's. A wildcard after --baseline gives it only the first
+// of its files, and the rest mustn't pass for current runs.
+fn separate(inputs: [Input]) -> (List<cli.File>, List<cli.File>) {
+  var current = List<cli.File>(), baseline = List<cli.File>()
+  for input in inputs {
+    match input {
+      :current(_) if not current.is_empty() and not baseline.is_empty() =>
+        fail error.other("current runs go first, and each baseline needs its own --baseline")
+      :current(file) => current.push(file)
+      :baseline(file) => baseline.push(file)
+    }
+  }
+
+  if current.is_empty() {
+    fail error.other("too few arguments for RUNS...: expected at least 1 (see --help)")
+  }
+
+  (current, baseline)
+}
 
 // Returns true if nothing needs attention.
 fn perform(action: Action) -> Bool {
@@ -58,9 +86,10 @@ fn perform(action: Action) -> Bool {
 
       record.save(plan, options.out.path())
     }
-    :report(files, options) => {
-      current = files.flat_map(file => report.read_runs(file.path()))
-      baseline = options.baseline.flat_map(file => report.read_runs(file.path()))
+    :report(options) => {
+      (current_files, baseline_files) = separate(options.inputs)
+      current = current_files.flat_map(file => report.read_runs(file.path()))
+      baseline = baseline_files.flat_map(file => report.read_runs(file.path()))
       report.print(current, baseline, Policy {
         margin: options.margin,
         tolerance: options.tolerance,

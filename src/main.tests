@@ -164,6 +164,7 @@ test "input that can't be used prints no budget, and exits with 2" with scenario
       == refusal("runs with pages of 4096 and 16384 bytes can't be combined")
     expect run_command("report runs/idle.json --margin lots").exit_code == 2
     expect run_command("report").exit_code == 2
+    expect run_command("report -b runs/idle.json").exit_code == 2
   })
 }
 
