@@ -4,7 +4,6 @@
 The first two can give a depth that's too low, and still `ok`.
 - **Should a forked child's use of an inherited stack count?** It doesn't unless the child announces that stack itself, so a child that went 500 KiB deep left `main` at 8 KiB. The header could announce it at each fork, but then every fork and exec would leave an `incomplete` row.
 - **Is it enough to ask for `done` before pages are given back?** Pages that are touched and given back between two looks are missed, as when a thread ends without `done`. Calling every stack without a `done` of its own a lower bound would catch most of that, but would flag tasks that run until `exit`.
-- **Should `record` turn off glibc's reuse of thread stacks?** It leaves the environment alone. A thread that asks for 64 KiB may get an ended thread's 256 KiB, which hides `too small`, and up to 24 KiB of its depth. README.md has the setting.
 - **May a library stay loaded until the threads that it announced have ended?** The header doesn't keep it, since a reload would no longer reset it. So such a thread crashes as it ends, and the scenario fails.
 - **Is growth over a lower bound in the baseline a regression?** It is now, with the baseline marked `>=`, though the task may have gone as deep before. Growth over an unmeasurable baseline is `ok`.
 - **Should unwritable memory in the main stack's room to grow be refused?** It's allowed, for guard pages. A read-only anonymous page there that had been read gave a false depth of 4 MiB.

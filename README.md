@@ -52,7 +52,7 @@ These are host measurements, to the nearest page above. They have the host's cal
 
 A thread is measured until it ends, including its cleanup handlers and two rounds of key destructors. Whatever runs after `exit` is called may be missed. Lock memory or fill a stack with a pattern after its announcement, and it looks used up.
 
-glibc gives a new thread the stack of one that has ended, which may be larger than it asked for and partly touched. If your threads come and go, record with `GLIBC_TUNABLES=glibc.pthread.stack_cache_size=0`.
+glibc would give a new thread the stack of one that has ended, which may be larger than it asked for and partly touched. So `record` adds `glibc.pthread.stack_cache_size=0` to your `GLIBC_TUNABLES`, unless you've set that size yourself. A detached thread's stack may still be reused, which can hide `too small` or give a thread an earlier one's depth.
 
 **Align your stacks to pages, at both ends, if you can.** A stack's last page is *shared* if any byte of it lies outside the announced range, as when stacks lie side by side in an array. Nobody can tell who touched such a page. If it's touched after the announcement, it adds nothing to the depth, which is that of the deepest touched page above it, or 0 if there's none. The row is then `incomplete`, and its margin, suggested size, `too small` and `regression` all go by that lower bound. So a real overflow into that page looks just like a neighbor's touch. Aligning stacks to pages avoids this limit. A touch of any other page counts, even if a neighbor made it in the stack's top page. In a stack that's mapped from a file, as one in .data is, only a write is a touch.
 

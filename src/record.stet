@@ -28,6 +28,14 @@ fn host_page_size() -> PageSize {
   PageSize.of(memory.page) else panic("no machine has pages over 1 GiB")
 }
 
+const cache_size_tunable = "glibc.pthread.stack_cache_size"
+
+// glibc would give a new thread an ended one's stack, which may be larger and is partly touched.
+fn without_stack_reuse(tunables: Str) -> Text {
+  if tunables.split(':').any(each => each.starts_with("{cache_size_tunable}=")) { return tunables }
+  if tunables.is_empty() { "{cache_size_tunable}=0" } else { "{tunables}:{cache_size_tunable}=0" }
+}
+
 fn start(plan: Plan, socket: Path) -> exec.Child {
   options = exec.Start {
     // A tree isn't in the terminal's foreground, so a read from the terminal would stop it.
@@ -35,7 +43,10 @@ fn start(plan: Plan, socket: Path) -> exec.Child {
     output: :inherit,
     error: :inherit,
     group: :tree(0s),
-    settings: [exec.any_env("STACKDEPTH_SOCKET", "{socket}")],
+    settings: [
+      exec.any_env("STACKDEPTH_SOCKET", "{socket}"),
+      exec.any_env("GLIBC_TUNABLES", without_stack_reuse(Env.get("GLIBC_TUNABLES") else "")),
+    ],
   }
 
   match exec.start(exec.any_program(plan.program, plan.arguments), options) {
