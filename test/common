@@ -42,6 +42,12 @@ expect_row() {
   [ "$row" = "$2 $3" ] || fail "$1: expected '$2 $3', but got '$row'"
 }
 
+# expect_status TASK STATUS
+expect_status() {
+  status=$(awk -F '  +' -v task="$1" '$1 == task { print $7 }' table)
+  [ "$status" = "$2" ] || fail "$1: expected '$2', but got '$status'"
+}
+
 # expect_between TASK LOW HIGH: for real call frames, whose size depends on the compiler.
 expect_between() {
   depth=$(awk -F '  +' -v task="$1" '$1 == task { print $3 }' table)

@@ -2,12 +2,23 @@
 // parent waits. One between "[" and "]" doesn't start until its parent gets to "wait".
 #include "stackdepth.h"
 #include <assert.h>
+#include <dlfcn.h>
+#include <linux/filter.h>
+#include <linux/seccomp.h>
+#include <semaphore.h>
 #include <signal.h>
+#include <spawn.h>
 #include <sys/mman.h>
+#include <sys/syscall.h>
 #include <sys/wait.h>
 
 static pid_t child;
 static int gate[2];
+static sem_t logger_is_announced;
+
+// A stack of 16 pages that nothing runs on, so that its depth is exactly what's touched.
+static char *low;
+static size_t page;
 
 __attribute__((noinline)) static void go_deep(void) {
   volatile char frame[500 * 1024];
@@ -39,6 +50,47 @@ static char **fork_at(char **word) {
   return closing_bracket(word);
 }
 
+static void *logger(void *unused) {
+  stackdepth_thread("logger");
+  sem_post(&logger_is_announced);
+  pause();
+  return unused;
+}
+
+static void follow(char **word);
+
+static void *follower(void *word) {
+  follow(word);
+  return NULL;
+}
+
+static pthread_t start(void *(*run)(void *), void *argument) {
+  pthread_t thread;
+  assert(pthread_create(&thread, NULL, run, argument) == 0);
+  return thread;
+}
+
+static void start_logger(void) {
+  sem_init(&logger_is_announced, 0, 0);
+  start(logger, NULL);
+  sem_wait(&logger_is_announced);
+}
+
+static void spawn(void) {
+  assert(posix_spawnp(&child, "true", NULL, NULL, (char *[]){"true", NULL}, environ) == 0);
+  waitpid(child, NULL, 0);
+}
+
+// A limit on processes wouldn't stop root.
+static void fail_to_fork(void) {
+  struct sock_filter filter[] = {
+      BPF_STMT(BPF_LD | BPF_W | BPF_ABS, 0), BPF_JUMP(BPF_JMP | BPF_JEQ | BPF_K, SYS_clone, 0, 1),
+      BPF_STMT(BPF_RET | BPF_K, SECCOMP_RET_ERRNO | EAGAIN), BPF_STMT(BPF_RET | BPF_K, SECCOMP_RET_ALLOW)};
+  assert(prctl(PR_SET_NO_NEW_PRIVS, 1UL, 0UL, 0UL, 0UL) == 0);
+  assert(prctl(PR_SET_SECCOMP, SECCOMP_MODE_FILTER, &(struct sock_fprog){4, filter}) == 0);
+  assert(fork() < 0 && errno == EAGAIN);
+}
+
 static void follow(char **word) {
   for (; *word != NULL; word++) {
     const char *step = *word;
@@ -47,12 +99,34 @@ static void follow(char **word) {
     else if (is(step, "wait")) run_child();
     else if (is(step, "thread")) stackdepth_thread(*++word);
     else if (is(step, "deep")) go_deep();
+    else if (is(step, "task")) stackdepth_task(*++word, low, 16 * page);
+    else if (is(step, "top_half")) stackdepth_task(*++word, low + 8 * page, 8 * page);
+    else if (is(step, "touch")) ((volatile char *)low)[(16 - atoi(*++word)) * page] = 1;
+    else if (is(step, "fill")) memset(low, 0xa5, 16 * page);
+    else if (is(step, "discard")) madvise(low, 16 * page, MADV_DONTNEED);
+    else if (is(step, "done")) stackdepth_done(low);
+    else if (is(step, "stackdepth_exit")) stackdepth_exit();
+    else if (is(step, "_exit")) _exit(0);
+    else if (is(step, "exec")) execlp("true", "true", NULL);
+    else if (is(step, "crash")) raise(SIGKILL);
+    else if (is(step, "return")) return;
+    else if (is(step, "kill")) kill(child, SIGKILL);
+    else if (is(step, "pause")) pause();
+    else if (is(step, "system")) assert(system("true") == 0);
+    else if (is(step, "spawn")) spawn();
+    else if (is(step, "fail_to_fork")) fail_to_fork();
+    else if (is(step, "load")) assert(dlopen("./plugin.so", RTLD_NOW) != NULL);
+    else if (is(step, "logger")) start_logger();
+    else if (is(step, "in_thread")) exit(pthread_join(start(follower, word + 1), NULL));
     else abort();
   }
 }
 
 int main(int argc, char **argv) {
   assert(argc > 1);
+  page = sysconf(_SC_PAGESIZE);
+  low = mmap(NULL, 16 * page, PROT_READ | PROT_WRITE, MAP_PRIVATE | MAP_ANONYMOUS, -1, 0);
+  assert(low != MAP_FAILED);
   follow(argv + 1);
   return 0;
 }
