@@ -103,6 +103,27 @@ pub fn Gauge.observe(edit self, look: Look) {
   }
 }
 
+// Follows the same stack in a forked child, or returns none if the child doesn't have that memory.
+// The depth starts again, since a fork doesn't copy every page of the parent's page table.
+pub fn Gauge.inherit(self, look: Look) -> Gauge? {
+  claim (result is none) == (look is :missing)
+  claim if result is some(heir) {
+    (heir.task, heir.range, heir.copies) == (@task, @range, @copies)
+      and is_unmeasurable(heir.status) == is_unmeasurable(@status)
+      and if look is :seen(survey) {
+        heir.depth == survey.depth
+      } else {
+        heir.status.evidence is not :complete
+      }
+  }
+
+  if look is :missing { return none }
+  depth = if look is :seen(survey) { survey.depth } else { 0 }
+  var heir = Gauge { ..self, depth, start_depth: min(@start_depth, depth) }
+  heir.observe(look)
+  heir
+}
+
 pub fn Gauge.measurement(self) -> Measurement {
   claim (result.task, result.size, result.copies) == (@task, @range.size(), @copies)
   claim result.depth == if is_unmeasurable(@status) { none } else { some(@depth) }

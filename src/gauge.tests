@@ -50,6 +50,16 @@ test "a touch of a shared last page is remembered, and outranks any other doubt"
   expect reading([touched, other]) == (:last_present, none)
 }
 
+test "a child's stack has moved if it's deeper than at the original announcement" {
+  range = Range { low: 65536, high: 131072 }
+  var parent = Gauge.start("can", range, 1, at(8192)) else panic("the stack is mapped")
+  parent.observe(at(20480))
+  depth = each(0, 8192, 12288, 20480)
+  found = parent.inherit(at(depth)).map(heir => heir.measurement())
+  expect found?.depth == depth
+  expect found?.status == if depth > 8192 { Status.measured } else { Status.unchanged }
+}
+
 // A small world: three pages of three bytes, so that a stack may begin and end anywhere in a page.
 const tiny_page = 3
 

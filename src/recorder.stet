@@ -4,19 +4,21 @@ import system { unquoted_line }
 import ./address_space { AddressSpace }
 import ./protocol { Refusal }
 import ./runs { Measurement }
-import ./session { Label, Session, measured_as }
+import ./session { Label, Session, label_of, measured_as }
 import ./sizing { PageSize }
 
-// `gone` has the ID of each process that has ended or become another program.
+// `active` has the ID of each process that has sent a message about its tasks, and not only about
+// forks. It moves to `gone` when the process ends or becomes another program.
 pub type Recorder {
   page_size: PageSize,
   session: Session,
   spaces: Map<Int, AddressSpace>,
+  active: Set<Int>,
   gone: Set<Int>,
 }
 
 pub fn Recorder.new(page_size: PageSize) -> Recorder {
-  Recorder { page_size, session: Session.new(), spaces: Map(), gone: Set() }
+  Recorder { page_size, session: Session.new(), spaces: Map(), active: Set(), gone: Set() }
 }
 
 // Ends the tasks of processes that have gone, since their IDs may be used again.
@@ -25,7 +27,7 @@ fn Recorder.forget_gone(edit self) {
     if @spaces.get(pid) is some(space) and space.is_gone() {
       @session.finish_process(pid, _ => :gone)
       _ = @spaces.swap_remove(pid)
-      @gone.add(pid)
+      if @active.swap_remove(pid) { @gone.add(pid) }
     }
   }
 }
@@ -43,8 +45,9 @@ fn Recorder.handle_line(edit self, pid: Int, line: [u8]) {
     return @session.finish_process(pid, _ => :gone)
   }
 
+  if message is :task(_, _, _) | :done(_) | :exit { @active.add(pid) }
   maps = space.maps()
-  if message is :task(_, range) and @gone.has(pid) and maps?.backing(range) is some(:missing) {
+  if message is :task(_, range, _) and @gone.has(pid) and maps?.backing(range) is some(:missing) {
     // A thread may have sent this just before an exec took it and its stack away.
     @session.handle(pid, message, _ => :gone)
     return @session.handle(pid, :done(range.low), _ => :gone)
@@ -71,6 +74,7 @@ pub fn Recorder.sample(edit self) {
 
 // Measures every task as it stands, for a program that doesn't end by itself.
 pub fn Recorder.finish_all(edit self) {
+  @session.forget_forks()
   for pid, space in @spaces {
     maps = space.maps()
     @session.finish_process(pid, range => space.look(maps, range))
@@ -79,12 +83,17 @@ pub fn Recorder.finish_all(edit self) {
 
 // Returns the run's measurements, once its processes have ended.
 pub fn Recorder.into_measurements(take self) -> List<Measurement> {
-  // Each stack that was announced has exactly one, and there are no others.
-  claim every label: Label {
-    measured_as(result, label) == (old @session.announced).count_of(label)
+  // Each stack that was announced has exactly one. The rest are its children's, which add no task,
+  // size or copy.
+  claim any own in 0..=result.size {
+    every label: Label {
+      measured_as(result[..own], label) == (old @session.announced).count_of(label)
+    }
   }
+
+  claim every stack in result { (old @session.announced).has(label_of(stack)) }
 
   var session = take @session
   session.abandon_all()
-  session.finished
+  session.finished + session.from_children.keys()
 }

@@ -120,3 +120,15 @@ test "a range that isn't writable ends the run, even if another process has gone
   start()
   expect recorder.handle(7, "task 0 20000 can") fails error.Error { .. }
 }
+
+test "so does one from a program that a forked child has become" {
+  var recorder = Recorder.new(4096)
+  recorder.handle(8, "forking f a")
+  start()
+  recorder.handle(7, "child f")
+  PageTables.is_alive = false
+  recorder.sample()
+
+  start()
+  expect recorder.handle(7, "task 0 20000 can") fails error.Error { .. }
+}

@@ -2,37 +2,63 @@
 // memory.
 part proofs/session
 
+import ./forks { Forks }
 import ./gauge { Gauge, Look }
 import ./pages { Range }
-import ./protocol { Message, Refusal }
+import ./protocol { Id, Message, Owner, Refusal }
 import ./runs { Measurement, Name }
 
-data Watched { pid: Int, gauge: Gauge }
+// A stack is inherited if another process announced it, and this one has it through a fork.
+pub data Watched { pid: Int, gauge: Gauge, owner: Owner, is_inherited: Bool = false }
 
 // A stack as it was announced, which no look changes.
-spec data Stack { pid: Int, range: Range, task: Name, copies: Int }
+spec data Stack {
+  pid: Int,
+  range: Range,
+  task: Name,
+  copies: Int,
+  owner: Owner,
+  is_inherited: Bool,
+}
 
 // What a stack's measurement has to repeat of its announcement.
 pub spec data Label { task: Name, size: Int, copies: Int }
 
 spec fn Watched.stack(self) -> Stack {
-  Stack { pid: @pid, range: @gauge.range, task: @gauge.task, copies: @gauge.copies }
+  Stack {
+    pid: @pid,
+    range: @gauge.range,
+    task: @gauge.task,
+    copies: @gauge.copies,
+    owner: @owner,
+    is_inherited: @is_inherited,
+  }
 }
 
 spec fn Stack.label(self) -> Label { Label { task: @task, size: @range.size(), copies: @copies } }
 
+spec fn Stack.is_copy_of(self, task: Name) -> Bool { @task == task and not @is_inherited }
+
+pub spec fn label_of(stack: Measurement) -> Label {
+  Label { task: stack.task, size: stack.size, copies: stack.copies }
+}
+
 spec fn stacks_in(watched: [Watched]) -> [Stack] { watched.map(each => each.stack()) }
 
 spec fn watched_as(watched: [Watched], label: Label) -> Int {
-  watched.count(each => each.stack().label() == label)
+  watched.count(each => not each.is_inherited and each.stack().label() == label)
 }
 
 pub spec fn measured_as(finished: [Measurement], label: Label) -> Int {
-  finished.count(each => Label { task: each.task, size: each.size, copies: each.copies } == label)
+  finished.count(each => label_of(each) == label)
 }
 
+// `from_children` has the measurements of inherited stacks. It's a set, since a test runner may
+// fork thousands of times, and most of its children find the same.
 pub type Session {
   watched: List<Watched> = [],
+  forks: Forks = Forks.new(),
+  pub readonly from_children: Set<Measurement> = Set(),
   pub readonly finished: List<Measurement> = [],
   pub readonly announced: ProofOnly<List<Label>> = proof_only([]),
 }
@@ -43,7 +69,7 @@ pub type Session {
 
   // No task has more stacks alive at once than one of its measurements will say.
   claim every task: Name {
-    alive = stacks_in(@watched).count(stack => stack.task == task)
+    alive = stacks_in(@watched).count(stack => stack.is_copy_of(task))
     alive == 0 or any label in @announced { label.task == task and label.copies >= alive }
   }
 
@@ -63,7 +89,7 @@ spec fn Session.apart_from(self, pid: Int) -> [Watched] { @watched.filter(each =
 fn Session.observe<E>(
   edit self,
   pid: Int,
-  is_picked: fn(Range) -> Bool,
+  is_picked: fn(Watched) -> Bool,
   look: fn(Range) -> Look fails E,
 ) {
   claim identical(@finished, old @finished) and identical(@announced, old @announced)
@@ -71,9 +97,7 @@ fn Session.observe<E>(
   claim identical(@apart_from(pid), (old self).apart_from(pid))
 
   for edit stack in @watched {
-    if stack.pid == pid and is_picked(stack.gauge.range) {
-      stack.gauge.observe(look(stack.gauge.range))
-    }
+    if stack.pid == pid and is_picked(stack) { stack.gauge.observe(look(stack.gauge.range)) }
   }
 }
 
@@ -94,7 +118,9 @@ fn Session.end(edit self, pid: Int, is_over: fn(Range) -> Bool) {
         == measured_as(old @finished, label) + ending_as(@watched[..at], pid, is_over, label)
     }
 
-    if stack.pid == pid and is_over(stack.gauge.range) { @finished.push(stack.gauge.measurement()) }
+    if stack.pid != pid or not is_over(stack.gauge.range) { continue }
+    measurement = stack.gauge.measurement()
+    if stack.is_inherited { @from_children.add(measurement) } else { @finished.push(measurement) }
   }
 
   spec before = @watched
@@ -124,7 +150,7 @@ fn Session.finish<E>(
   is_over: fn(Range) -> Bool,
   look: fn(Range) -> Look fails E,
 ) {
-  @observe(pid, is_over, look)
+  @observe(pid, stack => is_over(stack.gauge.range), look)
   @end(pid, is_over)
 }
 
@@ -133,13 +159,22 @@ pub fn Session.finish_process<E>(edit self, pid: Int, look: fn(Range) -> Look fa
   claim identical(@apart_from(pid), (old self).apart_from(pid))
   claim if succeeds { has_obeyed(old self, self, pid, :exit) }
 
+  @forks.end_all_of(pid)
   @finish(pid, _ => true, look)
 }
+
+// A child that hasn't started by the time that a run is stopped is no part of it.
+pub fn Session.forget_forks(edit self) { @forks = Forks.new() }
 
 // Ends every task that's left, with what has been seen of it.
 pub fn Session.abandon_all(edit self) {
   claim identical(@announced, old @announced)
   claim every label: Label { measured_as(@finished, label) == @announced.count_of(label) }
+
+  for stack in @forks.unclaimed() {
+    heir = stack.gauge.inherit(:gone) else panic("only missing memory isn't inherited")
+    @from_children.add(heir.measurement())
+  }
 
   while @watched.first()?.pid is some(pid) { @finish_process(pid, _ => :gone) }
 }
@@ -147,46 +182,77 @@ pub fn Session.abandon_all(edit self) {
 // Whether a message ends its own process's stack at `range`.
 spec fn ends(message: Message, range: Range) -> Bool {
   match message {
-    :task(_, newer) => range.overlaps(newer)
+    :task(_, newer, _) => range.overlaps(newer)
     :done(low) => range.low == low
     :exit => true
+    :forking(_, _) | :forked(_, _) | :child(_) => false
   }
 }
 
 // Whether a message ended just the stacks that it should, and began just the one that it announced.
-// That one's copies are itself and its namesakes that live on, in any process.
+// That one's copies are itself and its announced namesakes that live on, in any process.
 spec fn has_obeyed(before: Session, after: Session, pid: Int, message: Message) -> Bool {
   left = before.alive().filter(stack => stack.pid != pid or not ends(message, stack.range))
-  if message is :task(task, range) {
-    new = Stack { pid, range, task, copies: 1 + left.count(stack => stack.task == task) }
-    identical(after.alive(), left + [new])
-      and identical(after.announced, before.announced + [new.label()])
-  } else {
-    identical(after.alive(), left) and identical(after.announced, before.announced)
+  match message {
+    :task(task, range, owner) => {
+      copies = 1 + left.count(stack => stack.is_copy_of(task))
+      new = Stack { pid, range, task, copies, owner, is_inherited: false }
+      identical(after.alive(), left + [new])
+        and identical(after.announced, before.announced + [new.label()])
+    }
+    :child(_) => before.watched.is_prefix_of(after.watched)
+      and (every heir in after.watched[before.watched.size..] {
+        heir.pid == pid and heir.is_inherited
+      })
+      and identical(after.announced, before.announced)
+    else => identical(after.alive(), left) and identical(after.announced, before.announced)
   }
 }
 
-fn Session.announce(edit self, pid: Int, task: Name, range: Range, first_look: Look) {
+// Whether this is an inherited stack that its process is now announcing itself.
+fn Watched.is_taken_over(self, range: Range, owner: Owner) -> Bool {
+  @is_inherited
+    and (@gauge.range == range or (owner.thread is not none and owner.thread == @owner.thread))
+}
+
+fn Session.announce(edit self, pid: Int, task: Name, range: Range, owner: Owner, first_look: Look) {
   claim fails == (first_look is :missing)
-  claim if succeeds { has_obeyed(old self, self, pid, :task(task, range)) }
+  claim if succeeds { has_obeyed(old self, self, pid, :task(task, range, owner)) }
   claim identical(@apart_from(pid), (old self).apart_from(pid))
   claim (old @finished).is_prefix_of(@finished)
 
   // A stack whose memory has gone to a new task can't be measured any further.
-  @finish(pid, older => older.overlaps(range), _ => :missing)
+  @observe(
+    pid,
+    older => older.gauge.range.overlaps(range) and not older.is_taken_over(range, owner),
+    _ => :missing,
+  )
+  @end(pid, older => older.overlaps(range))
   prove identical(
     @alive(),
     (old self).alive()
-      .filter(stack => stack.pid != pid or not ends(:task(task, range), stack.range)),
+      .filter(stack => stack.pid != pid or not ends(:task(task, range, owner), stack.range)),
   )
 
-  copies = 1 + @watched.count(stack => stack.gauge.task == task)
-  prove copies == 1 + @alive().count(stack => stack.task == task)
+  copies = 1 + @watched.count(stack => stack.gauge.task == task and not stack.is_inherited)
+  prove copies == 1 + @alive().count(stack => stack.is_copy_of(task))
   gauge = Gauge.start(task, range, copies, first_look) else fail Refusal.not_writable
   spec left = @alive()
-  @watched.push(Watched { pid, gauge })
-  prove identical(@alive(), left + [Stack { pid, range, task, copies }])
+  stack = Watched { pid, gauge, owner }
+  @forks.add(stack)
+  @watched.push(stack)
+  prove identical(@alive(), left + [Stack { pid, range, task, copies, owner, is_inherited: false }])
   @announced = proof_only(@announced + [Label { task, size: range.size(), copies }])
+}
+
+fn Session.inherit<E>(edit self, pid: Int, ticket: Id, look: fn(Range) -> Look fails E) {
+  // Each library with the header reports the same fork, so the child may have a stack already.
+  known = @watched.filter_map(stack => if stack.pid == pid { stack.gauge.range } else { none })
+  for stack in @forks.hand_over(ticket) {
+    if known.any(range => range.overlaps(stack.gauge.range)) { continue }
+    gauge = stack.gauge.inherit(look(stack.gauge.range)) else continue
+    @watched.push(Watched { pid, gauge, owner: stack.owner, is_inherited: true })
+  }
 }
 
 pub fn Session.handle<E>(edit self, pid: Int, message: Message, look: fn(Range) -> Look fails E) {
@@ -197,9 +263,25 @@ pub fn Session.handle<E>(edit self, pid: Int, message: Message, look: fn(Range) 
   claim (old @finished).is_prefix_of(@finished)
 
   match message {
-    :task(task, range) => @announce(pid, task, range, look(range))
+    :task(task, range, owner) => {
+      // What a child has used so far counts for the old task, unless the new one carries it on.
+      @observe(
+        pid,
+        older => older.is_taken_over(range, owner)
+          and (older.gauge.task != task or older.gauge.range != range),
+        look,
+      )
+      @announce(pid, task, range, owner, look(range))
+    }
     // This may find no stack, as when a thread ends while its process is exiting.
     :done(low) => @finish(pid, range => range.low == low, look)
     :exit => @finish_process(pid, look)
+    :forking(ticket, thread) => {
+      // The child skips a stack that's missing, so the parent has to note that.
+      @sample(pid, look)
+      @forks.begin(ticket, pid, thread, @watched)
+    }
+    :forked(ticket, has_failed) => @forks.end(ticket, has_failed)
+    :child(ticket) => @inherit(pid, ticket, look)
   }
 }

@@ -128,7 +128,7 @@ fn Event.look(self, range: Range) -> Look {
 fn Session.follow(edit self, event: Event) {
   message: Message = match event.step {
     :task(name, a, b) =>
-      :task(name.name, Range { low: min(a, b) * 100, high: max(a, b) * 100 + 100 })
+      :task(name.name, Range { low: min(a, b) * 100, high: max(a, b) * 100 + 100 }, Owner {})
     :done(slot) => :done(slot * 100)
     :exit => :exit
     :sample => return @sample(event.pid, range => event.look(range))
@@ -169,4 +169,66 @@ test "a look that fails loses no stack, and doubles none" {
 
   session.abandon_all()
   expect session.results() == [("can", :unfinished, 0), ("log", :unfinished, 0)]
+}
+
+fn Session.inherited(self) -> List<(Text, Status, Bytes?)> {
+  @from_children.map(stack => (stack.task, stack.status, stack.depth))
+}
+
+test "a child inherits what's open at any time during its fork, however late it speaks" {
+  var lines: List<Text> = ["forking f a", "forked f 0"]
+  (announced_at, done_at) = (each(0..=2), each(0..=2))
+  if done_at < announced_at { return }
+  lines.insert(done_at, "done 10000")
+  lines.insert(announced_at, "task 10000 20000 can")
+
+  var session = Session.new()
+  for line in lines { session.hear(1, line, 0) }
+  if each(false, true) { session.hear(1, "exit", 0) }
+  session.hear(2, "child f", 0)
+  session.hear(2, "exit", 8192)
+  expect session.inherited()
+    == if announced_at < 2 and done_at > 0 { [("can", :measured, 8192)] } else { [] }
+}
+
+test "children and theirs inherit no stack of another thread, or another process" {
+  var session = Session.new()
+  session.hear(9, "task 40000 50000 elsewhere", 0)
+  for line in ["stack a 10000 20000 main", "stack b 20000 30000 log", "task 30000 40000 can"] {
+    session.hear(1, line, 0)
+  }
+
+  for parent in 1..=2 {
+    session.hear(parent, "forking {parent} a", 0)
+    session.hear(parent + 1, "child {parent}", 0)
+  }
+
+  session.hear(3, "exit", 8192)
+  session.abandon_all()
+  expect session.inherited() == [
+    ("main", :measured, 8192),
+    ("can", :measured, 8192),
+    ("main", :unfinished, 0),
+    ("can", :unfinished, 0),
+  ]
+}
+
+test "a child that never speaks leaves a lower bound, unless the fork failed" {
+  errno = each(0, 11)
+  var session = Session.new()
+  for line in ["task 10000 20000 can", "forking f a", "forked f {errno}"] {
+    session.hear(1, line, 0)
+  }
+
+  session.abandon_all()
+  expect session.inherited() == if errno == 0 { [("can", :unfinished, 0)] } else { [] }
+}
+
+test "a child doesn't inherit memory that it doesn't have, or from a fork that's unknown" {
+  var session = Session.new()
+  for line in ["forking f a", "task 10000 20000 can"] { session.hear(1, line, 0) }
+  session.handle(2, :child(15), _ => :missing)
+  expect session.hear(3, "child f", 0) fails :unknown_fork
+  session.abandon_all()
+  expect session.inherited() == []
 }

@@ -4,7 +4,10 @@ part of session
 // How many of the stacks that are ending have this label.
 spec fn ending_as(watched: [Watched], pid: Int, is_over: fn(Range) -> Bool, label: Label) -> Int {
   watched.count(
-    each => each.pid == pid and is_over(each.gauge.range) and each.stack().label() == label
+    each => each.pid == pid
+      and is_over(each.gauge.range)
+      and not each.is_inherited
+      and each.stack().label() == label
   )
 }
 
