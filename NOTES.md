@@ -1,8 +1,7 @@
 # Notes
 
 ## Open questions about the spec
-The first two can give a depth that's too low, and still `ok`.
-- **Should a forked child's use of an inherited stack count?** It doesn't unless the child announces that stack itself, so a child that went 500 KiB deep left `main` at 8 KiB. The header could announce it at each fork, but then every fork and exec would leave an `incomplete` row.
+The first can give a depth that's too low, and still `ok`.
 - **Is it enough to ask for `done` before pages are given back?** Pages that are touched and given back between two looks are missed, as when a thread ends without `done`. Calling every stack without a `done` of its own a lower bound would catch most of that, but would flag tasks that run until `exit`.
 - **May a library stay loaded until the threads that it announced have ended?** The header doesn't keep it, since a reload would no longer reset it. So such a thread crashes as it ends, and the scenario fails.
 - **Is growth over a lower bound in the baseline a regression?** It is now, with the baseline marked `>=`, though the task may have gone as deep before. Growth over an unmeasurable baseline is `ok`.
@@ -20,6 +19,7 @@ The first two can give a depth that's too low, and still `ok`.
 6. A task that went deeper than in the baseline, by more than my tolerance, is reported as a regression.
 7. A task that may have run is never called `never ran`.
 8. A touch of a shared last page, which has a byte outside the announced range, never adds to a task's depth, and never lets that task pass as `ok`.
+9. With the header, a task that went deeper in a forked child never passes as `ok` at its parent's depth.
 
 ## Other rules
 - In a stack that's mapped from a file, as one in .data is, only a write touches a page. A page that's merely present there still counts toward `unmeasurable` at the start.
@@ -35,9 +35,11 @@ The first two can give a depth that's too low, and still `ok`.
 - `report` refuses a saved run with a number that no recording could give: a page size that isn't a power of two from 4096 up, a stack of 0 bytes, a depth beyond its stack, a depth that contradicts its status, or an exit code or signal that Linux doesn't have. A count of copies is taken as it's written.
 - Runs with different page sizes can't be merged or compared.
 - A message that can't be understood, a range that isn't writable memory, a run with no stacks, or a signal to `record` ends the run, and an earlier result is left as it was.
-- Once a process that has sent a message calls exec, a range of its that isn't writable gives a lower bound of 0 instead, since it may be the old program's. The same goes for a process ID that's used again.
+- Once a process that has announced a stack, or sent `done` or `exit`, calls exec, a range of its that isn't writable gives a lower bound of 0 instead, since it may be the old program's. The same goes for a process ID that's used again.
 - The main thread's range may take in the room that its stack has yet to grow into, but no other writable memory beyond a gap. Such a range ends the run, and if the memory only appears later, the measurement is a lower bound.
 - Announcing a stack that overlaps one that isn't done ends the older one, as a lower bound. A `done` for no known stack is ignored.
+- A child that announces an inherited stack under another name leaves the old task what it had used until then. If it announces only a part, the old task is a lower bound.
+- A stack that another thread announces or ends during a fork is inherited, if the child has its memory. A fork that fails changes no row.
 - The socket is in a private folder in `$TMPDIR`, or in /tmp if that path is relative or too long for a socket.
 - The header aborts the test build if the recorder doesn't answer, and announces at most 1 GiB of the main thread's stack.
 - The test build keeps the recorder's standard streams, except that it can't read from a terminal. Any processes that it leaves behind are killed.

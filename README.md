@@ -31,7 +31,7 @@ Your compiler may give other numbers:
     Total suggested: 139264
 
 ## Commands
-**`record -s SCENARIO -o FILE PROGRAM [ARGUMENTS...]`** runs the program, which may be a script, and may fork. A forked child has to announce each stack that it runs on, even one that it inherited, or its use isn't counted. `record` exits with 0 if the program does, with 1 if the program failed, and with 2 if nothing could be saved.
+**`record -s SCENARIO -o FILE PROGRAM [ARGUMENTS...]`** runs the program, which may be a script, and may fork. `record` exits with 0 if the program does, with 1 if the program failed, and with 2 if nothing could be saved.
 - `--duration 30s` is for a program that never ends. After that long its tasks are measured, and it gets SIGTERM, and SIGKILL two seconds later.
 - `--interval 50ms` is the time between looks at running tasks. Those looks are all that's left after a crash.
 
@@ -58,6 +58,11 @@ glibc would give a new thread the stack of one that has ended, which may be larg
 
 A saved run keeps the depths that it was recorded with. If one from an earlier version counted a shared last page, record it again, or as a baseline it can hide a regression.
 
+## Forks
+With the header, a child inherits every stack that's open at the fork, except those that `stackdepth_thread` announced for other threads. So do its own children. Its use counts for that task, and adds no copy. Whether the stack is measurable goes by the original announcement.
+
+If the child crashes, is still running when the program ends, or calls `_exit` or exec without `stackdepth_exit`, the inherited stacks that it left open are lower bounds. A child that announces an inherited stack itself gets a measurement of its own, which is a copy. `system` and `posix_spawn` change no row. The header doesn't see a child that's made by `_Fork` or a raw system call, since those skip the fork handlers.
+
 ## Without the header
 Connect to the Unix socket that `STACKDEPTH_SOCKET` names, send one line in one write, and wait for `ok`. Use a new connection for each line. Addresses are in hexadecimal.
 
@@ -67,7 +72,7 @@ Connect to the Unix socket that `STACKDEPTH_SOCKET` names, send one line in one 
 | `done LOW` | Before that stack is freed or reused. A thread has to send it before it ends, since the C library then discards its pages. Without it, the depth can be too low with no warning. |
 | `exit` | Before the process ends. All its tasks are then done. |
 
-Turn transparent huge pages off too, as the header does, or depths can be megabytes too high.
+Turn transparent huge pages off too, as the header does, or depths can be megabytes too high. A forked child has to announce each stack that it runs on, even one that it inherited, or its use isn't counted.
 
 ## What's proved
 **For any runs that `report` has read:**

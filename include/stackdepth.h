@@ -9,7 +9,8 @@
  * A thread is done when it ends, and every task is done when its process calls exit or returns
  * from main. Call stackdepth_exit() yourself before _exit or exec.
  *
- * A forked child has to announce the stacks that it runs on, even inherited ones.
+ * A forked child inherits each open stack, apart from those of other threads. So it too has to call
+ * stackdepth_exit() before _exit or exec.
  *
  * Before you unload a library that has this header, end the threads that it announced, and call
  * stackdepth_done for its other stacks. */
@@ -24,9 +25,13 @@
 #include <stdlib.h>
 #include <string.h>
 #include <sys/prctl.h>
+#include <sys/random.h>
 #include <sys/socket.h>
 #include <sys/un.h>
 #include <unistd.h>
+
+/* A program or a library has one such variable, however many of its files include this. */
+#define STACKDEPTH_SHARED_ __attribute__((weak, visibility("hidden")))
 
 /* Carrying on would leave a task out of the budget. */
 static inline void stackdepth_require_(int is_ok, const char *message) {
@@ -103,8 +108,55 @@ static inline void stackdepth_put_address_(char *digits, uint64_t address) {
   for (int at = 15; at >= 0; at--, address >>= 4) digits[at] = "0123456789abcdef"[address & 15];
 }
 
-static inline void stackdepth_task(const char *name, void *low, size_t size) {
+/* The ticket ties a child to its fork, since its parent may have gone by the time that it speaks. */
+static __thread uint64_t stackdepth_ticket_;
+static __thread int stackdepth_errno_before_fork_;
+
+static inline void stackdepth_before_fork_(void) {
+  stackdepth_errno_before_fork_ = errno;
+  stackdepth_require_(getentropy(&stackdepth_ticket_, sizeof stackdepth_ticket_) == 0,
+                      "stackdepth: can't get a random number\n");
+  stackdepth_ticket_ >>= 8; /* The recorder reads numbers of 56 bits. */
+
+  char message[] = "forking ................ ................";
+  stackdepth_put_address_(message + 8, stackdepth_ticket_);
+  stackdepth_put_address_(message + 25, (uintptr_t)pthread_self());
+  stackdepth_send_(message, "");
+  errno = 0; /* Nothing else tells a handler that the fork has failed. */
+}
+
+static inline void stackdepth_in_parent_(void) {
+  char message[] = "forked ................ ................";
+  stackdepth_put_address_(message + 7, stackdepth_ticket_);
+  stackdepth_put_address_(message + 24, (unsigned)errno);
+  stackdepth_send_(message, "");
+  if (errno == 0) errno = stackdepth_errno_before_fork_;
+}
+
+static inline void stackdepth_in_child_(void) {
+  char message[] = "child ................";
+  stackdepth_put_address_(message + 6, stackdepth_ticket_);
+  stackdepth_send_(message, "");
+  errno = stackdepth_errno_before_fork_;
+}
+
+static inline void stackdepth_add_fork_handlers_(void) {
+  int error = pthread_atfork(stackdepth_before_fork_, stackdepth_in_parent_, stackdepth_in_child_);
+  stackdepth_require_(error == 0, "stackdepth: out of memory\n");
+}
+
+STACKDEPTH_SHARED_ pthread_once_t stackdepth_forks_once_ = PTHREAD_ONCE_INIT;
+
+/* This comes early, so that a child has its stacks before the program's own handlers run. */
+__attribute__((constructor(101))) static inline void stackdepth_watch_forks_(void) {
   if (stackdepth_socket_() == NULL) return;
+  pthread_once(&stackdepth_forks_once_, stackdepth_add_fork_handlers_);
+}
+
+/* `thread` is the thread whose own stack this is, or 0. */
+static inline void stackdepth_announce_(const char *name, void *low, size_t size, uintptr_t thread) {
+  if (stackdepth_socket_() == NULL) return;
+  stackdepth_watch_forks_();
 
   /* A handler from a linked library's constructor would only run after the destructors. */
   static pthread_once_t once = PTHREAD_ONCE_INIT;
@@ -113,10 +165,15 @@ static inline void stackdepth_task(const char *name, void *low, size_t size) {
   /* With transparent huge pages, one touch can make megabytes present. */
   prctl(PR_SET_THP_DISABLE, 1UL, 0UL, 0UL, 0UL);
 
-  char message[] = "task ................ ................ ";
-  stackdepth_put_address_(message + 5, (uintptr_t)low);
-  stackdepth_put_address_(message + 22, (uintptr_t)low + size);
+  char message[] = "stack ................ ................ ................ ";
+  stackdepth_put_address_(message + 6, thread);
+  stackdepth_put_address_(message + 23, (uintptr_t)low);
+  stackdepth_put_address_(message + 40, (uintptr_t)low + size);
   stackdepth_send_(message, name);
+}
+
+static inline void stackdepth_task(const char *name, void *low, size_t size) {
+  stackdepth_announce_(name, low, size, 0);
 }
 
 static inline void stackdepth_done(void *low) {
@@ -162,7 +219,7 @@ static inline void stackdepth_thread(const char *name) {
 
   pthread_once(&once, stackdepth_create_key_);
   stackdepth_require_(pthread_setspecific(stackdepth_key_, low) == 0, "stackdepth: out of memory\n");
-  stackdepth_task(name, low, size);
+  stackdepth_announce_(name, low, size, (uintptr_t)pthread_self());
 }
 
 #endif

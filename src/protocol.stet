@@ -1,4 +1,5 @@
-// The lines that a test build sends. README.md describes them, and include/stackdepth.h sends them.
+// The lines that a test build sends. README.md has `task`, `done` and `exit`. The others are only
+// for include/stackdepth.h.
 import ./pages { Address, Range }
 import ./runs { Name }
 
