@@ -29,3 +29,9 @@ done
 # With the header gone, nothing is left to report the exit.
 record 0 --interval 1h ./bare_host load plugin_announce unload deep
 grep -q '^main .* incomplete$' table || fail 'a measurement that was cut short passed for complete'
+
+# A thread outlives the library that announced it, which really is unloaded.
+steps='( load plugin_expect_fresh plugin_worker unload deep ) load plugin_expect_fresh'
+expect_exit 0 ./bare_host $steps
+record 0 --interval 1h ./bare_host $steps
+expect_status worker incomplete
