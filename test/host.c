@@ -8,11 +8,22 @@
 #include <pthread.h>
 #include <stdlib.h>
 #include <string.h>
+#include <sys/wait.h>
+#include <unistd.h>
 
 __attribute__((noinline)) static void go_deep(void) {
   volatile char frame[200 * 1024];
   frame[0] = 1;
   (void)frame[0];
+}
+
+static void go_deep_in_child(void) {
+  if (fork() == 0) {
+    go_deep();
+    exit(0);
+  }
+
+  wait(NULL);
 }
 
 static void *plugin;
@@ -30,6 +41,8 @@ static void *follow(void *words) {
     if (strcmp(step, "unload") == 0) assert(dlclose(plugin) == 0);
     if (strcmp(step, "deep") == 0) go_deep();
     if (strcmp(step, "deep_at_exit") == 0) atexit(go_deep);
+    if (strcmp(step, "deep_in_child") == 0) go_deep_in_child();
+    if (strcmp(step, "pthread_exit") == 0) pthread_exit(word + 1);
     if (strcmp(step, "(") == 0) {
       pthread_t thread;
       assert(pthread_create(&thread, NULL, follow, word + 1) == 0 && pthread_join(thread, &words) == 0);

@@ -1,5 +1,6 @@
 // A library with the header, for test/host.c to load.
 #include "stackdepth.h"
+#include <sys/mman.h>
 
 void plugin_announce(void) { stackdepth_thread("main"); }
 
@@ -9,4 +10,35 @@ void plugin_worker(void) { stackdepth_thread("worker"); }
 void plugin_expect_fresh(void) {
   static int calls;
   if (calls++ > 0) abort();
+}
+
+// This stack outlives the library.
+void plugin_task(void) {
+  size_t size = 16 * sysconf(_SC_PAGESIZE);
+  char *low = mmap(NULL, size, PROT_READ | PROT_WRITE, MAP_PRIVATE | MAP_ANONYMOUS, -1, 0);
+  stackdepth_task("own", low, size);
+  low[size - 1] = 1;
+}
+
+// A thread named helper, which the library ends as it's unloaded.
+static pthread_t helper;
+static pthread_barrier_t meeting;
+
+static void *help(void *unused) {
+  stackdepth_thread("helper");
+  pthread_barrier_wait(&meeting);
+  pthread_barrier_wait(&meeting);
+  return unused;
+}
+
+static void end_helper(void) {
+  pthread_barrier_wait(&meeting);
+  pthread_join(helper, NULL);
+}
+
+void plugin_helper(void) {
+  pthread_barrier_init(&meeting, NULL, 2);
+  pthread_create(&helper, NULL, help, NULL);
+  pthread_barrier_wait(&meeting);
+  atexit(end_helper);
 }

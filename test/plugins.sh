@@ -35,3 +35,32 @@ steps='( load plugin_expect_fresh plugin_worker unload deep ) load plugin_expect
 expect_exit 0 ./bare_host $steps
 record 0 --interval 1h ./bare_host $steps
 expect_status worker incomplete
+
+# expect_lost TASK HOST STEPS...
+expect_lost() {
+  echo "$*"
+  task=$1
+  shift
+  record 0 --interval 1h "$@"
+  expect_status "$task" incomplete
+}
+
+# Whatever reports the exit can't vouch for what happened while the library was gone.
+for host in host bare_host; do
+  for rest in 'deep )' 'deep ) load' 'load deep )' 'deep pthread_exit ) load'; do
+    expect_lost worker ./$host '(' load plugin_worker unload $rest
+  done
+
+  expect_deep ./$host load '(' plugin_announce deep ')' unload
+  record 0 ./$host load plugin_helper unload
+  expect_status helper ok
+done
+
+expect_lost main ./bare_host load plugin_announce unload deep pthread_exit
+expect_lost main ./bare_host load plugin_announce unload deep_in_child load
+expect_lost own ./bare_host load plugin_task unload load
+
+# The program's own header sees to a stack that no thread's end gives back.
+expect_deep ./host load plugin_announce unload deep_in_child
+record 0 ./host load plugin_task unload
+expect_row own "$page" ok
