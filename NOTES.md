@@ -3,7 +3,6 @@
 ## Open questions about the spec
 The first can give a depth that's too low, and still `ok`.
 - **Is it enough to ask for `done` before pages are given back?** Pages that are touched and given back between two looks are missed, as when a thread ends without `done`. Calling every stack without a `done` of its own a lower bound would catch most of that, but would flag tasks that run until `exit`.
-- **May a library stay loaded until the threads that it announced have ended?** The header doesn't keep it, since a reload would no longer reset it. So such a thread crashes as it ends, and the scenario fails.
 - **Is growth over a lower bound in the baseline a regression?** It is now, with the baseline marked `>=`, though the task may have gone as deep before. Growth over an unmeasurable baseline is `ok`.
 - **Should unwritable memory in the main stack's room to grow be refused?** It's allowed, for guard pages. A read-only anonymous page there that had been read gave a false depth of 4 MiB.
 - **Should `report` follow a link that leads out of a folder of runs?** It exits with 2. Naming the files works.
@@ -20,6 +19,7 @@ The first can give a depth that's too low, and still `ok`.
 7. A task that may have run is never called `never ran`.
 8. A touch of a shared last page, which has a byte outside the announced range, never adds to a task's depth, and never lets that task pass as `ok`.
 9. With the header, a task that went deeper in a forked child never passes as `ok` at its parent's depth.
+10. Unloading a library whose threads live on neither crashes my test build, nor lets a depth that's too low pass as complete.
 
 ## Other rules
 - In a stack that's mapped from a file, as one in .data is, only a write touches a page. A page that's merely present there still counts toward `unmeasurable` at the start.
@@ -42,4 +42,5 @@ The first can give a depth that's too low, and still `ok`.
 - A stack that another thread announces or ends during a fork is inherited, if the child has its memory. A fork that fails changes no row.
 - The socket is in a private folder in `$TMPDIR`, or in /tmp if that path is relative or too long for a socket.
 - The header aborts the test build if the recorder doesn't answer, and announces at most 1 GiB of the main thread's stack.
+- Unloading a library waits up to 10 s for threads that are in the header's fork handlers, and as long for those that are in its key destructor. Each load that announces a thread keeps one page.
 - The test build keeps the recorder's standard streams, except that it can't read from a terminal. Any processes that it leaves behind are killed.

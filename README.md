@@ -63,6 +63,9 @@ With the header, a child inherits every stack that's open at the fork, except th
 
 If the child crashes, is still running when the program ends, or calls `_exit` or exec without `stackdepth_exit`, the inherited stacks that it left open are lower bounds. A child that announces an inherited stack itself gets a measurement of its own, which is a copy. `system` and `posix_spawn` change no row. The header doesn't see a child that's made by `_Fork` or a raw system call, since those skip the fork handlers.
 
+## Unloading a library
+A library with the header in it can be unloaded while the threads that it announced live on. The stacks that it announced and left open are then lower bounds, since nothing would report a thread's end or a fork. If the program itself has the header too, the main thread's stack and those from `stackdepth_task` are still measured to their end.
+
 ## Without the header
 Connect to the Unix socket that `STACKDEPTH_SOCKET` names, send one line in one write, and wait for `ok`. Use a new connection for each line. Addresses are in hexadecimal.
 

@@ -13,25 +13,34 @@
  * stackdepth_exit() before _exit or exec.
  *
  * Before you unload a library that has this header, end the threads that it announced, and call
- * stackdepth_done for its other stacks. */
+ * stackdepth_done for its other stacks. Otherwise their depths may only be lower bounds. */
 #ifndef STACKDEPTH_H
 #define STACKDEPTH_H
 
 #include <errno.h>
 #include <inttypes.h>
 #include <limits.h>
+#include <link.h>
 #include <pthread.h>
 #include <stdio.h>
 #include <stdlib.h>
 #include <string.h>
+#include <sys/mman.h>
 #include <sys/prctl.h>
-#include <sys/random.h>
 #include <sys/socket.h>
 #include <sys/un.h>
 #include <unistd.h>
 
-/* A program or a library has one such variable, however many of its files include this. */
-#define STACKDEPTH_SHARED_ __attribute__((weak, visibility("hidden")))
+/* A program or a library has one of these, however many of its files include this header. */
+struct stackdepth_module_ {
+  pthread_once_t start_once, keys_once;
+  int is_program, has_program_header, is_unloaded, forks_under_way, fork_senders;
+  pthread_key_t lock_key, end_key, unlock_key;
+  pthread_rwlock_t *ending_lock;
+};
+
+extern struct stackdepth_module_ stackdepth_self_ __attribute__((weak, visibility("hidden")));
+struct stackdepth_module_ stackdepth_self_;
 
 /* Carrying on would leave a task out of the budget. */
 static inline void stackdepth_require_(int is_ok, const char *message) {
@@ -112,7 +121,14 @@ static inline void stackdepth_put_address_(char *digits, uint64_t address) {
 static __thread uint64_t stackdepth_ticket_;
 static __thread int stackdepth_errno_before_fork_;
 
+static inline void stackdepth_send_about_fork_(const char *message) {
+  __atomic_add_fetch(&stackdepth_self_.fork_senders, 1, __ATOMIC_SEQ_CST);
+  stackdepth_send_(message, "");
+  __atomic_sub_fetch(&stackdepth_self_.fork_senders, 1, __ATOMIC_SEQ_CST);
+}
+
 static inline void stackdepth_before_fork_(void) {
+  __atomic_add_fetch(&stackdepth_self_.forks_under_way, 1, __ATOMIC_SEQ_CST);
   stackdepth_errno_before_fork_ = errno;
   stackdepth_require_(getentropy(&stackdepth_ticket_, sizeof stackdepth_ticket_) == 0,
                       "stackdepth: can't get a random number\n");
@@ -121,7 +137,7 @@ static inline void stackdepth_before_fork_(void) {
   char message[] = "forking ................ ................";
   stackdepth_put_address_(message + 8, stackdepth_ticket_);
   stackdepth_put_address_(message + 25, (uintptr_t)pthread_self());
-  stackdepth_send_(message, "");
+  stackdepth_send_about_fork_(message);
   errno = 0; /* Nothing else tells a handler that the fork has failed. */
 }
 
@@ -129,34 +145,64 @@ static inline void stackdepth_in_parent_(void) {
   char message[] = "forked ................ ................";
   stackdepth_put_address_(message + 7, stackdepth_ticket_);
   stackdepth_put_address_(message + 24, (unsigned)errno);
-  stackdepth_send_(message, "");
+  stackdepth_send_about_fork_(message);
   if (errno == 0) errno = stackdepth_errno_before_fork_;
+  __atomic_sub_fetch(&stackdepth_self_.forks_under_way, 1, __ATOMIC_SEQ_CST);
+}
+
+static inline void stackdepth_reset_lock_(void) {
+  const pthread_rwlock_t unlocked = PTHREAD_RWLOCK_WRITER_NONRECURSIVE_INITIALIZER_NP;
+  if (stackdepth_self_.ending_lock != NULL) *stackdepth_self_.ending_lock = unlocked;
 }
 
 static inline void stackdepth_in_child_(void) {
+  /* The other threads that were forking or ending aren't in the child. */
+  stackdepth_self_.forks_under_way = stackdepth_self_.fork_senders = 0;
+  stackdepth_reset_lock_();
+
   char message[] = "child ................";
   stackdepth_put_address_(message + 6, stackdepth_ticket_);
   stackdepth_send_(message, "");
   errno = stackdepth_errno_before_fork_;
 }
 
-static inline void stackdepth_add_fork_handlers_(void) {
+/* This note lets a library see that the program itself has the header. */
+__asm__(".pushsection .note.stackdepth, \"a\", %note\n"
+        ".balign 4\n.long 11, 0, 0\n.asciz \"stackdepth\"\n.balign 4\n"
+        ".popsection");
+
+/* The program is the first module that dl_iterate_phdr visits, and the only one without a name. */
+static inline int stackdepth_inspect_program_(struct dl_phdr_info *first, size_t size, void *unused) {
+  (void)size, (void)unused;
+  for (int at = 0; first->dlpi_name[0] == '\0' && at < first->dlpi_phnum; at++) {
+    const ElfW(Phdr) *segment = &first->dlpi_phdr[at];
+    uintptr_t start = first->dlpi_addr + segment->p_vaddr;
+    if (segment->p_type == PT_LOAD && (uintptr_t)&stackdepth_self_ - start < segment->p_memsz) {
+      stackdepth_self_.is_program = 1;
+    }
+    if (segment->p_type == PT_NOTE && memmem((void *)start, segment->p_memsz, "stackdepth", 11)) {
+      stackdepth_self_.has_program_header = 1;
+    }
+  }
+  return 1;
+}
+
+static inline void stackdepth_start_once_(void) {
+  dl_iterate_phdr(stackdepth_inspect_program_, NULL);
   int error = pthread_atfork(stackdepth_before_fork_, stackdepth_in_parent_, stackdepth_in_child_);
   stackdepth_require_(error == 0, "stackdepth: out of memory\n");
 }
 
-STACKDEPTH_SHARED_ pthread_once_t stackdepth_forks_once_ = PTHREAD_ONCE_INIT;
-
-/* This comes early, so that a child has its stacks before the program's own handlers run. */
-__attribute__((constructor(101))) static inline void stackdepth_watch_forks_(void) {
+/* This comes early, so that a child has its stacks before the program's own fork handlers run. */
+__attribute__((constructor(101))) static inline void stackdepth_start_(void) {
   if (stackdepth_socket_() == NULL) return;
-  pthread_once(&stackdepth_forks_once_, stackdepth_add_fork_handlers_);
+  pthread_once(&stackdepth_self_.start_once, stackdepth_start_once_);
 }
 
 /* `thread` is the thread whose own stack this is, or 0. */
 static inline void stackdepth_announce_(const char *name, void *low, size_t size, uintptr_t thread) {
   if (stackdepth_socket_() == NULL) return;
-  stackdepth_watch_forks_();
+  stackdepth_start_();
 
   /* A handler from a linked library's constructor would only run after the destructors. */
   static pthread_once_t once = PTHREAD_ONCE_INIT;
@@ -165,10 +211,16 @@ static inline void stackdepth_announce_(const char *name, void *low, size_t size
   /* With transparent huge pages, one touch can make megabytes present. */
   prctl(PR_SET_THP_DISABLE, 1UL, 0UL, 0UL, 0UL);
 
-  char message[] = "stack ................ ................ ................ ";
+  /* The program's header can report the forks and the exit, but not the end of a library's thread.
+   * That gives its stack back, unless it's main, the one thread that isn't kept in its own stack. */
+  int is_given_back = thread != 0 && thread - (uintptr_t)low < size;
+  int needs_library = is_given_back || !stackdepth_self_.has_program_header;
+
+  char message[] = "stack ................ ................ ................ ................ ";
   stackdepth_put_address_(message + 6, thread);
-  stackdepth_put_address_(message + 23, (uintptr_t)low);
-  stackdepth_put_address_(message + 40, (uintptr_t)low + size);
+  stackdepth_put_address_(message + 23, needs_library ? (uintptr_t)&stackdepth_self_ : 0);
+  stackdepth_put_address_(message + 40, (uintptr_t)low);
+  stackdepth_put_address_(message + 57, (uintptr_t)low + size);
   stackdepth_send_(message, name);
 }
 
@@ -183,25 +235,81 @@ static inline void stackdepth_done(void *low) {
 }
 
 /* A key's destructor runs before the C library gives an ended thread's pages back. */
-static pthread_key_t stackdepth_key_;
+static inline void stackdepth_watch_thread_(void *low) {
+  struct stackdepth_module_ *self = &stackdepth_self_;
+  stackdepth_require_(pthread_setspecific(self->lock_key, self->ending_lock) != ENOMEM &&
+                          pthread_setspecific(self->end_key, low) != ENOMEM,
+                      "stackdepth: out of memory\n");
+}
 
 /* The program's own destructors use the stack too, so this sets its key again to run after them.
  * It leaves the very last round to sanitizers, which forget the thread there. */
 static inline void stackdepth_end_thread_(void *low) {
   static __thread int rounds;
-  if (++rounds < PTHREAD_DESTRUCTOR_ITERATIONS - 1) pthread_setspecific(stackdepth_key_, low);
+  if (++rounds < PTHREAD_DESTRUCTOR_ITERATIONS - 1) stackdepth_watch_thread_(low);
   else stackdepth_done(low);
+  pthread_setspecific(stackdepth_self_.unlock_key, stackdepth_self_.ending_lock);
 }
 
-static inline void stackdepth_create_key_(void) {
-  stackdepth_require_(pthread_key_create(&stackdepth_key_, stackdepth_end_thread_) == 0,
-                      "stackdepth: no thread key is left\n");
+/* end_key goes first, so that its destructor never runs without the lock. */
+static inline void stackdepth_delete_keys_(void) {
+  pthread_key_delete(stackdepth_self_.end_key);
+  pthread_key_delete(stackdepth_self_.lock_key);
+  pthread_key_delete(stackdepth_self_.unlock_key);
+}
+
+#define STACKDEPTH_CREATE_KEY_(key, destructor)                                                \
+  stackdepth_require_(pthread_key_create(key, (void (*)(void *))(void (*)(void))destructor) == 0, \
+                      "stackdepth: no thread key is left\n")
+
+/* A library mustn't go while a thread is in its stackdepth_end_thread_, and that function can't guard
+ * its own first and last instructions. So the keys on each side of it have the C library take and
+ * release a lock. That's never freed, since a thread may still be waiting for it. */
+static inline void stackdepth_create_keys_(void) {
+  struct stackdepth_module_ *self = &stackdepth_self_;
+  void *lock =
+      mmap(NULL, sizeof(pthread_rwlock_t), PROT_READ | PROT_WRITE, MAP_PRIVATE | MAP_ANONYMOUS, -1, 0);
+  stackdepth_require_(lock != MAP_FAILED, "stackdepth: out of memory\n");
+  self->ending_lock = (pthread_rwlock_t *)lock;
+  stackdepth_reset_lock_();
+
+  /* Destructors run in the order of their keys, which rise unless another thread is deleting one. */
+  for (;; stackdepth_delete_keys_()) {
+    STACKDEPTH_CREATE_KEY_(&self->lock_key, pthread_rwlock_rdlock);
+    STACKDEPTH_CREATE_KEY_(&self->end_key, stackdepth_end_thread_);
+    STACKDEPTH_CREATE_KEY_(&self->unlock_key, pthread_rwlock_unlock);
+    if (self->lock_key < self->end_key && self->end_key < self->unlock_key) return;
+  }
+}
+
+/* This comes after the library's own destructors, which may end its tasks. It also runs at exit,
+ * when a thread may have been suspended for good, so its waits have limits. */
+__attribute__((destructor(101))) static inline void stackdepth_unload_(void) {
+  struct stackdepth_module_ *self = &stackdepth_self_;
+  if (self->is_program || __atomic_exchange_n(&self->is_unloaded, 1, __ATOMIC_SEQ_CST)) return;
+
+  char message[] = "unload ................";
+  stackdepth_put_address_(message + 7, (uintptr_t)self);
+  stackdepth_send_(message, "");
+
+  /* The C library has dropped the fork handlers by now, but another thread may still be in one. A
+   * fork that has been quiet for a while has lost its second handler, and will never report its end. */
+  for (int ms = 0, quiet_ms = 0; ms < 10000 && quiet_ms < 100; ms++, quiet_ms++) {
+    if (__atomic_load_n(&self->forks_under_way, __ATOMIC_SEQ_CST) == 0) break;
+    if (__atomic_load_n(&self->fork_senders, __ATOMIC_SEQ_CST) > 0) quiet_ms = 0;
+    usleep(1000);
+  }
+
+  if (self->ending_lock == NULL) return;
+  struct timespec deadline = {time(NULL) + 10, 0};
+  int has_lock = pthread_rwlock_timedwrlock(self->ending_lock, &deadline) == 0;
+  stackdepth_delete_keys_();
+  if (has_lock) pthread_rwlock_unlock(self->ending_lock);
 }
 
 static inline void stackdepth_thread(const char *name) {
   if (stackdepth_socket_() == NULL) return;
 
-  static pthread_once_t once = PTHREAD_ONCE_INIT;
   pthread_attr_t attributes;
   void *low;
   size_t size;
@@ -217,8 +325,11 @@ static inline void stackdepth_thread(const char *name) {
     size = max_main_size;
   }
 
-  pthread_once(&once, stackdepth_create_key_);
-  stackdepth_require_(pthread_setspecific(stackdepth_key_, low) == 0, "stackdepth: out of memory\n");
+  /* A thread may start while its process exits. */
+  if (!__atomic_load_n(&stackdepth_self_.is_unloaded, __ATOMIC_SEQ_CST)) {
+    pthread_once(&stackdepth_self_.keys_once, stackdepth_create_keys_);
+    stackdepth_watch_thread_(low);
+  }
   stackdepth_announce_(name, low, size, (uintptr_t)pthread_self());
 }
 

@@ -70,8 +70,8 @@ pub fn Gauge.start(task: Name, range: Range, copies: Copies, look: Look) -> Gaug
 }
 
 // Notes that the task may have gone deeper than was seen. The first reason is kept.
-fn Gauge.doubt(edit self, reason: Status) {
-  proved require reason is :released | :unfinished
+pub fn Gauge.doubt(edit self, reason: Status) {
+  proved require reason is :released | :unfinished | :unloaded
 
   if @status is :measured { @status = reason }
 }

@@ -6,8 +6,9 @@ import ./runs { Name }
 // A number that the header chooses, which is only compared with others.
 pub type Id = Address
 
-// A stack has a `thread` if it's that thread's own.
-pub data Owner { thread: Id? = none }
+// A stack has a `thread` if it's that thread's own, and a `library` if it can only be measured
+// while that library is loaded.
+pub data Owner { thread: Id? = none, library: Id? = none }
 
 // `:done` names a stack by its lowest address, since tasks may share a name. A fork has three
 // messages, which share a ticket, and the last two may come in either order.
@@ -15,6 +16,7 @@ pub type Message =
   | task(Name, Range, Owner)
   | done(Address)
   | exit
+  | unload(library: Id)
   | forking(ticket: Id, thread: Id)
   | forked(ticket: Id, has_failed: Bool)
   | child(ticket: Id)
@@ -52,8 +54,9 @@ fn parse_task(fields: Str, owner: Owner) -> Message {
 }
 
 fn parse_owned_task(fields: Str) -> Message {
-  (thread, some(task)) = fields.cut(' ') else fail Refusal.unknown_message
-  parse_task(task, Owner { thread: parse_optional_id(thread) })
+  (thread, some(rest)) = fields.cut(' ') else fail Refusal.unknown_message
+  (library, some(task)) = rest.cut(' ') else fail Refusal.unknown_message
+  parse_task(task, Owner { thread: parse_optional_id(thread), library: parse_optional_id(library) })
 }
 
 pub fn parse(line: [u8]) -> Message {
@@ -63,6 +66,7 @@ pub fn parse(line: [u8]) -> Message {
     ("stack", some(fields)) => parse_owned_task(fields)
     ("done", some(low)) => :done(parse_address(low))
     ("exit", none) => :exit
+    ("unload", some(library)) => :unload(parse_address(library))
     ("forking", some(fields)) => {
       (ticket, thread) = parse_pair(fields)
       :forking(ticket, thread)

@@ -3,8 +3,10 @@ test "each message is read" {
     == :task("CAN rx", Range { low: 0x7f00, high: 0x8f00 }, Owner {})
   expect parse("done 7f00") == :done(0x7f00)
   expect parse("exit") == :exit
-  expect parse("stack 0 1 2 a") == parse("task 1 2 a")
-  expect parse("stack b 1 2 a") == :task("a", Range { low: 1, high: 2 }, Owner { thread: 11 })
+  expect parse("stack 0 0 1 2 a") == parse("task 1 2 a")
+  expect parse("stack b c 1 2 a")
+    == :task("a", Range { low: 1, high: 2 }, Owner { thread: 11, library: 12 })
+  expect parse("unload c") == :unload(12)
   expect parse("forking a b") == :forking(10, 11)
   expect parse("forked a 0") == :forked(10, false)
   expect parse("forked a b") == :forked(10, true)

@@ -20,6 +20,7 @@ pub table Status | evidence: Evidence | explanation: Str {
   fully_present  | :unmeasurable      | "its stack was already fully present at the start"
   last_present   | :unmeasurable      | "its last page was already present at the start"
   shared_memory  | :unmeasurable      | "its stack is in shared memory, which hides swapped pages"
+  unloaded       | :lower_bound       | "its library was unloaded before the task was done"
 }
 
 pub type Copies = Int where 1 <= it <= 1 << 32

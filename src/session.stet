@@ -102,12 +102,12 @@ fn Session.observe<E>(
 }
 
 // Stops watching the stacks of one process that `is_over` picks, and keeps their measurements.
-fn Session.end(edit self, pid: Int, is_over: fn(Range) -> Bool) {
+fn Session.end(edit self, pid: Int, is_over: fn(Range, Owner) -> Bool) {
   claim identical(@announced, old @announced)
   claim identical(@apart_from(pid), (old self).apart_from(pid))
   claim identical(
     @alive(),
-    (old self).alive().filter(stack => stack.pid != pid or not is_over(stack.range)),
+    (old self).alive().filter(stack => stack.pid != pid or not is_over(stack.range, stack.owner)),
   )
   claim (old @finished).is_prefix_of(@finished)
 
@@ -118,13 +118,13 @@ fn Session.end(edit self, pid: Int, is_over: fn(Range) -> Bool) {
         == measured_as(old @finished, label) + ending_as(@watched[..at], pid, is_over, label)
     }
 
-    if stack.pid != pid or not is_over(stack.gauge.range) { continue }
+    if stack.pid != pid or not is_over(stack.gauge.range, stack.owner) { continue }
     measurement = stack.gauge.measurement()
     if stack.is_inherited { @from_children.add(measurement) } else { @finished.push(measurement) }
   }
 
   spec before = @watched
-  @watched.retain(stack => stack.pid != pid or not is_over(stack.gauge.range))
+  @watched.retain(stack => stack.pid != pid or not is_over(stack.gauge.range, stack.owner))
   proof others_stay(before, pid, is_over)
   prove every label: Label {
     watched_as(before, label)
@@ -147,10 +147,10 @@ pub fn Session.sample<E>(edit self, pid: Int, look: fn(Range) -> Look fails E) {
 fn Session.finish<E>(
   edit self,
   pid: Int,
-  is_over: fn(Range) -> Bool,
+  is_over: fn(Range, Owner) -> Bool,
   look: fn(Range) -> Look fails E,
 ) {
-  @observe(pid, stack => is_over(stack.gauge.range), look)
+  @observe(pid, stack => is_over(stack.gauge.range, stack.owner), look)
   @end(pid, is_over)
 }
 
@@ -160,7 +160,7 @@ pub fn Session.finish_process<E>(edit self, pid: Int, look: fn(Range) -> Look fa
   claim if succeeds { has_obeyed(old self, self, pid, :exit) }
 
   @forks.end_all_of(pid)
-  @finish(pid, _ => true, look)
+  @finish(pid, (_, _) => true, look)
 }
 
 // A child that hasn't started by the time that a run is stopped is no part of it.
@@ -179,12 +179,13 @@ pub fn Session.abandon_all(edit self) {
   while @watched.first()?.pid is some(pid) { @finish_process(pid, _ => :gone) }
 }
 
-// Whether a message ends its own process's stack at `range`.
-spec fn ends(message: Message, range: Range) -> Bool {
+// Whether a message ends its own process's stack.
+spec fn ends(message: Message, stack: Stack) -> Bool {
   match message {
-    :task(_, newer, _) => range.overlaps(newer)
-    :done(low) => range.low == low
+    :task(_, newer, _) => stack.range.overlaps(newer)
+    :done(low) => stack.range.low == low
     :exit => true
+    :unload(library) => stack.owner.library == library
     :forking(_, _) | :forked(_, _) | :child(_) => false
   }
 }
@@ -192,7 +193,7 @@ spec fn ends(message: Message, range: Range) -> Bool {
 // Whether a message ended just the stacks that it should, and began just the one that it announced.
 // That one's copies are itself and its announced namesakes that live on, in any process.
 spec fn has_obeyed(before: Session, after: Session, pid: Int, message: Message) -> Bool {
-  left = before.alive().filter(stack => stack.pid != pid or not ends(message, stack.range))
+  left = before.alive().filter(stack => stack.pid != pid or not ends(message, stack))
   match message {
     :task(task, range, owner) => {
       copies = 1 + left.count(stack => stack.is_copy_of(task))
@@ -227,11 +228,11 @@ fn Session.announce(edit self, pid: Int, task: Name, range: Range, owner: Owner,
     older => older.gauge.range.overlaps(range) and not older.is_taken_over(range, owner),
     _ => :missing,
   )
-  @end(pid, older => older.overlaps(range))
+  @end(pid, (older, _) => older.overlaps(range))
   prove identical(
     @alive(),
     (old self).alive()
-      .filter(stack => stack.pid != pid or not ends(:task(task, range, owner), stack.range)),
+      .filter(stack => stack.pid != pid or not ends(:task(task, range, owner), stack)),
   )
 
   copies = 1 + @watched.count(stack => stack.gauge.task == task and not stack.is_inherited)
@@ -243,6 +244,16 @@ fn Session.announce(edit self, pid: Int, task: Name, range: Range, owner: Owner,
   @watched.push(stack)
   prove identical(@alive(), left + [Stack { pid, range, task, copies, owner, is_inherited: false }])
   @announced = proof_only(@announced + [Label { task, size: range.size(), copies }])
+}
+
+// With the library gone, a thread's end or a fork would go unreported.
+fn Session.unload<E>(edit self, pid: Int, library: Id, look: fn(Range) -> Look fails E) {
+  @observe(pid, stack => stack.owner.library == library, look)
+  for edit stack in @watched {
+    if stack.pid == pid and stack.owner.library == library { stack.gauge.doubt(:unloaded) }
+  }
+
+  @end(pid, (_, owner) => owner.library == library)
 }
 
 fn Session.inherit<E>(edit self, pid: Int, ticket: Id, look: fn(Range) -> Look fails E) {
@@ -274,8 +285,9 @@ pub fn Session.handle<E>(edit self, pid: Int, message: Message, look: fn(Range) 
       @announce(pid, task, range, owner, look(range))
     }
     // This may find no stack, as when a thread ends while its process is exiting.
-    :done(low) => @finish(pid, range => range.low == low, look)
+    :done(low) => @finish(pid, (range, _) => range.low == low, look)
     :exit => @finish_process(pid, look)
+    :unload(library) => @unload(pid, library, look)
     :forking(ticket, thread) => {
       // The child skips a stack that's missing, so the parent has to note that.
       @sample(pid, look)

@@ -194,7 +194,7 @@ test "a child inherits what's open at any time during its fork, however late it 
 test "children and theirs inherit no stack of another thread, or another process" {
   var session = Session.new()
   session.hear(9, "task 40000 50000 elsewhere", 0)
-  for line in ["stack a 10000 20000 main", "stack b 20000 30000 log", "task 30000 40000 can"] {
+  for line in ["stack a 0 10000 20000 main", "stack b 0 20000 30000 log", "task 30000 40000 can"] {
     session.hear(1, line, 0)
   }
 
@@ -231,4 +231,18 @@ test "a child doesn't inherit memory that it doesn't have, or from a fork that's
   expect session.hear(3, "child f", 0) fails :unknown_fork
   session.abandon_all()
   expect session.inherited() == []
+}
+
+test "unloading a library leaves lower bounds of just its own stacks, in just that process" {
+  var session = Session.new()
+  for line in ["stack a c 10000 20000 can", "stack b d 20000 30000 log", "forking f a"] {
+    session.hear(1, line, 0)
+  }
+
+  session.hear(2, "child f", 0)
+  session.hear(1, "unload c", 4096)
+  session.hear(1, "exit", 8192)
+  session.hear(2, "unload c", 12288)
+  expect session.results() == [("can", :unloaded, 4096), ("log", :measured, 8192)]
+  expect session.inherited() == [("can", :unloaded, 12288)]
 }
