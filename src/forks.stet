@@ -1,7 +1,7 @@
 // Keeps the stacks that each forked child will inherit, until it speaks. Its parent may have ended
 // them by then, or have gone.
 import ./protocol { Id, Refusal }
-import ./session { Watched }
+import ./session { Label, Watched, are_announced }
 
 type Stage = under_way | over | failed
 
@@ -13,6 +13,10 @@ fn Fork.passes_on(self, stack: Watched) -> Bool {
 }
 
 pub type Forks { by_ticket: Map<Id, Fork> }
+
+pub spec fn Forks.has_only(self, announced: [Label]) -> Bool {
+  every _, fork in @by_ticket { are_announced(fork.stacks, announced) }
+}
 
 pub fn Forks.new() -> Forks { Forks { by_ticket: Map() } }
 
@@ -49,6 +53,10 @@ pub fn Forks.hand_over(edit self, ticket: Id) -> List<Watched> {
 
 // The stacks of the children that never spoke, as when one is killed at once.
 pub fn Forks.unclaimed(self) -> List<Watched> {
+  claim every stack in result {
+    any _, fork in @by_ticket { fork.stacks.has(stack) }
+  }
+
   var stacks = List<Watched>()
   for _, fork in @by_ticket {
     if fork.stage is not :failed { stacks.extend(fork.stacks) }

@@ -85,9 +85,9 @@ pub fn Recorder.finish_all(edit self) {
 pub fn Recorder.into_measurements(take self) -> List<Measurement> {
   // Each stack that was announced has exactly one. The rest are its children's, which add no task,
   // size or copy.
-  claim any own in 0..=result.size {
+  claim any count in 0..=result.size {
     every label: Label {
-      measured_as(result[..own], label) == (old @session.announced).count_of(label)
+      measured_as(result[..count], label) == (old @session.announced).count_of(label)
     }
   }
 
@@ -95,5 +95,8 @@ pub fn Recorder.into_measurements(take self) -> List<Measurement> {
 
   var session = take @session
   session.abandon_all()
-  session.finished + session.from_children.keys()
+  spec own = session.finished
+  all = session.finished + session.from_children.keys()
+  prove identical(all[..own.size], own)
+  all
 }

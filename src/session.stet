@@ -45,6 +45,10 @@ pub spec fn label_of(stack: Measurement) -> Label {
 
 spec fn stacks_in(watched: [Watched]) -> [Stack] { watched.map(each => each.stack()) }
 
+pub spec fn are_announced(watched: [Watched], announced: [Label]) -> Bool {
+  every each in watched { announced.has(each.stack().label()) }
+}
+
 spec fn watched_as(watched: [Watched], label: Label) -> Int {
   watched.count(each => not each.is_inherited and each.stack().label() == label)
 }
@@ -62,10 +66,16 @@ pub type Session {
   pub readonly finished: List<Measurement> = [],
   pub readonly announced: ProofOnly<List<Label>> = proof_only([]),
 }
-  // Each announced stack is either being watched or has one measurement, and nothing else is.
+  // Each announced stack is either being watched or has one measurement, and nothing else is,
+  // apart from inherited stacks.
   claim every label: Label {
     @announced.count_of(label) == measured_as(@finished, label) + watched_as(@watched, label)
   }
+
+  // A fork makes up no task, size or copy.
+  claim are_announced(@watched, @announced)
+  claim @forks.has_only(@announced)
+  claim every stack in @from_children { @announced.has(label_of(stack)) }
 
   // No task has more stacks alive at once than one of its measurements will say.
   claim every task: Name {
@@ -172,6 +182,8 @@ pub fn Session.abandon_all(edit self) {
   claim every label: Label { measured_as(@finished, label) == @announced.count_of(label) }
 
   for stack in @forks.unclaimed() {
+    invariant every kept in @from_children { @announced.has(label_of(kept)) }
+
     heir = stack.gauge.inherit(:gone) else panic("only missing memory isn't inherited")
     @from_children.add(heir.measurement())
   }
@@ -248,6 +260,10 @@ fn Session.announce(edit self, pid: Int, task: Name, range: Range, owner: Owner,
 
 // With the library gone, a thread's end or a fork would go unreported.
 fn Session.unload<E>(edit self, pid: Int, library: Id, look: fn(Range) -> Look fails E) {
+  claim if succeeds { has_obeyed(old self, self, pid, :unload(library)) }
+  claim identical(@apart_from(pid), (old self).apart_from(pid))
+  claim (old @finished).is_prefix_of(@finished)
+
   @observe(pid, stack => stack.owner.library == library, look)
   for edit stack in @watched {
     if stack.pid == pid and stack.owner.library == library { stack.gauge.doubt(:unloaded) }
@@ -257,6 +273,10 @@ fn Session.unload<E>(edit self, pid: Int, library: Id, look: fn(Range) -> Look f
 }
 
 fn Session.inherit<E>(edit self, pid: Int, ticket: Id, look: fn(Range) -> Look fails E) {
+  claim has_obeyed(old self, self, pid, :child(ticket))
+  claim identical(@apart_from(pid), (old self).apart_from(pid))
+  claim identical(@finished, old @finished)
+
   // Each library with the header reports the same fork, so the child may have a stack already.
   known = @watched.filter_map(stack => if stack.pid == pid { stack.gauge.range } else { none })
   for stack in @forks.hand_over(ticket) {
