@@ -1,20 +1,16 @@
 # Notes
 
 ## Open questions about the spec
-The first can give a depth that's too low, and still `ok`.
-- **Is it enough to ask for `done` before pages are given back?** Pages that are touched and given back between two looks are missed, as when a thread ends without `done`. Calling every stack without a `done` of its own a lower bound would catch most of that, but would flag tasks that run until `exit`.
-- **Is growth over a lower bound in the baseline a regression?** It is now, with the baseline marked `>=`, though the task may have gone as deep before. Growth over an unmeasurable baseline is `ok`.
-- **Should unwritable memory in the main stack's room to grow be refused?** It's allowed, for guard pages. A read-only anonymous page there that had been read gave a false depth of 4 MiB.
-- **Should `report` follow a link that leads out of a folder of runs?** It exits with 2. Naming the files works.
-- **Do saved runs need a checksum?** One that's edited to other possible numbers, or loses a measurement, is believed. A checksum would rule out runs written by hand.
-- **Does any build have thousands of threads?** The time grows with their square, to about 20 s for 2,000 threads with two stacks each.
+Both can give a row that's wrong, and still `ok`.
+- **Is it enough to warn of stacks that a forked child reuses?** glibc gives the child's new threads the stacks of its parent's other threads, whatever the cache's size. One that asked for 64 KiB got 256 KiB. Emptying that cache would unmap memory that the child may still point to.
+- **Does any build fork by `_Fork` or a raw system call?** Those skip the header's fork handlers, so they count as forks without the header.
 
 ## Rules that must always hold
 1. A suggested size is a whole number of pages, and never below the deepest use in its row plus the margin.
-2. A page that my task touched is counted, even if it has been swapped out or given back since it was seen. The one exception is a shared last page (rule 8).
+2. A page that my task touched is counted, even if it has been swapped out or given back since it was seen. The exception is a shared last page (rule 8). There are two limits: pages that are touched and given back between looks without `done`, and forks without the header, unless the child announces the stack itself.
 3. A stack that was already fully present at the start is reported as unmeasurable, and never given a depth.
 4. A task's depth is the deepest of all my scenarios, and the scenario that's named really drove it that deep.
-5. A measurement that may have missed something never passes for a complete one.
+5. A measurement that may have missed something never passes for a complete one. It has the same two limits: pages given back without `done`, and forks without the header.
 6. A task that went deeper than in the baseline, by more than my tolerance, is reported as a regression.
 7. A task that may have run is never called `never ran`.
 8. A touch of a shared last page, which has a byte outside the announced range, never adds to a task's depth, and never lets that task pass as `ok`.
@@ -27,6 +23,11 @@ The first can give a depth that's too low, and still `ok`.
 - A task that only some scenarios could measure gets the size that those need, marked as a lower bound, and the report exits with 1.
 - Stacks are announced, and margins and regressions are worked out, as README.md says.
 - A suggested size is at least one page.
+- A task that runs until `exit` is complete without a `done` of its own.
+- Growth over a lower bound in the baseline is a regression, with the baseline marked `>=`. Growth over an unmeasurable baseline is `ok`.
+- Unwritable memory in the main stack's room to grow is allowed, for guard pages, though an anonymous page there that has been read gives a false depth.
+- A saved run has no checksum, so one may be written by hand.
+- There's no limit on threads, and the time may grow with their square.
 - Among equal depths, a complete measurement that moved the stack comes first, then a lower bound, then a complete one that didn't move. Within each, the first name in order wins.
 - A measurement has one note. If its last page was touched, that's the one, even after a crash or pages that were given back.
 - Tasks with the same name share a row, which shows the smallest of their stacks. The total counts as many copies as were alive at once, shown as `(x4)`.

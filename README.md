@@ -35,7 +35,7 @@ Your compiler may give other numbers:
 - `--duration 30s` is for a program that never ends. After that long its tasks are measured, and it gets SIGTERM, and SIGKILL two seconds later.
 - `--interval 50ms` is the time between looks at running tasks. Those looks are all that's left after a crash.
 
-**`report RUNS...`** takes files, or folders of .json files. It exits with 0 if every task is `ok` and no scenario failed or is missing, with 1 if something needs attention, and with 2 for input that it can't use, such as a saved run with a depth beyond its stack.
+**`report RUNS...`** takes files, or folders of .json files. It exits with 0 if every task is `ok` and no scenario failed or is missing, with 1 if something needs attention, and with 2 for input that it can't use, such as a saved run with a depth beyond its stack, or a link that leads out of a folder of runs. To report on a folder of links, name its files, as in `report runs/*.json`, and give each of a baseline's its own `--baseline`.
 - `--margin` is a percentage of the depth or a number of bytes. It's 25% by default.
 - `--baseline` names one earlier run or a folder of them, and can be repeated. Current runs go first: one may follow a `--baseline` only if it's the only file or folder of current runs that's named. So `report new --baseline old/*.json` is refused if the wildcard finds several files. `--tolerance BYTES` is the growth that's allowed. Linux starts the main thread's stack at a random offset, so allow a page or two if you measure that one.
 
@@ -43,7 +43,7 @@ Your compiler may give other numbers:
 |-|-|
 | regression | It went deeper than in any run of the baseline, by more than the tolerance. |
 | unmeasurable | No scenario could measure it. Its stack was already fully present at the start, as after `mlockall` or a fill pattern. Or its last page was, as when it has a canary or isn't aligned to a page. Or it's in shared memory. |
-| incomplete | Some scenario may have gone deeper than was seen, so its depth, its suggested size and the total are marked `>=`. A note says why: a crash, pages that were given back, a stack used to its last page, a shared last page that was touched, or one that was unmeasurable there. |
+| incomplete | Some scenario may have gone deeper than was seen, so its depth, its suggested size and the total are marked `>=`. A note says why: a crash, pages that were given back, a library that was unloaded, a stack used to its last page, a shared last page that was touched, or one that was unmeasurable there. |
 | never ran | Every measurement of it is complete, and none found a page of its stack touched. |
 | too small | Its present stack, or the smallest if it has several, has no room for the margin. |
 
@@ -52,7 +52,7 @@ These are host measurements, to the nearest page above. They have the host's cal
 
 A thread is measured until it ends, including its cleanup handlers and two rounds of key destructors. Whatever runs after `exit` is called may be missed. Lock memory or fill a stack with a pattern after its announcement, and it looks used up.
 
-glibc would give a new thread the stack of one that has ended, which may be larger than it asked for and partly touched. So `record` adds `glibc.pthread.stack_cache_size=0` to your `GLIBC_TUNABLES`, unless you've set that size yourself. A detached thread's stack may still be reused, which can hide `too small` or give a thread an earlier one's depth.
+glibc would give a new thread the stack of one that has ended, which may be larger than it asked for and partly touched. So `record` adds `glibc.pthread.stack_cache_size=0` to your `GLIBC_TUNABLES`, unless you've set that size yourself. A detached thread's stack may still be reused, which can hide `too small` or give a thread an earlier one's depth. So may the stacks of a parent's other threads, in a forked child.
 
 **Align your stacks to pages, at both ends, if you can.** A stack's last page is *shared* if any byte of it lies outside the announced range, as when stacks lie side by side in an array. Nobody can tell who touched such a page. If it's touched after the announcement, it adds nothing to the depth, which is that of the deepest touched page above it, or 0 if there's none. The row is then `incomplete`, and its margin, suggested size, `too small` and `regression` all go by that lower bound. So a real overflow into that page looks just like a neighbor's touch. Aligning stacks to pages avoids this limit. A touch of any other page counts, even if a neighbor made it in the stack's top page. In a stack that's mapped from a file, as one in .data is, only a write is a touch.
 
@@ -94,11 +94,11 @@ Turn transparent huge pages off too, as the header does, or depths can be megaby
 These stop at the budget and its verdict. Printing it, with its `>=` marks and notes, is only tested, and so are the exit code and which scenario wins a tie.
 
 **For any messages that `record` has understood:**
-- Each stack that's announced and accepted gives exactly one measurement, with its name and size, and there are no others.
+- Each stack that's announced and accepted gives exactly one measurement of its own, with its name and size. Any others are from forked children, and repeat an announced stack's name, size and copies.
 - A message ends just the stacks that it should. Acting on it changes no stack of another process, and no measurement that has been made.
-- A stack's copies are itself and the others with its name that haven't ended. So no task has more stacks at once than one of its measurements says.
+- A stack's copies are itself and the other announced stacks with its name that haven't ended. So no task has more of those at once than one of its measurements says.
 
-Getting each message that far is only tested. So is noticing that a process has died, and giving each stack its own looks, including a last one.
+Getting each message that far is only tested. So is noticing that a process has died, and giving each stack its own looks, including a last one. So are which stacks a child inherits, that their measurements are kept, and that an unloading leaves lower bounds.
 
 **For one look at a stack:**
 - Given the writable mappings, a range is accepted exactly when it's all writable, or takes in the main stack and is writable from some address up and nowhere below. An accepted range counts as shared exactly when any of it is in shared memory. Reading the mappings from their text is only tested.
@@ -109,17 +109,18 @@ That each read gives as many entries as were asked for is checked at run time.
 
 **For the looks at one stack:**
 - A stack that's found fully present or in shared memory at its first look is unmeasurable, and has no depth, whatever is seen later. So is one whose last page was present then.
-- Otherwise its depth is the greatest of its looks. The measurement is complete exactly when every look saw its pages, none found less than an earlier one, and none found its last page touched.
+- Otherwise its depth is the greatest of its looks. The measurement is complete exactly when no unloading has cut it short, every look saw its pages, none found less than an earlier one, and none found its last page touched.
 - If any later look finds a measurable stack's shared last page touched, the measurement is a lower bound that gives that reason.
+- An inherited stack is unmeasurable exactly when its parent's is.
 
 ## What's only tested
-Apart from what's named above: reading /proc, taking each look at the right time, the socket, the header, and writing and reading the JSON.
+Apart from what's named above: reading /proc, taking each look at the right time, the command line, the socket, the header, and writing and reading the JSON.
 - The whole printed report and its exit code are compared with a plain model, on drawn runs, baselines, margins and tolerances. There are also models of the messages from two processes, of the mappings, and of the looks at a stack.
-- The scripts in test/ record real programs, with up to 500 threads at once. They cancel threads, unload libraries, and kill a process at each of its system calls.
+- The scripts in test/ record real programs, with up to 500 threads at once. They cancel threads, fork from several threads at once, unload libraries as their threads end, and kill a process at each of its system calls.
 - Swapped pages are tested on a made-up page table, and not on a machine that swaps.
 
 A saved run that has been edited to other possible numbers, or has had a measurement taken out, is believed.
 
 src/page_table.c opens and reads the pagemap, which Stet's own file calls don't allow. It's trusted code that runs in the tool's process, and the proofs assume that it behaves.
 
-Each message rereads the process's mappings, so very many threads are slow: starting and ending 100 took 0.05 s, and 1,000 took 2 s.
+Each message rereads the process's mappings, so very many threads are slow: starting and ending 100 took 0.05 s, and 1,000 took 2 s. With 100 stacks open, each forked child took 2 ms.
