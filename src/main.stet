@@ -55,6 +55,8 @@ Action is cli.Cli
 // Returns the current runs, and the baseline's. A wildcard after --baseline gives it only the first
 // of its files, and the rest mustn't pass for current runs.
 fn separate(inputs: [Input]) -> (List<cli.File>, List<cli.File>) {
+  claim if succeeds { result.0.size > 0 }
+
   var current = List<cli.File>(), baseline = List<cli.File>()
   for input in inputs {
     match input {
