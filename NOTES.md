@@ -43,5 +43,5 @@ Both can give a row that's wrong, and still `ok`.
 - A stack that another thread announces or ends during a fork is inherited, if the child has its memory. A fork that fails changes no row.
 - The socket is in a private folder in `$TMPDIR`, or in /tmp if that path is relative or too long for a socket.
 - The header aborts the test build if the recorder doesn't answer, and announces at most 1 GiB of the main thread's stack.
-- Unloading a library waits up to 10 s for threads that are in the header's fork handlers, and as long for those that are in its key destructor. Each load that announces a thread keeps one page.
+- Unloading a library waits up to 10 s for threads that are in the header's fork handlers, and as long for those that are in its key destructor. It can't see a thread that's held up in the few instructions at either end of a fork handler. Each load that announces a thread keeps one page.
 - The test build keeps the recorder's standard streams, except that it can't read from a terminal. Any processes that it leaves behind are killed.
