@@ -1,9 +1,7 @@
 # Notes
 
 ## Open questions about the spec
-Both can give a row that's wrong, and still `ok`.
-- **Is it enough to warn of stacks that a forked child reuses?** glibc gives the child's new threads the stacks of its parent's other threads, whatever the cache's size. One that asked for 64 KiB got 256 KiB. Emptying that cache would unmap memory that the child may still point to.
-- **Does any build fork by `_Fork` or a raw system call?** Those skip the header's fork handlers, so they count as forks without the header.
+None.
 
 ## Rules that must always hold
 1. A suggested size is a whole number of pages, and never below the deepest use in its row plus the margin.
@@ -14,8 +12,10 @@ Both can give a row that's wrong, and still `ok`.
 6. A task that went deeper than in the baseline, by more than my tolerance, is reported as a regression.
 7. A task that may have run is never called `never ran`.
 8. A touch of a shared last page, which has a byte outside the announced range, never adds to a task's depth, and never lets that task pass as `ok`.
-9. With the header, a task that went deeper in a forked child never passes as `ok` at its parent's depth.
+9. With the header, a task that went deeper in a forked child never passes as `ok` at its parent's depth. The limit is a child that's made by `_Fork` or a raw system call. Those skip the header's fork handlers, so they count as forks without the header.
 10. Unloading a library whose threads live on neither crashes my test build, nor lets a depth that's too low pass as complete.
+11. With a target, the report exits with 0 only if every hardware task was completely measured and has room for its depth, margin and copies, no measured task is unlisted, and the stacks fit the RAM.
+12. Without `--target`, no column, status, total, note or exit code depends on the hardware.
 
 ## Other rules
 - In a stack that's mapped from a file, as one in .data is, only a write touches a page. A page that's merely present there still counts toward `unmeasurable` at the start.
@@ -35,12 +35,18 @@ Both can give a row that's wrong, and still `ok`.
 - A task or a scenario that only the baseline has makes the report exit with 1. A new task doesn't.
 - `report` refuses a saved run with a number that no recording could give: a page size that isn't a power of two from 4096 up, a stack of 0 bytes, a depth beyond its stack, a depth that contradicts its status, or an exit code or signal that Linux doesn't have. A count of copies is taken as it's written.
 - Runs with different page sizes can't be merged or compared.
+- A target is read and checked as README.md says.
+- A target's NAME has to match a task's exactly, so a `#` after it is part of it, and a task whose name starts or ends with a space can't be listed.
+- In a target, white space is ASCII's, and a byte-order mark at the start is ignored. A comment may be in any encoding, but another line that isn't UTF-8 is refused.
+- Of several bad lines in a target, the first that's malformed or repeated is named, or else the first `margin` that has no `task` line.
+- A hardware task that only the baseline has gets both notes. A host task that only the baseline has still gets that note.
 - A message that can't be understood, a range that isn't writable memory, a run with no stacks, or a signal to `record` ends the run, and an earlier result is left as it was.
 - Once a process that has announced a stack, or sent `done` or `exit`, calls exec, a range of its that isn't writable gives a lower bound of 0 instead, since it may be the old program's. The same goes for a process ID that's used again.
 - The main thread's range may take in the room that its stack has yet to grow into, but no other writable memory beyond a gap. Such a range ends the run, and if the memory only appears later, the measurement is a lower bound.
 - Announcing a stack that overlaps one that isn't done ends the older one, as a lower bound. A `done` for no known stack is ignored.
 - A child that announces an inherited stack under another name leaves the old task what it had used until then. If it announces only a part, the old task is a lower bound.
 - A stack that another thread announces or ends during a fork is inherited, if the child has its memory. A fork that fails changes no row.
+- In a forked child, glibc gives new threads the stacks of the parent's other threads, whatever the cache's size. That can give a wrong row that's `ok`, and README.md warns of it.
 - The socket is in a private folder in `$TMPDIR`, or in /tmp if that path is relative or too long for a socket.
 - The header aborts the test build if the recorder doesn't answer, and announces at most 1 GiB of the main thread's stack.
 - Unloading a library waits up to 10 s for threads that are in the header's fork handlers, and as long for those that are in its key destructor. It can't see a thread that's held up in the few instructions at either end of a fork handler. Each load that announces a thread keeps one page.
