@@ -3,6 +3,7 @@ part proofs/budget
 
 import ./runs { Measurement, Run }
 import ./sizing { Bytes, Margin, PageSize, has_room, suggested_size }
+import ./target { Place, Target }
 import ./usage { Usage, accounts_for, by_task, had_copies, had_size, was_in_doubt, was_seen }
 
 pub table Finding | label: Str {
@@ -11,16 +12,27 @@ pub table Finding | label: Str {
   incomplete      | "incomplete"
   never_ran       | "never ran"
   too_small       | "too small"
+  over_target     | "over target"
+  too_many        | "too many"
+  unlisted        | "unlisted"
 }
 
 // `tolerance` is how much deeper than in the baseline a task may go without being a regression.
-pub data Policy { margin: Margin, tolerance: Bytes = 0 }
+pub data Policy { margin: Margin, tolerance: Bytes = 0, target: Target? = none }
 
-// `baseline` is none if the baseline doesn't have the task.
+fn Policy.place_of(self, task: Str) -> Place? { @target?.place_of(task) }
+
+fn Policy.margin_of(self, task: Str) -> Margin {
+  if @place_of(task) is some(:hardware(stacks)) { stacks.margin else @margin } else { @margin }
+}
+
+// `baseline` is none if the baseline doesn't have the task, and `place` if there's no target.
 pub data Row {
   task: Text,
   usage: Usage,
   baseline: Usage?,
+  place: Place?,
+  margin: Margin,
   suggested: Int?,
   findings: List<Finding>,
 }
@@ -30,6 +42,7 @@ pub data Budget {
   page_size: PageSize,
   margin: Margin,
   has_baseline: Bool,
+  target: Target?,
   rows: List<Row>,
   warnings: List<Text>,
 }
@@ -151,22 +164,44 @@ pub fn growth(usage: Usage, baseline: Usage?) -> Int? {
   (try usage.peak).depth - (try baseline?.peak).depth
 }
 
-fn findings_for(usage: Usage, baseline: Usage?, policy: Policy) -> List<Finding> {
+// What the depth and the margin leave of a task's stack on the hardware, if it has one and a depth.
+pub fn spare(usage: Usage, place: Place, margin: Margin) -> Int? {
+  :hardware(stacks) = place else return none
+  depth = (try usage.peak).depth
+  stacks.size - depth - margin.bytes_for(depth)
+}
+
+fn host_findings(
+  usage: Usage,
+  baseline: Usage?,
+  margin: Margin,
+  tolerance: Bytes,
+) -> List<Finding> {
   peak = usage.peak else return [:unmeasurable]
   var findings = List<Finding>()
-  if growth(usage, baseline) is some(bytes) and bytes > policy.tolerance {
-    findings.push(:regression)
-  }
+  if growth(usage, baseline) is some(bytes) and bytes > tolerance { findings.push(:regression) }
 
   if not usage.gaps.is_empty() { findings.push(:incomplete) }
   if usage.gaps.is_empty() and peak.depth == 0 { findings.push(:never_ran) }
-  if usage.size < peak.depth + policy.margin.bytes_for(peak.depth) { findings.push(:too_small) }
+  if usage.size < peak.depth + margin.bytes_for(peak.depth) { findings.push(:too_small) }
+  findings
+}
+
+fn target_findings(usage: Usage, place: Place, margin: Margin) -> List<Finding> {
+  var findings = List<Finding>()
+  if spare(usage, place, margin) is some(bytes) and bytes < 0 { findings.push(:over_target) }
+  if place is :hardware(stacks) and usage.copies > stacks.count { findings.push(:too_many) }
+  if place is :unlisted { findings.push(:unlisted) }
   findings
 }
 
 fn row_for(task: Str, usage: Usage, baseline: Usage?, policy: Policy, page_size: PageSize) -> Row {
-  suggested = usage.peak.map(peak => suggested_size(peak.depth, policy.margin, page_size))
-  Row { task, usage, baseline, suggested, findings: findings_for(usage, baseline, policy) }
+  place = policy.place_of(task)
+  margin = policy.margin_of(task)
+  suggested = usage.peak.map(peak => suggested_size(peak.depth, margin, page_size))
+  var findings = host_findings(usage, baseline, margin, policy.tolerance)
+  if place is some(known) { findings.append(target_findings(usage, known, margin)) }
+  Row { task, usage, baseline, place, margin, suggested, findings }
 }
 
 fn scenario_names(runs: [Run]) -> Set<Text> {
@@ -290,6 +325,7 @@ pub fn Budget.of(runs: [Run], baseline: [Run], policy: Policy) -> Budget {
     page_size,
     margin: policy.margin,
     has_baseline: not baseline.is_empty(),
+    target: policy.target,
     rows,
     warnings: warnings_for(runs, baseline),
   }

@@ -82,3 +82,27 @@ test "what only the baseline has needs attention, but a new task doesn't" {
   expect Budget.of(one, two, usual).warnings
     == ["scenario b is only in the baseline", "task log is only in the baseline"]
 }
+
+fn with_target(text: Str) -> Policy { Policy { ..usual, target: Target.parse(text) } }
+
+// The task's 8192 bytes and the usual margin need 10240, and it has two copies.
+fn findings_on(target: Str, status: Status) -> List<Finding> {
+  depth: Bytes? = if status.evidence is :unmeasurable { none } else { 8192 }
+  run = run_of("s", [Measurement { ..stack("can", depth, status), copies: 2 }])
+  Budget.of([run], [], with_target(target)).rows[0].findings
+}
+
+test findings_on {
+  "task 10240 2 can", :measured                   => []
+  "task 10239 2 can", :measured                   => [:over_target]
+  "task 10240 1 can", :measured                   => [:too_many]
+  "task 10239 1 can", :released                   => [:incomplete, :over_target, :too_many]
+  "task 1 1 can", :fully_present                  => [:unmeasurable, :too_many]
+  "task 1 1 log", :measured                       => [:unlisted]
+  "task 1 1 log", :fully_present                  => [:unmeasurable, :unlisted]
+  "task 1 1 log\nhost can", :measured             => []
+  "task 1 1 log\nhost can", :released             => [:incomplete]
+  "task 8192 2 can\nmargin 0 can", :measured      => []
+  "task 10240 2 can\nmargin 26% can", :measured   => [:over_target]
+  "task 65537 2 can\nmargin 57345 can", :measured => [:too_small]
+}

@@ -1,6 +1,6 @@
 // Lays a budget out as a table, with its total and notes below.
 import unicode { Align }
-import ./budget { Budget, Row, growth }
+import ./budget { Budget, Row, growth, spare }
 import ./runs { Status }
 import ./usage { Usage }
 
@@ -11,6 +11,8 @@ table Column | title: Str  | align: Align {
   scenario   | "SCENARIO"  | :left
   margin     | "MARGIN"    | :right
   suggested  | "SUGGESTED" | :right
+  target     | "TARGET"    | :right
+  spare      | "SPARE"     | :right
   baseline   | "BASELINE"  | :right
   change     | "CHANGE"    | :right
   status     | "STATUS"    | :left
@@ -29,15 +31,24 @@ fn signed(bytes: Int) -> Text {
   if bytes > 0 { "+{bytes}" } else { "{bytes}" }
 }
 
-fn cell(budget: Budget, row: Row, column: Column) -> Text? {
+fn cell(row: Row, column: Column) -> Text? {
   usage = row.usage
   match column {
     :task => if usage.copies > 1 { "{row.task} (x{usage.copies})" } else { row.task }
     :stack => "{usage.size}"
     :deepest => estimate((try usage.peak).depth, usage)
     :scenario => (try usage.peak).scenario
-    :margin => "{budget.margin.bytes_for((try usage.peak).depth)}"
+    :margin => "{row.margin.bytes_for((try usage.peak).depth)}"
     :suggested => estimate(try row.suggested, usage)
+    :target => match try row.place {
+      :hardware(stacks) => "{stacks.size}"
+      :host => "host"
+      :unlisted => none
+    }
+    :spare => {
+      bytes = try spare(usage, try row.place, row.margin)
+      if usage.gaps.is_empty() { "{bytes}" } else { "<={bytes}" }
+    }
     :baseline => estimate((try row.baseline?.peak).depth, try row.baseline)
     :change => if row.baseline is none { "new" } else { signed(try growth(usage, row.baseline)) }
     :status => if row.findings.is_empty() {
@@ -48,11 +59,19 @@ fn cell(budget: Budget, row: Row, column: Column) -> Text? {
   }
 }
 
+fn is_shown(column: Column, budget: Budget) -> Bool {
+  match column {
+    :target | :spare => budget.target is not none
+    :baseline | :change => budget.has_baseline
+    else => true
+  }
+}
+
 fn table_text(budget: Budget) -> Text {
-  columns = Column.all.filter(column => budget.has_baseline or column is not :baseline | :change)
+  columns = Column.all.filter(column => is_shown(column, budget))
   var lines: List<List<Text>> = [columns.map(column => copy column.title)]
   for row in budget.rows {
-    lines.push(columns.map(column => cell(budget, row, column) else no_value))
+    lines.push(columns.map(column => cell(row, column) else no_value))
   }
 
   unicode.format_table(lines, columns.map(column => column.align))

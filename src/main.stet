@@ -43,11 +43,13 @@ data ReportOptions {
   margin: Margin = :percent(25),  // room beyond the deepest use, in bytes or as a percentage
   inputs: List<Input>,
   tolerance: Bytes = 0,  // growth over the baseline that isn't a regression
+  target: cli.File?,     // a list of the hardware's stacks, to check the budget against
 }
 
 ReportOptions is cli.Cli {
   margin as "-m --margin MARGIN"
   tolerance as "--tolerance BYTES"
+  target as "--target FILE"
 }
 
 Action is cli.Cli
@@ -74,6 +76,16 @@ fn separate(inputs: [Input]) -> (List<cli.File>, List<cli.File>) {
   (current, baseline)
 }
 
+// `cli` keeps the last use of an option. It can only refuse repeats of all of them, and for a list,
+// its help would invite one.
+fn check_only_target(file: cli.File) {
+  words = Env.args()
+  options = words[..words.find_where(word => word == "--") else words.size]
+  if options.count(word => word == "--target" or word.starts_with("--target=")) > 1 {
+    fail error.other("{file.path()} is a second --target, and only one is allowed")
+  }
+}
+
 // Returns true if nothing needs attention.
 fn perform(action: Action) -> Bool {
   match action {
@@ -89,12 +101,14 @@ fn perform(action: Action) -> Bool {
       record.save(plan, options.out.path())
     }
     :report(options) => {
+      if options.target is some(file) { check_only_target(file) }
       (current_files, baseline_files) = separate(options.inputs)
       current = current_files.flat_map(file => report.read_runs(file.path()))
       baseline = baseline_files.flat_map(file => report.read_runs(file.path()))
       report.print(current, baseline, Policy {
         margin: options.margin,
         tolerance: options.tolerance,
+        target: options.target.map(file => report.read_target(file.path())),
       })
     }
   }

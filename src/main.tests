@@ -1,8 +1,9 @@
 // These tests run the real main on a simulated machine. The scripts in test/ record real programs.
 import server/scenarios { CommandResult, run_command, write_file }
 import ./model { Trial }
-import ./runs { Measurement, Run }
+import ./runs { Copies, Measurement, Name, Run, Status }
 import ./samples { run_of, stack }
+import ./sizing { Bytes }
 
 // Runs a test's commands on a machine that has each run in runs/SCENARIO.json.
 fn with_runs(saved: [Run], scene: fn()) {
@@ -249,5 +250,71 @@ test "a current run may follow a baseline only if it's the only one" with scenar
     write_runs("old", [idle(), storm()])
     expect run_command("report {words.join(" ")}")
       == if is_allowed { run_command("report runs -b old") } else { refusal(misplaced_runs) }
+  })
+}
+
+// A thread with the host's usual 8 MiB.
+fn thread(
+  task: Name,
+  depth: Bytes?,
+  status: Status = :measured,
+  copies: Copies = 1,
+) -> Measurement {
+  Measurement { task, size: 8388608, copies, status, depth }
+}
+
+test "a task's own margin holds throughout its row" with scenarios {
+  brake = Measurement { ..thread("brake", 20480), size: 32768 }
+  drive = run_of("drive", [brake, thread("lamp", 8192), thread("seat heater", 8192)])
+  target = [
+    "margin 100% brake",
+    "  task\t45000\t1\tbrake ",
+    "  # comfort",
+    "task 9192 1 lamp",
+    "task  8192  2  seat heater",
+    "margin 0 seat heater",
+  ]
+
+  expected = """
+    Host measurements in bytes. Page size: 4096. Margin: 1000.
+
+    TASK           STACK  DEEPEST  SCENARIO  MARGIN  SUGGESTED  TARGET  SPARE  STATUS
+    brake          32768    20480  drive      20480      40960   45000   4040  too small
+    lamp         8388608     8192  drive       1000      12288    9192      0  ok
+    seat heater  8388608     8192  drive          0       8192    8192      0  ok
+
+    Total suggested: 61440
+
+    """
+  with_runs([drive], () => {
+    write_file("ecu.txt", target.join("\r\n"))
+    expect run_command("report --target ecu.txt -m 1000 runs")
+      == CommandResult { exit_code: 1, stdout: expected }
+  })
+}
+
+test "a target that can't be used is named, with its bad line" with scenarios {
+  with_runs([idle()], () => {
+    write_file("ecu.txt", "# Body controller\ntask 24576 1 logger\n\nhost logger\n")
+    write_file("hosts.txt", "host can\nhost log\n")
+    expect run_command("report runs --target ecu.txt")
+      == refusal(`"ecu.txt" isn't a target: line 4: this task is already listed`)
+    expect run_command("report runs --target hosts.txt")
+      == refusal(`"hosts.txt" isn't a target: it has no task on the hardware`)
+    expect run_command("report runs --target x") == refusal(`"x": no such file or folder`)
+  })
+}
+
+test "a second --target is refused, though other options can still be repeated" with scenarios {
+  with_runs([idle()], () => {
+    for name in ["a", "b"] { write_file(name, "task 8192 1 can\nhost log\n") }
+    first = each("--target a", "--target=a", "--target b")
+    expect run_command("report {first} runs {each("--target b", "--target=b")}")
+      == refusal(`"b" is a second --target, and only one is allowed`)
+
+    write_file("--target", idle().encode())
+    once = run_command("report runs {first}")
+    expect once.exit_code == 0
+    expect run_command("report -m 9000 -m 25% {first} -- --target") == once
   })
 }

@@ -5,6 +5,7 @@ import system { unquoted_line }
 import ./budget { Budget, MixedPageSizes, Policy, is_all_well }
 import ./layout
 import ./runs { Run }
+import ./target { Target }
 
 fn read_run(path: Path) -> Run {
   contents = io.read(path)
@@ -18,6 +19,11 @@ pub fn read_runs(path: Path) -> List<Run> {
   names = io.list_names(path).filter(name => name.ends_with(".json"))
   if names.is_empty() { fail error.other("{path} has no .json files") }
   names.map(name => read_run("{path}/{name}"))
+}
+
+pub fn read_target(path: Path) -> Target {
+  contents = io.read(path)
+  Target.parse(contents) catch e { fail error.other("{path} isn't a target: {e}") }
 }
 
 // Returns true if nothing needs attention.

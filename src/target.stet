@@ -9,6 +9,13 @@ pub data Stacks { size: Amount, count: Amount, margin: Margin? = none }
 
 pub data Target { tasks: Map<Text, Stacks> = Map(), hosts: Set<Text> = Set(), ram: Amount? = none }
 
+pub type Place = hardware(Stacks) | host | unlisted
+
+pub fn Target.place_of(self, task: Str) -> Place {
+  if @tasks.get(task) is some(stacks) { return :hardware(stacks) }
+  if @hosts.has(task) { :host } else { :unlisted }
+}
+
 pub table Problem | reason: LogLine {
   not_utf8        | "it isn't UTF-8"
   unknown_form    | "expected task SIZE COUNT NAME, host NAME, margin MARGIN NAME or ram BYTES"
