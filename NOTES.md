@@ -36,7 +36,7 @@ None.
 - `report` refuses a saved run with a number that no recording could give: a page size that isn't a power of two from 4096 up, a stack of 0 bytes, a depth beyond its stack, a depth that contradicts its status, or an exit code or signal that Linux doesn't have. A count of copies is taken as it's written.
 - Runs with different page sizes can't be merged or compared.
 - A target is read and checked as README.md says.
-- A target's NAME has to match a task's exactly, so a `#` after it is part of it, and a task whose name starts or ends with a space can't be listed.
+- A target's NAME has to match a task's exactly, so a `#` after it is part of it, and a task whose name starts or ends with a space can't be listed. A note shows a control character in a NAME as U+FFFD.
 - In a target, white space is ASCII's, and a byte-order mark at the start is ignored. A comment may be in any encoding, but another line that isn't UTF-8 is refused.
 - Of several bad lines in a target, the first that's malformed or repeated is named, or else the first `margin` that has no `task` line.
 - A hardware task that only the baseline has gets both notes. A host task that only the baseline has still gets that note.

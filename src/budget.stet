@@ -1,6 +1,7 @@
 // The stack budget: a suggested size for each task, and what about it needs attention.
 part proofs/budget
 
+import printf { replace_control_chars }
 import ./runs { Measurement, Run }
 import ./sizing { Bytes, Margin, PageSize, has_room, suggested_size }
 import ./target { Place, Target }
@@ -37,12 +38,14 @@ pub data Row {
   findings: List<Finding>,
 }
 
-// `warnings` are about what has no row: whole scenarios, and tasks that only the baseline has.
+// `warnings` are about what has no row: whole scenarios, tasks that no current run has, and the
+// RAM. `lacks_hardware_task` says that one of those tasks is on the hardware.
 pub data Budget {
   page_size: PageSize,
   margin: Margin,
   has_baseline: Bool,
   target: Target?,
+  lacks_hardware_task: Bool,
   rows: List<Row>,
   warnings: List<Text>,
 }
@@ -241,6 +244,23 @@ fn warnings_for(runs: [Run], baseline: [Run]) -> List<Text> {
     + tasks.map(name => "task {name} is only in the baseline")
 }
 
+// The hardware's tasks that none of these runs has.
+fn absent_tasks(runs: [Run], target: Target?) -> List<Text> {
+  hardware = target else return []
+  measured = task_names(runs)
+  hardware.tasks.keys().filter(task => not measured.has(task))
+}
+
+fn target_warnings(target: Target?, absent: [Text]) -> List<Text> {
+  var warnings =
+    absent.map(name => "task {replace_control_chars(name)} is in the target, but in no current run")
+  if target?.excess() is some(bytes) {
+    warnings.push("the target's stacks are over its RAM by {bytes}")
+  }
+
+  warnings
+}
+
 fn check_page_sizes(runs: [Run], page_size: PageSize) {
   if runs.first_where(run => run.page_size != page_size) is some(run) {
     fail MixedPageSizes { first: page_size, other: run.page_size }
@@ -321,13 +341,15 @@ pub fn Budget.of(runs: [Run], baseline: [Run], policy: Policy) -> Budget {
     findings_decide(rows, runs, baseline, policy, page_size)
   }
 
+  absent = absent_tasks(runs, policy.target)
   Budget {
     page_size,
     margin: policy.margin,
     has_baseline: not baseline.is_empty(),
     target: policy.target,
+    lacks_hardware_task: not absent.is_empty(),
     rows,
-    warnings: warnings_for(runs, baseline),
+    warnings: warnings_for(runs, baseline) + target_warnings(policy.target, absent),
   }
 }
 
@@ -337,14 +359,27 @@ pub fn Budget.needs_attention(self) -> Bool {
   not @warnings.is_empty() or @rows.any(row => not row.findings.is_empty())
 }
 
-// The memory for all the stacks that have a suggested size, with every copy of each.
+// How many stacks of this task the total has.
+fn Row.counted_copies(self) -> Int {
+  match @place {
+    some(:hardware(stacks)) => max(stacks.count, @usage.copies)
+    some(:host) => 0
+    some(:unlisted) | none => @usage.copies
+  }
+}
+
+// The memory for all the stacks that have a suggested size, apart from those of host tasks.
 pub fn Budget.total(self) -> i128 {
   claim result == @rows.sum(row => (row.suggested else 0) * row.usage.copies)
 
   var total: i128 = 0
   for row in @rows {
-    if row.suggested is some(size) { total += i128(size) * row.usage.copies }
+    if row.suggested is some(size) { total += i128(size) * row.counted_copies() }
   }
 
   total
+}
+
+pub fn Budget.is_total_lower_bound(self) -> Bool {
+  @lacks_hardware_task or @rows.any(row => row.place != :host and not row.usage.gaps.is_empty())
 }

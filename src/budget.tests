@@ -106,3 +106,28 @@ test findings_on {
   "task 10240 2 can\nmargin 26% can", :measured   => [:over_target]
   "task 65537 2 can\nmargin 57345 can", :measured => [:too_small]
 }
+
+test "the largest sizes, counts and margins don't overflow" {
+  most = 1 << 32
+  policy = with_target("task {most} {most} can\nmargin 10000% can\nram {most}")
+  deep = Measurement { ..stack("can", 1 << 56, :exhausted), size: 1 << 56 }
+  budget = Budget.of([run_of("s", [deep])], [], policy)
+  expect budget.total() == i128(101 << 56) * most
+  expect budget.warnings == ["the target's stacks are over its RAM by 18446744069414584320"]
+}
+
+test "a baseline doesn't stand in for a current run of a listed task" {
+  runs = [run_of("s", [stack("can", 4096)])]
+  baseline = [run_of("s", [stack("log", 4096), stack("main", 4096)])]
+  budget = Budget.of(runs, baseline, with_target("task 8192 1 can\ntask 8192 1 log\nhost main"))
+  expect budget.warnings == [
+    "task log is only in the baseline",
+    "task main is only in the baseline",
+    "task log is in the target, but in no current run",
+  ]
+}
+
+test "a target can't put a control character in a note" {
+  budget = Budget.of([run_of("s", [stack("can", 4096)])], [], with_target("task 1 1 a\u{1b}b"))
+  expect budget.warnings == ["task a\u{fffd}b is in the target, but in no current run"]
+}

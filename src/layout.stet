@@ -2,6 +2,7 @@
 import unicode { Align }
 import ./budget { Budget, Row, growth, spare }
 import ./runs { Status }
+import ./target { Target }
 import ./usage { Usage }
 
 table Column | title: Str  | align: Align {
@@ -95,12 +96,16 @@ fn notes(budget: Budget) -> List<Text> {
   lines
 }
 
+fn target_total(target: Target) -> Text {
+  if target.ram is some(ram) { "{target.total()} of {ram}" } else { "{target.total()}" }
+}
+
 pub fn render(budget: Budget) -> Text {
-  has_gaps = budget.rows.any(row => not row.usage.gaps.is_empty())
   var text =
     "Host measurements in bytes. Page size: {budget.page_size}. Margin: {budget.margin}.\n\n"
   text.add(table_text(budget))
-  text.add("\nTotal suggested: {bounded(budget.total(), has_gaps)}\n")
+  text.add("\nTotal suggested: {bounded(budget.total(), budget.is_total_lower_bound())}\n")
+  if budget.target is some(target) { text.add("Target total: {target_total(target)}\n") }
   for line in notes(budget) { text.add("Note: {line}\n") }
   text
 }

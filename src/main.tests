@@ -283,7 +283,8 @@ test "a task's own margin holds throughout its row" with scenarios {
     lamp         8388608     8192  drive       1000      12288    9192      0  ok
     seat heater  8388608     8192  drive          0       8192    8192      0  ok
 
-    Total suggested: 61440
+    Total suggested: 69632
+    Target total: 70576
 
     """
   with_runs([drive], () => {
@@ -317,4 +318,156 @@ test "a second --target is refused, though other options can still be repeated" 
     expect once.exit_code == 0
     expect run_command("report -m 9000 -m 25% {first} -- --target") == once
   })
+}
+
+fn expect_report(saved: [Run], target: Str, expected: CommandResult) {
+  with_runs(saved, () => {
+    write_file("ecu.txt", target)
+    expect run_command("report runs --target ecu.txt") == expected
+  })
+}
+
+fn body_controller() -> List<Run> {
+  [
+    run_of("idle", [thread("can_rx", 12288), thread("diag worker", 12288), thread("main", 208896)]),
+    run_of("storm", [
+      thread("can_rx", 69632),
+      thread("diag worker", 8192),
+      thread("diag worker", 8192, copies: 2),
+      thread("main", 16384),
+    ]),
+  ]
+}
+
+test "stacks may fit exactly, and the totals leave out host tasks" with scenarios {
+  target = "ram 152576\n\ntask 87040 1 can_rx\ntask 16384 4 diag worker\nhost main\nhost fuzzer\n"
+  expected = """
+    Host measurements in bytes. Page size: 4096. Margin: 25%.
+
+    TASK                STACK  DEEPEST  SCENARIO  MARGIN  SUGGESTED  TARGET  SPARE  STATUS
+    can_rx            8388608    69632  storm      17408      90112   87040      0  ok
+    diag worker (x2)  8388608    12288  idle        3072      16384   16384   1024  ok
+    main              8388608   208896  idle       52224     262144    host      -  ok
+
+    Total suggested: 155648
+    Target total: 152576 of 152576
+
+    """
+  expect_report(body_controller(), target, CommandResult { stdout: expected })
+}
+
+test "a target's columns come before a baseline's, and its statuses after" with scenarios {
+  earlier = run_of("storm", [thread("can_rx", 49152), thread("diag worker", 12288)])
+  expected = """
+    Host measurements in bytes. Page size: 4096. Margin: 25%.
+
+    TASK                STACK  DEEPEST  SCENARIO  MARGIN  SUGGESTED  TARGET  SPARE  BASELINE  CHANGE  STATUS
+    can_rx            8388608    69632  storm      17408      90112   87039     -1     49152  +20480  regression, over target
+    diag worker (x2)  8388608    12288  idle        3072      16384   16384   1024     12288       0  too many
+    main              8388608   208896  idle       52224     262144       -      -         -     new  unlisted
+
+    Total suggested: 385024
+    Target total: 103423
+
+    """
+  with_runs(body_controller(), () => {
+    write_runs("old", [earlier])
+    write_file("ecu.txt", "task 87039 1 can_rx\ntask 16384 1 diag worker\n")
+    expect run_command("report runs --baseline old --target ecu.txt")
+      == CommandResult { exit_code: 1, stdout: expected }
+  })
+}
+
+test "incomplete and unmeasurable tasks are checked against the target too" with scenarios {
+  boot = run_of("boot", [
+    thread("adc", 8192, :released),
+    thread("can_rx", 16384, :released),
+    thread("can_rx", 4096, copies: 2),
+    thread("flash", none, :fully_present),
+    thread("flash", none, :fully_present, 2),
+    thread("spare", 0, :unchanged),
+    thread("trace", none, :last_present),
+  ])
+
+  target = "task 16384 1 adc\ntask 16384 1 can_rx\ntask 8192 1 flash\ntask 512 1 spare\nram 65536\n"
+  expected = """
+    Host measurements in bytes. Page size: 4096. Margin: 25%.
+
+    TASK           STACK  DEEPEST  SCENARIO  MARGIN  SUGGESTED  TARGET    SPARE  STATUS
+    adc          8388608   >=8192  boot        2048    >=12288   16384   <=6144  incomplete
+    can_rx (x2)  8388608  >=16384  boot        4096    >=20480   16384  <=-4096  incomplete, over target, too many
+    flash (x2)   8388608        -  -              -          -    8192        -  unmeasurable, too many
+    spare        8388608        0  boot           0       4096     512      512  never ran
+    trace        8388608        -  -              -          -       -        -  unmeasurable, unlisted
+
+    Total suggested: >=57344
+    Target total: 41472 of 65536
+    Note: adc in boot: its pages were given back before the task was done
+    Note: can_rx in boot: its pages were given back before the task was done
+    Note: flash in boot: its stack was already fully present at the start
+    Note: trace in boot: its last page was already present at the start
+
+    """
+  expect_report([boot], target, CommandResult { exit_code: 1, stdout: expected })
+}
+
+test "a host task in doubt needs attention, but doesn't mark the total" with scenarios {
+  run = run_of("idle", [
+    thread("logger", 16384),
+    thread("main", 12288, :unfinished),
+    thread("plant", none, :fully_present),
+  ])
+
+  target = "host main\nhost plant\ntask 24576 1 logger\n"
+  expected = """
+    Host measurements in bytes. Page size: 4096. Margin: 25%.
+
+    TASK      STACK  DEEPEST  SCENARIO  MARGIN  SUGGESTED  TARGET  SPARE  STATUS
+    logger  8388608    16384  idle        4096      20480   24576   4096  ok
+    main    8388608  >=12288  idle        3072    >=16384    host      -  incomplete
+    plant   8388608        -  -              -          -    host      -  unmeasurable
+
+    Total suggested: 20480
+    Target total: 24576
+    Note: main in idle: the process ended before the task was done
+    Note: plant in idle: its stack was already fully present at the start
+
+    """
+  expect_report([run], target, CommandResult { exit_code: 1, stdout: expected })
+}
+
+test "stacks that are over the RAM are enough to exit with 1" with scenarios {
+  run = run_of("idle", [thread("logger", 16384)])
+  target = "ram 49151\ntask 24576 2 logger\n"
+  expected = """
+    Host measurements in bytes. Page size: 4096. Margin: 25%.
+
+    TASK      STACK  DEEPEST  SCENARIO  MARGIN  SUGGESTED  TARGET  SPARE  STATUS
+    logger  8388608    16384  idle        4096      20480   24576   4096  ok
+
+    Total suggested: 40960
+    Target total: 49152 of 49151
+    Note: the target's stacks are over its RAM by 1
+
+    """
+  expect_report([run], target, CommandResult { exit_code: 1, stdout: expected })
+}
+
+test "a hardware task that no run has gets a note, and marks the total" with scenarios {
+  run = run_of("idle", [thread("logger", 8192, :unchanged)])
+  target = "ram 65536\ntask 12288 1 logger\ntask 8192 2 watchdog\ntask 4096 1 bootloader\n"
+  expected = """
+    Host measurements in bytes. Page size: 4096. Margin: 25%.
+
+    TASK      STACK  DEEPEST  SCENARIO  MARGIN  SUGGESTED  TARGET  SPARE  STATUS
+    logger  8388608     8192  idle        2048      12288   12288   2048  ok
+
+    Total suggested: >=12288
+    Target total: 32768 of 65536
+    Note: task bootloader is in the target, but in no current run
+    Note: task watchdog is in the target, but in no current run
+    Note: logger in idle: no deeper than at the start, so it may need less
+
+    """
+  expect_report([run], target, CommandResult { exit_code: 1, stdout: expected })
 }

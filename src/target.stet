@@ -16,6 +16,19 @@ pub fn Target.place_of(self, task: Str) -> Place {
   if @hosts.has(task) { :host } else { :unlisted }
 }
 
+// The memory for all of the hardware's stacks.
+pub fn Target.total(self) -> i128 {
+  var total: i128 = 0
+  for _, stacks in @tasks { total += i128(stacks.size) * stacks.count }
+  total
+}
+
+// How far the stacks are over the RAM, or none if they fit or it isn't given.
+pub fn Target.excess(self) -> i128? {
+  excess = @total() - (try @ram)
+  if excess > 0 { excess } else { none }
+}
+
 pub table Problem | reason: LogLine {
   not_utf8        | "it isn't UTF-8"
   unknown_form    | "expected task SIZE COUNT NAME, host NAME, margin MARGIN NAME or ram BYTES"
