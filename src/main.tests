@@ -145,8 +145,10 @@ test "the whole report and its exit code agree with a simple model" (trial: Tria
   scenarios.run(main, autostart: false, () => {
     write_runs("runs", trial.runs())
     write_runs("old", trial.baseline())
+    if trial.target_text() is some(text) { write_file("ecu.txt", text) }
     (stdout, exit_code) = trial.expected()
-    expect run_command("report runs {trial.options("old")}") == CommandResult { exit_code, stdout }
+    expect run_command("report runs {trial.options("old", "ecu.txt")}")
+      == CommandResult { exit_code, stdout }
   })
 }
 

@@ -2,6 +2,7 @@
 import ./budget { Policy }
 import ./runs { Measurement, Outcome, Run, Status }
 import ./sizing { Margin }
+import ./target { Target }
 
 // There are few names and numbers, so that ties and near misses are common.
 type TaskName = can | log | worker
@@ -27,6 +28,26 @@ type DrawnStacks = List<DrawnStack> where 1 <= it.size <= 4
 data DrawnRun { scenario: ScenarioName, ending: Ending?, stacks: DrawnStacks }
 type DrawnRuns = List<DrawnRun> where it.size <= 3
 
+// A size or the RAM is drawn by how it compares with what's needed.
+table Fit   | extra: Int {
+  exact     | 0
+  ample     | 5000
+  short     | -1
+  far_short | -5000
+}
+
+data DrawnHardware { fit: Fit, fewer: Few, margin: DrawnMargin? }
+type DrawnPlace = hardware(DrawnHardware) | host | unlisted
+
+// A target needs one task on the hardware.
+data DrawnTarget {
+  can: DrawnHardware,
+  log: DrawnPlace,
+  worker: DrawnPlace,
+  ram: Fit?,
+  is_reversed: Bool,
+}
+
 pub type Trial {
   first: DrawnRun,
   rest: DrawnRuns,
@@ -34,6 +55,7 @@ pub type Trial {
   margin: DrawnMargin,
   tolerance_pages: Few,
   has_large_pages: Bool,
+  target: DrawnTarget?,
 }
 
 fn DrawnStack.saved(self, page: Int) -> Measurement {
@@ -73,8 +95,8 @@ pub fn Trial.runs(self) -> List<Run> { ([@first] + @rest).map(run => run.saved(@
 
 pub fn Trial.baseline(self) -> List<Run> { @earlier.map(run => run.saved(@page())) }
 
-fn Trial.margin_text(self) -> Text {
-  match @margin {
+fn Trial.margin_text(self, margin: DrawnMargin) -> Text {
+  match margin {
     :usual => "25%"
     :percent(percent) => "{percent}%"
     :bytes(bytes) => "{bytes}"
@@ -82,8 +104,21 @@ fn Trial.margin_text(self) -> Text {
   }
 }
 
-fn Trial.margin_for(self, depth: Int) -> Int {
-  match @margin {
+fn Trial.place(self, task: Str) -> DrawnPlace? {
+  target = try @target
+  match task {
+    "can" => :hardware(target.can)
+    "log" => target.log
+    else => target.worker
+  }
+}
+
+fn Trial.hardware(self, task: Str) -> DrawnHardware? {
+  if @place(task) is some(:hardware(drawn)) { drawn } else { none }
+}
+
+fn Trial.margin_for(self, task: Str, depth: Int) -> Int {
+  match @hardware(task)?.margin else @margin {
     :usual => depth.ceil_div(4)
     :percent(percent) => (depth * percent).ceil_div(100)
     :bytes(bytes) => bytes
@@ -91,18 +126,52 @@ fn Trial.margin_for(self, depth: Int) -> Int {
   }
 }
 
-pub fn Trial.options(self, baseline_folder: Str) -> Text {
+data TaskLine { size: Int, count: Int }
+
+fn Trial.task_line(self, task: Str) -> TaskLine? {
+  drawn = try @hardware(task)
+  depth = deepest(sightings(@runs(), task)) else 0
+  TaskLine {
+    size: max(depth + @margin_for(task, depth) + drawn.fit.extra, 1),
+    count: 4 - drawn.fewer,
+  }
+}
+
+fn Trial.target_total(self) -> Int {
+  TaskName.all.filter_map(task => @task_line(task.name)).sum(line => line.size * line.count)
+}
+
+fn Trial.ram(self) -> Int? { max(@target_total() + (try @target?.ram).extra, 1) }
+
+pub fn Trial.target_text(self) -> Text? {
+  target = try @target
+  var lines = List<Text>()
+  if @ram() is some(ram) { lines.push("ram {ram}") }
+  for task in TaskName.all {
+    name = task.name
+    if @place(name) == :host { lines.push("host {name}") }
+    if @task_line(name) is some(line) { lines.push("task {line.size} {line.count} {name}") }
+    if @hardware(name)?.margin is some(own) { lines.push("margin {@margin_text(own)} {name}") }
+  }
+
+  if target.is_reversed { lines.reverse() }
+  lines.join("\n")
+}
+
+pub fn Trial.options(self, baseline_folder: Str, target_file: Str) -> Text {
   var words: List<Text> = ["--tolerance {@tolerance_pages * @page()}"]
-  if @margin is not :usual { words.push("--margin {@margin_text()}") }
+  if @margin is not :usual { words.push("--margin {@margin_text(@margin)}") }
   if not @earlier.is_empty() { words.push("--baseline {baseline_folder}") }
+  if @target is not none { words.push("--target {target_file}") }
   words.join(" ")
 }
 
 // What those options mean.
 pub fn Trial.policy(self) -> Policy {
   Policy {
-    margin: Margin.read(@margin_text()) else panic("it's a margin"),
+    margin: Margin.read(@margin_text(@margin)) else panic("it's a margin"),
     tolerance: @tolerance_pages * @page(),
+    target: @target_text().map(text => Target.parse(text)),
   }
 }
 
@@ -124,10 +193,11 @@ fn mark(seen: [Sighting]) -> Text {
 
 fn deepest(seen: [Sighting]) -> Int? { seen.filter_map(each => each.stack.depth).max() }
 
-// `cells` has all nine columns, and `memory` is the row's share of the total.
-data ModelRow { cells: List<Text>, memory: Int, notes: List<Text> }
+// The row's share of the total is `suggested` times `copies`.
+data ModelRow { cells: List<Text>, suggested: Int, copies: Int, notes: List<Text> }
 
-fn Trial.row(self, task: Str) -> ModelRow {
+// The nine columns that there are without a target.
+fn Trial.plain_row(self, task: Str) -> ModelRow {
   (seen, earlier) = (sightings(@runs(), task), sightings(@baseline(), task))
   size = seen.map(each => each.stack.size).min() else panic("the task was seen")
   copies = seen.map(each => each.stack.copies).max() else panic("the task was seen")
@@ -138,7 +208,7 @@ fn Trial.row(self, task: Str) -> ModelRow {
   if earlier.is_empty() { cells[7] = "new" }
   var notes =
     Set.of(seen.filter(each => each.is_doubtful()).map(each => each.note())).keys().sorted()
-  depth = deepest(seen) else return ModelRow { cells, memory: 0, notes }
+  depth = deepest(seen) else return ModelRow { cells, suggested: 0, copies, notes }
 
   tied = seen.filter(each => each.stack.depth == depth).sorted_by(each => each.scenario[..])
   named = tied.first_where(each => each.stack.status is :measured)
@@ -146,7 +216,7 @@ fn Trial.row(self, task: Str) -> ModelRow {
     else tied[0]
   if named.stack.status is :unchanged and depth > 0 { notes.insert(0, named.note()) }
 
-  margin = @margin_for(depth)
+  margin = @margin_for(task, depth)
   var suggested = @page()
   while suggested < depth + margin { suggested += @page() }
   cells[2] = "{mark(seen)}{depth}"
@@ -168,7 +238,41 @@ fn Trial.row(self, task: Str) -> ModelRow {
 
   if size < depth + margin { statuses.push("too small") }
   cells[8] = if statuses.is_empty() { "ok" } else { statuses.join(", ") }
-  ModelRow { cells, memory: suggested * copies, notes }
+  ModelRow { cells, suggested, copies, notes }
+}
+
+// All eleven columns.
+fn Trial.row(self, task: Str) -> ModelRow {
+  seen = sightings(@runs(), task)
+  var row = @plain_row(task), target = "-", spare = "-"
+  var statuses = row.cells[8..].filter(status => status != "ok")
+  if @task_line(task) is some(line) {
+    target = "{line.size}"
+    if deepest(seen) is some(depth) {
+      left = line.size - depth - @margin_for(task, depth)
+      spare = if mark(seen) == "" { "{left}" } else { "<={left}" }
+      if left < 0 { statuses.push("over target") }
+    }
+
+    if row.copies > line.count { statuses.push("too many") } else { row.copies = line.count }
+  } else if @place(task) == :host {
+    target = "host"
+    row.copies = 0
+  } else if @target is not none {
+    statuses.push("unlisted")
+  }
+
+  status = if statuses.is_empty() { "ok" } else { statuses.join(", ") }
+  row.cells = row.cells[..6] + [target, spare] + row.cells[6..8] + [status]
+  row
+}
+
+fn Trial.is_absent(self, task: Str) -> Bool {
+  @task_line(task) is not none and sightings(@runs(), task).is_empty()
+}
+
+fn Trial.marks_total(self, task: Str) -> Bool {
+  @is_absent(task) or (@place(task) != :host and mark(sightings(@runs(), task)) != "")
 }
 
 fn Trial.warnings(self) -> List<Text> {
@@ -192,17 +296,27 @@ fn Trial.warnings(self) -> List<Text> {
     }
   }
 
+  for task in TaskName.all.filter(task => @is_absent(task.name)) {
+    lines.add("task {task.name} is in the target, but in no current run")
+  }
+
+  if @ram() is some(ram) and @target_total() > ram {
+    lines.add("the target's stacks are over its RAM by {@target_total() - ram}")
+  }
+
   lines.keys().sorted()
 }
 
 // Words go to the left of their columns, and numbers to the right.
-fn lay_out(rows: [ModelRow], has_baseline: Bool) -> Text {
-  titles = "TASK STACK DEEPEST SCENARIO MARGIN SUGGESTED BASELINE CHANGE STATUS".words()
-    .map(word => copy word)
+fn lay_out(rows: [ModelRow], has_target: Bool, has_baseline: Bool) -> Text {
+  titles =
+    "TASK STACK DEEPEST SCENARIO MARGIN SUGGESTED TARGET SPARE BASELINE CHANGE STATUS".words()
+      .map(word => copy word)
   lines = [titles] + rows.map(row => row.cells)
   var text = ""
   for cells in lines {
-    for column in 0..if has_baseline { 8 } else { 6 } {
+    for column in 0..10 {
+      if (column is 6 | 7 and not has_target) or (column is 8 | 9 and not has_baseline) { continue }
       width = lines.map(line => line[column].size).max() else 0
       text.add(
         if column is 0 | 3 { cells[column].pad_end(width) } else { cells[column].pad_start(width) }
@@ -210,7 +324,7 @@ fn lay_out(rows: [ModelRow], has_baseline: Bool) -> Text {
       text.add("  ")
     }
 
-    text.add("{cells[8]}\n")
+    text.add("{cells[10]}\n")
   }
 
   text
@@ -220,10 +334,15 @@ fn lay_out(rows: [ModelRow], has_baseline: Bool) -> Text {
 pub fn Trial.expected(self) -> (Text, u8) {
   tasks = TaskName.all.filter(task => not sightings(@runs(), task.name).is_empty())
   rows = tasks.map(task => @row(task.name))
-  total_mark = mark(tasks.flat_map(task => sightings(@runs(), task.name)))
-  var text = "Host measurements in bytes. Page size: {@page()}. Margin: {@margin_text()}.\n\n"
-  text.add(lay_out(rows, not @earlier.is_empty()))
-  text.add("\nTotal suggested: {total_mark}{rows.sum(row => row.memory)}\n")
+  total_mark = if TaskName.all.any(task => @marks_total(task.name)) { ">=" } else { "" }
+  var text =
+    "Host measurements in bytes. Page size: {@page()}. Margin: {@margin_text(@margin)}.\n\n"
+  text.add(lay_out(rows, @target is not none, not @earlier.is_empty()))
+  text.add("\nTotal suggested: {total_mark}{rows.sum(row => row.suggested * row.copies)}\n")
+  if @target is not none {
+    text.add("Target total: {@target_total()}{@ram().map(ram => " of {ram}") else ""}\n")
+  }
+
   for line in @warnings() + rows.flat_map(row => row.notes) { text.add("Note: {line}\n") }
-  (text, if @warnings().is_empty() and rows.all(row => row.cells[8] == "ok") { 0 } else { 1 })
+  (text, if @warnings().is_empty() and rows.all(row => row.cells[10] == "ok") { 0 } else { 1 })
 }

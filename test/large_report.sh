@@ -20,3 +20,17 @@ awk 'BEGIN {
 right_rows=$(awk '$3 == 16384 && $4 == "s" substr($1, 2) % 200 && $6 == 20480' table | wc -l)
 test "$right_rows" -eq 2000
 grep -qx 'Total suggested: 40960000' table
+
+# Half of those tasks fit exactly, half are a byte short, and 98,000 more are in no run.
+awk 'BEGIN {
+  for (t = 0; t < 100000; t++) printf "margin 50%% t%d\ntask %d 4294967296 t%d\n", t, 24576 - t % 2, t
+}' > ecu.txt
+
+code=0
+"$PROGRAM" report runs --target ecu.txt > table || code=$?
+test "$code" -eq 1
+test "$(grep -c ' 24576  *0  ok$' table)" -eq 1000
+test "$(grep -c ' 24575  *-1  over target$' table)" -eq 1000
+test "$(grep -c 'is in the target, but in no current run$' table)" -eq 98000
+grep -qx "Total suggested: >=$((2000 * 24576 * 4294967296))" table
+grep -qx 'Target total: 10555096878284800000' table
