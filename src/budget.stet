@@ -4,7 +4,7 @@ part proofs/budget
 import printf { replace_control_chars }
 import ./runs { Measurement, Run }
 import ./sizing { Bytes, Margin, PageSize, has_room, suggested_size }
-import ./target { Place, Target }
+import ./target { Place, Stacks, Target, fits_ram }
 import ./usage { Usage, accounts_for, by_task, had_copies, had_size, was_in_doubt, was_seen }
 
 pub table Finding | label: Str {
@@ -52,6 +52,28 @@ pub data Budget {
 
 // Depths are as coarse as the pages that they were counted in, so such runs can't be compared.
 pub data MixedPageSizes { first: PageSize, other: PageSize }
+
+spec fn hardware_for(policy: Policy, task: Str) -> Stacks? { (try policy.target).tasks.get(task) }
+
+spec fn margin_for(policy: Policy, task: Str) -> Margin {
+  hardware_for(policy, task)?.margin else policy.margin
+}
+
+spec fn is_unlisted(policy: Policy, task: Str) -> Bool {
+  policy.target is some(target) and not target.tasks.has(task) and not target.hosts.has(task)
+}
+
+// Whether a row has the margin and the place that the policy gives its task.
+spec fn follows_policy(row: Row, policy: Policy) -> Bool {
+  row.margin == margin_for(policy, row.task) and match row.place {
+    some(:hardware(stacks)) => hardware_for(policy, row.task) == stacks
+    some(:host) => policy.target is some(target)
+      and target.hosts.has(row.task)
+      and not target.tasks.has(row.task)
+    some(:unlisted) => is_unlisted(policy, row.task)
+    none => policy.target is none
+  }
+}
 
 // Whether this row is a safe answer to one measurement of its task.
 spec fn provides_for(row: Row, stack: Measurement, margin: Margin, page_size: PageSize) -> Bool {
@@ -113,15 +135,40 @@ spec fn has_regressed(baseline: [Run], task: Str, depth: Int, tolerance: Int) ->
 
 // Whether a row has each finding exactly when the measurements call for it.
 spec fn has_right_findings(row: Row, runs: [Run], baseline: [Run], policy: Policy) -> Bool {
+  opaque
   row.findings.has(:unmeasurable) == (not was_measured(runs, row.task))
     and row.findings.has(:incomplete)
       == (was_measured(runs, row.task) and was_in_doubt(runs, row.task))
     and row.findings.has(:never_ran) == was_always_idle(runs, row.task)
     and row.findings.has(:too_small)
-      == (row.usage.peak is some(peak) and lacks_room(runs, row.task, peak.depth, policy.margin))
+      == (row.usage.peak is some(peak)
+        and lacks_room(runs, row.task, peak.depth, margin_for(policy, row.task)))
     and row.findings.has(:regression)
       == (row.usage.peak is some(peak)
         and has_regressed(baseline, row.task, peak.depth, policy.tolerance))
+}
+
+// Whether the hardware's stack has no room for this measurement's depth and its margin.
+spec fn is_over_target(stack: Measurement, policy: Policy) -> Bool {
+  hardware_for(policy, stack.task) is some(stacks)
+    and stack.depth is some(depth)
+    and not has_room(stacks.size, depth, margin_for(policy, stack.task))
+}
+
+spec fn is_too_many(stack: Measurement, policy: Policy) -> Bool {
+  hardware_for(policy, stack.task) is some(stacks) and stack.copies > stacks.count
+}
+
+// Whether a row has each of a target's findings exactly when the measurements call for it.
+spec fn has_right_target_findings(row: Row, runs: [Run], policy: Policy) -> Bool {
+  opaque
+  row.findings.has(:over_target) == (any run in runs {
+    any stack in run.stacks { stack.task == row.task and is_over_target(stack, policy) }
+  })
+    and row.findings.has(:too_many) == (any run in runs {
+      any stack in run.stacks { stack.task == row.task and is_too_many(stack, policy) }
+    })
+    and row.findings.has(:unlisted) == is_unlisted(policy, row.task)
 }
 
 spec fn has_scenario(runs: [Run], scenario: Str) -> Bool {
@@ -141,13 +188,26 @@ spec fn is_whole(runs: [Run], baseline: [Run]) -> Bool {
   }
 }
 
+spec fn has_hardware_tasks(runs: [Run], target: Target?) -> Bool {
+  if target is some(hardware) {
+    every task, _ in hardware.tasks { has_task(runs, task) }
+  }
+}
+
+spec fn has_enough_ram(target: Target?) -> Bool {
+  if target is some(hardware) { fits_ram(hardware) }
+}
+
 // Whether one measurement gives a user nothing to look into.
 spec fn is_fine(stack: Measurement, runs: [Run], baseline: [Run], policy: Policy) -> Bool {
   stack.status.evidence is :complete
     and stack.depth is some(depth)
     and not was_always_idle(runs, stack.task)
-    and not lacks_room(runs, stack.task, depth, policy.margin)
+    and not lacks_room(runs, stack.task, depth, margin_for(policy, stack.task))
     and not has_regressed(baseline, stack.task, depth, policy.tolerance)
+    and not is_over_target(stack, policy)
+    and not is_too_many(stack, policy)
+    and not is_unlisted(policy, stack.task)
 }
 
 spec fn all_are_fine(runs: [Run], baseline: [Run], policy: Policy) -> Bool {
@@ -159,7 +219,10 @@ spec fn all_are_fine(runs: [Run], baseline: [Run], policy: Policy) -> Bool {
 
 // Whether a user can rely on these runs as they are. This says nothing of rows or findings.
 pub spec fn is_all_well(runs: [Run], baseline: [Run], policy: Policy) -> Bool {
-  is_whole(runs, baseline) and all_are_fine(runs, baseline, policy)
+  is_whole(runs, baseline)
+    and all_are_fine(runs, baseline, policy)
+    and has_hardware_tasks(runs, policy.target)
+    and has_enough_ram(policy.target)
 }
 
 // How much deeper a task went than in the baseline, if it has a depth in both.
@@ -169,6 +232,14 @@ pub fn growth(usage: Usage, baseline: Usage?) -> Int? {
 
 // What the depth and the margin leave of a task's stack on the hardware, if it has one and a depth.
 pub fn spare(usage: Usage, place: Place, margin: Margin) -> Int? {
+  claim if place is :hardware(stacks) and usage.peak is some(peak) {
+    result is some(bytes)
+      and has_room(stacks.size - bytes, peak.depth, margin)
+      and not has_room(stacks.size - bytes - 1, peak.depth, margin)
+  } else {
+    result is none
+  }
+
   :hardware(stacks) = place else return none
   depth = (try usage.peak).depth
   stacks.size - depth - margin.bytes_for(depth)
@@ -199,6 +270,8 @@ fn target_findings(usage: Usage, place: Place, margin: Margin) -> List<Finding> 
 }
 
 fn row_for(task: Str, usage: Usage, baseline: Usage?, policy: Policy, page_size: PageSize) -> Row {
+  claim follows_policy(result, policy) and findings_follow_usage(result, policy.tolerance)
+
   place = policy.place_of(task)
   margin = policy.margin_of(task)
   suggested = usage.peak.map(peak => suggested_size(peak.depth, margin, page_size))
@@ -246,12 +319,16 @@ fn warnings_for(runs: [Run], baseline: [Run]) -> List<Text> {
 
 // The hardware's tasks that none of these runs has.
 fn absent_tasks(runs: [Run], target: Target?) -> List<Text> {
+  claim result.is_empty() == has_hardware_tasks(runs, target)
+
   hardware = target else return []
   measured = task_names(runs)
   hardware.tasks.keys().filter(task => not measured.has(task))
 }
 
 fn target_warnings(target: Target?, absent: [Text]) -> List<Text> {
+  claim result.is_empty() == (absent.is_empty() and has_enough_ram(target))
+
   var warnings =
     absent.map(name => "task {replace_control_chars(name)} is in the target, but in no current run")
   if target?.excess() is some(bytes) {
@@ -279,7 +356,9 @@ pub fn Budget.of(runs: [Run], baseline: [Run], policy: Policy) -> Budget {
   claim if succeeds {
     every run in runs {
       every stack in run.stacks {
-        any row in result.rows { provides_for(row, stack, policy.margin, run.page_size) }
+        any row in result.rows {
+          provides_for(row, stack, margin_for(policy, row.task), run.page_size)
+        }
       }
     }
   }
@@ -297,12 +376,22 @@ pub fn Budget.of(runs: [Run], baseline: [Run], policy: Policy) -> Budget {
 
   claim if succeeds {
     every row in result.rows {
-      is_no_more_than_needed(row, runs, policy.margin, result.page_size)
+      is_no_more_than_needed(row, runs, margin_for(policy, row.task), result.page_size)
     }
   }
 
   claim if succeeds {
     every row in result.rows { has_right_findings(row, runs, baseline, policy) }
+  }
+
+  claim if succeeds {
+    every row in result.rows {
+      follows_policy(row, policy) and has_right_target_findings(row, runs, policy)
+    }
+  }
+
+  claim if succeeds {
+    result.lacks_hardware_task == (not has_hardware_tasks(runs, policy.target))
   }
 
   // Nothing that's wrong passes unnoticed, and there's no false alarm.
@@ -318,13 +407,16 @@ pub fn Budget.of(runs: [Run], baseline: [Run], policy: Policy) -> Budget {
   var rows =
     by_task(runs).map((task, usage) => row_for(task, usage, earlier.get(task), policy, page_size))
   prove every row in rows { has_right_findings(row, runs, baseline, policy) } by {
-    usage_decides(runs, row.task, row.usage, policy.margin)
-    peak_decides(baseline, row.task, row.baseline, row.usage.peak?.depth else 0, policy.tolerance)
+    right_findings(row, runs, baseline, policy)
+  }
+
+  prove every row in rows { has_right_target_findings(row, runs, policy) } by {
+    right_target_findings(row, runs, policy)
   }
 
   // This shortens the search.
   prove every row in rows {
-    is_no_more_than_needed(row, runs, policy.margin, page_size)
+    is_no_more_than_needed(row, runs, margin_for(policy, row.task), page_size)
       and had_size(runs, row.task, row.usage.size)
       and had_copies(runs, row.task, row.usage.copies)
   }
@@ -359,6 +451,15 @@ pub fn Budget.needs_attention(self) -> Bool {
   not @warnings.is_empty() or @rows.any(row => not row.findings.is_empty())
 }
 
+spec fn copies_to_ship(row: Row) -> Int {
+  if row.place == :host { return 0 }
+  if row.place is some(:hardware(stacks)) and stacks.count > row.usage.copies {
+    return stacks.count
+  }
+
+  row.usage.copies
+}
+
 // How many stacks of this task the total has.
 fn Row.counted_copies(self) -> Int {
   match @place {
@@ -370,7 +471,7 @@ fn Row.counted_copies(self) -> Int {
 
 // The memory for all the stacks that have a suggested size, apart from those of host tasks.
 pub fn Budget.total(self) -> i128 {
-  claim result == @rows.sum(row => (row.suggested else 0) * row.usage.copies)
+  claim result == @rows.sum(row => (row.suggested else 0) * copies_to_ship(row))
 
   var total: i128 = 0
   for row in @rows {

@@ -5,7 +5,8 @@ import system { unquoted_line }
 import ./budget { Budget, MixedPageSizes, Policy, is_all_well }
 import ./layout
 import ./runs { Run }
-import ./target { Target }
+import ./sizing { Margin, has_room }
+import ./target { Target, fits_ram }
 
 fn read_run(path: Path) -> Run {
   contents = io.read(path)
@@ -26,9 +27,34 @@ pub fn read_target(path: Path) -> Target {
   Target.parse(contents) catch e { fail error.other("{path} isn't a target: {e}") }
 }
 
+// Whether the hardware can be built as the target says, with nothing overflowing or overlooked.
+spec fn is_safe_to_ship(runs: [Run], target: Target, margin: Margin) -> Bool {
+  fits_ram(target)
+    and (every task, _ in target.tasks {
+      any run in runs {
+        any stack in run.stacks { stack.task == task }
+      }
+    })
+    and every run in runs {
+      every stack in run.stacks {
+        if target.tasks.get(stack.task) is some(stacks) {
+          stack.status.evidence is :complete
+            and stack.depth is some(depth)
+            and has_room(stacks.size, depth, stacks.margin else margin)
+            and stack.copies <= stacks.count
+        } else {
+          target.hosts.has(stack.task)
+        }
+      }
+    }
+}
+
 // Returns true if nothing needs attention.
 pub fn print(runs: [Run], baseline: [Run], policy: Policy) -> Bool {
   claim if succeeds { result == is_all_well(runs, baseline, policy) }
+  claim if succeeds and result and policy.target is some(target) {
+    is_safe_to_ship(runs, target, policy.margin)
+  }
 
   budget = Budget.of(runs, baseline, policy) catch MixedPageSizes { first, other } {
     fail error.other("runs with pages of {first} and {other} bytes can't be combined")

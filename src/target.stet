@@ -16,8 +16,18 @@ pub fn Target.place_of(self, task: Str) -> Place {
   if @hosts.has(task) { :host } else { :unlisted }
 }
 
+pub spec fn memory_for(target: Target) -> Int {
+  target.tasks.values().sum(stacks => stacks.size * stacks.count)
+}
+
+pub spec fn fits_ram(target: Target) -> Bool {
+  if target.ram is some(ram) { memory_for(target) <= ram }
+}
+
 // The memory for all of the hardware's stacks.
 pub fn Target.total(self) -> i128 {
+  claim result == memory_for(self)
+
   var total: i128 = 0
   for _, stacks in @tasks { total += i128(stacks.size) * stacks.count }
   total
@@ -25,6 +35,9 @@ pub fn Target.total(self) -> i128 {
 
 // How far the stacks are over the RAM, or none if they fit or it isn't given.
 pub fn Target.excess(self) -> i128? {
+  claim (result is none) == fits_ram(self)
+  claim if result is some(bytes) { @ram is some(ram) and ram + bytes == memory_for(self) }
+
   excess = @total() - (try @ram)
   if excess > 0 { excess } else { none }
 }

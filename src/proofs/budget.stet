@@ -16,13 +16,7 @@ proof fn peak_decides(baseline: [Run], task: Str, merged: Usage?, depth: Int, to
 
 // Each question about a task's measurements can be answered from its usage.
 proof fn usage_decides(runs: [Run], task: Str, usage: Usage, margin: Margin) {
-  require every run in runs {
-    every stack in run.stacks {
-      if stack.task == task { accounts_for(usage, stack) }
-    }
-  }
-
-  require if usage.peak is some(peak) { was_seen(runs, task, peak) }
+  require sums_up(usage, runs, task)
   require if usage.gaps.size > 0 { was_in_doubt(runs, task) } else { usage.peak is not none }
   require had_size(runs, task, usage.size)
   claim was_measured(runs, task) == (usage.peak is not none)
@@ -32,6 +26,64 @@ proof fn usage_decides(runs: [Run], task: Str, usage: Usage, margin: Margin) {
     lacks_room(runs, task, peak.depth, margin)
       == (usage.size < peak.depth + margin.bytes_for(peak.depth))
   }
+}
+
+// Each finding in terms of the row alone.
+spec fn findings_follow_usage(row: Row, tolerance: Int) -> Bool {
+  opaque
+  usage = row.usage
+  row.findings.has(:unmeasurable) == (usage.peak is none)
+    and row.findings.has(:incomplete) == (usage.peak is not none and usage.gaps.size > 0)
+    and row.findings.has(:never_ran) == (usage.gaps.size == 0 and usage.peak?.depth == 0)
+    and row.findings.has(:too_small)
+      == (usage.peak is some(peak) and not has_room(usage.size, peak.depth, row.margin))
+    and row.findings.has(:regression)
+      == (usage.peak is some(peak)
+        and row.baseline?.peak is some(before)
+        and peak.depth > before.depth + tolerance)
+    and row.findings.has(:over_target)
+      == (row.place is some(:hardware(stacks))
+        and usage.peak is some(peak)
+        and not has_room(stacks.size, peak.depth, row.margin))
+    and row.findings.has(:too_many)
+      == (row.place is some(:hardware(stacks)) and usage.copies > stacks.count)
+    and row.findings.has(:unlisted) == (row.place is some(:unlisted))
+}
+
+spec fn sums_up(usage: Usage, runs: [Run], task: Str) -> Bool {
+  (if usage.peak is some(peak) { was_seen(runs, task, peak) }) and every run in runs {
+    every stack in run.stacks {
+      if stack.task == task { accounts_for(usage, stack) }
+    }
+  }
+}
+
+proof fn right_findings(row: Row, runs: [Run], baseline: [Run], policy: Policy) {
+  require follows_policy(row, policy) and findings_follow_usage(row, policy.tolerance)
+  require sums_up(row.usage, runs, row.task) and had_size(runs, row.task, row.usage.size)
+  require if row.usage.gaps.size > 0 {
+    was_in_doubt(runs, row.task)
+  } else {
+    row.usage.peak is not none
+  }
+
+  require if row.baseline is some(usage) {
+    sums_up(usage, baseline, row.task)
+  } else {
+    not has_task(baseline, row.task)
+  }
+
+  claim has_right_findings(row, runs, baseline, policy)
+
+  usage_decides(runs, row.task, row.usage, row.margin)
+  peak_decides(baseline, row.task, row.baseline, row.usage.peak?.depth else 0, policy.tolerance)
+}
+
+// A task outgrows the hardware just if its peak or its most copies do.
+proof fn right_target_findings(row: Row, runs: [Run], policy: Policy) {
+  require follows_policy(row, policy) and findings_follow_usage(row, policy.tolerance)
+  require sums_up(row.usage, runs, row.task) and had_copies(runs, row.task, row.usage.copies)
+  claim has_right_target_findings(row, runs, policy)
 }
 
 spec fn has_no_findings(rows: [Row]) -> Bool {
@@ -48,14 +100,17 @@ proof fn findings_decide(
 ) {
   require every run in runs {
     every stack in run.stacks {
-      any row in rows { provides_for(row, stack, policy.margin, page_size) }
+      any row in rows {
+        provides_for(row, stack, margin_for(policy, row.task), page_size)
+      }
     }
   }
 
   require every row in rows {
     has_task(runs, row.task)
-      and is_no_more_than_needed(row, runs, policy.margin, page_size)
+      and is_no_more_than_needed(row, runs, margin_for(policy, row.task), page_size)
       and has_right_findings(row, runs, baseline, policy)
+      and has_right_target_findings(row, runs, policy)
   }
 
   claim has_no_findings(rows) == all_are_fine(runs, baseline, policy)
@@ -79,7 +134,8 @@ proof fn fine_row(row: Row, runs: [Run], baseline: [Run], policy: Policy, page_s
   }
 
   require has_task(runs, row.task)
-    and is_no_more_than_needed(row, runs, policy.margin, page_size)
+    and is_no_more_than_needed(row, runs, margin_for(policy, row.task), page_size)
     and has_right_findings(row, runs, baseline, policy)
+    and has_right_target_findings(row, runs, policy)
   claim row.findings.size == 0
 }
