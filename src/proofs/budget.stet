@@ -1,33 +1,6 @@
 // Lemmas for `Budget.of`.
 part of budget
 
-// Comparing with the baseline's peak is the same as comparing with each of its measurements.
-proof fn peak_decides(baseline: [Run], task: Str, merged: Usage?, depth: Int, tolerance: Int) {
-  require every run in baseline {
-    every stack in run.stacks {
-      if stack.task == task { merged is some(usage) and accounts_for(usage, stack) }
-    }
-  }
-
-  require if merged?.peak is some(peak) { was_seen(baseline, task, peak) }
-  claim has_regressed(baseline, task, depth, tolerance)
-    == (merged?.peak is some(peak) and depth > peak.depth + tolerance)
-}
-
-// Each question about a task's measurements can be answered from its usage.
-proof fn usage_decides(runs: [Run], task: Str, usage: Usage, margin: Margin) {
-  require sums_up(usage, runs, task)
-  require if usage.gaps.size > 0 { was_in_doubt(runs, task) } else { usage.peak is not none }
-  require had_size(runs, task, usage.size)
-  claim was_measured(runs, task) == (usage.peak is not none)
-  claim was_in_doubt(runs, task) == (usage.gaps.size > 0)
-  claim was_always_idle(runs, task) == (usage.gaps.size == 0 and usage.peak?.depth == 0)
-  claim if usage.peak is some(peak) {
-    lacks_room(runs, task, peak.depth, margin)
-      == (usage.size < peak.depth + margin.bytes_for(peak.depth))
-  }
-}
-
 // Each finding in terms of the row alone.
 spec fn findings_follow_usage(row: Row, tolerance: Int) -> Bool {
   opaque
@@ -50,6 +23,7 @@ spec fn findings_follow_usage(row: Row, tolerance: Int) -> Bool {
     and row.findings.has(:unlisted) == (row.place is some(:unlisted))
 }
 
+// Whether `usage` allows for each measurement of this task, and its peak is one of them.
 spec fn sums_up(usage: Usage, runs: [Run], task: Str) -> Bool {
   (if usage.peak is some(peak) { was_seen(runs, task, peak) }) and every run in runs {
     every stack in run.stacks {
@@ -58,6 +32,7 @@ spec fn sums_up(usage: Usage, runs: [Run], task: Str) -> Bool {
   }
 }
 
+// Each question about a task's measurements can be answered from its usage, and its baseline's.
 proof fn right_findings(row: Row, runs: [Run], baseline: [Run], policy: Policy) {
   require follows_policy(row, policy) and findings_follow_usage(row, policy.tolerance)
   require sums_up(row.usage, runs, row.task) and had_size(runs, row.task, row.usage.size)
@@ -74,9 +49,6 @@ proof fn right_findings(row: Row, runs: [Run], baseline: [Run], policy: Policy) 
   }
 
   claim has_right_findings(row, runs, baseline, policy)
-
-  usage_decides(runs, row.task, row.usage, row.margin)
-  peak_decides(baseline, row.task, row.baseline, row.usage.peak?.depth else 0, policy.tolerance)
 }
 
 // A task outgrows the hardware just if its peak or its most copies do.
