@@ -35,9 +35,10 @@ Your compiler may give other numbers:
 - `--duration 30s` is for a program that never ends. After that long its tasks are measured, and it gets SIGTERM, and SIGKILL two seconds later.
 - `--interval 50ms` is the time between looks at running tasks. Those looks are all that's left after a crash.
 
-**`report RUNS...`** takes files, or folders of .json files. It exits with 0 if every task is `ok` and no scenario failed or is missing, with 1 if something needs attention, and with 2 for input that it can't use, such as a saved run with a depth beyond its stack, or a link that leads out of a folder of runs. To report on a folder of links, name its files, as in `report runs/*.json`, and give each of a baseline's its own `--baseline`.
+**`report RUNS...`** takes files, or folders of .json files. It exits with 0 if every task is `ok`, no scenario failed, nothing is missing and any target fits its RAM, with 1 if something needs attention, and with 2 for input that it can't use, such as a saved run with a depth beyond its stack, or a link that leads out of a folder of runs. To report on a folder of links, name its files, as in `report runs/*.json`, and give each of a baseline's its own `--baseline`.
 - `--margin` is a percentage of the depth or a number of bytes. It's 25% by default.
 - `--baseline` names one earlier run or a folder of them, and can be repeated. Current runs go first: one may follow a `--baseline` only if it's the only file or folder of current runs that's named. So `report new --baseline old/*.json` is refused if the wildcard finds several files. `--tolerance BYTES` is the growth that's allowed. Linux starts the main thread's stack at a random offset, so allow a page or two if you measure that one.
+- `--target FILE` checks the budget against [the hardware's stacks](#checking-against-the-hardware).
 
 | Status | Meaning |
 |-|-|
@@ -46,6 +47,49 @@ Your compiler may give other numbers:
 | incomplete | Some scenario may have gone deeper than was seen, so its depth, its suggested size and the total are marked `>=`. A note says why: a crash, pages that were given back, a library that was unloaded, a stack used to its last page, a shared last page that was touched, or one that was unmeasurable there. |
 | never ran | Every measurement of it is complete, and none found a page of its stack touched. |
 | too small | Its present stack, or the smallest if it has several, has no room for the margin. |
+| over target | Its stack in the target has no room for its depth plus the margin, even if that depth is only a lower bound. |
+| too many | It had more copies at once than the target has stacks for it, even if it's unmeasurable. |
+| unlisted | The target has no `task` or `host` line for it. |
+
+## Checking against the hardware
+A host's stacks are usually far larger than the control unit's. Describe those in a file, such as ecu.txt:
+
+    # Body controller
+    ram 196608
+    task 90112 1 can_rx
+    task 45056 2 logger
+    margin 50% can_rx
+    host watchdog
+
+With the runs from above, `stackdepth report runs --target ecu.txt` then exits with 1:
+
+    Host measurements in bytes. Page size: 4096. Margin: 25%.
+
+    TASK       STACK  DEEPEST  SCENARIO  MARGIN  SUGGESTED  TARGET   SPARE  STATUS
+    can_rx    131072    69632  storm      34816     106496   90112  -14336  over target
+    logger    131072    32768  idle        8192      40960   45056    4096  ok
+    watchdog   32768     4096  idle        1024       8192    host       -  ok
+
+    Total suggested: 188416
+    Target total: 180224 of 196608
+
+**Whole pages overstate small stacks.** With 4 KiB pages, a task that uses 300 bytes has a depth of 4096, so it's `over target` on a 1 KiB stack that it would fit. Suggested sizes are whole pages too, so their total isn't compared with the RAM.
+
+| Line | Meaning |
+|-|-|
+| `task SIZE COUNT NAME` | The hardware has COUNT stacks of SIZE bytes for this task. |
+| `host NAME` | This task isn't on the hardware, and no run need have it. If one does, its row and statuses count as usual. |
+| `margin MARGIN NAME` | This replaces `--margin` throughout that task's row, `too small` included, and is written the same way. |
+| `ram BYTES` | The memory for all the stacks. It's optional. |
+
+Lines come in any order. SIZE, COUNT and BYTES are decimal, from 1 to 4294967296. Spaces or tabs separate fields, and NAME is the rest of the line. White space at a line's ends is ignored, and so are blank lines and those that start with `#`.
+
+- SPARE is SIZE less the depth and the margin, with no rounding to pages. It's marked `<=` in an incomplete row.
+- `Total suggested` leaves out host tasks, and counts a listed task by its COUNT or its measured copies, whichever is more.
+- `Target total` is the sum of each SIZE times its COUNT. If that's over the RAM, a note says so, and the report exits with 1.
+- A hardware task that's in no current run gets a note and no row, marks `Total suggested` with `>=`, and makes the report exit with 1.
+
+`report` exits with 2, and names the line, for a line of any other form, a second `ram`, a second `task` or `host` line for one name, a second `margin` for one name, or a `margin` whose name has no `task` line. It also refuses a file that it can't read or that has no `task` line, and a second `--target`.
 
 ## What the numbers mean
 These are host measurements, to the nearest page above. They have the host's call frames, its C library, its signal frames, the announcement itself and a thread's local storage, so the hardware's will differ. A path that no scenario takes isn't seen, and nor is the end of a buffer that's never touched. Stacks are taken to grow down.
@@ -78,10 +122,10 @@ Connect to the Unix socket that `STACKDEPTH_SOCKET` names, send one line in one 
 Turn transparent huge pages off too, as the header does, or depths can be megabytes too high. A forked child has to announce each stack that it runs on, even one that it inherited, or its use isn't counted.
 
 ## What's proved
-**For any runs that `report` has read:**
+**For any runs and target that `report` has read:**
 - Each page size is a power of two from 4096 up, and each exit code or signal is in Linux's range. No stack is empty or smaller than its depth, and only one that's marked as used up is as deep as its size.
 - The budget has exactly one row for each task, with the smallest of its stacks and the most copies.
-- A suggested size is the smallest whole number of pages, from one up, that has room for every depth measured for its task plus the margin. The total is the sum of each size times its copies.
+- A suggested size is the smallest whole number of pages, from one up, that has room for every depth measured for its task plus the margin, which is the task's own if a target gives it one. The total is the sum of each size times its copies, or its COUNT if that's more, and leaves out host tasks.
 - A task's deepest use is the greatest in all the runs, and the scenario that's named has a measurement of that depth. A task with no measured depth gets no size.
 - A task has each status exactly when it should:
   - `regression` if its depth is over the tolerance beyond all of its depths in the baseline, and there's at least one.
@@ -89,9 +133,14 @@ Turn transparent huge pages off too, as the header does, or depths can be megaby
   - `incomplete` if one has a depth, and one is a lower bound or unmeasurable.
   - `never ran` if all of them are complete and have a depth of 0.
   - `too small` if one of its stacks has no room for its depth plus the margin.
-- The report needs attention exactly when a task has one of those, a scenario failed, or only the baseline has some scenario or task.
+  - `over target` if its SIZE has no room for one of its depths plus the margin.
+  - `too many` if one of its measurements has more copies than its COUNT.
+  - `unlisted` if there's a target, which has it neither on the hardware nor as a host task.
+- SPARE is exactly what a depth and its margin leave of a SIZE, and the target's total is the sum of each SIZE times its COUNT.
+- The report needs attention exactly when a task has one of those statuses, a scenario failed, only the baseline has some scenario or task, no current run has some hardware task, or the target's total is over its RAM.
+- So if a report with a target needs no attention, every hardware task was completely measured and has room for its depth, margin and copies, no measured task is unlisted, and the stacks fit the RAM.
 
-These stop at the budget and its verdict. Printing it, with its `>=` marks and notes, is only tested, and so are the exit code and which scenario wins a tie.
+These stop at the budget and its verdict. Printing it, with its `>=` and `<=` marks and notes, is only tested, and so are reading a target from its file, the exit code and which scenario wins a tie.
 
 **For any messages that `record` has understood:**
 - Each stack that's announced and accepted gives exactly one measurement of its own, with its name and size. Any others are from forked children, and repeat an announced stack's name, size and copies.
@@ -115,7 +164,7 @@ That each read gives as many entries as were asked for is checked at run time.
 
 ## What's only tested
 Apart from what's named above: reading /proc, taking each look at the right time, the command line, the socket, the header, and writing and reading the JSON.
-- The whole printed report and its exit code are compared with a plain model, on drawn runs, baselines, margins and tolerances. There are also models of the messages from two processes, of the mappings, and of the looks at a stack.
+- The whole printed report and its exit code are compared with a plain model, on drawn runs, baselines, margins, tolerances and targets. There are also models of the messages from two processes, of the mappings, and of the looks at a stack.
 - The scripts in test/ record real programs, with up to 500 threads at once. They cancel threads, fork from several threads at once, unload libraries as their threads end, and kill a process at each of its system calls.
 - Swapped pages are tested on a made-up page table, and not on a machine that swaps.
 

@@ -1,5 +1,5 @@
 #!/bin/sh
-# Follows README.md's example, from the test build to a regression.
+# Follows README.md's example, from the test build to a regression and a target.
 set -eu
 . "$(dirname "$0")/common"
 build ecu examples/ecu.c
@@ -15,3 +15,16 @@ cp -r runs baseline
 "$PROGRAM" record -s storm -o runs/storm.json ./ecu 60 2
 expect_exit 1 "$PROGRAM" report runs --baseline baseline
 [ "$(awk '$NF == "regression" { print $1 }' out)" = can_rx ] || fail 'only can_rx has regressed'
+
+cat > ecu.txt << END
+# Body controller
+ram 196608
+task 90112 1 can_rx
+task 45056 2 logger
+margin 50% can_rx
+host watchdog
+END
+
+expect_exit 1 "$PROGRAM" report runs --target ecu.txt
+grep -q '^can_rx .* 90112 .* over target$' out || fail 'can_rx has outgrown the hardware'
+expect_text out 'Target total: 180224 of 196608'
