@@ -1,7 +1,7 @@
 # Notes
 
 ## Open questions about the spec
-None.
+- **What should `--sizes` do with a task that's incomplete or unmeasurable?** Its ticket asks for plain digits and the table's exit code, which is 1 there, and the build goes on after a 1. So a lower bound would be built in as if it were complete, and an unmeasurable task has no size to print. Rules 3, 5 and 8 outrank that, so for now `--sizes` refuses such runs with 2, unless the task is a host task. If the build should go on, it needs a line that it can tell from a complete one.
 
 ## Rules that must always hold
 1. A suggested size is a whole number of pages, and never below the deepest use in its row plus the margin.
@@ -16,6 +16,8 @@ None.
 10. Unloading a library whose threads live on neither crashes my test build, nor lets a depth that's too low pass as complete.
 11. With a target, the report exits with 0 only if every hardware task was completely measured and has room for its depth, margin and copies, no measured task is unlisted, and the stacks fit the RAM.
 12. Without `--target`, no column, status, total, note or exit code depends on the hardware.
+13. Each size that `--sizes` prints is the one that the table suggests for that task, given the same runs and options.
+14. Without `--sizes`, nothing that a report prints, nor its exit code, depends on that option.
 
 ## Other rules
 - In a stack that's mapped from a file, as one in .data is, only a write touches a page. A page that's merely present there still counts toward `unmeasurable` at the start.
@@ -40,6 +42,8 @@ None.
 - In a target, white space is ASCII's, and a byte-order mark at the start is ignored. A comment may be in any encoding, but another line that isn't UTF-8 is refused.
 - Of several bad lines in a target, the first that's malformed or repeated is named, or else the first `margin` that has no `task` line.
 - A hardware task that only the baseline has gets both notes. A host task that only the baseline has still gets that note.
+- `--sizes` prints its lines, and refuses a baseline, as README.md says. It names the clash with `--baseline` before any fault in the files or their order. `--tolerance` is allowed with it, and changes nothing.
+- `--sizes` prints a line even if a target couldn't have it, as when the name starts or ends with a space, or the size is over 4294967296. If every task that ran is a host task, it prints nothing.
 - A message that can't be understood, a range that isn't writable memory, a run with no stacks, or a signal to `record` ends the run, and an earlier result is left as it was.
 - Once a process that has announced a stack, or sent `done` or `exit`, calls exec, a range of its that isn't writable gives a lower bound of 0 instead, since it may be the old program's. The same goes for a process ID that's used again.
 - The main thread's range may take in the room that its stack has yet to grow into, but no other writable memory beyond a gap. Such a range ends the run, and if the memory only appears later, the measurement is a lower bound.
