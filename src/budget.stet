@@ -2,6 +2,7 @@
 part proofs/budget
 
 import printf { replace_control_chars }
+import system { unquoted_line }
 import ./runs { Measurement, Run }
 import ./sizing { Bytes, Margin, PageSize, has_room, suggested_size }
 import ./target { Place, Stacks, Target, fits_ram }
@@ -483,4 +484,35 @@ pub fn Budget.total(self) -> i128 {
 
 pub fn Budget.is_total_lower_bound(self) -> Bool {
   @lacks_hardware_task or @rows.any(row => row.place != :host and not row.usage.gaps.is_empty())
+}
+
+// The stacks that a build should give one task.
+pub data Allotment { task: Text, size: Int, count: Int }
+
+// The tasks that can't be given a size to build with, each with the finding that says why.
+pub data InDoubt { tasks: List<(Text, Finding)> }
+
+pub InDoubt is Shown {
+  fn text(self) -> LogLine {
+    reasons = @tasks.map(((task, finding)) => "{task} is {finding.label}")
+    "--sizes needs complete measurements, but {unquoted_line(reasons.join(", "))}"
+  }
+}
+
+fn Row.doubt(self) -> Finding? {
+  @findings.first_where(finding => finding is :unmeasurable | :incomplete)
+}
+
+// The stacks for all but the host's tasks. A build can't tell a lower bound from a full size, and
+// may not miss a task that's left out, so this fails if any of those tasks is in doubt.
+pub fn Budget.sizes(self) -> List<Allotment> {
+  rows = @rows.filter(row => row.place != :host)
+  doubts = rows.filter_map(row => row.doubt().map(finding => (row.task, finding)))
+  if not doubts.is_empty() { fail InDoubt { tasks: doubts } }
+
+  rows.map(row => Allotment {
+    task: row.task,
+    size: row.suggested else panic("only an unmeasurable task has no size"),
+    count: row.counted_copies(),
+  })
 }

@@ -1,6 +1,6 @@
-// Lays a budget out as a table, with its total and notes below.
+// Lays a budget out as a table, with its total and notes below, or as just its sizes.
 import unicode { Align }
-import ./budget { Budget, Row, growth, spare }
+import ./budget { Allotment, Budget, Row, growth, spare }
 import ./runs { Status }
 import ./target { Target }
 import ./usage { Usage }
@@ -108,4 +108,9 @@ pub fn render(budget: Budget) -> Text {
   if budget.target is some(target) { text.add("Target total: {target_total(target)}\n") }
   for line in notes(budget) { text.add("Note: {line}\n") }
   text
+}
+
+// These are a target's `task` lines.
+pub fn render_sizes(sizes: [Allotment]) -> Text {
+  sizes.map(each => "task {each.size} {each.count} {each.task}\n").join("")
 }

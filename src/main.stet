@@ -44,6 +44,7 @@ data ReportOptions {
   inputs: List<Input>,
   tolerance: Bytes = 0,  // growth over the baseline that isn't a regression
   target: cli.File?,     // a list of the hardware's stacks, to check the budget against
+  sizes: Bool,           // print just a line of `task SIZE COUNT NAME` for each task
 }
 
 ReportOptions is cli.Cli {
@@ -101,15 +102,21 @@ fn perform(action: Action) -> Bool {
       record.save(plan, options.out.path())
     }
     :report(options) => {
+      if options.sizes and options.inputs.any(input => input is :baseline(_)) {
+        fail error.other("--sizes can't be used with --baseline, which has no bearing on sizes")
+      }
+
       if options.target is some(file) { check_only_target(file) }
       (current_files, baseline_files) = separate(options.inputs)
       current = current_files.flat_map(file => report.read_runs(file.path()))
       baseline = baseline_files.flat_map(file => report.read_runs(file.path()))
-      report.print(current, baseline, Policy {
+      policy = Policy {
         margin: options.margin,
         tolerance: options.tolerance,
         target: options.target.map(file => report.read_target(file.path())),
-      })
+      }
+
+      report.print(current, baseline, policy, if options.sizes { :sizes } else { :full })
     }
   }
 }

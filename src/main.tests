@@ -473,3 +473,97 @@ test "a hardware task that no run has gets a note, and marks the total" with sce
     """
   expect_report([run], target, CommandResult { exit_code: 1, stdout: expected })
 }
+
+test "--sizes prints just a line for each task, wherever it's given" with scenarios {
+  expected = "task 90112 1 can_rx\ntask 16384 2 diag worker\ntask 262144 1 main\n"
+  with_runs(body_controller(), () => {
+    expect run_command(
+      "report {each("runs --sizes", "--sizes runs", "--sizes --tolerance 1 runs")}"
+    ) == CommandResult { stdout: expected }
+  })
+}
+
+test "sizes go by the margin and the page size, in the table's order" with scenarios {
+  drive = run_of("drive", [thread("lamp", 16384), thread("Wiper", 49152)])
+  with_runs([Run { ..drive, page_size: 16384 }], () => {
+    expect run_command("report --sizes -m 16385 runs")
+      == CommandResult { stdout: "task 81920 1 Wiper\ntask 49152 1 lamp\n" }
+  })
+}
+
+fn expect_sizes(saved: [Run], target: Str, expected: CommandResult) {
+  with_runs(saved, () => {
+    write_file("ecu.txt", target)
+    expect run_command("report runs --target ecu.txt --sizes") == expected
+  })
+}
+
+test "sizes take a target's margins and counts, and leave out host tasks" with scenarios {
+  target =
+    "ram 262144\ntask 131072 1 can_rx\nmargin 50% can_rx\ntask 20000 4 diag worker\nhost main\n"
+  expected = "task 106496 1 can_rx\ntask 16384 4 diag worker\n"
+  expect_sizes(body_controller(), target, CommandResult { stdout: expected })
+}
+
+test "an outgrown target gets new sizes, with its unlisted tasks, and exits with 1" with scenarios {
+  target = "task 65536 1 can_rx\ntask 16384 1 diag worker\n"
+  expected = "task 90112 1 can_rx\ntask 16384 2 diag worker\ntask 262144 1 main\n"
+  expect_sizes(body_controller(), target, CommandResult { exit_code: 1, stdout: expected })
+}
+
+test "a stack that's too small gets its new size, and exits with 1" with scenarios {
+  stacks =
+    [stack("brake", 28672), stack("lamp", 4096)].map(each => Measurement { ..each, size: 32768 })
+  with_runs([run_of("drive", stacks)], () => {
+    expect run_command("report runs --sizes")
+      == CommandResult { exit_code: 1, stdout: "task 36864 1 brake\ntask 8192 1 lamp\n" }
+  })
+}
+
+test "a task that's in no current run gets no size, even if that leaves none" with scenarios {
+  expect_sizes([idle()], "task 8192 1 boot\nhost can\nhost log\n", CommandResult { exit_code: 1 })
+}
+
+test "a size that's only a lower bound never reaches a build" with scenarios {
+  status: Status = each(:unfinished, :released, :exhausted, :last_shared, :unloaded, :fully_present)
+  depth: Bytes? = match status {
+    :exhausted => 65536
+    :fully_present => none
+    else => 4096
+  }
+
+  saved = [idle(), storm(), run_of("crash", [stack("can", depth, status)])]
+  target = each("task 90112 1 can\nhost log\n", "task 16384 1 log\n")
+  expect_sizes(saved, target, refusal("--sizes needs complete measurements, but can is incomplete"))
+}
+
+test "--sizes names each task in doubt, and doesn't drop an unmeasurable one" with scenarios {
+  boot = run_of("boot", [stack("dma rx", none, :fully_present), stack("log", 4096, :released)])
+  with_runs([idle(), boot], () => {
+    expect run_command("report runs --sizes") == refusal(
+      "--sizes needs complete measurements, but dma rx is unmeasurable, log is incomplete"
+    )
+  })
+}
+
+test "a host task in doubt doesn't hold up the sizes" with scenarios {
+  boot = run_of("boot", [stack("main", 4096, :unfinished), stack("plant", none, :fully_present)])
+  target = "task 8192 1 can\ntask 16384 1 log\nhost main\nhost plant\n"
+  expected = "task 8192 1 can\ntask 16384 1 log\n"
+  expect_sizes([idle(), boot], target, CommandResult { exit_code: 1, stdout: expected })
+}
+
+test "--sizes refuses a baseline, and names both options" with scenarios {
+  baseline = each("--baseline old/0.json", "-b old", "--baseline=missing", "-b old old")
+  with_runs(body_controller(), () => {
+    write_runs("old", [storm()])
+    expect run_command(each("report runs {baseline} --sizes", "report --sizes {baseline} runs"))
+      == refusal("--sizes can't be used with --baseline, which has no bearing on sizes")
+  })
+}
+
+test "input that can't be used prints no sizes" with scenarios {
+  target = "task 90112 1 can_rx\ntask 16384 0 diag worker\n"
+  reason = "line 2: a size or a count has to be in decimal, from 1 to 4294967296"
+  expect_sizes(body_controller(), target, refusal(`"ecu.txt" isn't a target: ` + reason))
+}

@@ -49,8 +49,11 @@ spec fn is_safe_to_ship(runs: [Run], target: Target, margin: Margin) -> Bool {
     }
 }
 
+// `:full` is the table with its totals and notes, for people, and `:sizes` is for a build to read.
+pub type Format = full | sizes
+
 // Returns true if nothing needs attention.
-pub fn print(runs: [Run], baseline: [Run], policy: Policy) -> Bool {
+pub fn print(runs: [Run], baseline: [Run], policy: Policy, format: Format) -> Bool {
   claim if succeeds { result == is_all_well(runs, baseline, policy) }
   claim if succeeds and result and policy.target is some(target) {
     is_safe_to_ship(runs, target, policy.margin)
@@ -60,6 +63,10 @@ pub fn print(runs: [Run], baseline: [Run], policy: Policy) -> Bool {
     fail error.other("runs with pages of {first} and {other} bytes can't be combined")
   }
 
-  io.write_stdout(layout.render(budget))
+  io.write_stdout(match format {
+    :full => layout.render(budget)
+    :sizes => layout.render_sizes(budget.sizes())
+  })
+
   not budget.needs_attention()
 }
