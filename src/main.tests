@@ -567,3 +567,18 @@ test "input that can't be used prints no sizes" with scenarios {
   reason = "line 2: a size or a count has to be in decimal, from 1 to 4294967296"
   expect_sizes(body_controller(), target, refusal(`"ecu.txt" isn't a target: ` + reason))
 }
+
+test "the sizes and their exit code agree with a simple model" (drawn: Trial) with scenarios {
+  trial = drawn.without_baseline()
+  expected = if trial.doubts().is_empty() {
+    CommandResult { exit_code: trial.expected().1, stdout: trial.expected_sizes() }
+  } else {
+    refusal("--sizes needs complete measurements, but {trial.doubts().join(", ")}")
+  }
+
+  scenarios.run(main, autostart: false, () => {
+    write_runs("runs", trial.runs())
+    if trial.target_text() is some(text) { write_file("ecu.txt", text) }
+    expect run_command("report runs --sizes {trial.options("old", "ecu.txt")}") == expected
+  })
+}

@@ -346,3 +346,38 @@ pub fn Trial.expected(self) -> (Text, u8) {
   for line in @warnings() + rows.flat_map(row => row.notes) { text.add("Note: {line}\n") }
   (text, if @warnings().is_empty() and rows.all(row => row.cells[10] == "ok") { 0 } else { 1 })
 }
+
+// `--sizes` takes no baseline.
+pub fn Trial.without_baseline(self) -> Trial { Trial { ..self, earlier: [] } }
+
+fn Trial.sized_tasks(self) -> List<TaskName> {
+  TaskName.all.filter(
+    task => @place(task.name) != :host and not sightings(@runs(), task.name).is_empty()
+  )
+}
+
+// Why `report --sizes` should refuse these runs. It's empty if it shouldn't.
+pub fn Trial.doubts(self) -> List<Text> {
+  var doubts = List<Text>()
+  for task in @sized_tasks() {
+    seen = sightings(@runs(), task.name)
+    if deepest(seen) is none {
+      doubts.push("{task.name} is unmeasurable")
+    } else if mark(seen) != "" {
+      doubts.push("{task.name} is incomplete")
+    }
+  }
+
+  doubts
+}
+
+// What it should print otherwise. Each size is the table's own cell.
+pub fn Trial.expected_sizes(self) -> Text {
+  var text = ""
+  for task in @sized_tasks() {
+    row = @row(task.name)
+    text.add("task {row.cells[5]} {row.copies} {task.name}\n")
+  }
+
+  text
+}

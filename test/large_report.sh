@@ -34,3 +34,10 @@ test "$(grep -c ' 24575  *-1  over target$' table)" -eq 1000
 test "$(grep -c 'is in the target, but in no current run$' table)" -eq 98000
 grep -qx "Total suggested: >=$((2000 * 24576 * 4294967296))" table
 grep -qx 'Target total: 10555096878284800000' table
+
+# The tasks that ran get a size with the target's margin and count, in the table's order.
+code=0
+"$PROGRAM" report runs --target ecu.txt --sizes > sizes || code=$?
+test "$code" -eq 1
+test "$(wc -l < sizes)" -eq 2000
+awk '$3 == 16384 { print "task", $6, "4294967296", $1 }' table | cmp - sizes
