@@ -499,6 +499,33 @@ pub InDoubt is Shown {
   }
 }
 
+spec fn is_host(policy: Policy, task: Str) -> Bool {
+  policy.target is some(target) and target.hosts.has(task) and not target.tasks.has(task)
+}
+
+// Whether no measurement may have missed something, apart from those of host tasks.
+pub spec fn can_be_sized(runs: [Run], policy: Policy) -> Bool {
+  every run in runs {
+    every stack in run.stacks {
+      is_host(policy, stack.task) or stack.status.evidence is :complete
+    }
+  }
+}
+
+// Whether a build with these stacks has room for all that the runs saw, apart from host tasks.
+pub spec fn is_enough(sizes: [Allotment], runs: [Run], policy: Policy) -> Bool {
+  every run in runs {
+    every stack in run.stacks {
+      is_host(policy, stack.task) or any given in sizes {
+        given.task == stack.task
+          and given.count >= stack.copies
+          and stack.depth is some(depth)
+          and has_room(given.size, depth, margin_for(policy, stack.task))
+      }
+    }
+  }
+}
+
 fn Row.doubt(self) -> Finding? {
   @findings.first_where(finding => finding is :unmeasurable | :incomplete)
 }
@@ -506,6 +533,19 @@ fn Row.doubt(self) -> Finding? {
 // The stacks for all but the host's tasks. A build can't tell a lower bound from a full size, and
 // may not miss a task that's left out, so this fails if any of those tasks is in doubt.
 pub fn Budget.sizes(self) -> List<Allotment> {
+  spec listed = @rows.filter(row => row.place != :host)
+  claim fails == any row in listed {
+    row.findings.has(:unmeasurable) or row.findings.has(:incomplete)
+  }
+
+  claim if succeeds {
+    result.size == listed.size and every at, row in listed {
+      result[at].task == row.task
+        and row.suggested == result[at].size
+        and result[at].count == copies_to_ship(row)
+    }
+  }
+
   rows = @rows.filter(row => row.place != :host)
   doubts = rows.filter_map(row => row.doubt().map(finding => (row.task, finding)))
   if not doubts.is_empty() { fail InDoubt { tasks: doubts } }

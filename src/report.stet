@@ -2,7 +2,7 @@
 import error
 import io
 import system { unquoted_line }
-import ./budget { Budget, MixedPageSizes, Policy, is_all_well }
+import ./budget { Budget, InDoubt, MixedPageSizes, Policy, can_be_sized, is_all_well, is_enough }
 import ./layout
 import ./runs { Run }
 import ./sizing { Margin, has_room }
@@ -58,6 +58,13 @@ pub fn print(runs: [Run], baseline: [Run], policy: Policy, format: Format) -> Bo
   claim if succeeds and result and policy.target is some(target) {
     is_safe_to_ship(runs, target, policy.margin)
   }
+
+  // A build never gets a size that's in doubt or too small, and isn't stopped by a false alarm.
+  claim before layout.render_sizes(sizes) {
+    can_be_sized(runs, policy) and is_enough(sizes, runs, policy)
+  }
+
+  claim if fails InDoubt(_) { format is :sizes and not can_be_sized(runs, policy) }
 
   budget = Budget.of(runs, baseline, policy) catch MixedPageSizes { first, other } {
     fail error.other("runs with pages of {first} and {other} bytes can't be combined")
