@@ -39,6 +39,7 @@ Your compiler may give other numbers:
 - `--margin` is a percentage of the depth or a number of bytes. It's 25% by default.
 - `--baseline` names one earlier run or a folder of them, and can be repeated. Current runs go first: one may follow a `--baseline` only if it's the only file or folder of current runs that's named. So `report new --baseline old/*.json` is refused if the wildcard finds several files. `--tolerance BYTES` is the growth that's allowed. Linux starts the main thread's stack at a random offset, so allow a page or two if you measure that one.
 - `--target FILE` checks the budget against [the hardware's stacks](#checking-against-the-hardware).
+- `--sizes` prints [just the sizes](#sizes-for-a-build), for a build to read.
 
 | Status | Meaning |
 |-|-|
@@ -91,6 +92,22 @@ Lines come in any order. SIZE, COUNT and BYTES are decimal, from 1 to 4294967296
 
 `report` exits with 2, and names the line, for a line of any other form, a second `ram`, a second `task` or `host` line for one name, a second `margin` for one name, or a `margin` whose name has no `task` line. It also refuses a file that it can't read or that has no `task` line, and a second `--target`.
 
+## Sizes for a build
+`--sizes` prints a target's `task SIZE COUNT NAME` line for each task, in the table's order, and nothing else. With the runs from above, `stackdepth report runs --sizes` prints:
+
+    task 90112 1 can_rx
+    task 40960 1 logger
+    task 8192 1 watchdog
+
+SIZE is the suggested size, and COUNT is the number of stacks that `Total suggested` counts. A host task gets no line, and nor does one that's in no current run, but an unlisted one does. So `stackdepth report runs --sizes --target ecu.txt` prints:
+
+    task 106496 1 can_rx
+    task 40960 2 logger
+
+The exit code is the table's, which is 1 here, since can_rx is over target. Save the lines in a file of their own, as they have none of a target's `ram`, `host` or `margin` lines.
+
+**If a task that would get a line is `incomplete` or `unmeasurable`, `--sizes` prints nothing, names that task on standard error, and exits with 2.** A line can't say that its size is only a lower bound, so a build would take it for enough. The table's notes say what went wrong. `--sizes` with `--baseline` is refused with 2 as well.
+
 ## What the numbers mean
 These are host measurements, to the nearest page above. They have the host's call frames, its C library, its signal frames, the announcement itself and a thread's local storage, so the hardware's will differ. A path that no scenario takes isn't seen, and nor is the end of a buffer that's never touched. Stacks are taken to grow down.
 
@@ -139,8 +156,10 @@ Turn transparent huge pages off too, as the header does, or depths can be megaby
 - SPARE is exactly what a depth and its margin leave of a SIZE, and the target's total is the sum of each SIZE times its COUNT.
 - The report needs attention exactly when a task has one of those statuses, a scenario failed, only the baseline has some scenario or task, no current run has some hardware task, or the target's total is over its RAM.
 - So if a report with a target needs no attention, every hardware task was completely measured and has room for its depth, margin and copies, no measured task is unlisted, and the stacks fit the RAM.
+- The sizes for a build are the budget's rows in order, apart from host tasks, each with its suggested size and the count that the total has for it. They have room for every depth, margin and count of copies that was measured for those tasks.
+- Those sizes are given only if every measurement of those tasks is complete, and are refused as being in doubt only if one isn't.
 
-These stop at the budget and its verdict. Printing it, with its `>=` and `<=` marks and notes, is only tested, and so are reading a target from its file, the exit code and which scenario wins a tie.
+These stop at the budget, its sizes and its verdict. Printing them, with the `>=` and `<=` marks and notes, is only tested, and so are reading a target from its file, the exit code and which scenario wins a tie.
 
 **For any messages that `record` has understood:**
 - Each stack that's announced and accepted gives exactly one measurement of its own, with its name and size. Any others are from forked children, and repeat an announced stack's name, size and copies.
@@ -164,7 +183,7 @@ That each read gives as many entries as were asked for is checked at run time.
 
 ## What's only tested
 Apart from what's named above: reading /proc, taking each look at the right time, the command line, the socket, the header, and writing and reading the JSON.
-- The whole printed report and its exit code are compared with a plain model, on drawn runs, baselines, margins, tolerances and targets. There are also models of the messages from two processes, of the mappings, and of the looks at a stack.
+- The whole printed report and its exit code are compared with a plain model, on drawn runs, baselines, margins, tolerances and targets, and so is what `--sizes` prints. There are also models of the messages from two processes, of the mappings, and of the looks at a stack.
 - The scripts in test/ record real programs, with up to 500 threads at once. They cancel threads, fork from several threads at once, unload libraries as their threads end, and kill a process at each of its system calls.
 - Swapped pages are tested on a made-up page table, and not on a machine that swaps.
 

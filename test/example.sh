@@ -1,5 +1,5 @@
 #!/bin/sh
-# Follows README.md's example, from the test build to a regression and a target.
+# Follows README.md's example, from the test build to a regression, a target and the sizes.
 set -eu
 . "$(dirname "$0")/common"
 build ecu examples/ecu.c
@@ -28,3 +28,15 @@ END
 expect_exit 1 "$PROGRAM" report runs --target ecu.txt
 grep -q '^can_rx .* 90112 .* over target$' out || fail 'can_rx has outgrown the hardware'
 expect_text out 'Target total: 180224 of 196608'
+
+suggested() { awk -v task="$1" '$1 == task { print $6 }' table; }
+
+cp out table
+expect_exit 1 "$PROGRAM" report runs --sizes --target ecu.txt
+printf 'task %s 1 can_rx\ntask %s 2 logger\n' "$(suggested can_rx)" "$(suggested logger)" |
+  cmp - out || fail "the sizes are the table's, without the host task"
+
+"$PROGRAM" report runs > table
+expect_exit 0 "$PROGRAM" report runs --sizes
+for task in can_rx logger watchdog; do echo "task $(suggested $task) 1 $task"; done |
+  cmp - out || fail "the sizes are the table's"
