@@ -139,13 +139,15 @@ Connect to the Unix socket that `STACKDEPTH_SOCKET` names, send one line in one 
 Turn transparent huge pages off too, as the header does, or depths can be megabytes too high. A forked child has to announce each stack that it runs on, even one that it inherited, or its use isn't counted.
 
 ## What's proved
+The proofs are about what was measured. *Complete* means that `record` saw no reason to doubt a measurement. It isn't proved that `record` notices every such reason, or hears of every task.
+
 **For any runs and target that `report` has read:**
 - Each page size is a power of two from 4096 up, and each exit code or signal is in Linux's range. No stack is empty or smaller than its depth, and only one that's marked as used up is as deep as its size.
 - The budget has exactly one row for each task, with the smallest of its stacks and the most copies.
 - A suggested size is the smallest whole number of pages, from one up, that has room for every depth measured for its task plus the margin, which is the task's own if a target gives it one. The total is the sum of each size times its copies, or its COUNT if that's more, and leaves out host tasks.
 - A task's deepest use is the greatest in all the runs, and the scenario that's named has a measurement of that depth. A task with no measured depth gets no size.
 - A task has each status exactly when it should:
-  - `regression` if its depth is over the tolerance beyond all of its depths in the baseline, and there's at least one.
+  - `regression` if the baseline has a depth for it, and it's now deeper than the greatest of those by more than the tolerance.
   - `unmeasurable` if none of its measurements has a depth.
   - `incomplete` if one has a depth, and one is a lower bound or unmeasurable.
   - `never ran` if all of them are complete and have a depth of 0.
@@ -156,30 +158,30 @@ Turn transparent huge pages off too, as the header does, or depths can be megaby
 - SPARE is exactly what a depth and its margin leave of a SIZE, and the target's total is the sum of each SIZE times its COUNT.
 - The report needs attention exactly when a task has one of those statuses, a scenario failed, only the baseline has some scenario or task, no current run has some hardware task, or the target's total is over its RAM.
 - So if a report with a target needs no attention, every hardware task was completely measured and has room for its depth, margin and copies, no measured task is unlisted, and the stacks fit the RAM.
-- The sizes for a build are the budget's rows in order, apart from host tasks, each with its suggested size and the count that the total has for it. They have room for every depth, margin and count of copies that was measured for those tasks.
-- Those sizes are given only if every measurement of those tasks is complete, and are refused as being in doubt only if one isn't.
+- `--sizes` gives each task in the table, apart from host tasks, its suggested size and the count that the total uses, in the table's order. Those stacks have room for every measured depth plus its margin, and for every measured copy.
+- `--sizes` withholds the sizes as doubtful exactly when one of those tasks has a measurement that isn't complete. So a failed scenario or a task that never ran doesn't stop it, though a size may then be too small.
 
-These stop at the budget, its sizes and its verdict. Printing them, with the `>=` and `<=` marks and notes, is only tested, and so are reading a target from its file, the exit code and which scenario wins a tie.
+Finding the runs in a folder and reading a target from its file are only tested. So are printing the table or the sizes, the `>=` and `<=` marks, the BASELINE and CHANGE columns, the notes, the exit code and which scenario wins a tie.
 
 **For any messages that `record` has understood:**
 - Each stack that's announced and accepted gives exactly one measurement of its own, with its name and size. Any others are from forked children, and repeat an announced stack's name, size and copies.
-- A message ends just the stacks that it should. Acting on it changes no stack of another process, and no measurement that has been made.
-- A stack's copies are itself and the other announced stacks with its name that haven't ended. So no task has more of those at once than one of its measurements says.
+- `done` ends just the stack that it names, `exit` all of its process's stacks, an announcement those that it overlaps, and an unloading those that need that library. No message changes another process's stack, or a measurement that has been made.
+- A stack's count of copies is the number of announced stacks with its name that are open when it's announced, including itself. So a task never has more of them open at once than its highest count says.
 
-Getting each message that far is only tested. So is noticing that a process has died, and giving each stack its own looks, including a last one. So are which stacks a child inherits, that their measurements are kept, and that an unloading leaves lower bounds.
+Getting each message that far is only tested. So are noticing that a process has died, and looking at each stack while it's open and as it ends. So are which stacks a child inherits, that their measurements are kept, and that an unloading leaves lower bounds.
 
-**For one look at a stack:**
-- Given the writable mappings, a range is accepted exactly when it's all writable, or takes in the main stack and is writable from some address up and nowhere below. An accepted range counts as shared exactly when any of it is in shared memory. Reading the mappings from their text is only tested.
+**For one look at a stack, which is one reading of its page table:**
+- A range is accepted exactly when it's all writable, except that the main thread's may have unwritable room to grow at its low end. An accepted range counts as shared exactly when any of it is in shared memory. Reading the mappings from their text is only tested.
 - All of the stack's page table entries are read, and no others. A page counts as present exactly when it's in memory or swapped out, apart from the kernel's guard markers. It's touched exactly when it's present and isn't a file's unwritten page.
 - The depth is that of the deepest touched page in the whole stack, leaving out a shared last page, whose touch is noted apart. A look also says exactly whether all of its pages are present, and whether its last one is.
 
 That each read gives as many entries as were asked for is checked at run time.
 
-**For the looks at one stack:**
+**For all the looks at one announced stack:**
 - A stack that's found fully present or in shared memory at its first look is unmeasurable, and has no depth, whatever is seen later. So is one whose last page was present then.
-- Otherwise its depth is the greatest of its looks. The measurement is complete exactly when no unloading has cut it short, every look saw its pages, none found less than an earlier one, and none found its last page touched.
+- Otherwise its depth is the greatest of its looks. Leaving unloading aside, the measurement is complete exactly when every look saw its pages, none found less than an earlier one, and none found its last page touched.
 - If any later look finds a measurable stack's shared last page touched, the measurement is a lower bound that gives that reason.
-- An inherited stack is unmeasurable exactly when its parent's is.
+- A stack that a child inherits is unmeasurable exactly when its parent's is.
 
 ## What's only tested
 Apart from what's named above: reading /proc, taking each look at the right time, the command line, the socket, the header, and writing and reading the JSON.
