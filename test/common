@@ -53,3 +53,9 @@ expect_between() {
   depth=$(awk -F '  +' -v task="$1" '$1 == task { print $3 }' table)
   [ "$depth" -ge "$2" ] && [ "$depth" -le "$3" ] || fail "$1: '$depth' isn't from $2 to $3"
 }
+
+# expect_sizes TEXT: what --sizes prints for the last recording.
+expect_sizes() {
+  expect_exit 0 "$PROGRAM" report run.json --sizes
+  [ "$(cat out)" = "$1" ] || fail "expected '$1'"
+}

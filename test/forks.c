@@ -26,6 +26,12 @@ __attribute__((noinline)) static void go_deep(void) {
   (void)frame[0];
 }
 
+__attribute__((noinline)) static void use_bytes(size_t count) {
+  volatile char frame[count];
+  while (count > 0) frame[--count] = 1;
+  (void)frame[0];
+}
+
 static int is(const char *word, const char *step) { return strcmp(word, step) == 0; }
 
 static char **closing_bracket(char **word) {
@@ -55,6 +61,12 @@ static void *logger(void *unused) {
   sem_post(&logger_is_announced);
   pause();
   return unused;
+}
+
+static void *worker(void *bytes) {
+  stackdepth_thread("w");
+  use_bytes(atoi(bytes));
+  return NULL;
 }
 
 static void follow(char **word);
@@ -99,6 +111,7 @@ static void follow(char **word) {
     else if (is(step, "wait")) run_child();
     else if (is(step, "thread")) stackdepth_thread(*++word);
     else if (is(step, "deep")) go_deep();
+    else if (is(step, "run")) pthread_join(start(worker, *++word), NULL);
     else if (is(step, "task")) stackdepth_task(*++word, low, 16 * page);
     else if (is(step, "top_half")) stackdepth_task(*++word, low + 8 * page, 8 * page);
     else if (is(step, "touch")) ((volatile char *)low)[(16 - atoi(*++word)) * page] = 1;
@@ -116,6 +129,7 @@ static void follow(char **word) {
     else if (is(step, "spawn")) spawn();
     else if (is(step, "fail_to_fork")) fail_to_fork();
     else if (is(step, "load")) assert(dlopen("./plugin.so", RTLD_NOW) != NULL);
+    else if (is(step, "clearenv")) clearenv();
     else if (is(step, "logger")) start_logger();
     else if (is(step, "in_thread")) exit(pthread_join(start(follower, word + 1), NULL));
     else abort();
