@@ -93,6 +93,11 @@ static void spawn(void) {
   waitpid(child, NULL, 0);
 }
 
+// A program that sets its title in `ps` writes over the strings themselves.
+static void overwrite_environment(void) {
+  for (char **variable = environ; *variable != NULL; variable++) memset(*variable, 'x', strlen(*variable));
+}
+
 // A limit on processes wouldn't stop root.
 static void fail_to_fork(void) {
   struct sock_filter filter[] = {
@@ -130,6 +135,9 @@ static void follow(char **word) {
     else if (is(step, "fail_to_fork")) fail_to_fork();
     else if (is(step, "load")) assert(dlopen("./plugin.so", RTLD_NOW) != NULL);
     else if (is(step, "clearenv")) clearenv();
+    else if (is(step, "unsetenv")) unsetenv("STACKDEPTH_SOCKET");
+    else if (is(step, "setenv")) setenv("STACKDEPTH_SOCKET", "elsewhere", 1);
+    else if (is(step, "overwrite_env")) overwrite_environment();
     else if (is(step, "logger")) start_logger();
     else if (is(step, "in_thread")) exit(pthread_join(start(follower, word + 1), NULL));
     else abort();

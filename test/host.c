@@ -39,6 +39,7 @@ static void *follow(void *words) {
     if (strcmp(step, "load") == 0) assert((plugin = dlopen("./plugin.so", RTLD_NOW)) != NULL);
     if (strncmp(step, "plugin_", 7) == 0) ((void (*)(void))dlsym(plugin, step))();
     if (strcmp(step, "unload") == 0) assert(dlclose(plugin) == 0);
+    if (strcmp(step, "clearenv") == 0) clearenv();
     if (strcmp(step, "deep") == 0) go_deep();
     if (strcmp(step, "deep_at_exit") == 0) atexit(go_deep);
     if (strcmp(step, "deep_in_child") == 0) go_deep_in_child();
