@@ -5,10 +5,10 @@
 
 ## Rules that must always hold
 1. A suggested size is a whole number of pages, and never below the deepest use in its row plus the margin.
-2. A page that my task touched is counted, even if it has been swapped out or given back since it was seen. The exception is a shared last page (rule 8). There are two limits: pages that are touched and given back between looks without `done`, and forks without the header, unless the child announces the stack itself.
+2. A page that my task touched is counted, even if it has been swapped out or given back since it was seen. The exception is a shared last page (rule 8). The limits are pages that are touched and given back between looks without `done`, a program or a library that starts without the recorder's variable, and forks without the header, unless the child announces the stack itself.
 3. A stack that was already fully present at the start is reported as unmeasurable, and never given a depth.
 4. A task's depth is the deepest of all my scenarios, and the scenario that's named really drove it that deep.
-5. A measurement that may have missed something never passes for a complete one. It has the same two limits: pages given back without `done`, and forks without the header.
+5. A measurement that may have missed something never passes for a complete one. It has the same limits as rule 2.
 6. A task that went deeper than in the baseline, by more than my tolerance, is reported as a regression.
 7. A task that may have run is never called `never ran`.
 8. A touch of a shared last page, which has a byte outside the announced range, never adds to a task's depth, and never lets that task pass as `ok`.

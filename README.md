@@ -119,6 +119,9 @@ glibc would give a new thread the stack of one that has ended, which may be larg
 
 A saved run keeps the depths that it was recorded with. If one from an earlier version counted a shared last page, record it again, or as a baseline it can hide a regression.
 
+## The environment
+`record` names its socket in `STACKDEPTH_SOCKET`. The header copies that as its program or library starts, so a test build may clear or change its environment afterwards. **A program or a library that starts without the variable isn't heard,** as under `env -i`, or when it's run or loaded after `clearenv`. Its tasks then get no row, or are `ok` at the depth that they reached elsewhere, so pass the variable on.
+
 ## Forks
 With the header, a child inherits every stack that's open at the fork, except those that `stackdepth_thread` announced for other threads. So do its own children. Its use counts for that task, and adds no copy. Whether the stack is measurable goes by the original announcement.
 

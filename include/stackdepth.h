@@ -12,6 +12,9 @@
  * A forked child inherits each open stack, apart from those of other threads. So it too has to call
  * stackdepth_exit() before _exit or exec.
  *
+ * You may clear the environment, but a program or a library that starts without STACKDEPTH_SOCKET
+ * in it isn't heard.
+ *
  * Before you unload a library that has this header, end the threads that it announced, and call
  * stackdepth_done for its other stacks. Otherwise their depths may only be lower bounds. */
 #ifndef STACKDEPTH_H
@@ -33,8 +36,9 @@
 
 /* A program or a library has one of these, however many of its files include this header. */
 struct stackdepth_module_ {
-  pthread_once_t start_once, keys_once;
-  int is_program, has_program_header, is_unloaded, forks_under_way, fork_senders;
+  pthread_once_t address_once, start_once, keys_once;
+  struct sockaddr_un address;
+  int has_address, is_program, has_program_header, is_unloaded, forks_under_way, fork_senders;
   pthread_key_t lock_key, end_key, unlock_key;
   pthread_rwlock_t *ending_lock;
 };
@@ -49,7 +53,23 @@ static inline void stackdepth_require_(int is_ok, const char *message) {
   abort();
 }
 
-static inline const char *stackdepth_socket_(void) { return getenv("STACKDEPTH_SOCKET"); }
+static inline void stackdepth_copy_address_(void) {
+  struct stackdepth_module_ *self = &stackdepth_self_;
+  const char *path = getenv("STACKDEPTH_SOCKET");
+  if (path == NULL) return;
+  self->address.sun_family = AF_UNIX;
+  memcpy(self->address.sun_path, path, strnlen(path, sizeof self->address.sun_path - 1));
+  __atomic_store_n(&self->has_address, 1, __ATOMIC_SEQ_CST);
+}
+
+/* A constructor calls this, so the recorder's address is kept whatever becomes of the environment. */
+static inline int stackdepth_is_recorded_(void) {
+  struct stackdepth_module_ *self = &stackdepth_self_;
+  if (!__atomic_load_n(&self->has_address, __ATOMIC_SEQ_CST) && getenv("STACKDEPTH_SOCKET") != NULL) {
+    pthread_once(&self->address_once, stackdepth_copy_address_);
+  }
+  return __atomic_load_n(&self->has_address, __ATOMIC_SEQ_CST);
+}
 
 /* Repeats a call that a signal interrupts, as a simulated timer tick does. */
 #define STACKDEPTH_RETRY_(result, call) do { result = call; } while (result < 0 && errno == EINTR)
@@ -70,20 +90,15 @@ static inline int stackdepth_write_line_(int fd, const char *message, const char
 
 /* Sends one line, and waits until the recorder has looked. */
 static inline void stackdepth_send_(const char *message, const char *name) {
-  const char *path = stackdepth_socket_();
-  if (path == NULL) return;
+  if (!stackdepth_is_recorded_()) return;
 
   /* The socket calls are cancellation points, and a canceled thread's message would be lost. */
   int saved_errno = errno, cancel_state;
   pthread_setcancelstate(PTHREAD_CANCEL_DISABLE, &cancel_state);
 
-  struct sockaddr_un address;
-  memset(&address, 0, sizeof address);
-  address.sun_family = AF_UNIX;
-  memcpy(address.sun_path, path, strnlen(path, sizeof address.sun_path - 1));
-
+  const struct sockaddr_un *address = &stackdepth_self_.address;
   int fd = socket(AF_UNIX, SOCK_STREAM | SOCK_CLOEXEC, 0), connected;
-  STACKDEPTH_RETRY_(connected, connect(fd, (struct sockaddr *)&address, sizeof address));
+  STACKDEPTH_RETRY_(connected, connect(fd, (const struct sockaddr *)address, sizeof *address));
   char reply[3];
   ssize_t received = 0;
   if (connected == 0 && stackdepth_write_line_(fd, message, name)) {
@@ -104,7 +119,7 @@ static int stackdepth_is_exiting_;
 static inline void stackdepth_note_exit_(void) { stackdepth_is_exiting_ = 1; }
 
 __attribute__((constructor)) static inline void stackdepth_watch_exit_(void) {
-  if (stackdepth_socket_() == NULL) return;
+  if (!stackdepth_is_recorded_()) return;
   stackdepth_require_(atexit(stackdepth_note_exit_) == 0, "stackdepth: out of memory\n");
 }
 
@@ -195,13 +210,13 @@ static inline void stackdepth_start_once_(void) {
 
 /* This comes early, so that a child has its stacks before the program's own fork handlers run. */
 __attribute__((constructor(101))) static inline void stackdepth_start_(void) {
-  if (stackdepth_socket_() == NULL) return;
+  if (!stackdepth_is_recorded_()) return;
   pthread_once(&stackdepth_self_.start_once, stackdepth_start_once_);
 }
 
 /* `thread` is the thread whose own stack this is, or 0. */
 static inline void stackdepth_announce_(const char *name, void *low, size_t size, uintptr_t thread) {
-  if (stackdepth_socket_() == NULL) return;
+  if (!stackdepth_is_recorded_()) return;
   stackdepth_start_();
 
   /* A handler from a linked library's constructor would only run after the destructors. */
@@ -308,7 +323,7 @@ __attribute__((destructor(101))) static inline void stackdepth_unload_(void) {
 }
 
 static inline void stackdepth_thread(const char *name) {
-  if (stackdepth_socket_() == NULL) return;
+  if (!stackdepth_is_recorded_()) return;
 
   pthread_attr_t attributes;
   void *low;
