@@ -1,5 +1,6 @@
 // Follows its arguments. A child takes the steps between "(" and ")" and then calls exit, while its
 // parent waits. One between "[" and "]" doesn't start until its parent gets to "wait".
+// One between "{" and "}" comes from vfork. After "become", a new program takes the steps.
 #include "stackdepth.h"
 #include <assert.h>
 #include <dlfcn.h>
@@ -36,7 +37,8 @@ static int is(const char *word, const char *step) { return strcmp(word, step) ==
 
 static char **closing_bracket(char **word) {
   for (int open = 0;; word++) {
-    open += is(*word, "(") + is(*word, "[") - is(*word, ")") - is(*word, "]");
+    open += is(*word, "(") + is(*word, "[") + is(*word, "{");
+    open -= is(*word, ")") + is(*word, "]") + is(*word, "}");
     if (open == 0) return word;
   }
 }
@@ -76,6 +78,12 @@ static void *follower(void *word) {
   return NULL;
 }
 
+static void vfork_at(char **word) {
+  pid_t borrower = vfork();
+  if (borrower == 0) follow(word + 1);
+  assert(waitpid(borrower, NULL, 0) == borrower);
+}
+
 static pthread_t start(void *(*run)(void *), void *argument) {
   pthread_t thread;
   assert(pthread_create(&thread, NULL, run, argument) == 0);
@@ -112,7 +120,9 @@ static void follow(char **word) {
   for (; *word != NULL; word++) {
     const char *step = *word;
     if (is(step, "(") || is(step, "[")) word = fork_at(word);
-    else if (is(step, ")") || is(step, "]")) exit(0);
+    else if (is(step, "{")) vfork_at(word), word = closing_bracket(word);
+    else if (is(step, ")") || is(step, "]") || is(step, "}")) exit(0);
+    else if (is(step, "become")) execv("/proc/self/exe", word);
     else if (is(step, "wait")) run_child();
     else if (is(step, "thread")) stackdepth_thread(*++word);
     else if (is(step, "deep")) go_deep();
