@@ -6,6 +6,7 @@
 #include <dlfcn.h>
 #include <linux/filter.h>
 #include <linux/seccomp.h>
+#include <sched.h>
 #include <semaphore.h>
 #include <signal.h>
 #include <spawn.h>
@@ -84,6 +85,14 @@ static void vfork_at(char **word) {
   assert(waitpid(borrower, NULL, 0) == borrower);
 }
 
+static int idle(void *unused) { return (void)unused, pause(); }
+
+// Starts a process that keeps this memory alive, whatever becomes of this one.
+static void share_memory(void) {
+  static _Alignas(16) char stack[65536];
+  assert(clone(idle, stack + sizeof stack, CLONE_VM | SIGCHLD, NULL) > 0);
+}
+
 static pthread_t start(void *(*run)(void *), void *argument) {
   pthread_t thread;
   assert(pthread_create(&thread, NULL, run, argument) == 0);
@@ -123,6 +132,8 @@ static void follow(char **word) {
     else if (is(step, "{")) vfork_at(word), word = closing_bracket(word);
     else if (is(step, ")") || is(step, "]") || is(step, "}")) exit(0);
     else if (is(step, "become")) execv("/proc/self/exe", word);
+    else if (is(step, "share")) share_memory();
+    else if (is(step, "nap")) usleep(100000);
     else if (is(step, "wait")) run_child();
     else if (is(step, "thread")) stackdepth_thread(*++word);
     else if (is(step, "deep")) go_deep();
