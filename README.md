@@ -125,7 +125,7 @@ A saved run keeps the depths that it was recorded with. If one from an earlier v
 ## Forks
 With the header, a child inherits every stack that's open at the fork, except those that `stackdepth_thread` announced for other threads. So do its own children. Its use counts for that task, and adds no copy. Whether the stack is measurable goes by the original announcement.
 
-If the child crashes, is still running when the program ends, or calls `_exit` or exec without `stackdepth_exit`, the inherited stacks that it left open are lower bounds. A child that announces an inherited stack itself gets a measurement of its own, which is a copy. `system` and `posix_spawn` change no row. The header doesn't see a child that's made by `_Fork` or a raw system call, since those skip the fork handlers.
+If the child crashes, is still running when the program ends, or calls `_exit` or exec without `stackdepth_exit`, the inherited stacks that it left open are lower bounds. A child that announces an inherited stack itself gets a measurement of its own, which is a copy. A child from `vfork` runs in its parent's memory, so its use counts there, and a program that it execs is measured like any other. `system` and `posix_spawn` change no row. The header doesn't see a child that's made by `_Fork` or a raw system call, since those skip the fork handlers.
 
 ## Unloading a library
 A library with the header in it can be unloaded while the threads that it announced live on. The stacks that it announced and left open are then lower bounds, since nothing would report a thread's end or a fork. If the program itself has the header too, the main thread's stack and those from `stackdepth_task` are still measured to their end.

@@ -6,24 +6,15 @@ import ./gauge { Look }
 import ./maps { Maps, UnknownFormat }
 import ./page_table { Errno, PageTable, PageTables }
 import ./pages { Range }
+import ./proc { Identity }
 import ./sizing { PageSize }
 
-pub type AddressSpace { pid: Int, page_size: PageSize, page_table: PageTable }
+pub type AddressSpace { pid: Int, identity: Identity, page_size: PageSize, page_table: PageTable }
 
 fn unreadable(pid: Int, errno: Errno) -> error.Error {
   error.other(
     "can't read the page table of process {pid}: {unix.SystemError { number: errno.number }}"
   )
-}
-
-// Returns none if the thread has exited.
-fn read_maps(thread_id: Int) -> List<u8>? {
-  contents = io.read("/proc/{thread_id}/maps") catch e {
-    if e.reason is not :missing and io.exists("/proc/{thread_id}") { fail e }
-    return none
-  }
-
-  if contents.is_empty() { none } else { contents }
 }
 
 // Returns the first answer that one of a process's threads gives. That's usually the main one, but
@@ -44,14 +35,16 @@ fn ask_threads<T: Owned, E>(pid: Int, ask: fn(Int) -> T? fails E | io.Error) -> 
 
 // Returns none if the process has gone.
 pub fn AddressSpace.attach(pid: Int, page_size: PageSize) -> AddressSpace? {
+  // This comes first, so that an exec in between can't tie the new program to the old page table.
+  identity = try proc.stat(pid)?.identity
   ask_threads(pid, thread_id => {
     page_table = PageTables.open(thread_id) catch errno {
-      if read_maps(thread_id) is none { return none }
+      if proc.read(thread_id, "maps") is none { return none }
       fail unreadable(pid, errno)
     }
 
     // Some kernels open an exited thread's page table, and give it no entries.
-    space = AddressSpace { pid, page_size, page_table }
+    space = AddressSpace { pid, identity, page_size, page_table }
     if space.is_gone() { none } else { space }
   })
 }
@@ -61,15 +54,21 @@ fn AddressSpace.entries(self, first: Int, count: Int) -> List<u64>? {
   if entries.size == count { entries } else { none }
 }
 
-// Whether the process has ended, or become another program.
+// Whether no process has this memory any more.
 pub fn AddressSpace.is_gone(self) -> Bool { @entries(0, 1) is none }
 
-// Returns none if the address space has gone.
+// Whether the process has ended, or become another program. Its memory outlives that if another
+// process shares it, as a parent does with a child from vfork. This costs more than `is_gone`.
+pub fn AddressSpace.is_left(self) -> Bool {
+  @is_gone() or not @identity.is_still(proc.stat(@pid)?.identity else return true)
+}
+
+// Returns none if the process has left the address space.
 pub fn AddressSpace.maps(self) -> Maps? {
-  contents = try ask_threads(@pid, thread_id => read_maps(thread_id))
+  contents = try ask_threads(@pid, thread_id => proc.read(thread_id, "maps"))
 
   // This comes after the read, so that the mappings are known to be whole, and this process's.
-  if @is_gone() { return none }
+  if @is_left() { return none }
   Maps.parse(contents) catch UnknownFormat {} {
     fail error.other("the mappings of process {@pid} aren't in a known format")
   }

@@ -2,6 +2,7 @@
 import error
 import system { unquoted_line }
 import ./address_space { AddressSpace }
+import ./maps { Maps }
 import ./protocol { Refusal }
 import ./runs { Measurement }
 import ./session { Label, Session, label_of, measured_as }
@@ -21,24 +22,34 @@ pub fn Recorder.new(page_size: PageSize) -> Recorder {
   Recorder { page_size, session: Session.new(), spaces: Map(), active: Set(), gone: Set() }
 }
 
-// Ends the tasks of processes that have gone, since their IDs may be used again.
+// Ends the tasks of a process that has gone, since its ID may be used again.
+fn Recorder.forget_if_left(edit self, pid: Int) {
+  if @spaces.get(pid) is some(space) and space.is_left() {
+    @session.finish_process(pid, _ => :gone)
+    _ = @spaces.swap_remove(pid)
+    if @active.swap_remove(pid) { @gone.add(pid) }
+  }
+}
+
+// This is quick enough for every message, but misses a process whose memory lives on in another.
 fn Recorder.forget_gone(edit self) {
   for pid in @spaces.keys() {
-    if @spaces.get(pid) is some(space) and space.is_gone() {
-      @session.finish_process(pid, _ => :gone)
-      _ = @spaces.swap_remove(pid)
-      if @active.swap_remove(pid) { @gone.add(pid) }
-    }
+    if @spaces.get(pid) is some(space) and space.is_gone() { @forget_if_left(pid) }
   }
+}
+
+// Attaches the program that a sender is now, if it's new, and returns its mappings.
+fn Recorder.attach(edit self, pid: Int) -> Maps? {
+  if @spaces.get(pid) is some(space) and take space.maps() is some(maps) { return maps }
+  @forget_if_left(pid)
+  if not @spaces.has(pid) { @spaces[pid] = try AddressSpace.attach(pid, @page_size) }
+  (try @spaces.get(pid)).maps()
 }
 
 fn Recorder.handle_line(edit self, pid: Int, line: [u8]) {
   message = protocol.parse(line)
   @forget_gone()
-  if not @spaces.has(pid) and take AddressSpace.attach(pid, @page_size) is some(attached) {
-    @spaces[pid] = attached
-  }
-
+  maps = @attach(pid)
   space = @spaces.get(pid) else {
     // The sender has died, and `forget_gone` only knows the processes that were attached.
     @session.handle(pid, message, _ => :gone)
@@ -46,7 +57,6 @@ fn Recorder.handle_line(edit self, pid: Int, line: [u8]) {
   }
 
   if message is :task(_, _, _) | :done(_) | :exit { @active.add(pid) }
-  maps = space.maps()
   if message is :task(_, range, _) and @gone.has(pid) and maps?.backing(range) is some(:missing) {
     // A thread may have sent this just before an exec took it and its stack away.
     @session.handle(pid, message, _ => :gone)
@@ -66,10 +76,14 @@ pub fn Recorder.handle(edit self, pid: Int, line: [u8]) {
 // Looks at every stack, so that a crash still leaves a lower bound.
 pub fn Recorder.sample(edit self) {
   @forget_gone()
+  var lost = List<Int>()
   for pid, space in @spaces {
     maps = space.maps()
     @session.sample(pid, range => space.look(maps, range))
+    if maps is none { lost.push(pid) }
   }
+
+  for pid in lost { @forget_if_left(pid) }
 }
 
 // Measures every task as it stands, for a program that doesn't end by itself.

@@ -11,10 +11,16 @@ const present: u64 = 0x8180_0000_0012_3456
 const swapped: u64 = 0x4080_0000_0000_0420
 const unwritten: u64 = 0xa180_0000_0012_3456
 
+fn set_start_time(pid: Int, time: Int) {
+  Fs.files["/proc/{pid}/stat"] =
+    concat(["{pid} (ecu) S", " 0".repeat(18), " {time}", " 0".repeat(30)])
+}
+
 // Starts process 7, with 256 MiB to put stacks in, from page 0x10 up to page 0x10010.
 fn start() {
   PageTables.is_alive = true
   PageTables.by_page = Map()
+  set_start_time(7, 100)
   Fs.files["/proc/7/maps"] = copy "10000-10010000 rw-p 00000000 00:00 0\n".bytes
 }
 
@@ -67,6 +73,17 @@ test "a process ID that's used again doesn't complete the dead process's stack" 
   expect recorder.results() == [("can", :unfinished, 8192)]
 }
 
+test "nor does it if that process's memory lives on in another" {
+  var recorder = Recorder.new(4096)
+  start()
+  recorder.handle(7, "task 10000 20000 can")
+  set_start_time(7, 200)
+  PageTables.by_page[0x18] = present
+  if each(false, true) { recorder.sample() }
+  recorder.handle(7, "done 10000")
+  expect recorder.results() == [("can", :unfinished, 0)]
+}
+
 test "a process that dies as it announces has its stack measured, and isn't counted as alive" {
   var recorder = Recorder.new(4096)
   recorder.handle(7, "task 10000 20000 worker")
@@ -113,6 +130,7 @@ test "a range that isn't writable ends the run, even if another process has gone
   var recorder = Recorder.new(4096)
   start()
   Fs.files["/proc/8/maps"] = copy "10000-20000 rw-p 00000000 00:00 0\n".bytes
+  set_start_time(8, 100)
   recorder.handle(8, "exit")
   PageTables.is_alive = false
   recorder.sample()
