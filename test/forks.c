@@ -13,6 +13,7 @@
 #include <sys/mman.h>
 #include <sys/syscall.h>
 #include <sys/wait.h>
+#include <termios.h>
 
 static pid_t child;
 static int gate[2];
@@ -115,6 +116,11 @@ static void overwrite_environment(void) {
   for (char **variable = environ; *variable != NULL; variable++) memset(*variable, 'x', strlen(*variable));
 }
 
+static void set_mode(void) {
+  struct termios mode;
+  assert(tcgetattr(1, &mode) == 0 && tcsetattr(1, TCSANOW, &mode) == 0);
+}
+
 // A limit on processes wouldn't stop root.
 static void fail_to_fork(void) {
   struct sock_filter filter[] = {
@@ -159,6 +165,7 @@ static void follow(char **word) {
     else if (is(step, "unsetenv")) unsetenv("STACKDEPTH_SOCKET");
     else if (is(step, "setenv")) setenv("STACKDEPTH_SOCKET", "elsewhere", 1);
     else if (is(step, "overwrite_env")) overwrite_environment();
+    else if (is(step, "set_mode")) set_mode();
     else if (is(step, "logger")) start_logger();
     else if (is(step, "in_thread")) exit(pthread_join(start(follower, word + 1), NULL));
     else abort();
