@@ -4,6 +4,7 @@
 #include "stackdepth.h"
 #include <assert.h>
 #include <dlfcn.h>
+#include <fcntl.h>
 #include <linux/filter.h>
 #include <linux/seccomp.h>
 #include <sched.h>
@@ -121,6 +122,17 @@ static void set_mode(void) {
   assert(tcgetattr(1, &mode) == 0 && tcsetattr(1, TCSANOW, &mode) == 0);
 }
 
+static void read_key(int fd) {
+  char key;
+  assert(read(fd, &key, 1) == 1 && key == 'y');
+}
+
+static void block_signals(void) {
+  sigset_t all;
+  sigfillset(&all);
+  sigprocmask(SIG_BLOCK, &all, NULL);
+}
+
 // A limit on processes wouldn't stop root.
 static void fail_to_fork(void) {
   struct sock_filter filter[] = {
@@ -166,6 +178,12 @@ static void follow(char **word) {
     else if (is(step, "setenv")) setenv("STACKDEPTH_SOCKET", "elsewhere", 1);
     else if (is(step, "overwrite_env")) overwrite_environment();
     else if (is(step, "set_mode")) set_mode();
+    else if (is(step, "read")) read_key(0);
+    else if (is(step, "read_tty")) read_key(open("/dev/tty", O_RDONLY));
+    else if (is(step, "create")) close(creat(*++word, 0600));
+    else if (is(step, "block_signals")) block_signals();
+    else if (is(step, "new_group")) setpgid(0, 0);
+    else if (is(step, "stop")) raise(SIGSTOP);
     else if (is(step, "logger")) start_logger();
     else if (is(step, "in_thread")) exit(pthread_join(start(follower, word + 1), NULL));
     else abort();

@@ -19,3 +19,57 @@ for limit in '--duration 2s' ''; do
   record_in foreground '' 0 $limit ./forks run 100 set_mode run 200000
   expect_sizes 'task 258048 1 w'
 done
+
+# expect_refusal PLACE ARGUMENTS...
+expect_refusal() {
+  where=$1
+  shift
+  record_in "$where" "$answer" 2 "$@"
+  expect_text out 'was stopped for using the terminal'
+  [ ! -e run.json ] || fail 'a run was saved'
+}
+
+answer='y
+'
+for use in set_mode read read_tty; do
+  for steps in "$use" "( $use )" "block_signals $use"; do
+    record_in foreground "$answer" 0 ./forks run 100 create ready $steps run 200000
+    expect_sizes 'task 258048 1 w'
+  done
+
+  # In the background it can't be done, whichever process tries, and however long the run may be.
+  expect_refusal background --interval 1h ./forks run 100 create ready $use run 200000
+  expect_refusal foreground --duration 1h ./forks run 100 create ready new_group $use run 200000
+  expect_refusal foreground --duration 2s ./forks run 100 create ready '(' new_group $use ')'
+done
+
+# A build that leaves the terminal alone is recorded anywhere, even if it stops for its own reasons.
+for where in foreground background; do
+  for steps in pause stop '( stop )'; do
+    record_in $where '' 0 --duration 2s ./forks run 200000 $steps
+    expect_sizes 'task 258048 1 w'
+  done
+done
+
+# This leaves the ID of a process in a session of its own, which ignores every signal that it can.
+stray='setsid sh -c "echo \$\$ > pid; exec ./forks block_signals create started pause" &
+  until rm started 2> /dev/null; do sleep 0.05; done'
+
+expect_no_stray() { ! grep -qs . "/proc/$(cat pid)/maps" || fail 'a process was left behind'; }
+
+record_in foreground '' 0 sh -c "$stray; ./forks run 100"
+expect_no_stray
+
+# Ctrl-C ends the recording, whether the build dies of it, ignores it or exits with 0.
+for ending in 'exec ./forks' 'exec ./forks block_signals' 'trap "exit 0" INT; ./forks'; do
+  record_in foreground "$(printf '\003')" 130 sh -c "$stray; $ending run 100 set_mode create ready pause"
+  [ ! -e run.json ] || fail 'an interrupted run was saved'
+  expect_no_stray
+done
+
+# After --duration, a program under a script gets SIGTERM, and time to obey it.
+program='trap "sleep 0.2; ./forks run 100 create obeyed; exit" TERM; ./forks run 200000 pause'
+record_in foreground '' 0 --duration 2s sh -c "$stray; sh -c '$program'; exit"
+expect_sizes 'task 258048 1 w'
+[ -e obeyed ] || fail 'the shutdown was cut short'
+expect_no_stray
