@@ -54,4 +54,6 @@
 - The socket is in a private folder in `$TMPDIR`, or in /tmp if that path is relative or too long for a socket.
 - The header aborts the test build if the recorder doesn't answer, and announces at most 1 GiB of the main thread's stack.
 - Unloading a library waits up to 10 s for threads that are in the header's fork handlers, and as long for those that are in its key destructor. It can't see a thread that's held up in the few instructions at either end of a fork handler. Each load that announces a thread keeps one page.
-- The test build keeps the recorder's standard streams, except that it can't read from a terminal. Any processes that it leaves behind are killed.
+- The test build keeps the recorder's standard streams. Any processes that it leaves behind are killed.
+- In a terminal's foreground, the test build is in the recorder's process group, so a signal to that group reaches both. There `--duration` sends SIGTERM to all of its processes, and if the recorder gets SIGKILL, only the first of them is killed. Anywhere else it has a group of its own.
+- A process that's stopped by SIGSTOP or SIGTSTP doesn't end the run.

@@ -119,6 +119,11 @@ glibc would give a new thread the stack of one that has ended, which may be larg
 
 A saved run keeps the depths that it was recorded with. If one from an earlier version counted a shared last page, record it again, or as a baseline it can hide a regression.
 
+## At a terminal
+The test build shares `record`'s terminal, so it can read from it and set its mode, as it does alone. Ctrl-C ends the recording and saves nothing, unless the build has turned that key off or given the terminal to another process group. A build that's stopped by `--duration` may leave its mode behind, which `stty sane` mends.
+
+A process can't use the terminal from the background, as after `record … &`, or under `timeout`, which makes a process group of its own. If one is stopped for trying, `record` says so, saves nothing and exits with 2. Start it with `< /dev/null` if it needs no keys. `record` can miss the stop of a process whose parent does job control itself.
+
 ## The environment
 `record` names its socket in `STACKDEPTH_SOCKET`. The header copies that as its program or library starts, so a test build may clear or change its environment afterwards. **A program or a library that starts without the variable isn't heard,** as under `env -i`, or when it's run or loaded after `clearenv`. Its tasks then get no row, or are `ok` at the depth that they reached elsewhere, so pass the variable on.
 

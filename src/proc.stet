@@ -21,7 +21,15 @@ pub fn Identity.is_still(self, now: Identity) -> Bool {
     and (now.stack_start is none or now.stack_start == @stack_start)
 }
 
-pub data Stat { identity: Identity }
+// `foreground_group` is that of its terminal, if it has one. `stop_signal` is what has stopped it,
+// or 0 once its parent has been told.
+pub data Stat {
+  identity: Identity,
+  parent: Int,
+  group: Int,
+  foreground_group: Int?,
+  stop_signal: Int?,
+}
 
 // These are PF_EXITING and PF_FORKNOEXEC, from the kernel's include/linux/sched.h.
 const exiting_flag: u64 = 0x4
@@ -37,7 +45,17 @@ fn parse_stat(line: [u8]) -> Stat? {
     stack_start: if (flags & exiting_flag) == 0 { try field(words, 28).to_u64() } else { none },
   }
 
-  Stat { identity }
+  Stat {
+    identity,
+    parent: try field(words, 4).to_int(),
+    group: try field(words, 5).to_int(),
+    foreground_group: if field(words, 7) == "0".bytes {
+      none
+    } else {
+      try field(words, 8).to_int()
+    },
+    stop_signal: if field(words, 3) == "T".bytes { try field(words, 52).to_int() } else { none },
+  }
 }
 
 fn field(words: [[u8]], number: Int) -> [u8] { words.get(number - 3) else "".bytes }
@@ -46,4 +64,23 @@ fn field(words: [[u8]], number: Int) -> [u8] { words.get(number - 3) else "".byt
 pub fn stat(pid: Int) -> Stat? {
   parse_stat(try read(pid, "stat"))
     else fail error.other("the state of process {pid} isn't in a known format")
+}
+
+// Returns these processes and all their descendants.
+pub fn families(heads: [Int]) -> Map<Int, Stat> {
+  var all = Map<Int, Stat>()
+  for pid in io.list_names("/proc").filter_map(name => name.to_int()) {
+    // The system may hide other users' processes.
+    all[pid] = (stat(pid) catch io.Error { reason: :denied, .. } { none }) else continue
+  }
+
+  var found = Map<Int, Stat>()
+  loop {
+    count = found.size
+    for pid, process in all {
+      if heads.has(pid) or found.has(process.parent) { found[pid] = process }
+    }
+
+    if found.size == count { return found }
+  }
 }

@@ -8,6 +8,14 @@ test "a process's state is read, whatever its name" {
   expect parse_stat(each("", "7 (a)", line[..60], line.replace("1234", "x"))) is none
 }
 
+test "so is its place at a terminal" {
+  running = parse_stat(line) else panic("it's well formed")
+  expect (running.parent, running.group, running.foreground_group) == (5, 6, 9)
+  expect running.stop_signal is none
+  expect parse_stat(line.replace("34816 9", "0 -1"))?.foreground_group is none
+  expect parse_stat(line.replace(") S", ") T").replace("12 0\n", "12 22\n"))?.stop_signal == 22
+}
+
 test "a program is over after an exec, or when its ID is used again" {
   (from, to) =
     each(("4194368", "4194304"), (" 8192 ", " 4096 "), (" 8192 ", " 0 "), ("1234", "1235"))

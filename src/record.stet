@@ -1,13 +1,14 @@
 // The `record` command: runs a test build, measures the stacks that it announces, and saves them.
 import error
-import exec { Exec }
+import exec
 import file_changes
 import io
 import sockets
 import system { unquoted_line }
 import tasks
-import unix { Machine, Terminal }
-import ./inbox { Inbox, Letter }
+import unix { Machine }
+import ./inbox { Inbox }
+import ./job { Job, NeedsTerminal }
 import ./recorder { Recorder }
 import ./runs { Name, Outcome, Run }
 import ./sizing { PageSize }
@@ -23,6 +24,9 @@ pub data Plan {
 // How long a program has to obey SIGTERM before it's killed.
 const shutdown_time = 2s
 
+// The time between checks that the program isn't being held up.
+const check_interval = 250ms
+
 fn host_page_size() -> PageSize {
   :ok(memory) = Machine.memory() else fail error.other("can't find out the page size")
   PageSize.of(memory.page) else panic("no machine has pages over 1 GiB")
@@ -36,51 +40,37 @@ fn without_stack_reuse(tunables: Str) -> Text {
   if tunables.is_empty() { "{cache_size_tunable}=0" } else { "{tunables}:{cache_size_tunable}=0" }
 }
 
-fn start(plan: Plan, socket: Path) -> exec.Child {
-  options = exec.Start {
-    // A tree isn't in the terminal's foreground, so a read from the terminal would stop it.
-    input: if Terminal.is_terminal(:input) { :discard } else { :inherit },
-    output: :inherit,
-    error: :inherit,
-    group: :tree(0s),
-    settings: [
-      exec.any_env("STACKDEPTH_SOCKET", "{socket}"),
-      exec.any_env("GLIBC_TUNABLES", without_stack_reuse(Env.get("GLIBC_TUNABLES") else "")),
-    ],
-  }
-
-  match exec.start(exec.any_program(plan.program, plan.arguments), options) {
-    :started(child) => child
-    :not_runnable => fail error.other("{plan.program} isn't a program")
-    :failed(reason) => fail error.other("can't start {plan.program}: {reason}")
-  }
+fn start(plan: Plan, socket: Path) -> Job {
+  Job.start(plan.program, exec.any_program(plan.program, plan.arguments), [
+    exec.any_env("STACKDEPTH_SOCKET", "{socket}"),
+    exec.any_env("GLIBC_TUNABLES", without_stack_reuse(Env.get("GLIBC_TUNABLES") else "")),
+  ])
 }
 
 // Answers the program's messages until it ends, or returns none if it's still running at
 // `deadline`.
-fn serve<E>(
-  child: exec.Child,
+fn serve(
+  job: Job,
   edit inbox: Inbox,
+  edit recorder: Recorder,
   deadline: MonotonicTime,
-  handle: fn(Letter) fails E,
 ) -> Outcome? {
   loop {
-    (_, ending, _) = tasks.race(
+    (_, change, _) = tasks.race(
       () => inbox.wait(),
-      () => exec.wait_for_end(child),
+      () => job.wait(),
       () => tasks.sleep(deadline - Clock.monotonic()),
     )
 
     while inbox.next() is some(letter) {
-      handle(letter)
+      recorder.handle(letter.pid, letter.line)
       inbox.acknowledge(letter)
     }
 
-    match ending {
-      :exited(code) => return :exited(code)
-      :killed(signal) => return :killed(signal)
-      :gone => panic("only this loop waits for the child")
-      :timed_out => if tasks.is_canceled() { fail error.other("interrupted") }
+    match change {
+      some(:ended(outcome)) => return outcome
+      some(:needs_terminal) => fail NeedsTerminal {}
+      none => if tasks.is_canceled() { fail error.other("interrupted") }
     }
 
     if Clock.monotonic() >= deadline { return none }
@@ -88,32 +78,50 @@ fn serve<E>(
 }
 
 // What a program does as it shuts down isn't part of the scenario, but its messages need answers.
-fn shut_down(child: exec.Child, edit inbox: Inbox) {
-  _ = Exec.signal(child, :term, true)  // If this fails, the kill below ends it.
-  if serve(child, edit inbox, Clock.monotonic() + shutdown_time, _ => {}) is none {
-    _ = exec.stop(child, :kill, 0s)
+fn shut_down(job: Job, edit inbox: Inbox) {
+  job.terminate()
+  deadline = Clock.monotonic() + shutdown_time
+  while job.is_running() and Clock.monotonic() < deadline and not tasks.is_canceled() {
+    _ = tasks.race(() => inbox.wait(), () => tasks.sleep(10ms))
+    while inbox.next() is some(letter) { inbox.acknowledge(letter) }
   }
 }
 
-fn watch(plan: Plan, child: exec.Child, edit inbox: Inbox, edit recorder: Recorder) -> Outcome {
-  end = Clock.monotonic() + (plan.duration else forever)
-  while Clock.monotonic() < end {
-    next_sample = min(Clock.monotonic() + plan.interval, end)
-    ending =
-      serve(child, edit inbox, next_sample, letter => recorder.handle(letter.pid, letter.line))
-    if ending is some(outcome) { return outcome }
-    recorder.sample()
+fn watch(plan: Plan, job: Job, edit inbox: Inbox, edit recorder: Recorder) -> Outcome {
+  began = Clock.monotonic()
+  end = began + (plan.duration else forever)
+  var next_sample = began + plan.interval, next_check = began + check_interval
+  loop {
+    deadline = min(min(next_sample, next_check), end)
+    if serve(job, edit inbox, edit recorder, deadline) is some(outcome) { return outcome }
+    now = Clock.monotonic()
+    if now >= min(next_check, end) {
+      job.check()
+      next_check = Clock.monotonic() + check_interval
+    }
+
+    if now >= end { break }
+    if now >= next_sample {
+      recorder.sample()
+      next_sample = Clock.monotonic() + plan.interval
+    }
   }
 
   recorder.finish_all()
-  shut_down(child, edit inbox)
+  shut_down(job, edit inbox)
   :stopped
 }
 
 fn measure(plan: Plan, socket: Path) -> Run {
   page_size = host_page_size()
   var inbox = Inbox.open(socket), recorder = Recorder.new(page_size)
-  outcome = watch(plan, start(plan, socket), edit inbox, edit recorder)
+  job = start(plan, socket)
+  outcome = watch(plan, job, edit inbox, edit recorder) catch e {
+    job.kill()
+    fail e
+  }
+
+  job.kill()
   stacks = recorder.into_measurements()
   if stacks.is_empty() {
     fail error.other(
@@ -154,7 +162,12 @@ pub fn save(plan: Plan, out: Path) -> Bool {
     with_socket_path(socket => measure(plan, socket))
   })
 
-  if signal is some(kind) { Signals.exit_with_signal(kind) }
+  // Ctrl-C may have ended the program before `measure` noticed it.
+  if signal is some(kind) {
+    Signals.exit_with_signal(kind)
+    fail error.other("interrupted")
+  }
+
   io.save(out, run.encode())
   failure = run.outcome.failure() else return true
   Log.line("stackdepth: {plan.program} {unquoted_line(failure)}")

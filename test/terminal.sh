@@ -67,6 +67,12 @@ for ending in 'exec ./forks' 'exec ./forks block_signals' 'trap "exit 0" INT; ./
   expect_no_stray
 done
 
+# The recorder may hear of the build's death before it hears of the signal.
+for _ in $(seq 30); do
+  record_in foreground "$(printf '\003')" 130 ./forks run 100 create ready pause
+  [ ! -e run.json ] || fail 'an interrupted run was saved'
+done
+
 # After --duration, a program under a script gets SIGTERM, and time to obey it.
 program='trap "sleep 0.2; ./forks run 100 create obeyed; exit" TERM; ./forks run 200000 pause'
 record_in foreground '' 0 --duration 2s sh -c "$stray; sh -c '$program'; exit"
