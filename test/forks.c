@@ -133,6 +133,20 @@ static void block_signals(void) {
   sigprocmask(SIG_BLOCK, &all, NULL);
 }
 
+static void fork_idlers(int count) {
+  while (count-- > 0) {
+    if (fork() == 0) pause();
+  }
+}
+
+static void connect_in_silence(int count) {
+  struct sockaddr_un address = {.sun_family = AF_UNIX};
+  strcpy(address.sun_path, getenv("STACKDEPTH_SOCKET"));
+  while (count-- > 0) {
+    assert(connect(socket(AF_UNIX, SOCK_STREAM, 0), (struct sockaddr *)&address, sizeof address) == 0);
+  }
+}
+
 // A limit on processes wouldn't stop root.
 static void fail_to_fork(void) {
   struct sock_filter filter[] = {
@@ -184,6 +198,8 @@ static void follow(char **word) {
     else if (is(step, "block_signals")) block_signals();
     else if (is(step, "new_group")) setpgid(0, 0);
     else if (is(step, "stop")) raise(SIGSTOP);
+    else if (is(step, "idlers")) fork_idlers(atoi(*++word));
+    else if (is(step, "connect")) connect_in_silence(atoi(*++word));
     else if (is(step, "logger")) start_logger();
     else if (is(step, "in_thread")) exit(pthread_join(start(follower, word + 1), NULL));
     else abort();

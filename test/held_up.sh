@@ -1,0 +1,53 @@
+#!/bin/sh
+# A build that the recorder keeps waiting is either measured in full or refused.
+set -eu
+. "$(dirname "$0")/common"
+[ "$page" = 4096 ] || { echo 'these depths are for pages of 4 KiB' > "$SKIP_FILE"; exit 0; }
+build forks test/forks.c -ldl
+
+# expect_refusal MESSAGE ARGUMENTS...
+expect_refusal() {
+  message=$1
+  shift
+  rm -f run.json
+  expect_exit 2 timeout --foreground 30 "$PROGRAM" record -s s -o run.json "$@"
+  expect_text err "$message"
+  [ ! -e run.json ] || fail "$*: a run was saved"
+}
+
+# The recorder has an open file for each process.
+for files in 64 65 66 67 100; do
+  (
+    ulimit -n $files
+    for limit in '--duration 2s' ''; do
+      expect_refusal 'open files' $limit ./forks run 100 idlers 100 run 200000
+    done
+
+    record 0 ./forks run 100 idlers 20 run 200000
+    expect_sizes 'task 258048 1 w'
+  )
+done
+
+# It has 256 connections.
+for limit in '--duration 900ms' '--duration 1h' ''; do
+  expect_refusal 'connections' $limit ./forks run 100 connect 256 run 200000
+done
+
+record 0 --duration 2s ./forks run 100 connect 255 run 200000 pause
+expect_sizes 'task 258048 1 w'
+
+# It's paused for longer than the run's duration, while the build waits for an answer.
+mkfifo keys
+"$PROGRAM" record -s s -o run.json --duration 2s ./forks run 100 create ready read run 200000 pause < keys &
+recorder=$!
+exec 3> keys
+until [ -e ready ]; do
+  kill -0 $recorder
+  sleep 0.01
+done
+kill -STOP $recorder
+echo y >&3
+sleep 3
+kill -CONT $recorder
+expect_exit 0 wait $recorder
+expect_sizes 'task 258048 1 w'
