@@ -18,6 +18,7 @@
 12. Without `--target`, no column, status, total, note or exit code depends on the hardware.
 13. Each size that `--sizes` prints is the one that the table suggests for that task, given the same runs and options.
 14. Without `--sizes`, nothing that a report prints, nor its exit code, depends on that option.
+15. A run that the recorder held up, for whatever reason, never passes as complete. The time that it takes to answer each message isn't a hold-up.
 
 ## Other rules
 - In a stack that's mapped from a file, as one in .data is, only a write touches a page. A page that's merely present there still counts toward `unmeasurable` at the start.

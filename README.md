@@ -32,8 +32,10 @@ Your compiler may give other numbers:
 
 ## Commands
 **`record -s SCENARIO -o FILE PROGRAM [ARGUMENTS...]`** runs the program, which may be a script, and may fork. `record` exits with 0 if the program does, with 1 if the program failed, and with 2 if nothing could be saved.
-- `--duration 30s` is for a program that never ends. After that long its tasks are measured, and it gets SIGTERM, and SIGKILL two seconds later.
+- `--duration 30s` is for a program that never ends. After that long its tasks are measured, and it gets SIGTERM, and SIGKILL two seconds later. The time that `record` takes to answer its messages is part of that, but any time for which `record` is paused is added on.
 - `--interval 50ms` is the time between looks at running tasks. Those looks are all that's left after a crash.
+
+`record` exits with 2 rather than keep the program waiting for good. That happens if the program has about as many processes at once as `ulimit -Hn` allows open files, or keeps 256 connections to the socket open for a second without sending a line.
 
 **`report RUNS...`** takes files, or folders of .json files. It exits with 0 if every task is `ok`, no scenario failed, nothing is missing and any target fits its RAM, with 1 if something needs attention, and with 2 for input that it can't use, such as a saved run with a depth beyond its stack, or a link that leads out of a folder of runs. To report on a folder of links, name its files, as in `report runs/*.json`, and give each of a baseline's its own `--baseline`.
 - `--margin` is a percentage of the depth or a number of bytes. It's 25% by default.

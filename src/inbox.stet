@@ -13,13 +13,16 @@ pub type Inbox {
   senders: Conns<Int>,
   unfinished: Map<Int, Letter>,
   next_id: Int,
+  last_admitted: MonotonicTime,
 }
+
+const max_connections = 256
 
 pub fn Inbox.open(path: Path) -> Inbox {
   // Further senders wait their turn. A sender may be paused in a debugger for any length of time.
   limits = conns.Limits {
     max_unsent_bytes: 16,
-    max_connections: 256,
+    max_connections,
     idle_timeout: forever,
     write_timeout: forever,
   }
@@ -29,6 +32,7 @@ pub fn Inbox.open(path: Path) -> Inbox {
     senders: Conns<Int>.new(limits),
     unfinished: Map(),
     next_id: 0,
+    last_admitted: Clock.monotonic(),
   }
 }
 
@@ -44,6 +48,17 @@ fn Inbox.admit(edit self, take sender: net.Conn) {
   if not @senders.add(@next_id, take sender) { panic("a connection is only accepted if it fits") }
   @unfinished[@next_id] = Letter { id: @next_id, pid: peer.process, line: [] }
   @next_id += 1
+  @last_admitted = Clock.monotonic()
+}
+
+// Whether every connection is taken by a sender that has yet to finish its line.
+pub fn Inbox.is_full(self) -> Bool { @unfinished.size >= max_connections }
+
+// Fails if silent senders are keeping all the others waiting.
+pub fn Inbox.check(self) {
+  if @is_full() and Clock.monotonic() - @last_admitted >= 1s {
+    fail error.other("the program has {max_connections} connections open that send no line")
+  }
 }
 
 // Returns the letter if these bytes complete it.

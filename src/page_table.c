@@ -6,6 +6,7 @@
 #include <inttypes.h>
 #include <stdio.h>
 #include <stdlib.h>
+#include <sys/resource.h>
 #include <unistd.h>
 
 struct PageTable {
@@ -17,11 +18,23 @@ static void page_table_free_PageTable(PageTable *self) {
   free(self);
 }
 
+// A page table stays open for its process's life. If they took the last descriptors, no connection
+// could be accepted, and the test build would wait forever.
+static int is_reserved(int fd) {
+  const int reserved_count = 4;
+  struct rlimit limit;
+  return getrlimit(RLIMIT_NOFILE, &limit) == 0 && (rlim_t)fd + reserved_count >= limit.rlim_cur;
+}
+
 static StetOutcome page_table_open(int64_t thread_id, StetOutcome ok(PageTable *result)) {
   char path[48];
   snprintf(path, sizeof path, "/proc/%" PRId64 "/pagemap", thread_id);
   int fd = open(path, O_RDONLY | O_CLOEXEC);
   if (fd < 0) return fail_with_Errno((Errno){errno});
+  if (is_reserved(fd)) {
+    close(fd);
+    return fail_with_Errno((Errno){EMFILE});
+  }
 
   PageTable *table = malloc(sizeof *table);
   if (table == NULL) {

@@ -87,16 +87,29 @@ fn shut_down(job: Job, edit inbox: Inbox) {
   }
 }
 
-fn watch(plan: Plan, job: Job, edit inbox: Inbox, edit recorder: Recorder) -> Outcome {
-  began = Clock.monotonic()
-  end = began + (plan.duration else forever)
-  var next_sample = began + plan.interval, next_check = began + check_interval
+// `resumes` has a signal for each time that the recorder has been paused.
+fn watch(
+  plan: Plan,
+  job: Job,
+  edit inbox: Inbox,
+  edit recorder: Recorder,
+  resumes: sockets.SignalQueue,
+) -> Outcome {
+  var now = Clock.monotonic()
+  var end = now + (plan.duration else forever)
+  var next_sample = now + plan.interval, next_check = now + check_interval
   loop {
     deadline = min(min(next_sample, next_check), end)
     if serve(job, edit inbox, edit recorder, deadline) is some(outcome) { return outcome }
-    now = Clock.monotonic()
+    before = replace(edit now, Clock.monotonic())
+
+    // The program may have been waiting for the recorder, and is owed that time.
+    if resumes.next(wait: 0s) is not none { end = end + (now - before) }
+    if now >= end and inbox.is_full() { end = now + check_interval }
+
     if now >= min(next_check, end) {
       job.check()
+      inbox.check()
       next_check = Clock.monotonic() + check_interval
     }
 
@@ -116,7 +129,10 @@ fn measure(plan: Plan, socket: Path) -> Run {
   page_size = host_page_size()
   var inbox = Inbox.open(socket), recorder = Recorder.new(page_size)
   job = start(plan, socket)
-  outcome = watch(plan, job, edit inbox, edit recorder) catch e {
+  outcome = sockets.receive_signals(
+    [:cont],
+    resumes => watch(plan, job, edit inbox, edit recorder, resumes),
+  ) catch e {
     job.kill()
     fail e
   }
