@@ -159,13 +159,18 @@ static void endless(void (*on_term)(int)) {
 }
 
 // Follows its arguments: "map" takes 32 fresh pages, "task LOW HIGH NAME" announces a range of them,
-// and "touch AT" writes a byte.
+// and "touch AT" writes a byte. "main" takes 1 MiB of the main thread's stack in place of "map".
 static void steps(char **word) {
   char *base = NULL;
   for (; *word != NULL; word++) {
     if (strcmp(*word, "map") == 0) {
       base = mmap(NULL, 32 * page, PROT_READ | PROT_WRITE, MAP_ANONYMOUS | MAP_PRIVATE, -1, 0);
       assert(base != MAP_FAILED);
+    } else if (strcmp(*word, "main") == 0) {
+      // This leaves room for the header's calls, which would otherwise count.
+      base = (char *)((uintptr_t)__builtin_frame_address(0) / page * page) - 2 * page - (1 << 20);
+    } else if (strcmp(*word, "lock") == 0) {
+      assert(mlockall(MCL_CURRENT | MCL_FUTURE) == 0);
     } else if (strcmp(*word, "touch") == 0) {
       ((volatile char *)base)[atoi(*++word)] = 1;
     } else {
