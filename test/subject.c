@@ -160,6 +160,7 @@ static void endless(void (*on_term)(int)) {
 
 // Follows its arguments: "map" takes 32 fresh pages, "task LOW HIGH NAME" announces a range of them,
 // and "touch AT" writes a byte. "main" takes 1 MiB of the main thread's stack in place of "map".
+// "fill LOW HIGH" writes a range, and "mlock LOW HIGH" locks one.
 static void steps(char **word) {
   char *base = NULL;
   for (; *word != NULL; word++) {
@@ -171,6 +172,23 @@ static void steps(char **word) {
       base = (char *)((uintptr_t)__builtin_frame_address(0) / page * page) - 2 * page - (1 << 20);
     } else if (strcmp(*word, "lock") == 0) {
       assert(mlockall(MCL_CURRENT | MCL_FUTURE) == 0);
+    } else if (strcmp(*word, "lock_future") == 0) {
+      assert(mlockall(MCL_FUTURE) == 0);
+    } else if (strcmp(*word, "lock_on_fault") == 0) {
+      assert(mlockall(MCL_CURRENT | MCL_ONFAULT) == 0);
+    } else if (strcmp(*word, "lock_variable") == 0) {
+      assert(mlock(&page, sizeof page) == 0);
+    } else if (strcmp(*word, "unlock") == 0) {
+      assert(munlockall() == 0);
+    } else if (strcmp(*word, "mlock") == 0) {
+      assert(mlock(base + atoi(word[1]), atoi(word[2]) - atoi(word[1])) == 0);
+      word += 2;
+    } else if (strcmp(*word, "fill") == 0) {
+      memset(base + atoi(word[1]), 1, atoi(word[2]) - atoi(word[1]));
+      word += 2;
+    } else if (strcmp(*word, "fork") == 0) {
+      if (fork() == 0) exit(0);
+      wait(NULL);
     } else if (strcmp(*word, "touch") == 0) {
       ((volatile char *)base)[atoi(*++word)] = 1;
     } else {
