@@ -5,7 +5,7 @@
 
 ## Rules that must always hold
 1. A suggested size is a whole number of pages, and never below the deepest use in its row plus the margin.
-2. A page that my task touched is counted, even if it has been swapped out or given back since it was seen. The exception is a shared last page (rule 8). The limits are pages that are touched and given back between looks without `done`, a program or a library that starts without the recorder's variable, and forks without the header, unless the child announces the stack itself.
+2. A page that my task touched is counted, even if it has been swapped out or given back since it was seen. The exceptions are a shared last page (rule 8), and a page of the main stack that a lock may have made present (rule 16). The limits are pages that are touched and given back between looks without `done`, a program or a library that starts without the recorder's variable, and forks without the header, unless the child announces the stack itself.
 3. A stack that was already fully present at the start is reported as unmeasurable, and never given a depth.
 4. A task's depth is the deepest of all my scenarios, and the scenario that's named really drove it that deep.
 5. A measurement that may have missed something never passes for a complete one. It has the same limits as rule 2.
@@ -19,10 +19,12 @@
 13. Each size that `--sizes` prints is the one that the table suggests for that task, given the same runs and options.
 14. Without `--sizes`, nothing that a report prints, nor its exit code, depends on that option.
 15. A run that the recorder held up, for whatever reason, never passes as complete. The time that it takes to answer each message isn't a hold-up.
+16. A main stack that's found locked never passes as `ok`, and the pages that the lock made present don't add to its depth. The limit is a lock that no look finds.
 
 ## Other rules
 - In a stack that's mapped from a file, as one in .data is, only a write touches a page. A page that's merely present there still counts toward `unmeasurable` at the start.
 - A stack whose last page alone is present at the start is unmeasurable too, with a reason of its own.
+- A locked main stack that's fully present at the start, or whose last page is, gets that note and not the lock's. On a kernel that doesn't show `MCL_ONFAULT`, that counts as a lock too.
 - A task that only some scenarios could measure gets the size that those need, marked as a lower bound, and the report exits with 1.
 - Stacks are announced, and margins and regressions are worked out, as README.md says.
 - A suggested size is at least one page.

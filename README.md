@@ -46,8 +46,8 @@ Your compiler may give other numbers:
 | Status | Meaning |
 |-|-|
 | regression | It went deeper than in any run of the baseline, by more than the tolerance. |
-| unmeasurable | No scenario could measure it. Its stack was already fully present at the start, as after `mlockall` or a fill pattern. Or its last page was, as when it has a canary or isn't aligned to a page. Or it's in shared memory. |
-| incomplete | Some scenario may have gone deeper than was seen, so its depth, its suggested size and the total are marked `>=`. A note says why: a crash, pages that were given back, a library that was unloaded, a stack used to its last page, a shared last page that was touched, or one that was unmeasurable there. |
+| unmeasurable | No scenario could measure it. Its stack was already fully present at the start, as after `mlockall` or a fill pattern. Or its last page was, as when it has a canary or isn't aligned to a page. Or it's in shared memory, or it's the main thread's and was already locked. |
+| incomplete | Some scenario may have gone deeper than was seen, so its depth, its suggested size and the total are marked `>=`. A note says why: a crash, pages that were given back, a library that was unloaded, a main stack that was locked, a stack used to its last page, a shared last page that was touched, or one that was unmeasurable there. |
 | never ran | Every measurement of it is complete, and none found a page of its stack touched. |
 | too small | Its present stack, or the smallest if it has several, has no room for the margin. |
 | over target | Its stack in the target has no room for its depth plus the margin, even if that depth is only a lower bound. |
@@ -113,13 +113,18 @@ The exit code is the table's, which is 1 here, since can_rx is over target. Save
 ## What the numbers mean
 These are host measurements, to the nearest page above. They have the host's call frames, its C library, its signal frames, the announcement itself and a thread's local storage, so the hardware's will differ. A path that no scenario takes isn't seen, and nor is the end of a buffer that's never touched. Stacks are taken to grow down.
 
-A thread is measured until it ends, including its cleanup handlers and two rounds of key destructors. Whatever runs after `exit` is called may be missed. Lock memory or fill a stack with a pattern after its announcement, and it looks used up.
+A thread is measured until it ends, including its cleanup handlers and two rounds of key destructors. Whatever runs after `exit` is called may be missed. Fill a stack with a pattern after its announcement, and it looks used up.
 
 glibc would give a new thread the stack of one that has ended, which may be larger than it asked for and partly touched. So `record` adds `glibc.pthread.stack_cache_size=0` to your `GLIBC_TUNABLES`, unless you've set that size yourself. A detached thread's stack may still be reused, which can hide `too small` or give a thread an earlier one's depth. So may the stacks of a parent's other threads, in a forked child.
 
 **Align your stacks to pages, at both ends, if you can.** A stack's last page is *shared* if any byte of it lies outside the announced range, as when stacks lie side by side in an array. Nobody can tell who touched such a page. If it's touched after the announcement, it adds nothing to the depth, which is that of the deepest touched page above it, or 0 if there's none. The row is then `incomplete`, and its margin, suggested size, `too small` and `regression` all go by that lower bound. So a real overflow into that page looks just like a neighbor's touch. Aligning stacks to pages avoids this limit. A touch of any other page counts, even if a neighbor made it in the stack's top page. In a stack that's mapped from a file, as one in .data is, only a write is a touch.
 
 A saved run keeps the depths that it was recorded with. If one from an earlier version counted a shared last page, record it again, or as a baseline it can hide a regression.
+
+## Locked memory
+Locking a stack, as `mlockall` does, makes its pages present whether or not they're used. One that's locked before its announcement is `unmeasurable`, and one that's locked afterwards is `incomplete`. So leave the lock out of a test build, or add `MCL_ONFAULT`, which brings in no pages.
+
+The main thread's stack counts as locked once a look finds its deepest present page locked. From then on, only growth beyond what was mapped at its announcement, usually about 128 KiB, adds to its depth. **A lock that no look finds can still give it a depth that's too high and `ok`, and so hide a regression.** That's one that's lifted before the next look, or one that a parent held before its forked child announced the stack. Any other stack is present to its last page once it's locked, so it looks used up.
 
 ## At a terminal
 The test build shares `record`'s terminal, so it can read from it and set its mode, as it does alone. Ctrl-C ends the recording and saves nothing, unless the build has turned that key off or given the terminal to another process group. A build that's stopped by `--duration` may leave its mode behind, which `stty sane` mends.
@@ -188,13 +193,13 @@ Getting each message that far is only tested. So are noticing that a process has
 That each read gives as many entries as were asked for is checked at run time.
 
 **For all the looks at one announced stack:**
-- A stack that's found fully present or in shared memory at its first look is unmeasurable, and has no depth, whatever is seen later. So is one whose last page was present then.
-- Otherwise its depth is the greatest of its looks. Leaving unloading aside, the measurement is complete exactly when every look saw its pages, none found less than an earlier one, and none found its last page touched.
+- A stack that's found fully present or in shared memory at its first look is unmeasurable, and has no depth, whatever is seen later. So is one whose last page was present then, or a main stack that was found locked.
+- Otherwise its depth is the greatest of its looks, but once a look has found it locked, only those count that go beyond what was mapped at the first. Leaving unloading aside, the measurement is complete exactly when every look saw its pages, none found less than an earlier one, and none found it locked or its last page touched.
 - If any later look finds a measurable stack's shared last page touched, the measurement is a lower bound that gives that reason.
 - A stack that a child inherits is unmeasurable exactly when its parent's is.
 
 ## What's only tested
-Apart from what's named above: reading /proc, taking each look at the right time, the command line, the socket, the header, and writing and reading the JSON.
+Apart from what's named above: reading /proc, which includes finding locks and noticing an exec, taking each look at the right time, the command line, the socket, the header, and writing and reading the JSON.
 - The whole printed report and its exit code are compared with a plain model, on drawn runs, baselines, margins, tolerances and targets, and so is what `--sizes` prints. There are also models of the messages from two processes, of the mappings, and of the looks at a stack.
 - The scripts in test/ record real programs, with up to 500 threads at once. They cancel threads, fork from several threads at once, unload libraries as their threads end, and kill a process at each of its system calls.
 - Swapped pages are tested on a made-up page table, and not on a machine that swaps.

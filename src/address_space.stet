@@ -5,9 +5,10 @@ import unix
 import ./gauge { Look }
 import ./maps { Maps, UnknownFormat }
 import ./page_table { Errno, PageTable, PageTables }
-import ./pages { Range }
+import ./pages { Range, Survey }
 import ./proc { Identity }
 import ./sizing { PageSize }
+import ./smaps { Flags }
 
 pub type AddressSpace { pid: Int, identity: Identity, page_size: PageSize, page_table: PageTable }
 
@@ -63,25 +64,42 @@ pub fn AddressSpace.is_left(self) -> Bool {
   @is_gone() or not @identity.is_still(proc.stat(@pid)?.identity else return true)
 }
 
-// Returns none if the process has left the address space.
-pub fn AddressSpace.maps(self) -> Maps? {
-  contents = try ask_threads(@pid, thread_id => proc.read(thread_id, "maps"))
+// These return none if the process has left the address space.
+fn AddressSpace.read(self, file: Str) -> List<u8>? {
+  contents = try ask_threads(@pid, thread_id => proc.read(thread_id, file))
 
-  // This comes after the read, so that the mappings are known to be whole, and this process's.
-  if @is_left() { return none }
-  Maps.parse(contents) catch UnknownFormat {} {
+  // This comes after the read, so that the file is known to be whole, and this process's.
+  if @is_left() { none } else { contents }
+}
+
+fn AddressSpace.flags(self) -> List<Flags>? { smaps.parse(try @read("smaps")) }
+
+fn AddressSpace.is_locked(self, address: Int) -> Bool? {
+  has_locks = try ask_threads(@pid, thread_id => proc.has_locked_memory(thread_id))
+  has_locks and smaps.is_locked(try @flags(), address)
+}
+
+pub fn AddressSpace.maps(self) -> Maps? {
+  Maps.parse(try @read("maps")) catch UnknownFormat {} {
     fail error.other("the mappings of process {@pid} aren't in a known format")
   }
 }
 
+fn AddressSpace.survey(self, maps: Maps, stack: Range) -> Survey? {
+  found = try pages.survey(stack, @page_size, (first, count) => @entries(first, count))
+  mapped_depth = maps.main_depth(stack)
+
+  // This comes after the page table is read, since a lock shows before the pages that it brings.
+  is_locked = mapped_depth > 0 and found.depth > 0 and try @is_locked(stack.high - found.depth)
+  Survey { ..found, mapped_depth, is_locked }
+}
+
 // `maps` is what `maps()` has just returned.
 pub fn AddressSpace.look(self, maps: Maps?, stack: Range) -> Look {
-  match (maps else return :gone).backing(stack) {
+  known = maps else return :gone
+  match known.backing(stack) {
     :missing => :missing
     :shared => :shared
-    :private => {
-      survey = pages.survey(stack, @page_size, (first, count) => @entries(first, count))
-      :seen(survey else return :gone)
-    }
+    :private => :seen(@survey(known, stack) else return :gone)
   }
 }

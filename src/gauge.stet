@@ -14,12 +14,19 @@ pub type Gauge {
   pub readonly depth: Bytes,
   pub readonly status: Status,
   pub readonly was_shared_page_touched: Bool = false,
+  pub readonly was_locked: Bool = false,
   pub readonly copies: Copies,
   start_depth: Bytes,
+  pub readonly start_mapped_depth: Bytes = 0,
 }
   // `start_depth` is that of the first look, and no look makes a depth smaller.
   claim @start_depth <= @depth
   claim @status is not :unchanged | :exhausted | :last_shared
+
+  // A stack that has been found locked never passes for complete, and no other is said to be
+  // locked.
+  claim if @was_locked { @status is not :measured }
+  claim if @status is :locked | :already_locked { @was_locked }
 
 pub spec fn is_unmeasurable(status: Status) -> Bool { status.evidence is :unmeasurable }
 
@@ -34,7 +41,8 @@ pub fn Gauge.start(task: Name, range: Range, copies: Copies, look: Look) -> Gaug
   claim if result is some(gauge) {
     is_unmeasurable(gauge.status)
       == (look is :shared
-        or (look is :seen(survey) and (survey.is_fully_present or survey.is_last_present)))
+        or (look is :seen(survey)
+          and (survey.is_fully_present or survey.is_last_present or survey.is_locked)))
   }
 
   // A first look that saw no pages is no evidence of a depth.
@@ -46,10 +54,13 @@ pub fn Gauge.start(task: Name, range: Range, copies: Copies, look: Look) -> Gaug
   claim if result is some(gauge) and look is :seen(survey) {
     gauge.depth == survey.depth
       and not gauge.was_shared_page_touched
+      and (gauge.was_locked, gauge.start_mapped_depth) == (survey.is_locked, survey.mapped_depth)
       and (if survey.is_fully_present { gauge.status is :fully_present })
       and (if not survey.is_fully_present {
         if survey.is_last_present {
           gauge.status is :last_present
+        } else if survey.is_locked {
+          gauge.status is :already_locked
         } else {
           gauge.status is :measured
         }
@@ -59,14 +70,36 @@ pub fn Gauge.start(task: Name, range: Range, copies: Copies, look: Look) -> Gaug
   status: Status = match look {
     :seen(survey) if survey.is_fully_present => :fully_present
     :seen(survey) if survey.is_last_present => :last_present
+    :seen(survey) if survey.is_locked => :already_locked
     :seen(_) => :measured
     :shared => :shared_memory
     :gone => :unfinished
     :missing => return none
   }
 
-  depth = if look is :seen(survey) { survey.depth } else { 0 }
-  Gauge { task, range, depth, status, start_depth: depth, copies }
+  first = if look is :seen(survey) { survey } else { Survey {} }
+  Gauge {
+    task,
+    range,
+    depth: first.depth,
+    status,
+    was_locked: first.is_locked,
+    copies,
+    start_depth: first.depth,
+    start_mapped_depth: first.mapped_depth,
+  }
+}
+
+// The depth that a look shows the task to have reached. A lock makes every mapped page present,
+// even after it's lifted, and in a forked child. But only a touch makes the main stack's mapping
+// grow.
+fn Gauge.depth_shown(self, look: Look) -> Bytes {
+  :seen(survey) = look else return 0
+  if (@was_locked or survey.is_locked) and survey.depth <= @start_mapped_depth {
+    0
+  } else {
+    survey.depth
+  }
 }
 
 // Notes that the task may have gone deeper than was seen. The first reason is kept.
@@ -78,7 +111,16 @@ pub fn Gauge.doubt(edit self, reason: Status) {
 
 pub fn Gauge.observe(edit self, look: Look) {
   claim (@task, @range, @copies) == (old @task, old @range, old @copies)
-  claim @depth == if look is :seen(survey) { max(old @depth, survey.depth) } else { old @depth }
+  claim @start_mapped_depth == old @start_mapped_depth
+  claim @was_locked == (old @was_locked or (look is :seen(survey) and survey.is_locked))
+
+  // Each look counts in full, apart from the pages that a lock may have made present.
+  claim @depth
+    == if look is :seen(survey) and (not @was_locked or survey.depth > @start_mapped_depth) {
+      max(old @depth, survey.depth)
+    } else {
+      old @depth
+    }
 
   claim @was_shared_page_touched
     == (old @was_shared_page_touched or (look is :seen(survey) and survey.is_shared_page_touched))
@@ -86,9 +128,9 @@ pub fn Gauge.observe(edit self, look: Look) {
   // No later look clears a doubt, or makes a stack measurable.
   claim if old @status is not :measured { @status == old @status }
 
-  // It stays complete just if all that was seen before is still there.
+  // It stays complete just if all that was seen before is still there, and isn't locked.
   claim if old @status is :measured {
-    if look is :seen(survey) and survey.depth >= old @depth {
+    if look is :seen(survey) and survey.depth >= old @depth and not survey.is_locked {
       @status is :measured
     } else {
       @status.evidence is :lower_bound
@@ -96,8 +138,14 @@ pub fn Gauge.observe(edit self, look: Look) {
   }
 
   if look is :seen(survey) and survey.is_shared_page_touched { @was_shared_page_touched = true }
+  if look is :seen(survey) and survey.is_locked {
+    if @status is :measured { @status = :locked }
+    @was_locked = true
+  }
+
+  depth = @depth_shown(look)
   match look {
-    :seen(survey) if survey.depth >= @depth => @depth = survey.depth
+    :seen(_) if depth >= @depth => @depth = depth
     :seen(_) | :shared | :missing => @doubt(:released)
     :gone => @doubt(:unfinished)
   }
@@ -111,14 +159,15 @@ pub fn Gauge.inherit(self, look: Look) -> Gauge? {
     (heir.task, heir.range, heir.copies) == (@task, @range, @copies)
       and is_unmeasurable(heir.status) == is_unmeasurable(@status)
       and if look is :seen(survey) {
-        heir.depth == survey.depth
+        heir.depth
+          == if heir.was_locked and survey.depth <= @start_mapped_depth { 0 } else { survey.depth }
       } else {
         heir.status.evidence is not :complete
       }
   }
 
   if look is :missing { return none }
-  depth = if look is :seen(survey) { survey.depth } else { 0 }
+  depth = @depth_shown(look)
   var heir = Gauge { ..self, depth, start_depth: min(@start_depth, depth) }
   heir.observe(look)
   heir

@@ -35,6 +35,19 @@ test "a stack that's lost early keeps its depth, as a lower bound" {
   expect reading([at(0), at(20480), at(4096), at(24576)]) == (:released, 24576)
 }
 
+// A main stack that's mapped this far down, and touched this far.
+fn main_at(mapped_depth: Bytes, depth: Bytes, is_locked: Bool = false) -> Look {
+  :seen(Survey { depth, is_fully_present: false, mapped_depth, is_locked })
+}
+
+test "only growth counts in a main stack that has been locked" {
+  (start, locked) = (main_at(16384, 4096), main_at(16384, 16384, true))
+  expect reading([start, main_at(16384, 16384)]) == (:measured, 16384)
+  expect reading([locked, main_at(20480, 20480, true)]) == (:already_locked, none)
+  expect reading([start, locked, main_at(16384, 16384, each(false, true))]) == (:locked, 4096)
+  expect reading([start, locked, main_at(20480, 20480, each(false, true))]) == (:locked, 20480)
+}
+
 test "a touch of a shared last page is remembered, and outranks any other doubt" {
   touched: Look = :seen(Survey {
     depth: 8192,

@@ -1,5 +1,6 @@
 // Reads /proc/PID/maps, to tell whether a stack's page table can be believed.
 import ./pages { Address, Range }
+import ./sizing { Bytes }
 
 // The pagemap shows a swapped page of shared memory as if it had never been touched.
 pub type Backing = private | shared | missing
@@ -7,8 +8,8 @@ pub type Backing = private | shared | missing
 // The main thread's stack is only mapped as far down as it has grown.
 data Mapping { range: Range, is_shared: Bool, is_main_stack: Bool }
 
-// A process's writable mappings.
-pub type Maps { writable: List<Mapping> }
+// A process's writable mappings, and the span of those that are its main stack.
+pub type Maps { writable: List<Mapping>, main_stack: Range? }
   // They're in order, and don't overlap.
   claim every later, upper in @writable {
     every lower in @writable[..later] { lower.range.high <= upper.range.low }
@@ -21,12 +22,15 @@ fn writable_mapping(line: [u8]) -> Mapping? {
   [addresses, [_, write_flag, _, share_flag], ..] = line.words().list() else fail UnknownFormat {}
   if write_flag != 'w' { return none }
 
-  (low_digits, some(high_digits)) = addresses.cut('-') else fail UnknownFormat {}
-  low = parse_address(low_digits) else fail UnknownFormat {}
-  high = parse_address(high_digits) else fail UnknownFormat {}
-  if low >= high { fail UnknownFormat {} }
+  range = parse_range(addresses) else fail UnknownFormat {}
   is_main_stack = line.words().get(5) == "[stack]".bytes
-  Mapping { range: Range { low, high }, is_shared: share_flag == 's', is_main_stack }
+  Mapping { range, is_shared: share_flag == 's', is_main_stack }
+}
+
+pub fn parse_range(addresses: [u8]) -> Range? {
+  (low_digits, high_digits) = addresses.cut('-')
+  (low, high) = (try parse_address(low_digits), try parse_address(try high_digits))
+  if low < high { Range { low, high } } else { none }
 }
 
 fn parse_address(digits: [u8]) -> Address? { Address.of(try digits.parse_digits(16)) }
@@ -44,7 +48,25 @@ pub fn Maps.parse(contents: [u8]) -> Maps {
     listed_to = range.high
   }
 
-  Maps { writable }
+  // Locking a part of the main stack splits its mapping, and only the top part keeps the name.
+  var main_stack: Range? = none
+  for at in reverse 0..writable.size {
+    range = writable[at].range
+    if main_stack is some(above) and above.low == range.high and not writable[at].is_shared {
+      writable[at].is_main_stack = true
+      main_stack = Range { low: range.low, high: above.high }
+    } else if writable[at].is_main_stack {
+      main_stack = range
+    }
+  }
+
+  Maps { writable, main_stack }
+}
+
+// How far down from its top a range takes in the main stack's mapping. It's 0 for any other stack.
+pub fn Maps.main_depth(self, stack: Range) -> Bytes {
+  main_stack = @main_stack else return 0
+  if main_stack.overlaps(stack) { stack.high - max(main_stack.low, stack.low) } else { 0 }
 }
 
 spec fn Maps.is_writable(self, address: Int) -> Bool {

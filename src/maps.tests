@@ -30,6 +30,16 @@ test backing_of {
   0x2000, 0x33000  => :missing  // and into the program's own data
 }
 
+test "the main stack takes in the parts that a lock has split off" {
+  maps = Maps.parse(
+    "1-2 rw-p 0 00:00 0\n4-6 rw-p 0 00:00 0\n6-7 rw-p 0 00:00 0\n7-9 rw-p 0 00:00 0 [stack]"
+  )
+  expect maps.backing(Range { low: 2, high: 7 }) == :private
+  expect maps.main_depth(Range { low: 2, high: 7 }) == 3
+  expect maps.main_depth(Range { low: 6, high: 8 }) == 2
+  expect maps.main_depth(Range { low: 1, high: 2 }) == 0
+}
+
 test "a mapping that's listed again after a merge" {
   maps =
     Maps.parse("2000-3000 rw-p 0 00:00 0\n1000-5000 rw-p 0 00:00 0\n4000-5000 rw-p 0 00:00 0\n")
@@ -66,10 +76,16 @@ test "any listing and range agree with a look at every address" (memory: [Cell; 
     }
   }
 
+  // Private memory that's right below the main stack is taken for a part of it.
+  var cells = memory
+  for at in reverse 0..5 {
+    if cells[at] is :heap and cells[at + 1] is :main { cells[at] = :main }
+  }
+
   maps = Maps.parse(text)
   for low in 0..6 {
     for high in low + 1..=6 {
-      expect maps.backing(Range { low, high }) == expected_backing(memory[low..high])
+      expect maps.backing(Range { low, high }) == expected_backing(cells[low..high])
     }
   }
 }

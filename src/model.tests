@@ -67,7 +67,11 @@ fn DrawnStack.saved(self, page: Int) -> Measurement {
     size: if status is :exhausted { depth } else { depth + (@spare * @spare + 1) * page },
     copies: @others + 1,
     status,
-    depth: if status is :fully_present | :last_present | :shared_memory { none } else { depth },
+    depth: if status is :fully_present | :last_present | :shared_memory | :already_locked {
+      none
+    } else {
+      depth
+    },
   }
 }
 

@@ -12,6 +12,13 @@ pub fn read(id: Int, file: Str) -> List<u8>? {
   if contents.is_empty() { none } else { contents }
 }
 
+// Returns none if the thread has exited.
+pub fn has_locked_memory(thread_id: Int) -> Bool? {
+  status = try read(thread_id, "status")
+  line = try status.split('\n').first_where(each => each.starts_with("VmLck:"))
+  line.words().get(1) != "0".bytes
+}
+
 // Tells apart the programs that have had one process ID. `stack_start` is none once the main thread
 // has begun to exit.
 pub data Identity { start_time: u64, has_called_exec: Bool, stack_start: u64? }

@@ -21,6 +21,8 @@ pub table Status | evidence: Evidence | explanation: Str {
   last_present   | :unmeasurable      | "its last page was already present at the start"
   shared_memory  | :unmeasurable      | "its stack is in shared memory, which hides swapped pages"
   unloaded       | :lower_bound       | "its library was unloaded before the task was done"
+  locked         | :lower_bound       | "its stack was locked in memory before the task was done"
+  already_locked | :unmeasurable      | "its stack was already locked in memory at the start"
 }
 
 pub type Copies = Int where 1 <= it <= 1 << 32

@@ -35,10 +35,12 @@ expect_at_most() {
   [ "$bound" -le "$1" ] || fail "the task only went $1 deep"
 }
 
+lock_used_page="$(use 8192) mlock $((size - 4096)) $size"
+
 # Whatever is locked, and whenever, no row has a depth that the task didn't reach.
 for depth in 20480 102400 204800 819200; do
   used="fill $((size - depth)) $size"
-  for harmless in '' lock_future lock_on_fault lock_variable "mlock $((size - 4096)) $size"; do
+  for harmless in '' lock_future lock_on_fault lock_variable "$lock_used_page"; do
     for steps in "$harmless $task t $used" "$task t $used $harmless fork"; do
       follow $steps
       expect_row t $depth ok
