@@ -5,16 +5,16 @@
 
 ## Rules that must always hold
 1. A suggested size is a whole number of pages, and never below the deepest use in its row plus the margin.
-2. A page that my task touched is counted, even if it has been swapped out or given back since it was seen. The exceptions are a shared last page (rule 8), and a page of the main stack that a lock may have made present (rule 16). The limits are pages that are touched and given back between looks without `done`, a program or a library that starts without the recorder's variable, and forks without the header, unless the child announces the stack itself.
+2. A page that my task touched is counted, even if it has been swapped out or given back since it was seen. The exceptions are a shared last page (rule 8), and a page of the main stack that a lock may have made present (rule 16). The limits are pages that are touched and given back between looks without `done`, a program or a library that starts without the recorder's variable, an overflow that steps over the last page in code that's built without stack clash protection, and forks without the header, unless the child announces the stack itself.
 3. A stack that was already fully present at the start is reported as unmeasurable, and never given a depth.
-4. A task's depth is the deepest of all my scenarios, and the scenario that's named really drove it that deep.
+4. A task's depth is the deepest of all my scenarios, and the scenario that's named really drove it that deep. The limit is another task's overflow into its stack, which without stack clash protection may show nowhere else.
 5. A measurement that may have missed something never passes for a complete one. It has the same limits as rule 2.
-6. A task that went deeper than in the baseline, by more than my tolerance, is reported as a regression.
+6. A task that went deeper than in the baseline, by more than my tolerance, is reported as a regression. Without stack clash protection, growth that steps over the last page isn't seen.
 7. A task that may have run is never called `never ran`.
 8. A touch of a shared last page, which has a byte outside the announced range, never adds to a task's depth, and never lets that task pass as `ok`.
 9. With the header, a task that went deeper in a forked child never passes as `ok` at its parent's depth. The limit is a child that's made by `_Fork` or a raw system call. Those skip the header's fork handlers, so they count as forks without the header.
 10. Unloading a library whose threads live on neither crashes my test build, nor lets a depth that's too low pass as complete.
-11. With a target, the report exits with 0 only if every hardware task was completely measured and has room for its depth, margin and copies, no measured task is unlisted, and the stacks fit the RAM.
+11. With a target, the report exits with 0 only if every hardware task was completely measured and has room for its depth, margin and copies, no measured task is unlisted, and the stacks fit the RAM. That goes by what was measured, so an overflow that's hidden as in rule 2 can pass.
 12. Without `--target`, no column, status, total, note or exit code depends on the hardware.
 13. Each size that `--sizes` prints is the one that the table suggests for that task, given the same runs and options.
 14. Without `--sizes`, nothing that a report prints, nor its exit code, depends on that option.

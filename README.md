@@ -7,11 +7,13 @@ Estimates how deep each task's stack grows in a Linux test build, and combines t
 ## Try it
 examples/ecu.c is a toy control unit. Each of its threads begins with a line like `stackdepth_thread("can_rx");`, from [include/stackdepth.h](include/stackdepth.h), which also has calls for stacks of your own.
 
-    cc -D_GNU_SOURCE -pthread -Iinclude -o ecu examples/ecu.c
+    cc -D_GNU_SOURCE -pthread -fstack-clash-protection -Iinclude -o ecu examples/ecu.c
     mkdir runs
     stackdepth record -s idle -o runs/idle.json ./ecu 1 24
     stackdepth record -s storm -o runs/storm.json ./ecu 40 2
     stackdepth report runs
+
+Build all of your code with `-fstack-clash-protection`, or [an overflow can pass as `ok`](#overflows).
 
 Keep those runs as the baseline, make the storm worse, and compare:
 
@@ -120,6 +122,11 @@ glibc would give a new thread the stack of one that has ended, which may be larg
 **Align your stacks to pages, at both ends, if you can.** A stack's last page is *shared* if any byte of it lies outside the announced range, as when stacks lie side by side in an array. Nobody can tell who touched such a page. If it's touched after the announcement, it adds nothing to the depth, which is that of the deepest touched page above it, or 0 if there's none. The row is then `incomplete`, and its margin, suggested size, `too small` and `regression` all go by that lower bound. So a real overflow into that page looks just like a neighbor's touch. Aligning stacks to pages avoids this limit. A touch of any other page counts, even if a neighbor made it in the stack's top page. In a stack that's mapped from a file, as one in .data is, only a write is a touch.
 
 A saved run keeps the depths that it was recorded with. If one from an earlier version counted a shared last page, record it again, or as a baseline it can hide a regression.
+
+## Overflows
+`record` only sees the pages in a stack's range. A large frame that's partly used, such as a buffer with a short string in it, can step over the last page and any guard page, and land in other memory. `-fstack-clash-protection` makes a function touch each page of its frame in turn, so an overflow reaches the last page or crashes, and the task is `incomplete`.
+
+**In code that's built without it, libraries included, such an overflow isn't seen.** The task is then `ok` with a size that's too small, and a task whose stack it wrote in may look deeper than it went. On 64-bit Arm, GCC takes the guard to be 64 KiB, so add `--param stack-clash-protection-guard-size=12` there.
 
 ## Locked memory
 Locking a stack, as `mlockall` does, makes its pages present whether or not they're used. One that's locked before its announcement is `unmeasurable`, and one that's locked afterwards is `incomplete`. So leave the lock out of a test build, or add `MCL_ONFAULT`, which brings in no pages.

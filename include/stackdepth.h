@@ -1,5 +1,6 @@
 /* Announces a test build's stacks to `stackdepth record`. Outside a recording, these do nothing.
- * Build with -D_GNU_SOURCE -pthread.
+ * Build with -D_GNU_SOURCE -pthread -fstack-clash-protection. Without the last, a large frame can
+ * step over the end of its stack unseen, and the task passes as ok with a size that's too small.
  *
  *   stackdepth_thread("can_rx");             first thing in a thread, or in main
  *

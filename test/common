@@ -13,7 +13,8 @@ build() {
   output=$1
   source=$project/$2
   shift 2
-  cc -O1 -Wall -Wextra -Werror -D_GNU_SOURCE -pthread -I"$project/include" -o "$output" "$source" "$@"
+  cc -O1 -Wall -Wextra -Werror -D_GNU_SOURCE -pthread -fstack-clash-protection -I"$project/include" \
+    -o "$output" "$source" "$@"
 }
 
 # Runs a command, saves what it prints in the files out and err, and checks its exit code.
