@@ -158,9 +158,13 @@ static void endless(void (*on_term)(int)) {
   abort();
 }
 
+static void map_page(char *at, int protection, int flags) {
+  assert(mmap(at, page, protection, MAP_ANONYMOUS | MAP_FIXED | flags, -1, 0) == at);
+}
+
 // Follows its arguments: "map" takes 32 fresh pages, "task LOW HIGH NAME" announces a range of them,
 // and "touch AT" writes a byte. "main" takes 1 MiB of the main thread's stack in place of "map".
-// "fill LOW HIGH" writes a range, and "mlock LOW HIGH" locks one.
+// "fill LOW HIGH" writes a range, and "mlock LOW HIGH" locks one. "intrude AT" maps a new page.
 static void steps(char **word) {
   char *base = NULL;
   for (; *word != NULL; word++) {
@@ -189,6 +193,8 @@ static void steps(char **word) {
     } else if (strcmp(*word, "fork") == 0) {
       if (fork() == 0) exit(0);
       wait(NULL);
+    } else if (strcmp(*word, "intrude") == 0) {
+      map_page(base + atoi(*++word), PROT_READ | PROT_WRITE, MAP_PRIVATE);
     } else if (strcmp(*word, "touch") == 0) {
       ((volatile char *)base)[atoi(*++word)] = 1;
     } else {
