@@ -6,6 +6,10 @@ void plugin_announce(void) { stackdepth_thread("main"); }
 
 void plugin_worker(void) { stackdepth_thread("worker"); }
 
+#ifdef ANNOUNCES_AT_LOAD
+__attribute__((constructor)) static void announce_at_load(void) { plugin_announce(); }
+#endif
+
 // Aborts if it has been called since the library's variables had their first values.
 void plugin_expect_fresh(void) {
   static int calls;

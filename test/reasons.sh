@@ -20,3 +20,69 @@ Total suggested: >=307200
 Note: main in boot: other memory appeared in its range before the task was done
 Note: twice in boot: its range was announced again before the task was done
 END
+
+again='its range was announced again before the task was done'
+intruded='other memory appeared in its range before the task was done'
+protected='part of its range was made unwritable before the task was done'
+released='its pages were given back before the task was done'
+
+# expect_reason REASON STEPS...: it's t's only note, whether or not a fork has the recorder look early.
+expect_reason() {
+  reason=$1
+  shift
+  for ending in '' fork; do
+    echo "$* $ending"
+    record 0 --interval 1h ./subject steps "$@" $ending
+    [ "$(sed -n 's/^Note: t in s: //p' table)" = "$reason" ] || fail "expected only: $reason"
+  done
+}
+
+# This stack has pages 4 to 27 of 32, and has been seen to reach page 20.
+own='map task 16384 114688 t touch 81920 fork'
+for range in '16384 114688' '0 131072' '0 16385' '114687 131072' '32768 65536'; do
+  expect_reason "$again" $own task $range other
+done
+
+for at in 16384 49152 81920 110592; do
+  expect_reason "$protected" $own protect $at
+  expect_reason "$released" $own unmap $at
+  expect_reason "$released" $own share $at
+done
+
+expect_reason "$released" $own protect 16384 unmap 81920
+expect_reason "$released" $own discard 81920
+expect_reason "$released" $own discard 81920 fork task 16384 114688 other
+expect_reason 'it reached its last page, and may have overflowed' \
+  map task 0 131072 t touch 0 fork task 0 65536 other
+
+# The main stack has grown to 819200, and has room below that.
+main='main task 0 1048576 t touch 819200'
+expect_reason "$again" $main task 0 1048576 other
+for at in 0 65536 811008; do
+  expect_reason "$intruded" $main intrude $at
+  expect_reason "$intruded" $main share $at
+  expect_reason '' $main reserve $at
+done
+
+expect_reason "$intruded" $main share 815104
+expect_reason "$intruded" $main reserve 69632 intrude 65536
+for at in 823296 917504 1044480; do
+  expect_reason "$protected" $main protect $at
+  expect_reason "$released" $main unmap $at
+done
+
+# Nothing at all happens to these stacks.
+record 0 --interval 100us ./subject churn
+expect_row steady $((3 * page)) ok
+
+build plugin.so test/plugin.c -shared -fPIC -DANNOUNCES_AT_LOAD
+build bare_host test/host.c -ldl
+build linked_host test/host.c -ldl -Wl,--no-as-needed ./plugin.so
+for host in ./linked_host 'env LD_PRELOAD=./plugin.so ./bare_host'; do
+  record 0 --interval 1h $host deep
+  expect_between main $((200 << 10)) $(((200 << 10) + 4 * page))
+  expect_status main ok
+done
+
+record 0 --interval 1h ./bare_host load unload
+expect_text table 'main in s: its library was unloaded'

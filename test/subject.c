@@ -164,7 +164,8 @@ static void map_page(char *at, int protection, int flags) {
 
 // Follows its arguments: "map" takes 32 fresh pages, "task LOW HIGH NAME" announces a range of them,
 // and "touch AT" writes a byte. "main" takes 1 MiB of the main thread's stack in place of "map".
-// "fill LOW HIGH" writes a range, and "mlock LOW HIGH" locks one. "intrude AT" maps a new page.
+// "fill LOW HIGH" writes a range, and "mlock LOW HIGH" locks one. "intrude AT" maps a new page,
+// and "share", "reserve", "protect", "unmap" and "discard" act on one too.
 static void steps(char **word) {
   char *base = NULL;
   for (; *word != NULL; word++) {
@@ -195,6 +196,16 @@ static void steps(char **word) {
       wait(NULL);
     } else if (strcmp(*word, "intrude") == 0) {
       map_page(base + atoi(*++word), PROT_READ | PROT_WRITE, MAP_PRIVATE);
+    } else if (strcmp(*word, "share") == 0) {
+      map_page(base + atoi(*++word), PROT_READ | PROT_WRITE, MAP_SHARED);
+    } else if (strcmp(*word, "reserve") == 0) {
+      map_page(base + atoi(*++word), PROT_NONE, MAP_PRIVATE);
+    } else if (strcmp(*word, "protect") == 0) {
+      assert(mprotect(base + atoi(*++word), page, PROT_NONE) == 0);
+    } else if (strcmp(*word, "unmap") == 0) {
+      assert(munmap(base + atoi(*++word), page) == 0);
+    } else if (strcmp(*word, "discard") == 0) {
+      assert(madvise(base + atoi(*++word), page, MADV_DONTNEED) == 0);
     } else if (strcmp(*word, "touch") == 0) {
       ((volatile char *)base)[atoi(*++word)] = 1;
     } else {
@@ -213,6 +224,23 @@ static void overreach(void) {
   assert(other == low + page);
   stackdepth_task("main", low, high - low);
   *other = 1;
+}
+
+static void *split_and_merge(void *low) {
+  for (size_t at = 0;; at = (at + 1) % 16) {
+    madvise((char *)low + at * page, page, MADV_DONTDUMP);
+    madvise((char *)low + at * page, page, MADV_DODUMP);
+  }
+  return NULL;
+}
+
+// A stack's mapping is split and merged all the while, which the kernel's listing can trip over.
+static void churn(void) {
+  char *low = new_stack("steady", MAP_PRIVATE);
+  touch(low, 3);
+  pthread_t thread;
+  pthread_create(&thread, NULL, split_and_merge, low);
+  sleep(3);
 }
 
 // Sends these bytes as a client without the header might.
@@ -238,6 +266,7 @@ int main(int argc, char **argv) {
   if (strcmp(argv[1], "stubborn") == 0) endless(SIG_IGN);
   if (strcmp(argv[1], "steps") == 0) steps(argv + 2);
   if (strcmp(argv[1], "overreach") == 0) overreach();
+  if (strcmp(argv[1], "churn") == 0) churn();
   if (strcmp(argv[1], "raw") == 0) send_raw(argv[2]);
   if (strcmp(argv[1], "unmapped") == 0) stackdepth_task("wild", (void *)page, page);
   return 0;
