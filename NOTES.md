@@ -20,6 +20,7 @@
 14. Without `--sizes`, nothing that a report prints, nor its exit code, depends on that option.
 15. A run that the recorder held up, for whatever reason, never passes as complete. The time that it takes to answer each message isn't a hold-up.
 16. A main stack that's found locked never passes as `ok`, and the pages that the lock made present don't add to its depth. The limit is a lock that no look finds.
+17. A note never gives a reason that didn't happen. The limits are a locked stack other than the main one, which looks used up, and a library that only another library brings in.
 
 ## Other rules
 - In a stack that's mapped from a file, as one in .data is, only a write touches a page. A page that's merely present there still counts toward `unmeasurable` at the start.
@@ -34,7 +35,7 @@
 - A saved run has no checksum, so one may be written by hand.
 - There's no limit on threads, and the time may grow with their square.
 - Among equal depths, a complete measurement that moved the stack comes first, then a lower bound, then a complete one that didn't move. Within each, the first name in order wins.
-- A measurement has one note. If its last page was touched, that's the one, even after a crash or pages that were given back.
+- A measurement has one note. If its last page was touched, that's the one, even after a crash or pages that were given back. Otherwise it's the first reason that was found.
 - Tasks with the same name share a row, which shows the smallest of their stacks. The total counts as many copies as were alive at once, shown as `(x4)`.
 - A depth that's no greater than at the announcement counts, with a note that the task may need less.
 - A task or a scenario that only the baseline has makes the report exit with 1. A new task doesn't.
@@ -49,8 +50,9 @@
 - `--sizes` prints a line even if a target couldn't have it, as when the name starts or ends with a space, or the size is over 4294967296. If every task that ran is a host task, it prints nothing.
 - A message that can't be understood, a range that isn't writable memory, a run with no stacks, or a signal to `record` ends the run, and an earlier result is left as it was.
 - Once a process that has announced a stack, or sent `done` or `exit`, calls exec, a range of its that isn't writable gives a lower bound of 0 instead, since it may be the old program's. The same goes for a process ID that's used again.
-- The main thread's range may take in the room that its stack has yet to grow into, but no other writable memory beyond a gap. Such a range ends the run, and if the memory only appears later, the measurement is a lower bound.
-- Announcing a stack that overlaps one that isn't done ends the older one, as a lower bound. A `done` for no known stack is ignored.
+- The main thread's range may take in the room that its stack has yet to grow into, but no other writable memory beyond a gap. Such a range ends the run, and if the memory only appears later, the measurement is a lower bound, with the note `other memory appeared in its range before the task was done`. Private memory that's right below the main stack's mapping is taken for a part of it.
+- A stack that's made unwritable in part, as by a late guard page, is a lower bound with the note `part of its range was made unwritable before the task was done`. Its pages count as given back only if some were discarded, unmapped or replaced by shared memory.
+- Announcing a stack that overlaps one that isn't done ends the older one, as a lower bound, with the note `its range was announced again before the task was done`. A `done` for no known stack is ignored.
 - A child that announces an inherited stack under another name leaves the old task what it had used until then. If it announces only a part, the old task is a lower bound.
 - A stack that another thread announces or ends during a fork is inherited, if the child has its memory. A fork that fails changes no row.
 - In a forked child, glibc gives new threads the stacks of the parent's other threads, whatever the cache's size. That can give a wrong row that's `ok`, and README.md warns of it.

@@ -49,7 +49,7 @@ Your compiler may give other numbers:
 |-|-|
 | regression | It went deeper than in any run of the baseline, by more than the tolerance. |
 | unmeasurable | No scenario could measure it. Its stack was already fully present at the start, as after `mlockall` or a fill pattern. Or its last page was, as when it has a canary or isn't aligned to a page. Or it's in shared memory, or it's the main thread's and was already locked. |
-| incomplete | Some scenario may have gone deeper than was seen, so its depth, its suggested size and the total are marked `>=`. A note says why: a crash, pages that were given back, a library that was unloaded, a main stack that was locked, a stack used to its last page, a shared last page that was touched, or one that was unmeasurable there. |
+| incomplete | Some scenario may have gone deeper than was seen, so its depth, its suggested size and the total are marked `>=`. A note says why: a crash, pages that were given back or made unwritable, a range that was announced again or had other memory appear in it, a library that was unloaded, a main stack that was locked, a stack used to its last page, a shared last page that was touched, or one that was unmeasurable there. |
 | never ran | Every measurement of it is complete, and none found a page of its stack touched. |
 | too small | Its present stack, or the smallest if it has several, has no room for the margin. |
 | over target | Its stack in the target has no room for its depth plus the margin, even if that depth is only a lower bound. |
@@ -147,7 +147,7 @@ With the header, a child inherits every stack that's open at the fork, except th
 If the child crashes, is still running when the program ends, or calls `_exit` or exec without `stackdepth_exit`, the inherited stacks that it left open are lower bounds. A child that announces an inherited stack itself gets a measurement of its own, which is a copy. A child from `vfork` runs in its parent's memory, so its use counts there, and a program that it execs is measured like any other. `system` and `posix_spawn` change no row. The header doesn't see a child that's made by `_Fork` or a raw system call, since those skip the fork handlers.
 
 ## Unloading a library
-A library with the header in it can be unloaded while the threads that it announced live on. The stacks that it announced and left open are then lower bounds, since nothing would report a thread's end or a fork. If the program itself has the header too, the main thread's stack and those from `stackdepth_task` are still measured to their end.
+A library with the header in it can be unloaded while the threads that it announced live on. The stacks that it announced and left open are then lower bounds, since nothing would report a thread's end or a fork. If the program itself has the header too, the main thread's stack and those from `stackdepth_task` are still measured to their end. A library that's linked to the program, or preloaded, is never taken for unloaded. One that only another library brings in may be, at the exit, if its first announcement came before `main`.
 
 ## Without the header
 Connect to the Unix socket that `STACKDEPTH_SOCKET` names, send one line in one write, and wait for `ok`. Use a new connection for each line. Addresses are in hexadecimal.
@@ -201,8 +201,9 @@ That each read gives as many entries as were asked for is checked at run time.
 
 **For all the looks at one announced stack:**
 - A stack that's found fully present or in shared memory at its first look is unmeasurable, and has no depth, whatever is seen later. So is one whose last page was present then, or a main stack that was found locked.
-- Otherwise its depth is the greatest of its looks, but once a look has found it locked, only those count that go beyond what was mapped at the first. Leaving unloading aside, the measurement is complete exactly when every look saw its pages, none found less than an earlier one, and none found it locked or its last page touched.
+- Otherwise its depth is the greatest of its looks, but once a look has found it locked, only those count that go beyond what was mapped at the first. Leaving unloading and a second announcement aside, the measurement is complete exactly when every look saw its pages, none found less than an earlier one, and none found it locked or its last page touched.
 - If any later look finds a measurable stack's shared last page touched, the measurement is a lower bound that gives that reason.
+- A look that makes a measurement a lower bound gives the reason that it found. Telling from the mappings why a stack is no longer all writable is only tested, and so is the note for a second announcement.
 - A stack that a child inherits is unmeasurable exactly when its parent's is.
 
 ## What's only tested

@@ -29,6 +29,7 @@
 #include <stdio.h>
 #include <stdlib.h>
 #include <string.h>
+#include <sys/auxv.h>
 #include <sys/mman.h>
 #include <sys/prctl.h>
 #include <sys/socket.h>
@@ -39,7 +40,7 @@
 struct stackdepth_module_ {
   pthread_once_t address_once, start_once, keys_once;
   struct sockaddr_un address;
-  int has_address, is_program, has_program_header, is_unloaded, forks_under_way, fork_senders;
+  int has_address, is_program, is_linked, has_program_header, is_unloaded, forks_under_way, fork_senders;
   pthread_key_t lock_key, end_key, unlock_key;
   pthread_rwlock_t *ending_lock;
 };
@@ -187,15 +188,24 @@ __asm__(".pushsection .note.stackdepth, \"a\", %note\n"
         ".balign 4\n.long 11, 0, 0\n.asciz \"stackdepth\"\n.balign 4\n"
         ".popsection");
 
+/* Whether this copy of the header is in that module. */
+static inline int stackdepth_is_in_(const struct dl_phdr_info *module) {
+  for (int at = 0; at < module->dlpi_phnum; at++) {
+    const ElfW(Phdr) *segment = &module->dlpi_phdr[at];
+    uintptr_t start = module->dlpi_addr + segment->p_vaddr;
+    if (segment->p_type == PT_LOAD && (uintptr_t)&stackdepth_self_ - start < segment->p_memsz) return 1;
+  }
+  return 0;
+}
+
 /* The program is the first module that dl_iterate_phdr visits, and the only one without a name. */
 static inline int stackdepth_inspect_program_(struct dl_phdr_info *first, size_t size, void *unused) {
   (void)size, (void)unused;
-  for (int at = 0; first->dlpi_name[0] == '\0' && at < first->dlpi_phnum; at++) {
+  if (first->dlpi_name[0] != '\0') return 1;
+  stackdepth_self_.is_program = stackdepth_is_in_(first);
+  for (int at = 0; at < first->dlpi_phnum; at++) {
     const ElfW(Phdr) *segment = &first->dlpi_phdr[at];
     uintptr_t start = first->dlpi_addr + segment->p_vaddr;
-    if (segment->p_type == PT_LOAD && (uintptr_t)&stackdepth_self_ - start < segment->p_memsz) {
-      stackdepth_self_.is_program = 1;
-    }
     if (segment->p_type == PT_NOTE && memmem((void *)start, segment->p_memsz, "stackdepth", 11)) {
       stackdepth_self_.has_program_header = 1;
     }
@@ -203,8 +213,20 @@ static inline int stackdepth_inspect_program_(struct dl_phdr_info *first, size_t
   return 1;
 }
 
+/* The modules from the program up to the dynamic linker came with the program, and are never
+ * unloaded. A library that's preloaded or linked to the program is among them. */
+static inline int stackdepth_inspect_module_(struct dl_phdr_info *module, size_t size, void *visited) {
+  (void)size;
+  uintptr_t linker = getauxval(AT_BASE);
+  if (linker == 0 || module->dlpi_addr == linker) return 1;
+  if (++*(int *)visited == 1 && module->dlpi_name[0] != '\0') return 1;
+  return stackdepth_self_.is_linked = stackdepth_is_in_(module);
+}
+
 static inline void stackdepth_start_once_(void) {
+  int visited = 0;
   dl_iterate_phdr(stackdepth_inspect_program_, NULL);
+  dl_iterate_phdr(stackdepth_inspect_module_, &visited);
   int error = pthread_atfork(stackdepth_before_fork_, stackdepth_in_parent_, stackdepth_in_child_);
   stackdepth_require_(error == 0, "stackdepth: out of memory\n");
 }
@@ -299,14 +321,16 @@ static inline void stackdepth_create_keys_(void) {
 }
 
 /* This comes after the library's own destructors, which may end its tasks. It also runs at exit,
- * when a thread may have been suspended for good, so its waits have limits. */
+ * when a thread may have been suspended for good, so its waits have limits. If a linked library's
+ * constructor made the announcements, this is the first that's heard of the exit. */
 __attribute__((destructor(101))) static inline void stackdepth_unload_(void) {
   struct stackdepth_module_ *self = &stackdepth_self_;
   if (self->is_program || __atomic_exchange_n(&self->is_unloaded, 1, __ATOMIC_SEQ_CST)) return;
 
   char message[] = "unload ................";
   stackdepth_put_address_(message + 7, (uintptr_t)self);
-  stackdepth_send_(message, "");
+  if (self->is_linked) stackdepth_exit();
+  else stackdepth_send_(message, "");
 
   /* The C library has dropped the fork handlers by now, but another thread may still be in one. A
    * fork that has been quiet for a while has lost its second handler, and will never report its end. */

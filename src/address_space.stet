@@ -3,7 +3,7 @@ import error
 import io
 import unix
 import ./gauge { Look }
-import ./maps { Maps, UnknownFormat }
+import ./maps { Loss, Maps, UnknownFormat }
 import ./page_table { Errno, PageTable, PageTables }
 import ./pages { Range, Survey }
 import ./proc { Identity }
@@ -79,7 +79,7 @@ fn AddressSpace.is_locked(self, address: Int) -> Bool? {
   has_locks and smaps.is_locked(try @flags(), address)
 }
 
-pub fn AddressSpace.maps(self) -> Maps? {
+fn AddressSpace.maps(self) -> Maps? {
   Maps.parse(try @read("maps")) catch UnknownFormat {} {
     fail error.other("the mappings of process {@pid} aren't in a known format")
   }
@@ -94,12 +94,29 @@ fn AddressSpace.survey(self, maps: Maps, stack: Range) -> Survey? {
   Survey { ..found, mapped_depth, is_locked }
 }
 
-// `maps` is what `maps()` has just returned.
-pub fn AddressSpace.look(self, maps: Maps?, stack: Range) -> Look {
-  known = maps else return :gone
-  match known.backing(stack) {
-    :missing => :missing
+fn AddressSpace.loss(self, maps: Maps, stack: Range) -> Loss? {
+  main_parts = if maps.reaches_main_stack(stack) { smaps.main_parts(try @flags()) } else { [] }
+  maps.loss(stack, main_parts)
+}
+
+// The mappings for one round of looks, or none if the process has left the address space.
+pub type Listing { pub readonly maps: Maps?, rereads: Int = 0 }
+
+pub fn AddressSpace.listing(self) -> Listing { Listing { maps: @maps() } }
+
+// The kernel's listing can skip a mapping that another thread is splitting, so one reading doesn't
+// show that a stack is missing.
+const max_rereads = 2
+
+pub fn AddressSpace.look(self, edit listing: Listing, stack: Range) -> Look {
+  while listing.rereads < max_rereads and listing.maps?.backing(stack) is some(:missing) {
+    listing = Listing { maps: @maps(), rereads: listing.rereads + 1 }
+  }
+
+  maps = listing.maps else return :gone
+  match maps.backing(stack) {
+    :missing => :missing(@loss(maps, stack) else return :gone)
     :shared => :shared
-    :private => :seen(@survey(known, stack) else return :gone)
+    :private => :seen(@survey(maps, stack) else return :gone)
   }
 }

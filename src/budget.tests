@@ -27,7 +27,10 @@ test "an unmeasurable task gets no size" {
 }
 
 test "a lower bound makes a task incomplete, even if it isn't the deepest" {
-  status: Status = each(:unfinished, :released, :exhausted, :last_shared, :unloaded)
+  status: Status = each(
+    :unfinished, :released, :exhausted, :last_shared, :unloaded, :locked, :reannounced, :intruded,
+    :protected,
+  )
   row = only_row([stack("can", 8192), stack("can", 4096, status)])
   expect row.suggested == 12288
   expect row.findings == [:incomplete]

@@ -1,11 +1,12 @@
 // Follows one stack, from its announcement to its measurement.
+import ./maps { Loss }
 import ./pages { Range, Survey }
 import ./runs { Copies, Measurement, Name, Status, is_possible }
 import ./sizing { Bytes }
 
-// What one look at a stack found. It's `:missing` if it isn't mapped, and `:gone` if its process
-// has ended or become another program.
-pub type Look = seen(Survey) | shared | missing | gone
+// What one look at a stack found. It's `:missing` if it isn't all writable, and `:gone` if its
+// process has ended or become another program.
+pub type Look = seen(Survey) | shared | missing(Loss) | gone
 
 // `status` is `:measured` until something casts doubt on `depth`.
 pub type Gauge {
@@ -32,7 +33,7 @@ pub spec fn is_unmeasurable(status: Status) -> Bool { status.evidence is :unmeas
 
 // Returns none if the range isn't a stack at all.
 pub fn Gauge.start(task: Name, range: Range, copies: Copies, look: Look) -> Gauge? {
-  claim (result is none) == (look is :missing)
+  claim (result is none) == (look is :missing(_))
   claim if result is some(gauge) {
     (gauge.task, gauge.range, gauge.copies) == (task, range, copies)
   }
@@ -74,7 +75,7 @@ pub fn Gauge.start(task: Name, range: Range, copies: Copies, look: Look) -> Gaug
     :seen(_) => :measured
     :shared => :shared_memory
     :gone => :unfinished
-    :missing => return none
+    :missing(_) => return none
   }
 
   first = if look is :seen(survey) { survey } else { Survey {} }
@@ -104,7 +105,8 @@ fn Gauge.depth_shown(self, look: Look) -> Bytes {
 
 // Notes that the task may have gone deeper than was seen. The first reason is kept.
 pub fn Gauge.doubt(edit self, reason: Status) {
-  proved require reason is :released | :unfinished | :unloaded
+  proved require reason is :released | :protected | :intruded | :reannounced | :unfinished
+    | :unloaded
 
   if @status is :measured { @status = reason }
 }
@@ -137,6 +139,22 @@ pub fn Gauge.observe(edit self, look: Look) {
     }
   }
 
+  // A new doubt gives just what this look found. Shared memory in a stack has replaced its own,
+  // unless that stack has room to grow.
+  claim if old @status is :measured {
+    match @status {
+      :measured => true
+      :released => look is :missing(:unmapped)
+        or (look is :seen(survey) and survey.depth < old @depth)
+        or (look is :shared and @start_mapped_depth == 0)
+      :intruded => look is :missing(:intruded) | :shared
+      :protected => look is :missing(:protected)
+      :locked => look is :seen(survey) and survey.is_locked
+      :unfinished => look is :gone
+      else => false
+    }
+  }
+
   if look is :seen(survey) and survey.is_shared_page_touched { @was_shared_page_touched = true }
   if look is :seen(survey) and survey.is_locked {
     if @status is :measured { @status = :locked }
@@ -146,7 +164,10 @@ pub fn Gauge.observe(edit self, look: Look) {
   depth = @depth_shown(look)
   match look {
     :seen(_) if depth >= @depth => @depth = depth
-    :seen(_) | :shared | :missing => @doubt(:released)
+    :seen(_) | :missing(:unmapped) => @doubt(:released)
+    :missing(:protected) => @doubt(:protected)
+    :missing(:intruded) => @doubt(:intruded)
+    :shared => @doubt(if @start_mapped_depth > 0 { :intruded } else { :released })
     :gone => @doubt(:unfinished)
   }
 }
@@ -154,7 +175,7 @@ pub fn Gauge.observe(edit self, look: Look) {
 // Follows the same stack in a forked child, or returns none if the child doesn't have that memory.
 // The depth starts again, since a fork doesn't copy every page of the parent's page table.
 pub fn Gauge.inherit(self, look: Look) -> Gauge? {
-  claim (result is none) == (look is :missing)
+  claim (result is none) == (look is :missing(_))
   claim if result is some(heir) {
     (heir.task, heir.range, heir.copies) == (@task, @range, @copies)
       and is_unmeasurable(heir.status) == is_unmeasurable(@status)
@@ -166,7 +187,7 @@ pub fn Gauge.inherit(self, look: Look) -> Gauge? {
       }
   }
 
-  if look is :missing { return none }
+  if look is :missing(_) { return none }
   depth = @depth_shown(look)
   var heir = Gauge { ..self, depth, start_depth: min(@start_depth, depth) }
   heir.observe(look)

@@ -5,6 +5,7 @@ fn at(depth: Bytes) -> Look {
   :seen(Survey { depth, is_fully_present: false, is_last_present: depth == 65536 })
 }
 
+const unmapped: Look = :missing(:unmapped)
 const full: Look = :seen(Survey { depth: 65536, is_fully_present: true, is_last_present: true })
 
 // Measures a stack of 64 KiB by these looks, of which the first is at its announcement.
@@ -22,7 +23,7 @@ test "a stack that grows" {
 }
 
 test "a stack that starts with nothing left to see is unmeasurable, whatever follows" {
-  later = each(at(4096), full, :gone, :missing)
+  later = each(at(4096), full, :gone, unmapped)
   expect reading([full, later]) == (:fully_present, none)
   expect reading([at(65536), later]) == (:last_present, none)
   expect reading([:shared, later]) == (:shared_memory, none)
@@ -31,7 +32,7 @@ test "a stack that starts with nothing left to see is unmeasurable, whatever fol
 test "a stack that's lost early keeps its depth, as a lower bound" {
   expect reading([at(0), at(20480), :gone]) == (:unfinished, 20480)
   expect reading([:gone]) == (:unfinished, 0)
-  expect reading([at(0), at(20480), each(at(4096), :missing, :shared)]) == (:released, 20480)
+  expect reading([at(0), at(20480), each(at(4096), unmapped, :shared)]) == (:released, 20480)
   expect reading([at(0), at(20480), at(4096), at(24576)]) == (:released, 24576)
 }
 
@@ -48,6 +49,11 @@ test "only growth counts in a main stack that has been locked" {
   expect reading([start, locked, main_at(20480, 20480, each(false, true))]) == (:locked, 20480)
 }
 
+test "a stack that's lost sight of says how" {
+  expect reading([at(4096), :missing(:protected), unmapped]) == (:protected, 4096)
+  expect reading([main_at(16384, 4096), each(:missing(:intruded), :shared)]) == (:intruded, 4096)
+}
+
 test "a touch of a shared last page is remembered, and outranks any other doubt" {
   touched: Look = :seen(Survey {
     depth: 8192,
@@ -56,7 +62,7 @@ test "a touch of a shared last page is remembered, and outranks any other doubt"
     is_shared_page_touched: true,
   })
 
-  other = each(at(4096), :gone, :missing)
+  other = each(at(4096), :gone, unmapped)
   expect reading([at(8192), touched]) == (:last_shared, 8192)
   expect reading([at(0), touched, other]) == (:last_shared, 8192)
   expect reading([at(0), at(20480), other, touched]) == (:last_shared, 20480)

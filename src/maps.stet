@@ -5,11 +5,15 @@ import ./sizing { Bytes }
 // The pagemap shows a swapped page of shared memory as if it had never been touched.
 pub type Backing = private | shared | missing
 
+// What has happened to a stack that's now `:missing`.
+pub type Loss = unmapped | protected | intruded
+
 // The main thread's stack is only mapped as far down as it has grown.
 data Mapping { range: Range, is_shared: Bool, is_main_stack: Bool }
 
-// A process's writable mappings, and the span of those that are its main stack.
-pub type Maps { writable: List<Mapping>, main_stack: Range? }
+// A process's writable mappings, and the span of those that are its main stack. `mapped` has the
+// unbroken stretches of all its mappings, writable or not.
+pub type Maps { writable: List<Mapping>, main_stack: Range?, mapped: List<Range> }
   // They're in order, and don't overlap.
   claim every later, upper in @writable {
     every lower in @writable[..later] { lower.range.high <= upper.range.low }
@@ -35,10 +39,19 @@ pub fn parse_range(addresses: [u8]) -> Range? {
 
 fn parse_address(digits: [u8]) -> Address? { Address.of(try digits.parse_digits(16)) }
 
+fn add_stretch(edit mapped: List<Range>, range: Range) {
+  if edit mapped.last() is some(last) and range.low <= last.high {
+    last = Range { low: last.low, high: max(last.high, range.high) }
+  } else {
+    mapped.push(range)
+  }
+}
+
 pub fn Maps.parse(contents: [u8]) -> Maps {
-  var writable = List<Mapping>(), listed_to: Address = 0
+  var writable = List<Mapping>(), mapped = List<Range>(), listed_to: Address = 0
   for line in contents.split('\n') {
     if line.is_empty() { continue }
+    if parse_range(line.cut(' ').0) is some(listed) { add_stretch(edit mapped, listed) }
     mapping = writable_mapping(line) else continue
 
     // Mappings that merge while the file is being read are listed again.
@@ -60,7 +73,7 @@ pub fn Maps.parse(contents: [u8]) -> Maps {
     }
   }
 
-  Maps { writable, main_stack }
+  Maps { writable, main_stack, mapped }
 }
 
 // How far down from its top a range takes in the main stack's mapping. It's 0 for any other stack.
@@ -121,4 +134,27 @@ pub fn Maps.backing(self, stack: Range) -> Backing {
 
   if covered_from > stack.low and not can_grow { return :missing }
   if is_shared { :shared } else { :private }
+}
+
+// Whether a range has some of the main stack, even if that's no longer writable.
+pub fn Maps.reaches_main_stack(self, stack: Range) -> Bool {
+  main_stack = @main_stack else return false
+  @mapped.any(stretch => stretch.overlaps(main_stack) and stretch.overlaps(stack))
+}
+
+// Says why a stack that was once accepted is `:missing`. `main_parts` has the main stack's mappings
+// if it's that stack, and otherwise all of its range was mapped.
+pub fn Maps.loss(self, stack: Range, main_parts: [Range]) -> Loss {
+  var own_from = stack.low
+  if not main_parts.is_empty() {
+    inside = @writable.filter(mapping => mapping.range.overlaps(stack))
+    if inside.any(mapping => not main_parts.any(part => part.overlaps(mapping.range))) {
+      return :intruded
+    }
+
+    own_from = max(stack.low, inside.first()?.range.low else stack.high - 1)
+  }
+
+  is_whole = @mapped.any(stretch => stretch.low <= own_from and stack.high <= stretch.high)
+  if is_whole { :protected } else { :unmapped }
 }

@@ -68,7 +68,7 @@ fn expected_backing(cells: [Cell]) -> Backing {
   if cells.has(:shared) { :shared } else { :private }
 }
 
-test "any listing and range agree with a look at every address" (memory: [Cell; 6]) {
+fn listing_of(memory: [Cell]) -> Text {
   var text = ""
   for at, cell in memory {
     if cell is not :hole {
@@ -76,16 +76,47 @@ test "any listing and range agree with a look at every address" (memory: [Cell; 
     }
   }
 
+  text
+}
+
+test "any listing and range agree with a look at every address" (memory: [Cell; 6]) {
   // Private memory that's right below the main stack is taken for a part of it.
   var cells = memory
   for at in reverse 0..5 {
     if cells[at] is :heap and cells[at + 1] is :main { cells[at] = :main }
   }
 
-  maps = Maps.parse(text)
+  maps = Maps.parse(listing_of(memory))
   for low in 0..6 {
     for high in low + 1..=6 {
       expect maps.backing(Range { low, high }) == expected_backing(cells[low..high])
     }
   }
+}
+
+test "a stack is only said to be unmapped if it has a hole" (memory: [Cell; 6]) {
+  maps = Maps.parse(listing_of(memory))
+  for low in 0..6 {
+    for high in low + 1..=6 {
+      expect maps.loss(Range { low, high }, [])
+        == if memory[low..high].has(:hole) { Loss.unmapped } else { Loss.protected }
+    }
+  }
+}
+
+fn main_loss(cells: [Cell]) -> Loss {
+  var parts = List<Range>()
+  for at, cell in cells {
+    if cell is :main { parts.push(Range { low: at, high: at + 1 }) }
+  }
+
+  Maps.parse(listing_of(cells)).loss(Range { low: 0, high: cells.size }, parts)
+}
+
+test main_loss {
+  [:hole, :heap, :hole, :main]   => :intruded
+  [:hole, :heap, :guard, :main]  => :intruded
+  [:hole, :main, :guard, :main]  => :protected
+  [:guard, :hole, :main, :guard] => :protected
+  [:hole, :main, :hole, :main]   => :unmapped
 }

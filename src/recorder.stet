@@ -1,8 +1,7 @@
 // Answers a test build's messages from the real page tables of its processes.
 import error
 import system { unquoted_line }
-import ./address_space { AddressSpace }
-import ./maps { Maps }
+import ./address_space { AddressSpace, Listing }
 import ./protocol { Refusal }
 import ./runs { Measurement }
 import ./session { Label, Session, label_of, measured_as }
@@ -39,31 +38,37 @@ fn Recorder.forget_gone(edit self) {
 }
 
 // Attaches the program that a sender is now, if it's new, and returns its mappings.
-fn Recorder.attach(edit self, pid: Int) -> Maps? {
-  if @spaces.get(pid) is some(space) and take space.maps() is some(maps) { return maps }
+fn Recorder.attach(edit self, pid: Int) -> Listing? {
+  if @spaces.get(pid) is some(space) {
+    listing = space.listing()
+    if listing.maps is not none { return listing }
+  }
+
   @forget_if_left(pid)
   if not @spaces.has(pid) { @spaces[pid] = try AddressSpace.attach(pid, @page_size) }
-  (try @spaces.get(pid)).maps()
+  (try @spaces.get(pid)).listing()
 }
 
 fn Recorder.handle_line(edit self, pid: Int, line: [u8]) {
   message = protocol.parse(line)
   @forget_gone()
-  maps = @attach(pid)
-  space = @spaces.get(pid) else {
+  var listing = @attach(pid) else {
     // The sender has died, and `forget_gone` only knows the processes that were attached.
     @session.handle(pid, message, _ => :gone)
     return @session.finish_process(pid, _ => :gone)
   }
 
+  space = @spaces.get(pid) else panic("it has just been attached")
   if message is :task(_, _, _) | :done(_) | :exit { @active.add(pid) }
-  if message is :task(_, range, _) and @gone.has(pid) and maps?.backing(range) is some(:missing) {
+  if message is :task(_, range, _)
+      and @gone.has(pid)
+      and space.look(edit listing, range) is :missing(_) {
     // A thread may have sent this just before an exec took it and its stack away.
     @session.handle(pid, message, _ => :gone)
     return @session.handle(pid, :done(range.low), _ => :gone)
   }
 
-  @session.handle(pid, message, range => space.look(maps, range))
+  @session.handle(pid, message, range => space.look(edit listing, range))
 }
 
 // A refused message fails the run, or its task would be silently missing from the budget.
@@ -78,9 +83,9 @@ pub fn Recorder.sample(edit self) {
   @forget_gone()
   var lost = List<Int>()
   for pid, space in @spaces {
-    maps = space.maps()
-    @session.sample(pid, range => space.look(maps, range))
-    if maps is none { lost.push(pid) }
+    var listing = space.listing()
+    @session.sample(pid, range => space.look(edit listing, range))
+    if listing.maps is none { lost.push(pid) }
   }
 
   for pid in lost { @forget_if_left(pid) }
@@ -90,8 +95,8 @@ pub fn Recorder.sample(edit self) {
 pub fn Recorder.finish_all(edit self) {
   @session.forget_forks()
   for pid, space in @spaces {
-    maps = space.maps()
-    @session.finish_process(pid, range => space.look(maps, range))
+    var listing = space.listing()
+    @session.finish_process(pid, range => space.look(edit listing, range))
   }
 }
 

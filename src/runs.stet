@@ -23,6 +23,9 @@ pub table Status | evidence: Evidence | explanation: Str {
   unloaded       | :lower_bound       | "its library was unloaded before the task was done"
   locked         | :lower_bound       | "its stack was locked in memory before the task was done"
   already_locked | :unmeasurable      | "its stack was already locked in memory at the start"
+  reannounced    | :lower_bound       | "its range was announced again before the task was done"
+  intruded       | :lower_bound       | "other memory appeared in its range before the task was done"
+  protected      | :lower_bound       | "part of its range was made unwritable before the task was done"
 }
 
 pub type Copies = Int where 1 <= it <= 1 << 32

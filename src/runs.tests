@@ -15,7 +15,9 @@ test "a saved run that reached a last page keeps its depth, whether or not the p
     == [Measurement { task: "can", size: 20000, copies: 2, status: :exhausted, depth: 20000 }]
 }
 
-test "a run reads back as it was saved, unless it has a flaw" (run: Run) {
+test "a run reads back as it was saved, unless it has a flaw" (drawn: Run) {
+  // Hardly any drawn run has a page size and an outcome that are both possible.
+  run = each(drawn, Run { ..drawn, page_size: 4096, outcome: :stopped })
   run.check() catch flaw {
     expect Run.decode(run.encode()) fails Flaw(found) and found == flaw
     return

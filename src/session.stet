@@ -6,7 +6,7 @@ import ./forks { Forks }
 import ./gauge { Gauge, Look }
 import ./pages { Range }
 import ./protocol { Id, Message, Owner, Refusal }
-import ./runs { Measurement, Name }
+import ./runs { Measurement, Name, Status }
 
 // A stack is inherited if another process announced it, and this one has it through a fork.
 pub data Watched { pid: Int, gauge: Gauge, owner: Owner, is_inherited: Bool = false }
@@ -108,6 +108,18 @@ fn Session.observe<E>(
 
   for edit stack in @watched {
     if stack.pid == pid and is_picked(stack) { stack.gauge.observe(look(stack.gauge.range)) }
+  }
+}
+
+// Leaves lower bounds of the stacks of one process that `is_picked` picks.
+fn Session.doubt(edit self, pid: Int, is_picked: fn(Watched) -> Bool, reason: Status) {
+  proved require reason is :reannounced | :unloaded
+  claim identical(@finished, old @finished) and identical(@announced, old @announced)
+  claim identical(@alive(), (old self).alive())
+  claim identical(@apart_from(pid), (old self).apart_from(pid))
+
+  for edit stack in @watched {
+    if stack.pid == pid and is_picked(stack) { stack.gauge.doubt(reason) }
   }
 }
 
@@ -229,16 +241,16 @@ fn Watched.is_taken_over(self, range: Range, owner: Owner) -> Bool {
 }
 
 fn Session.announce(edit self, pid: Int, task: Name, range: Range, owner: Owner, first_look: Look) {
-  claim fails == (first_look is :missing)
+  claim fails == (first_look is :missing(_))
   claim if succeeds { has_obeyed(old self, self, pid, :task(task, range, owner)) }
   claim identical(@apart_from(pid), (old self).apart_from(pid))
   claim (old @finished).is_prefix_of(@finished)
 
   // A stack whose memory has gone to a new task can't be measured any further.
-  @observe(
+  @doubt(
     pid,
     older => older.gauge.range.overlaps(range) and not older.is_taken_over(range, owner),
-    _ => :missing,
+    :reannounced,
   )
   @end(pid, (older, _) => older.overlaps(range))
   prove identical(
@@ -265,10 +277,7 @@ fn Session.unload<E>(edit self, pid: Int, library: Id, look: fn(Range) -> Look f
   claim (old @finished).is_prefix_of(@finished)
 
   @observe(pid, stack => stack.owner.library == library, look)
-  for edit stack in @watched {
-    if stack.pid == pid and stack.owner.library == library { stack.gauge.doubt(:unloaded) }
-  }
-
+  @doubt(pid, stack => stack.owner.library == library, :unloaded)
   @end(pid, (_, owner) => owner.library == library)
 }
 

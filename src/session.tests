@@ -36,7 +36,7 @@ test "a stack that's reused before it's done leaves a lower bound" {
   session.hear(1, "task 10000 20000 can", 4096)
   session.hear(1, "task 1f000 30000 log", 0)
   session.hear(1, "exit", 8192)
-  expect session.results() == [("can", :released, 4096), ("log", :measured, 8192)]
+  expect session.results() == [("can", :reannounced, 4096), ("log", :measured, 8192)]
 }
 
 test "copies of a task are counted while they overlap in time" {
@@ -51,7 +51,11 @@ test "copies of a task are counted while they overlap in time" {
 
 test "a range that isn't mapped is refused" {
   var session = Session.new()
-  expect session.handle(1, protocol.parse("task 1 2 can"), _ => :missing) fails :not_writable
+  expect session.handle(
+    1,
+    protocol.parse("task 1 2 can"),
+    _ => :missing(:unmapped),
+  ) fails :not_writable
 }
 
 // A small world, in which names and addresses often collide. A slot is 100 bytes.
@@ -98,7 +102,7 @@ fn follow(edit model: List<ModelStack>, event: Event) {
     depth = event.depth + stack.low / 100
     match event.step {
       :task(_, a, b) => if min(a, b) * 100 < stack.high and stack.low <= max(a, b) * 100 {
-        stack.end(:released)
+        stack.end(:reannounced)
       }
       :done(slot) if slot * 100 != stack.low => {}
       :done(_) | :exit => {
@@ -227,7 +231,7 @@ test "a child that never speaks leaves a lower bound, unless the fork failed" {
 test "a child doesn't inherit memory that it doesn't have, or from a fork that's unknown" {
   var session = Session.new()
   for line in ["forking f a", "task 10000 20000 can"] { session.hear(1, line, 0) }
-  session.handle(2, :child(15), _ => :missing)
+  session.handle(2, :child(15), _ => :missing(:unmapped))
   expect session.hear(3, "child f", 0) fails :unknown_fork
   session.abandon_all()
   expect session.inherited() == []

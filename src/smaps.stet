@@ -3,7 +3,8 @@ import ./maps { parse_range }
 import ./pages { Range }
 
 // A mapping is only `is_locked` if that makes all of its pages present, which MCL_ONFAULT doesn't.
-pub data Flags { range: Range, is_locked: Bool }
+// Every part of the main stack `grows_down`, however it has been split.
+pub data Flags { range: Range, is_locked: Bool, grows_down: Bool }
 
 // It leaves out the kernel's own mappings, which are beyond user space.
 pub fn parse(contents: [u8]) -> List<Flags> {
@@ -15,6 +16,7 @@ pub fn parse(contents: [u8]) -> List<Flags> {
     all.push(Flags {
       range: range else continue,
       is_locked: line.words().has("lo".bytes) and not line.words().has("lf".bytes),
+      grows_down: line.words().has("gd".bytes),
     })
   }
 
@@ -23,4 +25,8 @@ pub fn parse(contents: [u8]) -> List<Flags> {
 
 pub fn is_locked(all: [Flags], address: Int) -> Bool {
   all.any(flags => flags.is_locked and flags.range.low <= address < flags.range.high)
+}
+
+pub fn main_parts(all: [Flags]) -> List<Range> {
+  all.filter_map(flags => if flags.grows_down { flags.range } else { none })
 }

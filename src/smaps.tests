@@ -20,3 +20,5 @@ test is_locked_at {
   0x3fff => true
   0x4000 => false
 }
+
+expect main_parts(parse(listing)).map(range => range.low) == [0x2000, 0x4000]
