@@ -1,7 +1,7 @@
 # Notes
 
 ## Open questions about the spec
-- **What should `--sizes` do with a task that's incomplete or unmeasurable?** Its ticket asks for plain digits and the table's exit code, which is 1 there, and the build goes on after a 1. So a lower bound would be built in as if it were complete, and an unmeasurable task has no size to print. Rules 3, 5 and 8 outrank that, so for now `--sizes` refuses such runs with 2, unless the task is a host task. If the build should go on, it needs a line that it can tell from a complete one.
+- **Should a thread other than main that's locked after its announcement get the lock's note too?** The lock makes its last page present, so it's `incomplete` at its full size with `it reached its last page, and may have overflowed`, though the task may not have. That's against rule 17, but the ticket keeps the one note for a touched last page, and changes locking only for the main thread. So it stays as README.md describes it, and never passes as `ok`.
 
 ## Rules that must always hold
 1. A suggested size is a whole number of pages, and never below the deepest use in its row plus the margin.
@@ -21,6 +21,7 @@
 15. A run that the recorder held up, for whatever reason, never passes as complete. The time that it takes to answer each message isn't a hold-up.
 16. A main stack that's found locked never passes as `ok`, and the pages that the lock made present don't add to its depth. The limit is a lock that no look finds.
 17. A note never gives a reason that didn't happen. The limits are a locked stack other than the main one, which looks used up, and a library that only another library brings in.
+18. A task that's `ok` shows the depth that it really reached, apart from the limits that README.md gives.
 
 ## Other rules
 - In a stack that's mapped from a file, as one in .data is, only a write touches a page. A page that's merely present there still counts toward `unmeasurable` at the start.
@@ -31,7 +32,7 @@
 - A suggested size is at least one page.
 - A task that runs until `exit` is complete without a `done` of its own.
 - Growth over a lower bound in the baseline is a regression, with the baseline marked `>=`. Growth over an unmeasurable baseline is `ok`.
-- Unwritable memory in the main stack's room to grow is allowed, for guard pages, though an anonymous page there that has been read gives a false depth.
+- Unwritable memory in the main stack's room to grow is allowed, for guard pages.
 - A saved run has no checksum, so one may be written by hand.
 - There's no limit on threads, and the time may grow with their square.
 - Among equal depths, a complete measurement that moved the stack comes first, then a lower bound, then a complete one that didn't move. Within each, the first name in order wins.
@@ -46,11 +47,11 @@
 - In a target, white space is ASCII's, and a byte-order mark at the start is ignored. A comment may be in any encoding, but another line that isn't UTF-8 is refused.
 - Of several bad lines in a target, the first that's malformed or repeated is named, or else the first `margin` that has no `task` line.
 - A hardware task that only the baseline has gets both notes. A host task that only the baseline has still gets that note.
-- `--sizes` prints its lines, and refuses a baseline, as README.md says. It names the clash with `--baseline` before any fault in the files or their order. `--tolerance` is allowed with it, and changes nothing.
+- `--sizes` prints its lines, and refuses a baseline or a task in doubt, as README.md says. It names the clash with `--baseline` before any fault in the files or their order. `--tolerance` is allowed with it, and changes nothing.
 - `--sizes` prints a line even if a target couldn't have it, as when the name starts or ends with a space, or the size is over 4294967296. If every task that ran is a host task, it prints nothing.
 - A message that can't be understood, a range that isn't writable memory, a run with no stacks, or a signal to `record` ends the run, and an earlier result is left as it was.
 - Once a process that has announced a stack, or sent `done` or `exit`, calls exec, a range of its that isn't writable gives a lower bound of 0 instead, since it may be the old program's. The same goes for a process ID that's used again.
-- The main thread's range may take in the room that its stack has yet to grow into, but no other writable memory beyond a gap. Such a range ends the run, and if the memory only appears later, the measurement is a lower bound, with the note `other memory appeared in its range before the task was done`. Private memory that's right below the main stack's mapping is taken for a part of it.
+- The main thread's range may take in the room that its stack has yet to grow into, but no other writable memory beyond a gap. Such a range ends the run, and if the memory only appears later, the measurement is a lower bound, with the note `other memory appeared in its range before the task was done`.
 - A stack that's made unwritable in part, as by a late guard page, is a lower bound with the note `part of its range was made unwritable before the task was done`. Its pages count as given back only if some were discarded, unmapped or replaced by shared memory.
 - Announcing a stack that overlaps one that isn't done ends the older one, as a lower bound, with the note `its range was announced again before the task was done`. A `done` for no known stack is ignored.
 - A child that announces an inherited stack under another name leaves the old task what it had used until then. If it announces only a part, the old task is a lower bound.

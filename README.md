@@ -115,7 +115,9 @@ The exit code is the table's, which is 1 here, since can_rx is over target. Save
 ## What the numbers mean
 These are host measurements, to the nearest page above. They have the host's call frames, its C library, its signal frames, the announcement itself and a thread's local storage, so the hardware's will differ. A path that no scenario takes isn't seen, and nor is the end of a buffer that's never touched. Stacks are taken to grow down.
 
-A thread is measured until it ends, including its cleanup handlers and two rounds of key destructors. Whatever runs after `exit` is called may be missed. Fill a stack with a pattern after its announcement, and it looks used up.
+A thread is measured until it ends, including its cleanup handlers and two rounds of key destructors. Whatever runs after `exit` is called may be missed, and nothing is measured after `stackdepth_exit`, even if the exec that follows fails. Pages that a program touches and then gives back between two looks are missed too. Fill a stack with a pattern after its announcement, and it looks used up.
+
+Some pages count that the task didn't touch, which makes its depth too high and can hide a regression. They are those that were present at its announcement, as in a stack that's reused after `stackdepth_done`. In the main stack's room to grow, they are also those of private memory that's mapped right against the stack, and anonymous read-only pages that have been read.
 
 glibc would give a new thread the stack of one that has ended, which may be larger than it asked for and partly touched. So `record` adds `glibc.pthread.stack_cache_size=0` to your `GLIBC_TUNABLES`, unless you've set that size yourself. A detached thread's stack may still be reused, which can hide `too small` or give a thread an earlier one's depth. So may the stacks of a parent's other threads, in a forked child.
 
@@ -207,9 +209,10 @@ That each read gives as many entries as were asked for is checked at run time.
 - A stack that a child inherits is unmeasurable exactly when its parent's is.
 
 ## What's only tested
-Apart from what's named above: reading /proc, which includes finding locks and noticing an exec, taking each look at the right time, the command line, the socket, the header, and writing and reading the JSON.
+Apart from what's named above: reading /proc, which includes finding locks and noticing an exec, taking each look at the right time, the command line, the socket, the terminal, the header, and writing and reading the JSON.
 - The whole printed report and its exit code are compared with a plain model, on drawn runs, baselines, margins, tolerances and targets, and so is what `--sizes` prints. There are also models of the messages from two processes, of the mappings, and of the looks at a stack.
 - The scripts in test/ record real programs, with up to 500 threads at once. They cancel threads, fork from several threads at once, unload libraries as their threads end, and kill a process at each of its system calls.
+- They also clear the environment, share memory with a child, lock and overflow stacks, hold the recorder up, and run in a terminal's foreground and background.
 - Swapped pages are tested on a made-up page table, and not on a machine that swaps.
 
 A saved run that has been edited to other possible numbers, or has had a measurement taken out, is believed.
