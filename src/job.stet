@@ -62,13 +62,15 @@ pub fn Job.wait(self) -> Change? {
   }
 }
 
+fn reap_orphans() {
+  while Exec.reap() is :exited(_, _) | :killed(_, _) {}
+}
+
 // Fails if the terminal has stopped a process that `wait` doesn't hear of. It also frees the IDs of
 // adopted processes that have ended.
 pub fn Job.check(self) {
   if @place is :no_terminal { return }
-  if @place is :foreground {
-    while Exec.reap() is :exited(_, _) | :killed(_, _) {}
-  }
+  if @place is :foreground { reap_orphans() }
 
   for _, process in proc.families([Process.pid()]) {
     if process.stop_signal is some(signal) and is_terminal_stop(signal) { fail NeedsTerminal {} }
@@ -104,5 +106,7 @@ pub fn Job.kill(self) {
     exec.stop_adopted(:kill, 0s) catch e {
       Log.line("stackdepth: can't end all of the program's processes: {e}")
     }
+
+    reap_orphans()
   }
 }

@@ -105,6 +105,8 @@ fn watch(
 
     // The program may have been waiting for the recorder, and is owed that time.
     if resumes.next(wait: 0s) is not none { end = end + (now - before) }
+
+    // A full inbox either clears soon, or fails its check.
     if now >= end and inbox.is_full() { end = now + check_interval }
 
     if now >= min(next_check, end) {

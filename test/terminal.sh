@@ -55,7 +55,7 @@ done
 stray='setsid sh -c "echo \$\$ > pid; exec ./forks block_signals create started pause" &
   until rm started 2> /dev/null; do sleep 0.05; done'
 
-expect_no_stray() { ! grep -qs . "/proc/$(cat pid)/maps" || fail 'a process was left behind'; }
+expect_no_stray() { [ ! -e "/proc/$(cat pid)" ] || fail 'a process was left behind'; }
 
 record_in foreground '' 0 sh -c "$stray; ./forks run 100"
 expect_no_stray
