@@ -21,14 +21,18 @@ pub type Maps { writable: List<Mapping>, main_stack: Range?, mapped: List<Range>
 
 pub data UnknownFormat {}
 
-// Reads a line such as "7ffd1000-7ffd3000 rw-p 00000000 00:00 0  [stack]".
-fn writable_mapping(line: [u8]) -> Mapping? {
-  [addresses, [_, write_flag, _, share_flag], ..] = line.words().list() else fail UnknownFormat {}
-  if write_flag != 'w' { return none }
+// Reads a line such as "7ffd1000-7ffd3000 rw-p 00000000 00:00 0  [stack]", and says whether it's
+// writable. Returns none for the kernel's own mappings, which are beyond user space.
+fn parse_line(line: [u8]) -> (Mapping, Bool)? {
+  (addresses, some(rest)) = line.cut(' ') else fail UnknownFormat {}
+  [_, write_flag, _, share_flag] = rest.cut(' ').0 else fail UnknownFormat {}
+  range = parse_range(addresses) else {
+    if write_flag == 'w' { fail UnknownFormat {} }
+    return none
+  }
 
-  range = parse_range(addresses) else fail UnknownFormat {}
-  is_main_stack = line.words().get(5) == "[stack]".bytes
-  Mapping { range, is_shared: share_flag == 's', is_main_stack }
+  is_main_stack = line.ends_with("[stack]") and line.words().get(5) == "[stack]".bytes
+  (Mapping { range, is_shared: share_flag == 's', is_main_stack }, write_flag == 'w')
 }
 
 pub fn parse_range(addresses: [u8]) -> Range? {
@@ -51,8 +55,9 @@ pub fn Maps.parse(contents: [u8]) -> Maps {
   var writable = List<Mapping>(), mapped = List<Range>(), listed_to: Address = 0
   for line in contents.split('\n') {
     if line.is_empty() { continue }
-    if parse_range(line.cut(' ').0) is some(listed) { add_stretch(edit mapped, listed) }
-    mapping = writable_mapping(line) else continue
+    (mapping, is_writable) = parse_line(line) else continue
+    add_stretch(edit mapped, mapping.range)
+    if not is_writable { continue }
 
     // Mappings that merge while the file is being read are listed again.
     if mapping.range.high <= listed_to { continue }
