@@ -2,6 +2,7 @@
 
 ## Open questions about the spec
 - **Should a thread other than main that's locked after its announcement get the lock's note too?** The lock makes its last page present, so it's `incomplete` at its full size with `it reached its last page, and may have overflowed`, though the task may not have. That's against rule 17, but the ticket keeps the one note for a touched last page, and changes locking only for the main thread. So it stays as README.md describes it, and never passes as `ok`.
+- **Should `--duration` leave out the time that the recorder takes to answer?** Each message waits for a look, so starting 1,000 threads uses up about a second of it, and a short run may end before the deep calls. Leaving that time out would stretch a run that sends messages all the while by many times. So for now it counts, and rule 15 doesn't call it a hold-up.
 
 ## Rules that must always hold
 1. A suggested size is a whole number of pages, and never below the deepest use in its row plus the margin.

@@ -205,7 +205,7 @@ That each read gives as many entries as were asked for is checked at run time.
 - A stack that's found fully present or in shared memory at its first look is unmeasurable, and has no depth, whatever is seen later. So is one whose last page was present then, or a main stack that was found locked.
 - Otherwise its depth is the greatest of its looks, but once a look has found it locked, only those count that go beyond what was mapped at the first. Leaving unloading and a second announcement aside, the measurement is complete exactly when every look saw its pages, none found less than an earlier one, and none found it locked or its last page touched.
 - If any later look finds a measurable stack's shared last page touched, the measurement is a lower bound that gives that reason.
-- A look that makes a measurement a lower bound gives the reason that it found. Telling from the mappings why a stack is no longer all writable is only tested, and so is the note for a second announcement.
+- A look that makes a measurement a lower bound gives the reason that it found, which is the one that's saved unless the last page is touched. Telling from the mappings why a stack is no longer all writable is only tested, and so is the note for a second announcement.
 - A stack that a child inherits is unmeasurable exactly when its parent's is.
 
 ## What's only tested

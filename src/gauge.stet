@@ -205,6 +205,11 @@ pub fn Gauge.measurement(self) -> Measurement {
     result.status is :last_shared
   }
 
+  // Unless its last page was touched, a doubt keeps its own reason.
+  claim if @status is not :measured and not @was_shared_page_touched and @depth != @range.size() {
+    result.status == @status
+  }
+
   // `report` accepts it, given depths like those that `pages.survey` finds.
   claim if @depth < @range.size() or (@depth == @range.size() and not @was_shared_page_touched) {
     is_possible(result)
