@@ -15,13 +15,9 @@ data Mapping { range: Range, is_shared: Bool, is_main_stack: Bool }
 // unbroken stretches of all its mappings, writable or not.
 pub type Maps { writable: List<Mapping>, main_stack: Range?, mapped: List<Range> }
   // They're in order, and don't overlap.
-  claim is_in_order(@writable)
-
-spec fn is_in_order(mappings: [Mapping]) -> Bool {
-  every later, upper in mappings {
-    every lower in mappings[..later] { lower.range.high <= upper.range.low }
+  claim every later, upper in @writable {
+    every lower in @writable[..later] { lower.range.high <= upper.range.low }
   }
-}
 
 pub data UnknownFormat {}
 
@@ -58,9 +54,8 @@ fn add_stretch(edit mapped: List<Range>, range: Range) {
 pub fn Maps.parse(contents: [u8]) -> Maps {
   var writable = List<Mapping>(), mapped = List<Range>(), listed_to: Address = 0
   for line in contents.split('\n') {
-    // The search finds these invariants by itself, but slowly.
+    // The search finds this invariant by itself, but slowly.
     invariant every earlier in writable { earlier.range.high <= listed_to }
-    invariant is_in_order(writable)
 
     if line.is_empty() { continue }
     (mapping, is_writable) = parse_line(line) else continue
@@ -77,8 +72,6 @@ pub fn Maps.parse(contents: [u8]) -> Maps {
   // Locking a part of the main stack splits its mapping, and only the top part keeps the name.
   var main_stack: Range? = none
   for at in reverse 0..writable.size {
-    invariant is_in_order(writable)
-
     range = writable[at].range
     if main_stack is some(above) and above.low == range.high and not writable[at].is_shared {
       writable[at].is_main_stack = true
