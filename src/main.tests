@@ -87,6 +87,42 @@ test "a baseline adds its columns, and a regression exits with 1" with scenarios
   })
 }
 
+test "growth counts over a baseline's lower bound, but not if it's unmeasurable" with scenarios {
+  earlier = run_of("drive", [
+    stack("brake", 16384),
+    stack("can_rx", 16384),
+    stack("flash", none, :already_locked),
+    stack("lamp", 8192, :locked),
+  ])
+
+  stacks = [
+    stack("brake", 20480),
+    stack("can_rx", 24576),
+    stack("flash", 90112),
+    stack("lamp", 16384),
+    stack("wiper", 8192),
+  ]
+
+  expected = """
+    Host measurements in bytes. Page size: 4096. Margin: 25%.
+
+    TASK     STACK  DEEPEST  SCENARIO  MARGIN  SUGGESTED  BASELINE  CHANGE  STATUS
+    brake   131072    20480  drive       5120      28672     16384   +4096  ok
+    can_rx  131072    24576  drive       6144      32768     16384   +8192  regression
+    flash   131072    90112  drive      22528     114688         -       -  ok
+    lamp    131072    16384  drive       4096      20480    >=8192   +8192  regression
+    wiper   131072     8192  drive       2048      12288         -     new  ok
+
+    Total suggested: 208896
+
+    """
+  with_runs([run_of("drive", stacks.map(each => Measurement { ..each, size: 131072 }))], () => {
+    write_file("old.json", earlier.encode())
+    expect run_command("report runs --baseline old.json --tolerance 4096")
+      == CommandResult { exit_code: 1, stdout: expected }
+  })
+}
+
 test "a failed scenario is enough to exit with 1" with scenarios {
   with_runs([Run { ..idle(), outcome: :exited(3) }], () => {
     result = run_command("report runs")
@@ -163,7 +199,7 @@ test "input that can't be used prints no budget, and exits with 2" with scenario
     expect run_command("report other") == refusal(`"other" has no .json files`)
     expect run_command("report other/notes.txt")
       == refusal(`"other/notes.txt" isn't a saved run: must be an object`)
-    expect run_command("report runs")
+    expect run_command(each("report runs", "report runs/idle.json --baseline runs/storm.json"))
       == refusal("runs with pages of 4096 and 16384 bytes can't be combined")
     expect run_command("report runs/idle.json --margin lots").exit_code == 2
     expect run_command("report").exit_code == 2
@@ -517,6 +553,14 @@ test "a stack that's too small gets its new size, and exits with 1" with scenari
   with_runs([run_of("drive", stacks)], () => {
     expect run_command("report runs --sizes")
       == CommandResult { exit_code: 1, stdout: "task 36864 1 brake\ntask 8192 1 lamp\n" }
+  })
+}
+
+test "a task that never ran gets a page, and subfolders and .JSON are skipped" with scenarios {
+  with_runs([run_of("idle", [stack("can", 8192), stack("spare", 0, :unchanged)])], () => {
+    for path in ["runs/STORM.JSON", "runs/more/storm.json"] { write_file(path, storm().encode()) }
+    expect run_command("report runs --sizes")
+      == CommandResult { exit_code: 1, stdout: "task 12288 1 can\ntask 4096 1 spare\n" }
   })
 }
 

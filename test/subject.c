@@ -191,6 +191,8 @@ static void steps(char **word) {
     } else if (strcmp(*word, "fill") == 0) {
       memset(base + atoi(word[1]), 1, atoi(word[2]) - atoi(word[1]));
       word += 2;
+    } else if (strcmp(*word, "pause") == 0) {
+      pause();
     } else if (strcmp(*word, "fork") == 0) {
       if (fork() == 0) exit(0);
       wait(NULL);

@@ -1,0 +1,46 @@
+#!/bin/sh
+# What's saved when a scenario fails, when it's refused, and when it's stopped.
+set -eu
+. "$(dirname "$0")/common"
+[ "$page" = 4096 ] || { echo 'these addresses are for pages of 4 KiB' > "$SKIP_FILE"; exit 0; }
+build subject test/subject.c
+
+expect_exit 1 "$PROGRAM" record -s boot -o run.json sh -c './subject steps \
+  map task 0 131072 calm touch 121072 \
+  map touch 111072 task 0 131072 guarded protect 0 \
+  map share 126976 task 0 131072 mailbox touch 130972 \
+  map touch 91072 task 0 131072 trimmed discard 90112 && exit 3'
+expect_text err 'exited with 3'
+
+# A recording that's refused leaves the earlier one in its place.
+expect_exit 2 "$PROGRAM" record -s empty -o run.json ./subject steps map
+expect_text err 'without announcing a stack'
+expect_exit 1 "$PROGRAM" report run.json
+diff - out << 'END'
+Host measurements in bytes. Page size: 4096. Margin: 25%.
+
+TASK      STACK  DEEPEST  SCENARIO  MARGIN  SUGGESTED  STATUS
+calm     131072    12288  boot        3072      16384  ok
+guarded  131072  >=20480  boot        5120    >=28672  incomplete
+mailbox  131072        -  -              -          -  unmeasurable
+trimmed  131072  >=40960  boot       10240    >=53248  incomplete
+
+Total suggested: >=98304
+Note: scenario boot exited with 3
+Note: guarded in boot: part of its range was made unwritable before the task was done
+Note: mailbox in boot: its stack is in shared memory, which hides swapped pages
+Note: trimmed in boot: its pages were given back before the task was done
+END
+
+# A run that's stopped gets a last look, though no other has come due.
+expect_exit 0 "$PROGRAM" record -s loop -o loop.json --duration 1s --interval 1h \
+  ./subject steps map task 0 131072 control touch 81072 pause
+expect_exit 0 "$PROGRAM" report loop.json
+diff - out << 'END'
+Host measurements in bytes. Page size: 4096. Margin: 25%.
+
+TASK      STACK  DEEPEST  SCENARIO  MARGIN  SUGGESTED  STATUS
+control  131072    53248  loop       13312      69632  ok
+
+Total suggested: 69632
+END
