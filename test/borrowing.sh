@@ -29,7 +29,7 @@ for interval in 1h 5ms; do
 done
 
 # What the child says leaves its parent's stacks open, and what it touches there counts.
-record 0 --interval 1h ./forks task own { touch 3 stackdepth_exit exec } touch 2
+follow ./forks task own { touch 3 stackdepth_exit exec } touch 2
 expect_row own 12288 ok
-record 0 --interval 1h ./forks task own { touch 3 stackdepth_exit exec } touch 9
+follow ./forks task own { touch 3 stackdepth_exit exec } touch 9
 expect_row own 36864 ok

@@ -37,6 +37,13 @@ record() {
   "$PROGRAM" report run.json > table || [ $? = 1 ]
 }
 
+# follow PROGRAM ARGUMENTS...: records a run that succeeds. The long interval leaves out the timed
+# looks, so the recorder only looks when it gets a message.
+follow() {
+  echo "$*"
+  record 0 --interval 1h "$@"
+}
+
 # expect_row TASK DEEPEST STATUS
 expect_row() {
   row=$(awk -F '  +' -v task="$1" '$1 == task { print $3, $7 }' table)
@@ -53,6 +60,12 @@ expect_status() {
 expect_between() {
   depth=$(awk -F '  +' -v task="$1" '$1 == task { print $3 }' table)
   [ "$depth" -ge "$2" ] && [ "$depth" -le "$3" ] || fail "$1: '$depth' isn't from $2 to $3"
+}
+
+# expect_deep TASK: it called go_deep, from test/helpers.h, and that was measured in full.
+expect_deep() {
+  expect_between "$1" $((200 << 10)) $(((200 << 10) + 4 * page))
+  expect_status "$1" ok
 }
 
 # expect_sizes TEXT: what --sizes prints for the last recording.

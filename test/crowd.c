@@ -1,9 +1,8 @@
 // Many threads announce at once, while a timer interrupts them.
 // Thread n, named tn, touches n % 16 + 1 pages of a stack of its own.
 #include "stackdepth.h"
-#include <assert.h>
+#include "helpers.h"
 #include <signal.h>
-#include <sys/mman.h>
 #include <sys/time.h>
 
 static pthread_barrier_t all_announced;
@@ -12,8 +11,7 @@ static void *member(void *argument) {
   size_t number = (size_t)argument, page = sysconf(_SC_PAGESIZE), size = 32 * page;
   char name[32];
   snprintf(name, sizeof name, "t%zu", number);
-  char *low = mmap(NULL, size, PROT_READ | PROT_WRITE, MAP_PRIVATE | MAP_ANONYMOUS, -1, 0);
-  assert(low != MAP_FAILED);
+  char *low = map_fresh(size, MAP_PRIVATE);
   stackdepth_thread("member");
   stackdepth_task(name, low, size);
   pthread_barrier_wait(&all_announced);

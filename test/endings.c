@@ -1,30 +1,24 @@
 // A thread named worker goes 200 KiB deep in one place, and ends.
 // Usage: endings PLACE ENDING
 #include "stackdepth.h"
-#include <assert.h>
+#include "helpers.h"
 #include <stdatomic.h>
 
 static const char *place, *ending;
 static pthread_key_t older_key, newer_key;
 static atomic_int is_ready, is_canceled;
 
-__attribute__((noinline)) static void go_deep(void) {
-  volatile char frame[200 * 1024];
-  frame[0] = 1;
-  (void)frame[0];
-}
-
-static int ends_by(const char *name) { return strcmp(ending, name) == 0; }
+static int ends_by(const char *name) { return is(ending, name); }
 
 // Each place in the thread's life calls this with its name.
 static void reach(void *name) {
-  if (strcmp(place, name) == 0) go_deep();
+  if (is(place, name)) go_deep();
 }
 
 // Setting a key from a destructor brings another round of destructors.
 static void destroy_newer(void *name) {
   reach(name);
-  if (strcmp(name, "newer_key") == 0) pthread_setspecific(newer_key, "second_round");
+  if (is(name, "newer_key")) pthread_setspecific(newer_key, "second_round");
 }
 
 __attribute__((noinline)) static void work(void) {

@@ -10,7 +10,7 @@ expect_sizes 'task 258048 1 w'
 
 # Each of the header's messages is sent somewhere in these steps, apart from a library's.
 steps='run 100 task own touch 2 ( touch 5 ) done run 200000 task last touch 7 stackdepth_exit'
-record 0 --interval 1h ./forks $steps
+follow ./forks $steps
 expect_row w 204800 ok
 expect_row own 20480 ok
 expect_row last 28672 ok
@@ -19,18 +19,17 @@ mv table unchanged
 for change in clearenv unsetenv setenv overwrite_env; do
   for next in 'run 100' 'task own' '(' 'touch 5' done 'run 200000' 'task last' stackdepth_exit; do
     changed="${steps%%"$next"*}$change $next${steps#*"$next"}"
-    echo "$changed"
-    record 0 --interval 1h ./forks $changed
+    follow ./forks $changed
     diff unchanged table
   done
 
-  record 0 --interval 1h ./forks task own $change touch 3
+  follow ./forks task own $change touch 3
   expect_row own 12288 ok
 done
 
 # A library goes on reporting too, once it's loaded.
 build plugin.so test/plugin.c -shared -fPIC
 build bare_host test/host.c -ldl
-record 0 --interval 1h ./bare_host load clearenv '(' plugin_worker deep ')' plugin_task unload
-expect_between worker $((200 << 10)) $(((200 << 10) + 4 * page))
+follow ./bare_host load clearenv '(' plugin_worker deep ')' plugin_task unload
+expect_deep worker
 expect_text table 'own in s: its library was unloaded'

@@ -2,9 +2,8 @@
 // Every child goes 10 pages deep in each stack that's open in its own copy of the memory, and prints
 // that stack's name.
 #include "stackdepth.h"
-#include <assert.h>
+#include "helpers.h"
 #include <stdatomic.h>
-#include <sys/mman.h>
 #include <sys/wait.h>
 
 enum { thread_count = 4, stack_count = 800 };
@@ -49,8 +48,7 @@ static void *run_tasks(void *unused) {
 
 int main(void) {
   page = sysconf(_SC_PAGESIZE);
-  memory = mmap(NULL, stack_count * 16 * page, PROT_READ | PROT_WRITE, MAP_PRIVATE | MAP_ANONYMOUS, -1, 0);
-  assert(memory != MAP_FAILED);
+  memory = map_fresh(stack_count * 16 * page, MAP_PRIVATE);
   pthread_t threads[thread_count];
   for (int n = 0; n < thread_count; n++) assert(pthread_create(&threads[n], NULL, run_tasks, NULL) == 0);
   for (int n = 0; n < thread_count; n++) pthread_join(threads[n], NULL);

@@ -4,7 +4,7 @@ set -eu
 . "$(dirname "$0")/common"
 build fork_race test/fork_race.c
 
-record 0 --interval 1h ./fork_race
+follow ./fork_race
 sort -u out > used
 [ "$(wc -l < used)" -ge 200 ] || fail 'some children never ran'
 awk -v depth=$((10 * page)) '$3 == depth { print $1 }' table | sort | diff used -

@@ -2,7 +2,7 @@
 // parent waits. One between "[" and "]" doesn't start until its parent gets to "wait".
 // One between "{" and "}" comes from vfork. After "become", a new program takes the steps.
 #include "stackdepth.h"
-#include <assert.h>
+#include "helpers.h"
 #include <dlfcn.h>
 #include <fcntl.h>
 #include <linux/filter.h>
@@ -11,7 +11,6 @@
 #include <semaphore.h>
 #include <signal.h>
 #include <spawn.h>
-#include <sys/mman.h>
 #include <sys/syscall.h>
 #include <sys/wait.h>
 #include <termios.h>
@@ -23,20 +22,6 @@ static sem_t logger_is_announced;
 // A stack of 16 pages that nothing runs on, so that its depth is exactly what's touched.
 static char *low;
 static size_t page;
-
-__attribute__((noinline)) static void go_deep(void) {
-  volatile char frame[500 * 1024];
-  frame[0] = 1;
-  (void)frame[0];
-}
-
-__attribute__((noinline)) static void use_bytes(size_t count) {
-  volatile char frame[count];
-  while (count > 0) frame[--count] = 1;
-  (void)frame[0];
-}
-
-static int is(const char *word, const char *step) { return strcmp(word, step) == 0; }
 
 static char **closing_bracket(char **word) {
   for (int open = 0;; word++) {
@@ -70,7 +55,7 @@ static void *logger(void *unused) {
 
 static void *worker(void *bytes) {
   stackdepth_thread("w");
-  use_bytes(atoi(bytes));
+  use_stack(atoi(bytes));
   return NULL;
 }
 
@@ -140,11 +125,7 @@ static void fork_idlers(int count) {
 }
 
 static void connect_in_silence(int count) {
-  struct sockaddr_un address = {.sun_family = AF_UNIX};
-  strcpy(address.sun_path, getenv("STACKDEPTH_SOCKET"));
-  while (count-- > 0) {
-    assert(connect(socket(AF_UNIX, SOCK_STREAM, 0), (struct sockaddr *)&address, sizeof address) == 0);
-  }
+  while (count-- > 0) connect_to_recorder();
 }
 
 // A limit on processes wouldn't stop root.
@@ -209,8 +190,7 @@ static void follow(char **word) {
 int main(int argc, char **argv) {
   assert(argc > 1);
   page = sysconf(_SC_PAGESIZE);
-  low = mmap(NULL, 16 * page, PROT_READ | PROT_WRITE, MAP_PRIVATE | MAP_ANONYMOUS, -1, 0);
-  assert(low != MAP_FAILED);
+  low = map_fresh(16 * page, MAP_PRIVATE);
   follow(argv + 1);
   return 0;
 }

@@ -3,19 +3,10 @@
 #ifdef HAS_HEADER
 #include "stackdepth.h"
 #endif
-#include <assert.h>
+#include "helpers.h"
 #include <dlfcn.h>
 #include <pthread.h>
-#include <stdlib.h>
-#include <string.h>
 #include <sys/wait.h>
-#include <unistd.h>
-
-__attribute__((noinline)) static void go_deep(void) {
-  volatile char frame[200 * 1024];
-  frame[0] = 1;
-  (void)frame[0];
-}
 
 static void go_deep_in_child(void) {
   if (fork() == 0) {
@@ -31,20 +22,20 @@ static void *plugin;
 // Returns the word that it stopped at.
 static void *follow(void *words) {
   char **word = words;
-  for (; *word != NULL && strcmp(*word, ")") != 0; word++) {
+  for (; *word != NULL && !is(*word, ")"); word++) {
     const char *step = *word;
 #ifdef HAS_HEADER
-    if (strcmp(step, "announce") == 0) stackdepth_thread("main");
+    if (is(step, "announce")) stackdepth_thread("main");
 #endif
-    if (strcmp(step, "load") == 0) assert((plugin = dlopen("./plugin.so", RTLD_NOW)) != NULL);
+    if (is(step, "load")) assert((plugin = dlopen("./plugin.so", RTLD_NOW)) != NULL);
     if (strncmp(step, "plugin_", 7) == 0) ((void (*)(void))dlsym(plugin, step))();
-    if (strcmp(step, "unload") == 0) assert(dlclose(plugin) == 0);
-    if (strcmp(step, "clearenv") == 0) clearenv();
-    if (strcmp(step, "deep") == 0) go_deep();
-    if (strcmp(step, "deep_at_exit") == 0) atexit(go_deep);
-    if (strcmp(step, "deep_in_child") == 0) go_deep_in_child();
-    if (strcmp(step, "pthread_exit") == 0) pthread_exit(word + 1);
-    if (strcmp(step, "(") == 0) {
+    if (is(step, "unload")) assert(dlclose(plugin) == 0);
+    if (is(step, "clearenv")) clearenv();
+    if (is(step, "deep")) go_deep();
+    if (is(step, "deep_at_exit")) atexit(go_deep);
+    if (is(step, "deep_in_child")) go_deep_in_child();
+    if (is(step, "pthread_exit")) pthread_exit(word + 1);
+    if (is(step, "(")) {
       pthread_t thread;
       assert(pthread_create(&thread, NULL, follow, word + 1) == 0 && pthread_join(thread, &words) == 0);
       word = words;

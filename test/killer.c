@@ -1,17 +1,15 @@
 // Runs a task in one child after another, and kills each child a system call later than the last.
 // The last child gets to its end. Exits with 77 if it may not trace them.
 #include "stackdepth.h"
-#include <assert.h>
+#include "helpers.h"
 #include <signal.h>
-#include <sys/mman.h>
 #include <sys/ptrace.h>
 #include <sys/wait.h>
 
 // The task goes three pages deep.
 static void run_task(const char *name) {
   size_t page = sysconf(_SC_PAGESIZE);
-  char *low = mmap(NULL, 16 * page, PROT_READ | PROT_WRITE, MAP_PRIVATE | MAP_ANONYMOUS, -1, 0);
-  assert(low != MAP_FAILED);
+  char *low = map_fresh(16 * page, MAP_PRIVATE);
   if (ptrace(PTRACE_TRACEME, 0, NULL, NULL) != 0) exit(77);
   raise(SIGSTOP);
   stackdepth_task(name, low, 16 * page);

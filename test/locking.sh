@@ -20,11 +20,8 @@ printf 'task 262144 1 deep\ntask 65536 1 shallow\nhost early\nhost late\n' > ecu
 expect_exit 1 "$PROGRAM" report run.json --sizes --target ecu.txt
 printf 'task 253952 1 deep\ntask 53248 1 shallow\n' | diff - out
 
-# follow STEPS...: only a fork has the recorder look before the end.
-follow() {
-  echo "$*"
-  record 0 --interval 1h ./subject steps main "$@"
-}
+# Only a fork has the recorder look before the end.
+on_main() { follow ./subject steps main "$@"; }
 
 # expect_at_most DEPTH: the row is a lower bound, and a true one.
 expect_at_most() {
@@ -42,17 +39,17 @@ for depth in 20480 102400 204800 819200; do
   used="fill $((size - depth)) $size"
   for harmless in '' lock_future lock_on_fault lock_variable "$lock_used_page"; do
     for steps in "$harmless $task t $used" "$task t $used $harmless fork"; do
-      follow $steps
+      on_main $steps
       expect_row t $depth ok
     done
   done
 
-  follow lock $task t $used fork
+  on_main lock $task t $used fork
   expect_row t - unmeasurable
   expect_text table 'Note: t in s: its stack was already locked in memory at the start'
 
   for steps in "lock $used" "$used lock" "lock $used fork" "lock fork unlock $used"; do
-    follow $task t $steps
+    on_main $task t $steps
     expect_at_most $depth
 
     # A lock doesn't make a stack grow, so a depth past what Linux first maps is the task's own.
@@ -61,13 +58,13 @@ for depth in 20480 102400 204800 819200; do
 done
 
 # A lock of a part of the stack counts too, and so does one that reaches the end of a small range.
-follow $task t $(use 20000) mlock $((size - 65536)) $size
+on_main $task t $(use 20000) mlock $((size - 65536)) $size
 expect_at_most 20480
-follow task $((size - 65536)) $size t $(use 20000) lock
+on_main task $((size - 65536)) $size t $(use 20000) lock
 expect_at_most 20480
 
 # What was seen before the lock is kept, and a last page that the task touched has its own note.
-follow $task t $(use 20000) fork lock
+on_main $task t $(use 20000) fork lock
 expect_row t '>=20480' incomplete
-follow $task t lock touch 0
+on_main $task t lock touch 0
 expect_text table 'Note: t in s: it reached its last page'

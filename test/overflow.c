@@ -2,7 +2,7 @@
 // A task with a stack of 64 KiB puts a short string in a local buffer of that size. Below its stack
 // is another one.
 #include "stackdepth.h"
-#include <assert.h>
+#include "helpers.h"
 #include <ucontext.h>
 
 enum { stack_size = 65536, lower_size = 1 << 20 };
@@ -60,9 +60,8 @@ static void run_own(char *low) {
 int main(int argc, char **argv) {
   assert(argc == 3);
   buffer_size = atoi(argv[2]);
-  char *memory = mmap(NULL, lower_size + stack_size, PROT_READ | PROT_WRITE, MAP_PRIVATE | MAP_ANONYMOUS, -1, 0);
-  assert(memory != MAP_FAILED);
-  if (strcmp(argv[1], "thread") == 0) run_thread(memory + lower_size, sysconf(_SC_PAGESIZE));
+  char *memory = map_fresh(lower_size + stack_size, MAP_PRIVATE);
+  if (is(argv[1], "thread")) run_thread(memory + lower_size, sysconf(_SC_PAGESIZE));
   else run_own(memory + lower_size);
   return 0;
 }

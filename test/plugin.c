@@ -1,6 +1,6 @@
 // A library with the header, for test/host.c to load.
 #include "stackdepth.h"
-#include <sys/mman.h>
+#include "helpers.h"
 
 void plugin_announce(void) { stackdepth_thread("main"); }
 
@@ -19,7 +19,7 @@ void plugin_expect_fresh(void) {
 // This stack outlives the library.
 void plugin_task(void) {
   size_t size = 16 * sysconf(_SC_PAGESIZE);
-  char *low = mmap(NULL, size, PROT_READ | PROT_WRITE, MAP_PRIVATE | MAP_ANONYMOUS, -1, 0);
+  char *low = map_fresh(size, MAP_PRIVATE);
   stackdepth_task("own", low, size);
   low[size - 1] = 1;
 }

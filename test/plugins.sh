@@ -7,41 +7,39 @@ build host test/host.c -DHAS_HEADER -ldl
 build bare_host test/host.c -ldl
 build linked_host test/host.c -ldl -Wl,--no-as-needed ./plugin.so
 
-# expect_deep HOST STEPS...: the long interval leaves the depth to the last look.
-expect_deep() {
-  echo "$*"
-  record 0 --interval 1h "$@"
-  expect_between main $((200 << 10)) $(((200 << 10) + 4 * page))
+# expect_main_measured HOST STEPS...
+expect_main_measured() {
+  follow "$@"
+  expect_deep main
 }
 
 for deep in deep deep_at_exit; do
   for host in host bare_host linked_host; do
-    expect_deep ./$host $deep load plugin_announce
-    expect_deep ./$host load plugin_announce $deep
+    expect_main_measured ./$host $deep load plugin_announce
+    expect_main_measured ./$host load plugin_announce $deep
   done
 
-  expect_deep ./linked_host load plugin_announce unload $deep
-  expect_deep ./host announce load unload $deep
-  expect_deep ./host announce load unload load $deep
-  expect_deep ./host load plugin_announce unload $deep
+  expect_main_measured ./linked_host load plugin_announce unload $deep
+  expect_main_measured ./host announce load unload $deep
+  expect_main_measured ./host announce load unload load $deep
+  expect_main_measured ./host load plugin_announce unload $deep
 done
 
 # With the header gone, nothing is left to report the exit.
-record 0 --interval 1h ./bare_host load plugin_announce unload deep
+follow ./bare_host load plugin_announce unload deep
 grep -q '^main .* incomplete$' table || fail 'a measurement that was cut short passed for complete'
 
 # A thread outlives the library that announced it, which really is unloaded.
 steps='( load plugin_expect_fresh plugin_worker unload deep ) load plugin_expect_fresh'
 expect_exit 0 ./bare_host $steps
-record 0 --interval 1h ./bare_host $steps
+follow ./bare_host $steps
 expect_status worker incomplete
 
 # expect_lost TASK HOST STEPS...
 expect_lost() {
-  echo "$*"
   task=$1
   shift
-  record 0 --interval 1h "$@"
+  follow "$@"
   expect_status "$task" incomplete
 }
 
@@ -51,7 +49,7 @@ for host in host bare_host; do
     expect_lost worker ./$host '(' load plugin_worker unload $rest
   done
 
-  expect_deep ./$host load '(' plugin_announce deep ')' unload
+  expect_main_measured ./$host load '(' plugin_announce deep ')' unload
   record 0 ./$host load plugin_helper unload
   expect_status helper ok
 done
@@ -61,6 +59,6 @@ expect_lost main ./bare_host load plugin_announce unload deep_in_child load
 expect_lost own ./bare_host load plugin_task unload load
 
 # The program's own header sees to a stack that no thread's end gives back.
-expect_deep ./host load plugin_announce unload deep_in_child
+expect_main_measured ./host load plugin_announce unload deep_in_child
 record 0 ./host load plugin_task unload
 expect_row own "$page" ok

@@ -31,8 +31,7 @@ expect_reason() {
   reason=$1
   shift
   for ending in '' fork; do
-    echo "$* $ending"
-    record 0 --interval 1h ./subject steps "$@" $ending
+    follow ./subject steps "$@" $ending
     [ "$(sed -n 's/^Note: t in s: //p' table)" = "$reason" ] || fail "expected only: $reason"
   done
 }
@@ -79,10 +78,9 @@ build plugin.so test/plugin.c -shared -fPIC -DANNOUNCES_AT_LOAD
 build bare_host test/host.c -ldl
 build linked_host test/host.c -ldl -Wl,--no-as-needed ./plugin.so
 for host in ./linked_host 'env LD_PRELOAD=./plugin.so ./bare_host'; do
-  record 0 --interval 1h $host deep
-  expect_between main $((200 << 10)) $(((200 << 10) + 4 * page))
-  expect_status main ok
+  follow $host deep
+  expect_deep main
 done
 
-record 0 --interval 1h ./bare_host load unload
+follow ./bare_host load unload
 expect_text table 'main in s: its library was unloaded'

@@ -1,27 +1,19 @@
 // Programs for the scripts to record. The first argument chooses one.
 #include "stackdepth.h"
-#include <assert.h>
+#include "helpers.h"
 #include <signal.h>
-#include <sys/mman.h>
 #include <sys/wait.h>
 
 static size_t page;
 
 // Announces a stack of 16 pages that nothing runs on, so that its depth is exactly what's touched.
 static char *new_stack(const char *name, int flags) {
-  char *low = mmap(NULL, 16 * page, PROT_READ | PROT_WRITE, MAP_ANONYMOUS | flags, -1, 0);
-  assert(low != MAP_FAILED);
+  char *low = map_fresh(16 * page, flags);
   stackdepth_task(name, low, 16 * page);
   return low;
 }
 
 static void touch(volatile char *low, size_t pages_deep) { low[(16 - pages_deep) * page] = 1; }
-
-__attribute__((noinline)) static void use_kib(size_t kib) {
-  volatile char frame[kib * 1024];
-  frame[0] = 1;
-  (void)frame[0];
-}
 
 static void pages(void) {
   touch(new_stack("three", MAP_PRIVATE), 3);
@@ -37,7 +29,7 @@ static void pages(void) {
 
   // This has room for huge pages, and asks for them.
   size_t size = 1 << 30;
-  char *vast = mmap(NULL, size, PROT_READ | PROT_WRITE, MAP_ANONYMOUS | MAP_PRIVATE | MAP_NORESERVE, -1, 0);
+  char *vast = map_fresh(size, MAP_PRIVATE | MAP_NORESERVE);
   madvise(vast, size, MADV_HUGEPAGE);
   stackdepth_task("vast", vast, size);
   vast[size - 1001 * page] = 1;
@@ -60,7 +52,7 @@ static void in_file(void) {
 
 static void *deep_thread(void *name) {
   stackdepth_thread(name);
-  use_kib(1024);
+  use_stack(1 << 20);
   return NULL;
 }
 
@@ -76,7 +68,7 @@ static void threads(void) {
   pthread_attr_init(&attributes);
   pthread_attr_setstacksize(&attributes, 8 << 20);
   stackdepth_thread("main");
-  use_kib(2048);
+  use_stack(2 << 20);
   pthread_create(&thread, &attributes, deep_thread, "early");
   pthread_join(thread, NULL);
   pthread_create(&thread, &attributes, late_thread, (void *)pthread_self());
@@ -93,14 +85,6 @@ static void processes(char *program) {
 
   wait(NULL);
   touch(low, 2);
-}
-
-static int connect_to_recorder(void) {
-  struct sockaddr_un address = {.sun_family = AF_UNIX};
-  strcpy(address.sun_path, getenv("STACKDEPTH_SOCKET"));
-  int fd = socket(AF_UNIX, SOCK_STREAM, 0);
-  assert(connect(fd, (struct sockaddr *)&address, sizeof address) == 0);
-  return fd;
 }
 
 static void signal_recorder(int number) {
@@ -170,8 +154,7 @@ static void steps(char **word) {
   char *base = NULL;
   for (; *word != NULL; word++) {
     if (strcmp(*word, "map") == 0) {
-      base = mmap(NULL, 32 * page, PROT_READ | PROT_WRITE, MAP_ANONYMOUS | MAP_PRIVATE, -1, 0);
-      assert(base != MAP_FAILED);
+      base = map_fresh(32 * page, MAP_PRIVATE);
     } else if (strcmp(*word, "main") == 0) {
       // This leaves room for the header's calls, which would otherwise count.
       base = (char *)((uintptr_t)__builtin_frame_address(0) / page * page) - 2 * page - (1 << 20);
@@ -257,19 +240,19 @@ static void send_raw(const char *bytes) {
 int main(int argc, char **argv) {
   assert(argc >= 2);
   page = sysconf(_SC_PAGESIZE);
-  if (strcmp(argv[1], "pages") == 0) pages();
-  if (strcmp(argv[1], "in_file") == 0) in_file();
-  if (strcmp(argv[1], "threads") == 0) threads();
-  if (strcmp(argv[1], "processes") == 0) processes(argv[0]);
-  if (strcmp(argv[1], "restart") == 0) restart(argv[0]);
-  if (strcmp(argv[1], "restarted") == 0) restarted();
-  if (strcmp(argv[1], "crash") == 0) crash();
-  if (strcmp(argv[1], "endless") == 0) endless(exit_at_signal);
-  if (strcmp(argv[1], "stubborn") == 0) endless(SIG_IGN);
-  if (strcmp(argv[1], "steps") == 0) steps(argv + 2);
-  if (strcmp(argv[1], "overreach") == 0) overreach();
-  if (strcmp(argv[1], "churn") == 0) churn();
-  if (strcmp(argv[1], "raw") == 0) send_raw(argv[2]);
-  if (strcmp(argv[1], "unmapped") == 0) stackdepth_task("wild", (void *)page, page);
+  if (is(argv[1], "pages")) pages();
+  if (is(argv[1], "in_file")) in_file();
+  if (is(argv[1], "threads")) threads();
+  if (is(argv[1], "processes")) processes(argv[0]);
+  if (is(argv[1], "restart")) restart(argv[0]);
+  if (is(argv[1], "restarted")) restarted();
+  if (is(argv[1], "crash")) crash();
+  if (is(argv[1], "endless")) endless(exit_at_signal);
+  if (is(argv[1], "stubborn")) endless(SIG_IGN);
+  if (is(argv[1], "steps")) steps(argv + 2);
+  if (is(argv[1], "overreach")) overreach();
+  if (is(argv[1], "churn")) churn();
+  if (is(argv[1], "raw")) send_raw(argv[2]);
+  if (is(argv[1], "unmapped")) stackdepth_task("wild", (void *)page, page);
   return 0;
 }
