@@ -358,10 +358,10 @@ test "a second --target is refused, though other options can still be repeated" 
   })
 }
 
-fn expect_report(saved: [Run], target: Str, expected: CommandResult) {
+fn expect_report(saved: [Run], target: Str, expected: CommandResult, options: Str = "") {
   with_runs(saved, () => {
     write_file("ecu.txt", target)
-    expect run_command("report runs --target ecu.txt") == expected
+    expect run_command("report runs --target ecu.txt {options}") == expected
   })
 }
 
@@ -527,24 +527,22 @@ test "sizes go by the margin and the page size, in the table's order" with scena
   })
 }
 
-fn expect_sizes(saved: [Run], target: Str, expected: CommandResult) {
-  with_runs(saved, () => {
-    write_file("ecu.txt", target)
-    expect run_command("report runs --target ecu.txt --sizes") == expected
-  })
-}
-
 test "sizes take a target's margins and counts, and leave out host tasks" with scenarios {
   target =
     "ram 262144\ntask 131072 1 can_rx\nmargin 50% can_rx\ntask 20000 4 diag worker\nhost main\n"
   expected = "task 106496 1 can_rx\ntask 16384 4 diag worker\n"
-  expect_sizes(body_controller(), target, CommandResult { stdout: expected })
+  expect_report(body_controller(), target, CommandResult { stdout: expected }, "--sizes")
 }
 
 test "an outgrown target gets new sizes, with its unlisted tasks, and exits with 1" with scenarios {
   target = "task 65536 1 can_rx\ntask 16384 1 diag worker\n"
   expected = "task 90112 1 can_rx\ntask 16384 2 diag worker\ntask 262144 1 main\n"
-  expect_sizes(body_controller(), target, CommandResult { exit_code: 1, stdout: expected })
+  expect_report(
+    body_controller(),
+    target,
+    CommandResult { exit_code: 1, stdout: expected },
+    "--sizes",
+  )
 }
 
 test "a stack that's too small gets its new size, and exits with 1" with scenarios {
@@ -565,7 +563,12 @@ test "a task that never ran gets a page, and subfolders and .JSON are skipped" w
 }
 
 test "a task that's in no current run gets no size, even if that leaves none" with scenarios {
-  expect_sizes([idle()], "task 8192 1 boot\nhost can\nhost log\n", CommandResult { exit_code: 1 })
+  expect_report(
+    [idle()],
+    "task 8192 1 boot\nhost can\nhost log\n",
+    CommandResult { exit_code: 1 },
+    "--sizes",
+  )
 }
 
 test "a size that's only a lower bound never reaches a build" with scenarios {
@@ -578,7 +581,12 @@ test "a size that's only a lower bound never reaches a build" with scenarios {
 
   saved = [idle(), storm(), run_of("crash", [stack("can", depth, status)])]
   target = each("task 90112 1 can\nhost log\n", "task 16384 1 log\n")
-  expect_sizes(saved, target, refusal("--sizes needs complete measurements, but can is incomplete"))
+  expect_report(
+    saved,
+    target,
+    refusal("--sizes needs complete measurements, but can is incomplete"),
+    "--sizes",
+  )
 }
 
 test "--sizes names each task in doubt, and doesn't drop an unmeasurable one" with scenarios {
@@ -594,7 +602,7 @@ test "a host task in doubt doesn't hold up the sizes" with scenarios {
   boot = run_of("boot", [stack("main", 4096, :unfinished), stack("plant", none, :fully_present)])
   target = "task 8192 1 can\ntask 16384 1 log\nhost main\nhost plant\n"
   expected = "task 8192 1 can\ntask 16384 1 log\n"
-  expect_sizes([idle(), boot], target, CommandResult { exit_code: 1, stdout: expected })
+  expect_report([idle(), boot], target, CommandResult { exit_code: 1, stdout: expected }, "--sizes")
 }
 
 test "--sizes refuses a baseline, and names both options" with scenarios {
@@ -609,7 +617,12 @@ test "--sizes refuses a baseline, and names both options" with scenarios {
 test "input that can't be used prints no sizes" with scenarios {
   target = "task 90112 1 can_rx\ntask 16384 0 diag worker\n"
   reason = "line 2: a size or a count has to be in decimal, from 1 to 4294967296"
-  expect_sizes(body_controller(), target, refusal(`"ecu.txt" isn't a target: ` + reason))
+  expect_report(
+    body_controller(),
+    target,
+    refusal(`"ecu.txt" isn't a target: ` + reason),
+    "--sizes",
+  )
 }
 
 test "the sizes and their exit code agree with a simple model" (drawn: Trial) with scenarios {

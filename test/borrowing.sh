@@ -2,7 +2,7 @@
 # A process is measured in its own memory, though it has shared another's.
 set -eu
 . "$(dirname "$0")/common"
-[ "$page" = 4096 ] || { echo 'these depths are for pages of 4 KiB' > "$SKIP_FILE"; exit 0; }
+require_4k_pages
 build forks test/forks.c -ldl
 
 for before in 'run 20000' ''; do

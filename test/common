@@ -8,6 +8,14 @@ fail() {
   exit 1
 }
 
+# skip REASON: ends a script that can't run on this machine.
+skip() {
+  echo "$1" > "$SKIP_FILE"
+  exit 0
+}
+
+require_4k_pages() { [ "$page" = 4096 ] || skip "this script's numbers are for pages of 4 KiB"; }
+
 # build OUTPUT SOURCE [FLAGS...]: builds C from the project, with the header that users get.
 build() {
   output=$1
@@ -28,13 +36,26 @@ expect_exit() {
 
 expect_text() { grep -qF -- "$2" "$1" || fail "expected '$2' in $1"; }
 
-# record CODE ARGUMENTS...: records a scenario named s, and puts its report in the file table.
+# save_run ARGUMENTS...: records a scenario named s in run.json.
+save_run() { "$PROGRAM" record -s s -o run.json "$@"; }
+
+# record CODE ARGUMENTS...: does that, checks the exit code, and puts the report in the file table.
 record() {
   record_code=$1
   shift
   rm -f run.json
-  expect_exit "$record_code" "$PROGRAM" record -s s -o run.json "$@"
+  expect_exit "$record_code" save_run "$@"
   "$PROGRAM" report run.json > table || [ $? = 1 ]
+}
+
+# expect_refusal MESSAGE COMMAND...: a command like save_run gives this reason, and saves nothing.
+expect_refusal() {
+  message=$1
+  shift
+  rm -f run.json
+  expect_exit 2 "$@"
+  expect_text err "$message"
+  [ ! -e run.json ] || fail "$*: a run was saved"
 }
 
 # follow PROGRAM ARGUMENTS...: records a run that succeeds. The long interval leaves out the timed

@@ -2,25 +2,17 @@
 # A build that the recorder keeps waiting is either measured in full or refused.
 set -eu
 . "$(dirname "$0")/common"
-[ "$page" = 4096 ] || { echo 'these depths are for pages of 4 KiB' > "$SKIP_FILE"; exit 0; }
+require_4k_pages
 build forks test/forks.c -ldl
 
-# expect_refusal MESSAGE ARGUMENTS...
-expect_refusal() {
-  message=$1
-  shift
-  rm -f run.json
-  expect_exit 2 timeout --foreground 30 "$PROGRAM" record -s s -o run.json "$@"
-  expect_text err "$message"
-  [ ! -e run.json ] || fail "$*: a run was saved"
-}
+save_without_hanging() { timeout --foreground 30 "$PROGRAM" record -s s -o run.json "$@"; }
 
 # The recorder has an open file for each process.
 for files in 64 65 66 67 100; do
   (
     ulimit -n $files
     for limit in '--duration 2s' ''; do
-      expect_refusal 'open files' $limit ./forks run 100 idlers 100 run 200000
+      expect_refusal 'open files' save_without_hanging $limit ./forks run 100 idlers 100 run 200000
     done
 
     record 0 ./forks run 100 idlers 20 run 200000
@@ -30,7 +22,7 @@ done
 
 # It has 256 connections.
 for limit in '--duration 900ms' '--duration 1h' ''; do
-  expect_refusal 'connections' $limit ./forks run 100 connect 256 run 200000
+  expect_refusal 'connections' save_without_hanging $limit ./forks run 100 connect 256 run 200000
 done
 
 record 0 --duration 2s ./forks run 100 connect 255 run 200000 pause

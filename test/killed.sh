@@ -3,7 +3,7 @@
 set -eu
 . "$(dirname "$0")/common"
 build killer test/killer.c
-./killer || { [ $? = 77 ] && echo "ptrace isn't allowed" > "$SKIP_FILE"; exit; }
+./killer || { [ $? = 77 ] && skip "ptrace isn't allowed"; exit 1; }
 
 record 0 ./killer
 grep '^t[0-9]' table > rows

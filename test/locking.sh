@@ -2,9 +2,9 @@
 # Locking makes pages of the main thread's stack present, and they mustn't pass for its use.
 set -eu
 . "$(dirname "$0")/common"
-[ "$page" = 4096 ] || { echo 'these depths are for pages of 4 KiB' > "$SKIP_FILE"; exit 0; }
+require_4k_pages
 build subject test/subject.c
-./subject steps lock 2> /dev/null || { echo "memory can't be locked" > "$SKIP_FILE"; exit 0; }
+./subject steps lock 2> /dev/null || skip "memory can't be locked"
 
 size=$((1 << 20))
 task="task 0 $size"

@@ -2,7 +2,7 @@
 # Records stacks whose last page holds other memory too.
 set -eu
 . "$(dirname "$0")/common"
-[ "$page" = 4096 ] || { echo 'these addresses are for pages of 4 KiB' > "$SKIP_FILE"; exit 0; }
+require_4k_pages
 build subject test/subject.c
 
 # expect_report SCENARIO STEPS...: the report needs attention, and is what's on standard input.

@@ -2,7 +2,7 @@
 # What's saved when a scenario fails, when it's refused, and when it's stopped.
 set -eu
 . "$(dirname "$0")/common"
-[ "$page" = 4096 ] || { echo 'these addresses are for pages of 4 KiB' > "$SKIP_FILE"; exit 0; }
+require_4k_pages
 build subject test/subject.c
 
 expect_exit 1 "$PROGRAM" record -s boot -o run.json sh -c './subject steps \

@@ -2,7 +2,7 @@
 # A task that overflows its stack isn't ok, if it's built as we say.
 set -eu
 . "$(dirname "$0")/common"
-[ "$page" = 4096 ] || { echo 'these stacks are for pages of 4 KiB' > "$SKIP_FILE"; exit 0; }
+require_4k_pages
 
 in_readme=$(sed -n 's/^    cc \(.*\) -Iinclude .*/\1/p' "$project/README.md")
 in_header=$(sed -n 's/^ \* Build with \(-[^.]*\)\..*/\1/p' "$project/include/stackdepth.h")

@@ -2,7 +2,7 @@
 # A note gives the reason that really happened.
 set -eu
 . "$(dirname "$0")/common"
-[ "$page" = 4096 ] || { echo 'these addresses are for pages of 4 KiB' > "$SKIP_FILE"; exit 0; }
+require_4k_pages
 build subject test/subject.c
 
 expect_exit 0 "$PROGRAM" record -s boot -o run.json sh -c '

@@ -52,22 +52,14 @@ expect_text err 'sh exited with 3'
 expect_text table 'scenario s exited with 3'
 
 # Nothing is saved if the run can't be trusted.
-expect_refusal() {
-  message=$1
-  shift
-  expect_exit 2 "$PROGRAM" record -s s "$@"
-  expect_text err "$message"
-  [ ! -e refused.json ] || fail "$*: a run was saved"
-}
-
-expect_refusal "isn't all writable memory" -o refused.json ./subject unmapped
-expect_refusal "isn't all writable memory" -o refused.json ./subject overreach
+expect_refusal "isn't all writable memory" save_run ./subject unmapped
+expect_refusal "isn't all writable memory" save_run ./subject overreach
 newline='
 '
-expect_refusal 'expected task LOW HIGH NAME' -o refused.json ./subject raw "hello$newline"
-expect_refusal 'without a newline' -o refused.json ./subject raw exit
-expect_refusal 'two lines' -o refused.json ./subject raw "exit${newline}exit$newline"
-expect_refusal 'without announcing a stack' -o refused.json true
-expect_refusal "can't start" -o refused.json ./missing
-expect_refusal 'no such file or folder' -o nowhere/run.json touch started
+expect_refusal 'expected task LOW HIGH NAME' save_run ./subject raw "hello$newline"
+expect_refusal 'without a newline' save_run ./subject raw exit
+expect_refusal 'two lines' save_run ./subject raw "exit${newline}exit$newline"
+expect_refusal 'without announcing a stack' save_run true
+expect_refusal "can't start" save_run ./missing
+expect_refusal 'no such file or folder' "$PROGRAM" record -s s -o nowhere/run.json touch started
 [ ! -e started ] || fail 'the program ran though its result could not be saved'

@@ -2,7 +2,7 @@
 # A thread's row has its own stack and its own depth, whatever ran before it.
 set -eu
 . "$(dirname "$0")/common"
-[ "$page" = 4096 ] || { echo 'these depths are for pages of 4 KiB' > "$SKIP_FILE"; exit 0; }
+require_4k_pages
 build reuse test/reuse.c -Wl,-z,now
 unset GLIBC_TUNABLES
 

@@ -2,51 +2,46 @@
 # At a terminal, a test build runs as it does alone, or else the recording is refused.
 set -eu
 . "$(dirname "$0")/common"
-[ "$page" = 4096 ] || { echo 'these depths are for pages of 4 KiB' > "$SKIP_FILE"; exit 0; }
+require_4k_pages
 build forks test/forks.c -ldl
 build pty test/pty.c
 
-# record_in PLACE KEYS CODE ARGUMENTS...
-record_in() {
+# save_in PLACE KEYS ARGUMENTS...: what the terminal shows goes to standard error.
+save_in() {
   echo "$*"
-  place=$1 keys=$2 record_code=$3
-  shift 3
+  place=$1 keys=$2
+  shift 2
   rm -f run.json
-  expect_exit "$record_code" ./pty "$place" "$keys" "$PROGRAM" record -s s -o run.json "$@"
+  ./pty "$place" "$keys" "$PROGRAM" record -s s -o run.json "$@" >&2
 }
 
 for limit in '--duration 2s' ''; do
-  record_in foreground '' 0 $limit ./forks run 100 set_mode run 200000
+  expect_exit 0 save_in foreground '' $limit ./forks run 100 set_mode run 200000
   expect_sizes 'task 258048 1 w'
 done
 
-# expect_refusal PLACE ARGUMENTS...
-expect_refusal() {
-  where=$1
-  shift
-  record_in "$where" "$answer" 2 "$@"
-  expect_text out 'was stopped for using the terminal'
-  [ ! -e run.json ] || fail 'a run was saved'
-}
-
+stopped='was stopped for using the terminal'
 answer='y
 '
 for use in set_mode read read_tty; do
   for steps in "$use" "( $use )" "block_signals $use"; do
-    record_in foreground "$answer" 0 ./forks run 100 create ready $steps run 200000
+    expect_exit 0 save_in foreground "$answer" ./forks run 100 create ready $steps run 200000
     expect_sizes 'task 258048 1 w'
   done
 
   # In the background it can't be done, whichever process tries, and however long the run may be.
-  expect_refusal background --interval 1h ./forks run 100 create ready $use run 200000
-  expect_refusal foreground --duration 1h ./forks run 100 create ready new_group $use run 200000
-  expect_refusal foreground --duration 2s ./forks run 100 create ready '(' new_group $use ')'
+  expect_refusal "$stopped" save_in background "$answer" --interval 1h \
+    ./forks run 100 create ready $use run 200000
+  expect_refusal "$stopped" save_in foreground "$answer" --duration 1h \
+    ./forks run 100 create ready new_group $use run 200000
+  expect_refusal "$stopped" save_in foreground "$answer" --duration 2s \
+    ./forks run 100 create ready '(' new_group $use ')'
 done
 
 # A build that leaves the terminal alone is recorded anywhere, even if it stops for its own reasons.
 for where in foreground background; do
   for steps in pause stop '( stop )'; do
-    record_in $where '' 0 --duration 2s ./forks run 200000 $steps
+    expect_exit 0 save_in $where '' --duration 2s ./forks run 200000 $steps
     expect_sizes 'task 258048 1 w'
   done
 done
@@ -57,25 +52,27 @@ stray='setsid sh -c "echo \$\$ > pid; exec ./forks block_signals create started 
 
 expect_no_stray() { [ ! -e "/proc/$(cat pid)" ] || fail 'a process was left behind'; }
 
-record_in foreground '' 0 sh -c "$stray; ./forks run 100"
+expect_exit 0 save_in foreground '' sh -c "$stray; ./forks run 100"
 expect_no_stray
 
 # Ctrl-C ends the recording, whether the build dies of it, ignores it or exits with 0.
+ctrl_c=$(printf '\003')
 for ending in 'exec ./forks' 'exec ./forks block_signals' 'trap "exit 0" INT; ./forks'; do
-  record_in foreground "$(printf '\003')" 130 sh -c "$stray; $ending run 100 set_mode create ready pause"
+  expect_exit 130 save_in foreground "$ctrl_c" \
+    sh -c "$stray; $ending run 100 set_mode create ready pause"
   [ ! -e run.json ] || fail 'an interrupted run was saved'
   expect_no_stray
 done
 
 # The recorder may hear of the build's death before it hears of the signal.
 for _ in $(seq 30); do
-  record_in foreground "$(printf '\003')" 130 ./forks run 100 create ready pause
+  expect_exit 130 save_in foreground "$ctrl_c" ./forks run 100 create ready pause
   [ ! -e run.json ] || fail 'an interrupted run was saved'
 done
 
 # After --duration, a program under a script gets SIGTERM, and time to obey it.
 program='trap "sleep 0.2; ./forks run 100 create obeyed; exit" TERM; ./forks run 200000 pause'
-record_in foreground '' 0 --duration 2s sh -c "$stray; sh -c '$program'; exit"
+expect_exit 0 save_in foreground '' --duration 2s sh -c "$stray; sh -c '$program'; exit"
 expect_sizes 'task 258048 1 w'
 [ -e obeyed ] || fail 'the shutdown was cut short'
 expect_no_stray
