@@ -3,10 +3,10 @@
 set -eu
 . "$(dirname "$0")/common"
 require_4k_pages
-build forks test/forks.c -ldl
+build steps test/steps.c -ldl
 
 for before in 'run 20000' ''; do
-  record 0 ./forks $before { stackdepth_exit become run 200000 }
+  record 0 ./steps $before { stackdepth_exit become run 200000 }
   expect_sizes 'task 258048 1 w'
 done
 
@@ -16,20 +16,20 @@ for interval in 1h 5ms; do
   for said in '' stackdepth_exit done 'task old' 'task old touch 3 done' 'task old stackdepth_exit'; do
     steps="$said become nap run 200000 task new touch 5"
     echo "$interval $steps"
-    record 0 --interval $interval ./forks $steps
+    record 0 --interval $interval ./steps $steps
     expect_row w 204800 ok
     expect_row new 20480 ok
     mv table alone
 
-    for sharing in "{ $steps }" "{ { $steps } _exit }" "{ become { $steps } }" "share $steps"; do
-      record 0 --interval $interval ./forks $sharing
+    for sharing in "{ $steps }" "{ { $steps } _exit }" "{ become { $steps } }" "lend_memory $steps"; do
+      record 0 --interval $interval ./steps $sharing
       diff alone table
     done
   done
 done
 
 # What the child says leaves its parent's stacks open, and what it touches there counts.
-follow ./forks task own { touch 3 stackdepth_exit exec } touch 2
+follow ./steps task own { touch 3 stackdepth_exit exec } touch 2
 expect_row own 12288 ok
-follow ./forks task own { touch 3 stackdepth_exit exec } touch 9
+follow ./steps task own { touch 3 stackdepth_exit exec } touch 9
 expect_row own 36864 ok

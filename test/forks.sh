@@ -2,10 +2,10 @@
 # A forked child's use of the stacks that it inherits.
 set -eu
 . "$(dirname "$0")/common"
-build forks test/forks.c -ldl
+build steps test/steps.c -ldl
 build plugin.so test/plugin.c -shared -fPIC
 
-follow_steps() { follow ./forks $1; }
+follow_steps() { follow ./steps $1; }
 
 for steps in '( deep )' '( ( deep ) )' '( deep ) ( )' '[ deep ] stackdepth_exit wait' \
   'load ( deep )' '( load ( deep ) )' 'deep system spawn fail_to_fork'; do
@@ -66,5 +66,5 @@ expect_row other $((10 * page)) ok
 follow_steps 'task own touch 2 ( top_half other touch 10 )'
 expect_status own incomplete
 
-record 0 --interval 1h --duration 2s ./forks thread main '(' deep pause ')'
+record 0 --interval 1h --duration 2s ./steps thread main '(' deep pause ')'
 expect_deep main

@@ -1,196 +1,0 @@
-// Follows its arguments. A child takes the steps between "(" and ")" and then calls exit, while its
-// parent waits. One between "[" and "]" doesn't start until its parent gets to "wait".
-// One between "{" and "}" comes from vfork. After "become", a new program takes the steps.
-#include "stackdepth.h"
-#include "helpers.h"
-#include <dlfcn.h>
-#include <fcntl.h>
-#include <linux/filter.h>
-#include <linux/seccomp.h>
-#include <sched.h>
-#include <semaphore.h>
-#include <signal.h>
-#include <spawn.h>
-#include <sys/syscall.h>
-#include <sys/wait.h>
-#include <termios.h>
-
-static pid_t child;
-static int gate[2];
-static sem_t logger_is_announced;
-
-// A stack of 16 pages that nothing runs on, so that its depth is exactly what's touched.
-static char *low;
-static size_t page;
-
-static char **closing_bracket(char **word) {
-  for (int open = 0;; word++) {
-    open += is(*word, "(") + is(*word, "[") + is(*word, "{");
-    open -= is(*word, ")") + is(*word, "]") + is(*word, "}");
-    if (open == 0) return word;
-  }
-}
-
-static void run_child(void) { assert(write(gate[1], "", 1) == 1 && waitpid(child, NULL, 0) == child); }
-
-// Returns the word that this process goes on from.
-static char **fork_at(char **word) {
-  char byte;
-  assert(pipe(gate) == 0 && (child = fork()) >= 0);
-  if (child == 0) {
-    assert(read(gate[0], &byte, 1) == 1);
-    return word;
-  }
-
-  if (is(*word, "(")) run_child();
-  return closing_bracket(word);
-}
-
-static void *logger(void *unused) {
-  stackdepth_thread("logger");
-  sem_post(&logger_is_announced);
-  pause();
-  return unused;
-}
-
-static void *worker(void *bytes) {
-  stackdepth_thread("w");
-  use_stack(atoi(bytes));
-  return NULL;
-}
-
-static void follow(char **word);
-
-static void *follower(void *word) {
-  follow(word);
-  return NULL;
-}
-
-static void vfork_at(char **word) {
-  pid_t borrower = vfork();
-  if (borrower == 0) follow(word + 1);
-  assert(waitpid(borrower, NULL, 0) == borrower);
-}
-
-static int idle(void *unused) { return (void)unused, pause(); }
-
-// Starts a process that keeps this memory alive, whatever becomes of this one.
-static void share_memory(void) {
-  static _Alignas(16) char stack[65536];
-  assert(clone(idle, stack + sizeof stack, CLONE_VM | SIGCHLD, NULL) > 0);
-}
-
-static pthread_t start(void *(*run)(void *), void *argument) {
-  pthread_t thread;
-  assert(pthread_create(&thread, NULL, run, argument) == 0);
-  return thread;
-}
-
-static void start_logger(void) {
-  sem_init(&logger_is_announced, 0, 0);
-  start(logger, NULL);
-  sem_wait(&logger_is_announced);
-}
-
-static void spawn(void) {
-  assert(posix_spawnp(&child, "true", NULL, NULL, (char *[]){"true", NULL}, environ) == 0);
-  waitpid(child, NULL, 0);
-}
-
-// A program that sets its title in `ps` writes over the strings themselves.
-static void overwrite_environment(void) {
-  for (char **variable = environ; *variable != NULL; variable++) memset(*variable, 'x', strlen(*variable));
-}
-
-static void set_mode(void) {
-  struct termios mode;
-  assert(tcgetattr(1, &mode) == 0 && tcsetattr(1, TCSANOW, &mode) == 0);
-}
-
-static void read_key(int fd) {
-  char key;
-  assert(read(fd, &key, 1) == 1 && key == 'y');
-}
-
-static void block_signals(void) {
-  sigset_t all;
-  sigfillset(&all);
-  sigprocmask(SIG_BLOCK, &all, NULL);
-}
-
-static void fork_idlers(int count) {
-  while (count-- > 0) {
-    if (fork() == 0) pause();
-  }
-}
-
-static void connect_in_silence(int count) {
-  while (count-- > 0) connect_to_recorder();
-}
-
-// A limit on processes wouldn't stop root.
-static void fail_to_fork(void) {
-  struct sock_filter filter[] = {
-      BPF_STMT(BPF_LD | BPF_W | BPF_ABS, 0), BPF_JUMP(BPF_JMP | BPF_JEQ | BPF_K, SYS_clone, 0, 1),
-      BPF_STMT(BPF_RET | BPF_K, SECCOMP_RET_ERRNO | EAGAIN), BPF_STMT(BPF_RET | BPF_K, SECCOMP_RET_ALLOW)};
-  assert(prctl(PR_SET_NO_NEW_PRIVS, 1UL, 0UL, 0UL, 0UL) == 0);
-  assert(prctl(PR_SET_SECCOMP, SECCOMP_MODE_FILTER, &(struct sock_fprog){4, filter}) == 0);
-  assert(fork() < 0 && errno == EAGAIN);
-}
-
-static void follow(char **word) {
-  for (; *word != NULL; word++) {
-    const char *step = *word;
-    if (is(step, "(") || is(step, "[")) word = fork_at(word);
-    else if (is(step, "{")) vfork_at(word), word = closing_bracket(word);
-    else if (is(step, ")") || is(step, "]") || is(step, "}")) exit(0);
-    else if (is(step, "become")) execv("/proc/self/exe", word);
-    else if (is(step, "share")) share_memory();
-    else if (is(step, "nap")) usleep(100000);
-    else if (is(step, "wait")) run_child();
-    else if (is(step, "thread")) stackdepth_thread(*++word);
-    else if (is(step, "deep")) go_deep();
-    else if (is(step, "run")) pthread_join(start(worker, *++word), NULL);
-    else if (is(step, "task")) stackdepth_task(*++word, low, 16 * page);
-    else if (is(step, "top_half")) stackdepth_task(*++word, low + 8 * page, 8 * page);
-    else if (is(step, "touch")) ((volatile char *)low)[(16 - atoi(*++word)) * page] = 1;
-    else if (is(step, "fill")) memset(low, 0xa5, 16 * page);
-    else if (is(step, "discard")) madvise(low, 16 * page, MADV_DONTNEED);
-    else if (is(step, "done")) stackdepth_done(low);
-    else if (is(step, "stackdepth_exit")) stackdepth_exit();
-    else if (is(step, "_exit")) _exit(0);
-    else if (is(step, "exec")) execlp("true", "true", NULL);
-    else if (is(step, "crash")) raise(SIGKILL);
-    else if (is(step, "return")) return;
-    else if (is(step, "kill")) kill(child, SIGKILL);
-    else if (is(step, "pause")) pause();
-    else if (is(step, "system")) assert(system("true") == 0);
-    else if (is(step, "spawn")) spawn();
-    else if (is(step, "fail_to_fork")) fail_to_fork();
-    else if (is(step, "load")) assert(dlopen("./plugin.so", RTLD_NOW) != NULL);
-    else if (is(step, "clearenv")) clearenv();
-    else if (is(step, "unsetenv")) unsetenv("STACKDEPTH_SOCKET");
-    else if (is(step, "setenv")) setenv("STACKDEPTH_SOCKET", "elsewhere", 1);
-    else if (is(step, "overwrite_env")) overwrite_environment();
-    else if (is(step, "set_mode")) set_mode();
-    else if (is(step, "read")) read_key(0);
-    else if (is(step, "read_tty")) read_key(open("/dev/tty", O_RDONLY));
-    else if (is(step, "create")) close(creat(*++word, 0600));
-    else if (is(step, "block_signals")) block_signals();
-    else if (is(step, "new_group")) setpgid(0, 0);
-    else if (is(step, "stop")) raise(SIGSTOP);
-    else if (is(step, "idlers")) fork_idlers(atoi(*++word));
-    else if (is(step, "connect")) connect_in_silence(atoi(*++word));
-    else if (is(step, "logger")) start_logger();
-    else if (is(step, "in_thread")) exit(pthread_join(start(follower, word + 1), NULL));
-    else abort();
-  }
-}
-
-int main(int argc, char **argv) {
-  assert(argc > 1);
-  page = sysconf(_SC_PAGESIZE);
-  low = map_fresh(16 * page, MAP_PRIVATE);
-  follow(argv + 1);
-  return 0;
-}
