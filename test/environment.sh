@@ -30,6 +30,6 @@ done
 # A library goes on reporting too, once it's loaded.
 build plugin.so test/plugin.c -shared -fPIC
 build bare_host test/host.c -ldl
-follow ./bare_host load clearenv '(' plugin_worker deep ')' plugin_task unload
+follow ./bare_host load clearenv new_thread plugin_worker deep join plugin_task unload
 expect_deep worker
 expect_text table 'own in s: its library was unloaded'

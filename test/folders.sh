@@ -2,7 +2,7 @@
 # The test build reaches the recorder from any working folder, whatever TMPDIR is.
 set -eu
 . "$(dirname "$0")/common"
-build subject test/subject.c
+build steps test/steps.c -ldl
 
 top=$(mktemp -d /tmp/stackdepth.XXXXXX)
 trap 'rm -r "$top"' EXIT
@@ -11,7 +11,7 @@ expect_reached() {
   echo "$1"
   export TMPDIR="$1"
   mkdir "$TMPDIR"
-  record 0 sh -c 'cd / && "$@"' sh "$PWD/subject" steps map task 0 $((4 * page)) can touch $((3 * page))
+  record 0 sh -c 'cd / && "$@"' sh "$PWD/steps" task can touch 1
   expect_row can "$page" ok
   rmdir "$TMPDIR"
 }

@@ -63,7 +63,7 @@ expect_row 'own (x2)' ">=$((2 * page))" incomplete
 follow_steps 'task own touch 2 ( touch 5 task other touch 10 )'
 expect_row own $((5 * page)) ok
 expect_row other $((10 * page)) ok
-follow_steps 'task own touch 2 ( top_half other touch 10 )'
+follow_steps "task own touch 2 ( task_range $((8 * page)) $((16 * page)) other touch 10 )"
 expect_status own incomplete
 
 record 0 --interval 1h --duration 2s ./steps thread main '(' deep pause ')'

@@ -1,5 +1,6 @@
-// Follows its arguments, and starts a thread for those between "(" and ")".
-// It has the header only if it's built with -DHAS_HEADER.
+// Takes the steps that are about a library, which test/steps.c can't, since it always has the header.
+// This has it only if it's built with -DHAS_HEADER. A step that begins with "plugin_" calls that
+// function of test/plugin.c, and a new thread takes those between "new_thread" and "join".
 #ifdef HAS_HEADER
 #include "stackdepth.h"
 #endif
@@ -22,7 +23,7 @@ static void *plugin;
 // Returns the word that it stopped at.
 static void *follow(void *words) {
   char **word = words;
-  for (; *word != NULL && !is(*word, ")"); word++) {
+  for (; *word != NULL && !is(*word, "join"); word++) {
     const char *step = *word;
 #ifdef HAS_HEADER
     if (is(step, "announce")) stackdepth_thread("main");
@@ -35,7 +36,7 @@ static void *follow(void *words) {
     if (is(step, "deep_at_exit")) atexit(go_deep);
     if (is(step, "deep_in_child")) go_deep_in_child();
     if (is(step, "pthread_exit")) pthread_exit(word + 1);
-    if (is(step, "(")) {
+    if (is(step, "new_thread")) {
       pthread_t thread;
       assert(pthread_create(&thread, NULL, follow, word + 1) == 0 && pthread_join(thread, &words) == 0);
       word = words;

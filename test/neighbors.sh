@@ -3,22 +3,23 @@
 set -eu
 . "$(dirname "$0")/common"
 require_4k_pages
-build subject test/subject.c
+build steps test/steps.c -ldl
 
 # expect_report SCENARIO STEPS...: the report needs attention, and is what's on standard input.
 expect_report() {
   cat > expected
   scenario=$1
   shift
-  expect_exit 0 "$PROGRAM" record -s "$scenario" -o run.json ./subject steps "$@"
+  expect_exit 0 "$PROGRAM" record -s "$scenario" -o run.json ./steps "$@"
   expect_exit 1 "$PROGRAM" report run.json
   diff expected out
 }
 
 # Four stacks lie side by side, and each task uses 2 KiB, in the last page of the stack above it.
 expect_report array map \
-  task 200 20200 t1ms task 20200 40200 t10ms task 40200 60200 t100ms task 60200 80200 diag \
-  touch 18152 touch 38152 touch 58152 touch 78152 << 'END'
+  task_range 200 20200 t1ms task_range 20200 40200 t10ms \
+  task_range 40200 60200 t100ms task_range 60200 80200 diag \
+  touch_at 18152 touch_at 38152 touch_at 58152 touch_at 78152 << 'END'
 Host measurements in bytes. Page size: 4096. Margin: 25%.
 
 TASK    STACK  DEEPEST  SCENARIO  MARGIN  SUGGESTED  STATUS
@@ -34,11 +35,11 @@ Note: t10ms in array: its last page was touched, by the task or by memory that s
 END
 
 expect_report edges \
-  map task 0 16384 aligned touch 0 \
-  map task 200 20200 deep touch 4096 touch 300 \
-  map touch 100 task 200 20200 heap touch 20199 \
-  map task 200 20200 near touch 8192 \
-  map task 0 1024 tiny touch 2000 << 'END'
+  map task_range 0 16384 aligned touch_at 0 \
+  map task_range 200 20200 deep touch_at 4096 touch_at 300 \
+  map touch_at 100 task_range 200 20200 heap touch_at 20199 \
+  map task_range 200 20200 near touch_at 8192 \
+  map task_range 0 1024 tiny touch_at 2000 << 'END'
 Host measurements in bytes. Page size: 4096. Margin: 25%.
 
 TASK     STACK  DEEPEST  SCENARIO  MARGIN  SUGGESTED  STATUS

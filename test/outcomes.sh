@@ -3,17 +3,17 @@
 set -eu
 . "$(dirname "$0")/common"
 require_4k_pages
-build subject test/subject.c
+build steps test/steps.c -ldl
 
-expect_exit 1 "$PROGRAM" record -s boot -o run.json sh -c './subject steps \
-  map task 0 131072 calm touch 121072 \
-  map touch 111072 task 0 131072 guarded protect 0 \
-  map share 126976 task 0 131072 mailbox touch 130972 \
-  map touch 91072 task 0 131072 trimmed discard 90112 && exit 3'
+expect_exit 1 "$PROGRAM" record -s boot -o run.json sh -c './steps \
+  map task calm touch_at 121072 \
+  map touch_at 111072 task guarded protect_at 0 \
+  map share_at 126976 task mailbox touch_at 130972 \
+  map touch_at 91072 task trimmed discard_at 90112 && exit 3'
 expect_text err 'exited with 3'
 
 # A recording that's refused leaves the earlier one in its place.
-expect_exit 2 "$PROGRAM" record -s empty -o run.json ./subject steps map
+expect_exit 2 "$PROGRAM" record -s empty -o run.json ./steps map
 expect_text err 'without announcing a stack'
 expect_exit 1 "$PROGRAM" report run.json
 diff - out << 'END'
@@ -34,7 +34,7 @@ END
 
 # A run that's stopped gets a last look, though no other has come due.
 expect_exit 0 "$PROGRAM" record -s loop -o loop.json --duration 1s --interval 1h \
-  ./subject steps map task 0 131072 control touch 81072 pause
+  ./steps map task control touch_at 81072 pause
 expect_exit 0 "$PROGRAM" report loop.json
 diff - out << 'END'
 Host measurements in bytes. Page size: 4096. Margin: 25%.

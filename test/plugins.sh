@@ -30,7 +30,7 @@ follow ./bare_host load plugin_announce unload deep
 grep -q '^main .* incomplete$' table || fail 'a measurement that was cut short passed for complete'
 
 # A thread outlives the library that announced it, which really is unloaded.
-steps='( load plugin_expect_fresh plugin_worker unload deep ) load plugin_expect_fresh'
+steps='new_thread load plugin_expect_fresh plugin_worker unload deep join load plugin_expect_fresh'
 expect_exit 0 ./bare_host $steps
 follow ./bare_host $steps
 expect_status worker incomplete
@@ -45,11 +45,11 @@ expect_lost() {
 
 # Whatever reports the exit can't vouch for what happened while the library was gone.
 for host in host bare_host; do
-  for rest in 'deep )' 'deep ) load' 'load deep )' 'deep pthread_exit ) load'; do
-    expect_lost worker ./$host '(' load plugin_worker unload $rest
+  for rest in 'deep join' 'deep join load' 'load deep join' 'deep pthread_exit join load'; do
+    expect_lost worker ./$host new_thread load plugin_worker unload $rest
   done
 
-  expect_main_measured ./$host load '(' plugin_announce deep ')' unload
+  expect_main_measured ./$host load new_thread plugin_announce deep join unload
   record 0 ./$host load plugin_helper unload
   expect_status helper ok
 done

@@ -3,11 +3,12 @@
 set -eu
 . "$(dirname "$0")/common"
 require_4k_pages
+build steps test/steps.c -ldl
 build subject test/subject.c
 
 expect_exit 0 "$PROGRAM" record -s boot -o run.json sh -c '
-  ./subject steps map task 0 131072 twice touch 111072 task 0 131072 twice touch 91072 &&
-  ./subject steps main touch 848576 task 0 1048576 main intrude 65536'
+  ./steps map task twice touch_at 111072 task twice touch_at 91072 &&
+  ./steps main touch_at 848576 task main intrude_at 65536'
 expect_exit 1 "$PROGRAM" report run.json
 diff - out << 'END'
 Host measurements in bytes. Page size: 4096. Margin: 25%.
@@ -31,43 +32,43 @@ expect_reason() {
   reason=$1
   shift
   for ending in '' fork; do
-    follow ./subject steps "$@" $ending
+    follow ./steps "$@" $ending
     [ "$(sed -n 's/^Note: t in s: //p' table)" = "$reason" ] || fail "expected only: $reason"
   done
 }
 
 # This stack has pages 4 to 27 of 32, and has been seen to reach page 20.
-own='map task 16384 114688 t touch 81920 fork'
+own='map task_range 16384 114688 t touch_at 81920 fork'
 for range in '16384 114688' '0 131072' '0 16385' '114687 131072' '32768 65536'; do
-  expect_reason "$again" $own task $range other
+  expect_reason "$again" $own task_range $range other
 done
 
 for at in 16384 49152 81920 110592; do
-  expect_reason "$protected" $own protect $at
-  expect_reason "$released" $own unmap $at
-  expect_reason "$released" $own share $at
+  expect_reason "$protected" $own protect_at $at
+  expect_reason "$released" $own unmap_at $at
+  expect_reason "$released" $own share_at $at
 done
 
-expect_reason "$released" $own protect 16384 unmap 81920
-expect_reason "$released" $own discard 81920
-expect_reason "$released" $own discard 81920 fork task 16384 114688 other
+expect_reason "$released" $own protect_at 16384 unmap_at 81920
+expect_reason "$released" $own discard_at 81920
+expect_reason "$released" $own discard_at 81920 fork task_range 16384 114688 other
 expect_reason 'it reached its last page, and may have overflowed' \
-  map task 0 131072 t touch 0 fork task 0 65536 other
+  map task t touch_at 0 fork task_range 0 65536 other
 
 # The main stack has grown to 819200, and has room below that.
-main='main task 0 1048576 t touch 819200'
-expect_reason "$again" $main task 0 1048576 other
+main='main task t touch_at 819200'
+expect_reason "$again" $main task other
 for at in 0 65536 811008; do
-  expect_reason "$intruded" $main intrude $at
-  expect_reason "$intruded" $main share $at
-  expect_reason '' $main reserve $at
+  expect_reason "$intruded" $main intrude_at $at
+  expect_reason "$intruded" $main share_at $at
+  expect_reason '' $main reserve_at $at
 done
 
-expect_reason "$intruded" $main share 815104
-expect_reason "$intruded" $main reserve 69632 intrude 65536
+expect_reason "$intruded" $main share_at 815104
+expect_reason "$intruded" $main reserve_at 69632 intrude_at 65536
 for at in 823296 917504 1044480; do
-  expect_reason "$protected" $main protect $at
-  expect_reason "$released" $main unmap $at
+  expect_reason "$protected" $main protect_at $at
+  expect_reason "$released" $main unmap_at $at
 done
 
 # Nothing at all happens to these stacks.

@@ -27,15 +27,71 @@ static void map_stack(size_t pages) {
   low = map_fresh(size, MAP_PRIVATE);
 }
 
-// "touch N" writes to the Nth page from the top. The others act on the whole stack.
+// This leaves room for the header's calls, which would otherwise count.
+static void use_main_stack(void) {
+  size = 1 << 20;
+  low = (char *)((uintptr_t)__builtin_frame_address(0) / page * page) - 2 * page - size;
+}
+
+// "map" moves on to 32 fresh pages, and "main" to 1 MiB of the main thread's stack. "touch N" writes
+// to the Nth page from the top. The others act on the whole stack.
 static char **stack_step(char **word) {
   const char *step = *word;
-  if (is(step, "task")) stackdepth_task(*++word, low, size);
-  else if (is(step, "top_half")) stackdepth_task(*++word, low + size / 2, size / 2);
+  if (is(step, "map")) map_stack(32);
+  else if (is(step, "main")) use_main_stack();
+  else if (is(step, "task")) stackdepth_task(*++word, low, size);
   else if (is(step, "done")) stackdepth_done(low);
   else if (is(step, "touch")) ((volatile char *)low)[size - atoi(*++word) * page] = 1;
   else if (is(step, "fill")) memset(low, 0xa5, size);
   else if (is(step, "discard")) madvise(low, size, MADV_DONTNEED);
+  else return NULL;
+  return word;
+}
+
+// ---- Parts of that stack, by their offsets in bytes from its low end ----
+
+static char *address(const char *offset) { return low + atoi(offset); }
+
+static size_t length(char **range) { return atoi(range[1]) - atoi(range[0]); }
+
+// Each of these is followed by LOW and HIGH, and "task_range" then by NAME.
+static char **range_step(char **word) {
+  const char *step = *word;
+  char **range = word + 1;
+  if (is(step, "task_range")) stackdepth_task(range[2], address(*range), length(range)), word++;
+  else if (is(step, "fill_range")) memset(address(*range), 0xa5, length(range));
+  else if (is(step, "lock_range")) assert(mlock(address(*range), length(range)) == 0);
+  else return NULL;
+  return word + 2;
+}
+
+static void map_page(char *at, int protection, int flags) {
+  assert(mmap(at, page, protection, MAP_ANONYMOUS | MAP_FIXED | flags, -1, 0) == at);
+}
+
+// Each of these is followed by an offset. "touch_at" writes that byte, and the others act on its page.
+static char **page_step(char **word) {
+  const char *step = word[0], *offset = word[1];
+  if (is(step, "touch_at")) *(volatile char *)address(offset) = 1;
+  else if (is(step, "discard_at")) assert(madvise(address(offset), page, MADV_DONTNEED) == 0);
+  else if (is(step, "protect_at")) assert(mprotect(address(offset), page, PROT_NONE) == 0);
+  else if (is(step, "unmap_at")) assert(munmap(address(offset), page) == 0);
+  else if (is(step, "intrude_at")) map_page(address(offset), PROT_READ | PROT_WRITE, MAP_PRIVATE);
+  else if (is(step, "share_at")) map_page(address(offset), PROT_READ | PROT_WRITE, MAP_SHARED);
+  else if (is(step, "reserve_at")) map_page(address(offset), PROT_NONE, MAP_PRIVATE);
+  else return NULL;
+  return word + 1;
+}
+
+// ---- Locking memory ----
+
+static char **lock_step(char **word) {
+  const char *step = *word;
+  if (is(step, "lock")) assert(mlockall(MCL_CURRENT | MCL_FUTURE) == 0);
+  else if (is(step, "lock_future")) assert(mlockall(MCL_FUTURE) == 0);
+  else if (is(step, "lock_on_fault")) assert(mlockall(MCL_CURRENT | MCL_ONFAULT) == 0);
+  else if (is(step, "lock_variable")) assert(mlock(&page, sizeof page) == 0);
+  else if (is(step, "unlock")) assert(munlockall() == 0);
   else return NULL;
   return word;
 }
@@ -152,12 +208,13 @@ static void lend_memory(void) {
 
 // A child takes the steps between "(" and ")" and then calls exit, while its parent waits. One
 // between "[" and "]" doesn't start until its parent gets to "wait". One between "{" and "}" comes
-// from vfork.
+// from vfork. "fork" is short for "( )", which is a way to have the recorder look at every stack.
 static char **child_step(char **word) {
   const char *step = *word;
   if (is(step, "(") || is(step, "[")) word = fork_at(word);
   else if (is(step, "{")) vfork_at(word), word = closing_bracket(word);
   else if (is(step, ")") || is(step, "]") || is(step, "}")) exit(0);
+  else if (is(step, "fork")) follow((char *[]){"(", ")", NULL});
   else if (is(step, "wait")) run_child();
   else if (is(step, "kill")) kill(child, SIGKILL);
   else if (is(step, "system")) assert(system("true") == 0);
@@ -243,7 +300,8 @@ static char **terminal_step(char **word) {
 
 // Each of these returns the last word that it used, or NULL if the step is of another kind.
 static char **(*const kinds[])(char **word) = {
-    stack_step, thread_step, child_step, process_step, environment_step, terminal_step,
+    stack_step, range_step, page_step, lock_step, thread_step,
+    child_step, process_step, environment_step, terminal_step,
 };
 
 static char **take_step(char **word) {

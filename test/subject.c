@@ -1,4 +1,4 @@
-// Programs for the scripts to record. The first argument chooses one.
+// Test builds that can't be put as a list of steps for test/steps.c. The first argument chooses one.
 #include "stackdepth.h"
 #include "helpers.h"
 #include <signal.h>
@@ -142,65 +142,6 @@ static void endless(void (*on_term)(int)) {
   abort();
 }
 
-static void map_page(char *at, int protection, int flags) {
-  assert(mmap(at, page, protection, MAP_ANONYMOUS | MAP_FIXED | flags, -1, 0) == at);
-}
-
-// Follows its arguments: "map" takes 32 fresh pages, "task LOW HIGH NAME" announces a range of them,
-// and "touch AT" writes a byte. "main" takes 1 MiB of the main thread's stack in place of "map".
-// "fill LOW HIGH" writes a range, and "mlock LOW HIGH" locks one. "intrude AT" maps a new page,
-// and "share", "reserve", "protect", "unmap" and "discard" act on one too.
-static void steps(char **word) {
-  char *base = NULL;
-  for (; *word != NULL; word++) {
-    if (strcmp(*word, "map") == 0) {
-      base = map_fresh(32 * page, MAP_PRIVATE);
-    } else if (strcmp(*word, "main") == 0) {
-      // This leaves room for the header's calls, which would otherwise count.
-      base = (char *)((uintptr_t)__builtin_frame_address(0) / page * page) - 2 * page - (1 << 20);
-    } else if (strcmp(*word, "lock") == 0) {
-      assert(mlockall(MCL_CURRENT | MCL_FUTURE) == 0);
-    } else if (strcmp(*word, "lock_future") == 0) {
-      assert(mlockall(MCL_FUTURE) == 0);
-    } else if (strcmp(*word, "lock_on_fault") == 0) {
-      assert(mlockall(MCL_CURRENT | MCL_ONFAULT) == 0);
-    } else if (strcmp(*word, "lock_variable") == 0) {
-      assert(mlock(&page, sizeof page) == 0);
-    } else if (strcmp(*word, "unlock") == 0) {
-      assert(munlockall() == 0);
-    } else if (strcmp(*word, "mlock") == 0) {
-      assert(mlock(base + atoi(word[1]), atoi(word[2]) - atoi(word[1])) == 0);
-      word += 2;
-    } else if (strcmp(*word, "fill") == 0) {
-      memset(base + atoi(word[1]), 1, atoi(word[2]) - atoi(word[1]));
-      word += 2;
-    } else if (strcmp(*word, "pause") == 0) {
-      pause();
-    } else if (strcmp(*word, "fork") == 0) {
-      if (fork() == 0) exit(0);
-      wait(NULL);
-    } else if (strcmp(*word, "intrude") == 0) {
-      map_page(base + atoi(*++word), PROT_READ | PROT_WRITE, MAP_PRIVATE);
-    } else if (strcmp(*word, "share") == 0) {
-      map_page(base + atoi(*++word), PROT_READ | PROT_WRITE, MAP_SHARED);
-    } else if (strcmp(*word, "reserve") == 0) {
-      map_page(base + atoi(*++word), PROT_NONE, MAP_PRIVATE);
-    } else if (strcmp(*word, "protect") == 0) {
-      assert(mprotect(base + atoi(*++word), page, PROT_NONE) == 0);
-    } else if (strcmp(*word, "unmap") == 0) {
-      assert(munmap(base + atoi(*++word), page) == 0);
-    } else if (strcmp(*word, "discard") == 0) {
-      assert(madvise(base + atoi(*++word), page, MADV_DONTNEED) == 0);
-    } else if (strcmp(*word, "touch") == 0) {
-      ((volatile char *)base)[atoi(*++word)] = 1;
-    } else {
-      assert(strcmp(*word, "task") == 0);
-      stackdepth_task(word[3], base + atoi(word[1]), atoi(word[2]) - atoi(word[1]));
-      word += 3;
-    }
-  }
-}
-
 // Announces more of the main stack than it has room for, and then uses the memory that's in the way.
 static void overreach(void) {
   char *high = (char *)((uintptr_t)__builtin_frame_address(0) / page * page), *low = high - (64 << 20);
@@ -249,7 +190,6 @@ int main(int argc, char **argv) {
   if (is(argv[1], "crash")) crash();
   if (is(argv[1], "endless")) endless(exit_at_signal);
   if (is(argv[1], "stubborn")) endless(SIG_IGN);
-  if (is(argv[1], "steps")) steps(argv + 2);
   if (is(argv[1], "overreach")) overreach();
   if (is(argv[1], "churn")) churn();
   if (is(argv[1], "raw")) send_raw(argv[2]);
