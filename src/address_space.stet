@@ -2,10 +2,10 @@
 import error
 import io
 import unix
-import ./gauge { Look }
+import ./gauge { Look, MainStack }
 import ./maps { Loss, Maps, UnknownFormat }
 import ./page_table { Errno, PageTable, PageTables }
-import ./pages { Range, Survey }
+import ./pages { Range }
 import ./proc { Identity }
 import ./sizing { PageSize }
 import ./smaps { Flags }
@@ -85,13 +85,14 @@ fn AddressSpace.maps(self) -> Maps? {
   }
 }
 
-fn AddressSpace.survey(self, maps: Maps, stack: Range) -> Survey? {
+// Looks at a stack that's all private memory.
+fn AddressSpace.survey(self, maps: Maps, stack: Range) -> Look? {
   found = try pages.survey(stack, @page_size, (first, count) => @entries(first, count))
-  mapped_depth = maps.main_depth(stack)
+  mapped_depth = maps.main_depth(stack) else return :seen(found, none)
 
   // This comes after the page table is read, since a lock shows before the pages that it brings.
-  is_locked = mapped_depth > 0 and found.depth > 0 and try @is_locked(stack.high - found.depth)
-  Survey { ..found, mapped_depth, is_locked }
+  is_locked = found.depth > 0 and try @is_locked(stack.high - found.depth)
+  :seen(found, MainStack { mapped_depth, is_locked })
 }
 
 fn AddressSpace.loss(self, maps: Maps, stack: Range) -> Loss? {
@@ -117,6 +118,6 @@ pub fn AddressSpace.look(self, edit listing: Listing, stack: Range) -> Look {
   match maps.backing(stack) {
     :missing => :missing(@loss(maps, stack) else return :gone)
     :shared => :shared
-    :private => :seen(@survey(maps, stack) else return :gone)
+    :private => @survey(maps, stack) else :gone
   }
 }

@@ -2,11 +2,13 @@ import ./runs { Run }
 import ./samples { run_of }
 
 fn at(depth: Bytes) -> Look {
-  :seen(Survey { depth, is_fully_present: false, is_last_present: depth == 65536 })
+  :seen(Survey { depth, is_fully_present: false, is_last_present: depth == 65536 }, none)
 }
 
 const unmapped: Look = :missing(:unmapped)
-const full: Look = :seen(Survey { depth: 65536, is_fully_present: true, is_last_present: true })
+
+const full: Look =
+  :seen(Survey { depth: 65536, is_fully_present: true, is_last_present: true }, none)
 
 // Measures a stack of 64 KiB by these looks, of which the first is at its announcement.
 fn reading(looks: [Look]) -> (Status, Bytes?) {
@@ -38,7 +40,7 @@ test "a stack that's lost early keeps its depth, as a lower bound" {
 
 // A main stack that's mapped this far down, and touched this far.
 fn main_at(mapped_depth: Bytes, depth: Bytes, is_locked: Bool = false) -> Look {
-  :seen(Survey { depth, is_fully_present: false, mapped_depth, is_locked })
+  :seen(Survey { depth, is_fully_present: false }, MainStack { mapped_depth, is_locked })
 }
 
 test "only growth counts in a main stack that has been locked" {
@@ -55,13 +57,14 @@ test "a stack that's lost sight of says how" {
 }
 
 test "a touch of a shared last page is remembered, and outranks any other doubt" {
-  touched: Look = :seen(Survey {
+  survey = Survey {
     depth: 8192,
     is_fully_present: false,
     is_last_present: true,
     is_shared_page_touched: true,
-  })
+  }
 
+  touched: Look = :seen(survey, none)
   other = each(at(4096), :gone, unmapped)
   expect reading([at(8192), touched]) == (:last_shared, 8192)
   expect reading([at(0), touched, other]) == (:last_shared, 8192)
@@ -92,7 +95,7 @@ fn look_at(range: Range, memory: Memory?) -> Look {
   used = memory else return :gone
   entries: List<u64> = used.map(is_used => if is_used { 1 << 63 } else { 0 })
   found = pages.survey(range, tiny_page, (first, count) => copy entries[first..first + count])
-  :seen(found else panic("every read is answered"))
+  :seen(found else panic("every read is answered"), none)
 }
 
 // What a measurement should say, worked out a byte at a time from the rules: its depth, and its

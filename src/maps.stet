@@ -84,10 +84,10 @@ pub fn Maps.parse(contents: [u8]) -> Maps {
   Maps { writable, main_stack, mapped }
 }
 
-// How far down from its top a range takes in the main stack's mapping. It's 0 for any other stack.
-pub fn Maps.main_depth(self, stack: Range) -> Bytes {
-  main_stack = @main_stack else return 0
-  if main_stack.overlaps(stack) { stack.high - max(main_stack.low, stack.low) } else { 0 }
+// How far down from its top a range takes in the main stack's mapping, or none for any other stack.
+pub fn Maps.main_depth(self, stack: Range) -> Bytes? {
+  main_stack = try @main_stack
+  if main_stack.overlaps(stack) { stack.high - max(main_stack.low, stack.low) } else { none }
 }
 
 spec fn Maps.is_writable(self, address: Int) -> Bool {

@@ -37,7 +37,7 @@ test "the main stack takes in the parts that a lock has split off" {
   expect maps.backing(Range { low: 2, high: 7 }) == :private
   expect maps.main_depth(Range { low: 2, high: 7 }) == 3
   expect maps.main_depth(Range { low: 6, high: 8 }) == 2
-  expect maps.main_depth(Range { low: 1, high: 2 }) == 0
+  expect maps.main_depth(Range { low: 1, high: 2 }) is none
 }
 
 test "a mapping that's listed again after a merge" {

@@ -40,16 +40,11 @@ pub fn is_touched(entry: u64) -> Bool {
 // What the page table says of one stack. `depth` reaches from its top to the far end of its deepest
 // touched page, since any byte of that page may have been used. But a last page that holds other
 // memory too is left out, since nobody can tell who touched it.
-//
-// The last two fields come from the mappings, and are only for the main thread's stack. They say
-// how far down it's mapped, and whether its deepest touched page is locked in memory.
 pub data Survey {
   depth: Bytes = 0,
   is_fully_present: Bool = true,
   is_last_present: Bool = false,
   is_shared_page_touched: Bool = false,
-  mapped_depth: Bytes = 0,
-  is_locked: Bool = false,
 }
 
 // Whether this page holds the stack's lowest byte, and some byte that's outside the stack.

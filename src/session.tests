@@ -2,9 +2,11 @@ import ./pages { Survey }
 import ./runs { Status }
 import ./sizing { Bytes }
 
+fn at(depth: Bytes) -> Look { :seen(Survey { depth, is_fully_present: false }, none) }
+
 // Handles a line, at a time when any stack that's looked at is this deep.
 fn Session.hear(edit self, pid: Int, line: Str, depth: Bytes) {
-  @handle(pid, protocol.parse(line), _ => :seen(Survey { depth, is_fully_present: false }))
+  @handle(pid, protocol.parse(line), _ => at(depth))
 }
 
 fn Session.results(self) -> List<(Text, Status, Bytes?)> {
@@ -25,7 +27,7 @@ test "processes that use the same addresses are kept apart" {
   var session = Session.new()
   session.hear(1, "task 10000 20000 can", 0)
   session.hear(2, "task 10000 20000 log", 0)
-  session.sample(2, _ => :seen(Survey { depth: 12288, is_fully_present: false }))
+  session.sample(2, _ => at(12288))
   session.hear(1, "done 10000", 4096)
   session.abandon_all()
   expect session.results() == [("can", :measured, 4096), ("log", :unfinished, 12288)]
@@ -125,9 +127,7 @@ fn follow(edit model: List<ModelStack>, event: Event) {
   })
 }
 
-fn Event.look(self, range: Range) -> Look {
-  :seen(Survey { depth: @depth + range.low / 100, is_fully_present: false })
-}
+fn Event.look(self, range: Range) -> Look { at(@depth + range.low / 100) }
 
 fn Session.follow(edit self, event: Event) {
   message: Message = match event.step {
