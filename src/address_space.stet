@@ -96,8 +96,11 @@ fn AddressSpace.survey(self, maps: Maps, stack: Range) -> Look? {
 }
 
 fn AddressSpace.loss(self, maps: Maps, stack: Range) -> Loss? {
-  main_parts = if maps.reaches_main_stack(stack) { smaps.main_parts(try @flags()) } else { [] }
-  maps.loss(stack, main_parts)
+  if maps.reaches_main_stack(stack) and smaps.main_parts(try @flags()) is some(parts) {
+    return maps.main_loss(stack, parts)
+  }
+
+  maps.loss(stack)
 }
 
 // The mappings for one round of looks, or none if the process has left the address space.

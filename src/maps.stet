@@ -8,12 +8,19 @@ pub type Backing = private | shared | missing
 // What has happened to a stack that's now `:missing`.
 pub type Loss = unmapped | protected | intruded
 
-// The main thread's stack is only mapped as far down as it has grown.
+// The main thread's stack is only mapped as far down as it has grown. A lock can split it, and only
+// the top part keeps the name, so `is_main_stack` also takes in the private memory right below
+// that.
 data Mapping { range: Range, is_shared: Bool, is_main_stack: Bool }
 
-// A process's writable mappings, and the span of those that are its main stack. `mapped` has the
-// unbroken stretches of all its mappings, writable or not.
-pub type Maps { writable: List<Mapping>, main_stack: Range?, mapped: List<Range> }
+// The main stack's mappings, as smaps knows them. `is_main_stack` is a guess that's quick enough
+// for every look, but it stops at an unwritable page or a hole, and takes in other memory that
+// touches the stack. Those are just the cases that `main_loss` has to tell apart, so it needs this
+// instead.
+pub type MainParts = List<Range> where not it.is_empty()
+
+// A process's writable mappings, and the unbroken stretches of all its mappings, writable or not.
+pub type Maps { writable: List<Mapping>, mapped: List<Range> }
   // They're in order, and don't overlap.
   claim every later, upper in @writable {
     every lower in @writable[..later] { lower.range.high <= upper.range.low }
@@ -51,6 +58,10 @@ fn add_stretch(edit mapped: List<Range>, range: Range) {
   }
 }
 
+fn is_split_from_main(lower: Mapping, upper: Mapping) -> Bool {
+  upper.is_main_stack and lower.range.high == upper.range.low and not lower.is_shared
+}
+
 pub fn Maps.parse(contents: [u8]) -> Maps {
   var writable = List<Mapping>(), mapped = List<Range>(), listed_to: Address = 0
   for line in contents.split('\n') {
@@ -69,25 +80,23 @@ pub fn Maps.parse(contents: [u8]) -> Maps {
     listed_to = range.high
   }
 
-  // Locking a part of the main stack splits its mapping, and only the top part keeps the name.
-  var main_stack: Range? = none
-  for at in reverse 0..writable.size {
-    range = writable[at].range
-    if main_stack is some(above) and above.low == range.high and not writable[at].is_shared {
-      writable[at].is_main_stack = true
-      main_stack = Range { low: range.low, high: above.high }
-    } else if writable[at].is_main_stack {
-      main_stack = range
-    }
+  for at in reverse 1..writable.size {
+    if is_split_from_main(writable[at - 1], writable[at]) { writable[at - 1].is_main_stack = true }
   }
 
-  Maps { writable, main_stack, mapped }
+  Maps { writable, mapped }
+}
+
+// The writable mappings that have some of this range, from the lowest up.
+fn Maps.within(self, stack: Range) -> [Mapping] {
+  rest = @writable[@writable.partition_point(mapping => mapping.range.high <= stack.low)..]
+  rest[..rest.find_where(mapping => mapping.range.low >= stack.high) else rest.size]
 }
 
 // How far down from its top a range takes in the main stack's mapping, or none for any other stack.
 pub fn Maps.main_depth(self, stack: Range) -> Bytes? {
-  main_stack = try @main_stack
-  if main_stack.overlaps(stack) { stack.high - max(main_stack.low, stack.low) } else { none }
+  lowest = try @within(stack).first_where(mapping => mapping.is_main_stack)
+  stack.high - max(lowest.range.low, stack.low)
 }
 
 spec fn Maps.is_writable(self, address: Int) -> Bool {
@@ -146,23 +155,21 @@ pub fn Maps.backing(self, stack: Range) -> Backing {
 
 // Whether a range has some of the main stack, even if that's no longer writable.
 pub fn Maps.reaches_main_stack(self, stack: Range) -> Bool {
-  main_stack = @main_stack else return false
-  @mapped.any(stretch => stretch.overlaps(main_stack) and stretch.overlaps(stack))
+  top = @writable.last_where(mapping => mapping.is_main_stack) else return false
+  @mapped.any(stretch => stretch.overlaps(top.range) and stretch.overlaps(stack))
 }
 
-// Says why a stack that was once accepted is `:missing`. `main_parts` has the main stack's mappings
-// if it's that stack, and otherwise all of its range was mapped.
-pub fn Maps.loss(self, stack: Range, main_parts: [Range]) -> Loss {
-  var own_from = stack.low
-  if not main_parts.is_empty() {
-    inside = @writable.filter(mapping => mapping.range.overlaps(stack))
-    if inside.any(mapping => not main_parts.any(part => part.overlaps(mapping.range))) {
-      return :intruded
-    }
-
-    own_from = max(stack.low, inside.first()?.range.low else stack.high - 1)
-  }
-
-  is_whole = @mapped.any(stretch => stretch.low <= own_from and stack.high <= stretch.high)
+// Says why a stack that was once all mapped is `:missing`.
+pub fn Maps.loss(self, stack: Range) -> Loss {
+  is_whole = @mapped.any(stretch => stretch.low <= stack.low and stack.high <= stretch.high)
   if is_whole { :protected } else { :unmapped }
+}
+
+// Says the same of the main stack, whose room to grow was never mapped.
+pub fn Maps.main_loss(self, stack: Range, parts: MainParts) -> Loss {
+  inside = @within(stack)
+  if inside.any(mapping => not parts.any(part => part.overlaps(mapping.range))) { return :intruded }
+
+  grown_to = max(stack.low, inside.first()?.range.low else stack.high - 1)
+  @loss(Range { low: grown_to, high: stack.high })
 }

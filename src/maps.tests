@@ -90,6 +90,8 @@ test "any listing and range agree with a look at every address" (memory: [Cell; 
   for low in 0..6 {
     for high in low + 1..=6 {
       expect maps.backing(Range { low, high }) == expected_backing(cells[low..high])
+      expect maps.main_depth(Range { low, high })
+        == cells[low..high].find(:main).map(at => high - low - at)
     }
   }
 }
@@ -98,7 +100,7 @@ test "a stack is only said to be unmapped if it has a hole" (memory: [Cell; 6]) 
   maps = Maps.parse(listing_of(memory))
   for low in 0..6 {
     for high in low + 1..=6 {
-      expect maps.loss(Range { low, high }, [])
+      expect maps.loss(Range { low, high })
         == if memory[low..high].has(:hole) { Loss.unmapped } else { Loss.protected }
     }
   }
@@ -110,7 +112,7 @@ fn main_loss(cells: [Cell]) -> Loss {
     if cell is :main { parts.push(Range { low: at, high: at + 1 }) }
   }
 
-  Maps.parse(listing_of(cells)).loss(Range { low: 0, high: cells.size }, parts)
+  Maps.parse(listing_of(cells)).main_loss(Range { low: 0, high: cells.size }, parts)
 }
 
 test main_loss {

@@ -1,5 +1,5 @@
 // Reads the flags in /proc/PID/smaps. That file is slow, since the kernel counts every page for it.
-import ./maps { parse_range }
+import ./maps { MainParts, parse_range }
 import ./pages { Range }
 
 // A mapping is only `is_locked` if that makes all of its pages present, which MCL_ONFAULT doesn't.
@@ -27,6 +27,7 @@ pub fn is_locked(all: [Flags], address: Int) -> Bool {
   all.any(flags => flags.is_locked and flags.range.low <= address < flags.range.high)
 }
 
-pub fn main_parts(all: [Flags]) -> List<Range> {
-  all.filter_map(flags => if flags.grows_down { flags.range } else { none })
+// Returns none if no mapping grows down, as when a program has mapped other memory over its stack.
+pub fn main_parts(all: [Flags]) -> MainParts? {
+  MainParts.of(all.filter_map(flags => if flags.grows_down { flags.range } else { none }))
 }

@@ -21,4 +21,7 @@ test is_locked_at {
   0x4000 => false
 }
 
-expect main_parts(parse(listing)).map(range => range.low) == [0x2000, 0x4000]
+expect (main_parts(parse(listing)) else panic("two grow down")).map(range => range.low)
+  == [0x2000, 0x4000]
+
+expect main_parts(parse(listing.replace(" gd", ""))) is none
