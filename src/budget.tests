@@ -1,4 +1,4 @@
-import ./runs { Status }
+import ./runs { Measurement, Status }
 import ./samples { run_of, stack }
 
 const usual = Policy { margin: :percent(25) }

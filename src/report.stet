@@ -2,8 +2,9 @@
 import error
 import io
 import system { unquoted_line }
-import ./budget { Budget, InDoubt, MixedPageSizes, Policy, can_be_sized, is_all_well, is_enough }
+import ./budget { Budget, InDoubt, MixedPageSizes, Policy }
 import ./layout
+import ./rules { can_be_sized, is_all_well, is_enough }
 import ./runs { Run }
 import ./sizing { Margin, has_room }
 import ./target { Target, fits_ram }

@@ -1,28 +1,6 @@
 // Lemmas for `Budget.of`.
 part of budget
 
-// Each finding in terms of the row alone.
-spec fn findings_follow_usage(row: Row, tolerance: Int) -> Bool {
-  opaque
-  usage = row.usage
-  row.findings.has(:unmeasurable) == (usage.peak is none)
-    and row.findings.has(:incomplete) == (usage.peak is not none and usage.gaps.size > 0)
-    and row.findings.has(:never_ran) == (usage.gaps.size == 0 and usage.peak?.depth == 0)
-    and row.findings.has(:too_small)
-      == (usage.peak is some(peak) and not has_room(usage.size, peak.depth, row.margin))
-    and row.findings.has(:regression)
-      == (usage.peak is some(peak)
-        and row.baseline?.peak is some(before)
-        and peak.depth > before.depth + tolerance)
-    and row.findings.has(:over_target)
-      == (row.place is some(:hardware(stacks))
-        and usage.peak is some(peak)
-        and not has_room(stacks.size, peak.depth, row.margin))
-    and row.findings.has(:too_many)
-      == (row.place is some(:hardware(stacks)) and usage.copies > stacks.count)
-    and row.findings.has(:unlisted) == (row.place is some(:unlisted))
-}
-
 // Whether `usage` allows for each measurement of this task, and its peak is one of them.
 spec fn sums_up(usage: Usage, runs: [Run], task: Str) -> Bool {
   (if usage.peak is some(peak) { was_seen(runs, task, peak) }) and every run in runs {
