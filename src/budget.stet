@@ -1,51 +1,19 @@
-// The stack budget: a suggested size for each task, and what about it needs attention.
+// The stack budget: a row for each task, the warnings and the total.
 part proofs/budget
 
-import printf { replace_control_chars }
-import system { unquoted_line }
+import ./rows { Policy, Row, row_for }
 import ./rules {
-  all_are_fine, copies_to_ship, findings_follow_usage, follows_policy, has_enough_ram,
-  has_hardware_tasks, has_right_findings, has_right_target_findings, has_scenario, has_task,
-  is_all_well, is_fine, is_no_more_than_needed, is_whole, margin_for, provides_for,
+  all_are_fine, copies_to_ship, findings_follow_usage, follows_policy, has_hardware_tasks,
+  has_right_findings, has_right_target_findings, has_task, is_all_well, is_fine,
+  is_no_more_than_needed, margin_for, provides_for,
 }
 import ./runs { Run }
-import ./sizing { Bytes, Margin, PageSize, has_room, suggested_size }
-import ./target { Place, Target }
+import ./sizing { Margin, PageSize }
+import ./target { Target }
 import ./usage { Usage, accounts_for, by_task, had_copies, had_size, was_in_doubt, was_seen }
+import ./warnings
 
-pub table Finding | label: Str {
-  regression      | "regression"
-  unmeasurable    | "unmeasurable"
-  incomplete      | "incomplete"
-  never_ran       | "never ran"
-  too_small       | "too small"
-  over_target     | "over target"
-  too_many        | "too many"
-  unlisted        | "unlisted"
-}
-
-// `tolerance` is how much deeper than in the baseline a task may go without being a regression.
-pub data Policy { margin: Margin, tolerance: Bytes = 0, target: Target? = none }
-
-fn Policy.place_of(self, task: Str) -> Place? { @target?.place_of(task) }
-
-fn Policy.margin_of(self, task: Str) -> Margin {
-  if @place_of(task) is some(:hardware(stacks)) { stacks.margin else @margin } else { @margin }
-}
-
-// `baseline` is none if the baseline doesn't have the task, and `place` if there's no target.
-pub data Row {
-  task: Text,
-  usage: Usage,
-  baseline: Usage?,
-  place: Place?,
-  margin: Margin,
-  suggested: Int?,
-  findings: List<Finding>,
-}
-
-// `warnings` are about what has no row: whole scenarios, tasks that no current run has, and the
-// RAM. `lacks_hardware_task` says that one of those tasks is on the hardware.
+// `lacks_hardware_task` says that some task is on the hardware, but in no current run.
 pub data Budget {
   page_size: PageSize,
   margin: Margin,
@@ -58,119 +26,6 @@ pub data Budget {
 
 // Depths are as coarse as the pages that they were counted in, so such runs can't be compared.
 pub data MixedPageSizes { first: PageSize, other: PageSize }
-
-// How much deeper a task went than in the baseline, if it has a depth in both.
-pub fn growth(usage: Usage, baseline: Usage?) -> Int? {
-  (try usage.peak).depth - (try baseline?.peak).depth
-}
-
-// What the depth and the margin leave of a task's stack on the hardware, if it has one and a depth.
-pub fn spare(usage: Usage, place: Place, margin: Margin) -> Int? {
-  claim if place is :hardware(stacks) and usage.peak is some(peak) {
-    result is some(bytes)
-      and has_room(stacks.size - bytes, peak.depth, margin)
-      and not has_room(stacks.size - bytes - 1, peak.depth, margin)
-  } else {
-    result is none
-  }
-
-  :hardware(stacks) = place else return none
-  depth = (try usage.peak).depth
-  stacks.size - depth - margin.bytes_for(depth)
-}
-
-fn host_findings(
-  usage: Usage,
-  baseline: Usage?,
-  margin: Margin,
-  tolerance: Bytes,
-) -> List<Finding> {
-  peak = usage.peak else return [:unmeasurable]
-  var findings = List<Finding>()
-  if growth(usage, baseline) is some(bytes) and bytes > tolerance { findings.push(:regression) }
-
-  if not usage.gaps.is_empty() { findings.push(:incomplete) }
-  if usage.gaps.is_empty() and peak.depth == 0 { findings.push(:never_ran) }
-  if usage.size < peak.depth + margin.bytes_for(peak.depth) { findings.push(:too_small) }
-  findings
-}
-
-fn target_findings(usage: Usage, place: Place, margin: Margin) -> List<Finding> {
-  var findings = List<Finding>()
-  if spare(usage, place, margin) is some(bytes) and bytes < 0 { findings.push(:over_target) }
-  if place is :hardware(stacks) and usage.copies > stacks.count { findings.push(:too_many) }
-  if place is :unlisted { findings.push(:unlisted) }
-  findings
-}
-
-fn row_for(task: Str, usage: Usage, baseline: Usage?, policy: Policy, page_size: PageSize) -> Row {
-  claim follows_policy(result, policy) and findings_follow_usage(result, policy.tolerance)
-
-  place = policy.place_of(task)
-  margin = policy.margin_of(task)
-  suggested = usage.peak.map(peak => suggested_size(peak.depth, margin, page_size))
-  var findings = host_findings(usage, baseline, margin, policy.tolerance)
-  if place is some(known) { findings.append(target_findings(usage, known, margin)) }
-  Row { task, usage, baseline, place, margin, suggested, findings }
-}
-
-fn scenario_names(runs: [Run]) -> Set<Text> {
-  claim every scenario: Text { result.has(scenario) == has_scenario(runs, scenario) }
-
-  Set.of(runs.map(run => run.scenario))
-}
-
-fn task_names(runs: [Run]) -> Set<Text> {
-  claim every task: Text { result.has(task) == has_task(runs, task) }
-
-  var names = Set<Text>()
-  for run in runs {
-    for stack in run.stacks { names.add(stack.task) }
-  }
-
-  names
-}
-
-// A scenario that failed may not have got as far as its deepest calls. One that's missing, like a
-// missing task, would make the budget look better than the baseline's.
-fn warnings_for(runs: [Run], baseline: [Run]) -> List<Text> {
-  claim result.is_empty() == is_whole(runs, baseline)
-
-  failures =
-    runs.filter_map(run => run.outcome.failure().map(how => "scenario {run.scenario} {how}"))
-  prove failures.is_empty() == every run in runs { run.outcome is :exited(0) | :stopped }
-  scenarios = scenario_names(baseline).difference(scenario_names(runs))
-  prove scenarios.is_empty() == every run in baseline { has_scenario(runs, run.scenario) }
-  tasks = task_names(baseline).difference(task_names(runs))
-  prove tasks.is_empty() == every run in baseline {
-    every stack in run.stacks { has_task(runs, stack.task) }
-  }
-
-  failures
-    + scenarios.map(name => "scenario {name} is only in the baseline")
-    + tasks.map(name => "task {name} is only in the baseline")
-}
-
-// The hardware's tasks that none of these runs has.
-fn absent_tasks(runs: [Run], target: Target?) -> List<Text> {
-  claim result.is_empty() == has_hardware_tasks(runs, target)
-
-  hardware = target else return []
-  measured = task_names(runs)
-  hardware.tasks.keys().filter(task => not measured.has(task))
-}
-
-fn target_warnings(target: Target?, absent: [Text]) -> List<Text> {
-  claim result.is_empty() == (absent.is_empty() and has_enough_ram(target))
-
-  var warnings =
-    absent.map(name => "task {replace_control_chars(name)} is in the target, but in no current run")
-  if target?.excess() is some(bytes) {
-    warnings.push("the target's stacks are over its RAM by {bytes}")
-  }
-
-  warnings
-}
 
 fn check_page_sizes(runs: [Run], page_size: PageSize) {
   if runs.first_where(run => run.page_size != page_size) is some(run) {
@@ -267,7 +122,7 @@ pub fn Budget.of(runs: [Run], baseline: [Run], policy: Policy) -> Budget {
     findings_decide(rows, runs, baseline, policy, page_size)
   }
 
-  absent = absent_tasks(runs, policy.target)
+  absent = warnings.absent_tasks(runs, policy.target)
   Budget {
     page_size,
     margin: policy.margin,
@@ -275,7 +130,7 @@ pub fn Budget.of(runs: [Run], baseline: [Run], policy: Policy) -> Budget {
     target: policy.target,
     lacks_hardware_task: not absent.is_empty(),
     rows,
-    warnings: warnings_for(runs, baseline) + target_warnings(policy.target, absent),
+    warnings: warnings.about_runs(runs, baseline) + warnings.about_target(policy.target, absent),
   }
 }
 
@@ -283,15 +138,6 @@ pub fn Budget.needs_attention(self) -> Bool {
   claim result == (@warnings.size > 0 or any row in @rows { row.findings.size > 0 })
 
   not @warnings.is_empty() or @rows.any(row => not row.findings.is_empty())
-}
-
-// How many stacks of this task the total has.
-fn Row.counted_copies(self) -> Int {
-  match @place {
-    some(:hardware(stacks)) => max(stacks.count, @usage.copies)
-    some(:host) => 0
-    some(:unlisted) | none => @usage.copies
-  }
 }
 
 // The memory for all the stacks that have a suggested size, apart from those of host tasks.
@@ -308,48 +154,4 @@ pub fn Budget.total(self) -> i128 {
 
 pub fn Budget.is_total_lower_bound(self) -> Bool {
   @lacks_hardware_task or @rows.any(row => row.place != :host and not row.usage.gaps.is_empty())
-}
-
-// The stacks that a build should give one task.
-pub data Allotment { task: Text, size: Int, count: Int }
-
-// The tasks that can't be given a size to build with, each with the finding that says why.
-pub data InDoubt { tasks: List<(Text, Finding)> }
-
-pub InDoubt is Shown {
-  fn text(self) -> LogLine {
-    reasons = @tasks.map(((task, finding)) => "{task} is {finding.label}")
-    "--sizes needs complete measurements, but {unquoted_line(reasons.join(", "))}"
-  }
-}
-
-fn Row.doubt(self) -> Finding? {
-  @findings.first_where(finding => finding is :unmeasurable | :incomplete)
-}
-
-// The stacks for all but the host's tasks. A build can't tell a lower bound from a full size, and
-// may not miss a task that's left out, so this fails if any of those tasks is in doubt.
-pub fn Budget.sizes(self) -> List<Allotment> {
-  spec listed = @rows.filter(row => row.place != :host)
-  claim fails == any row in listed {
-    row.findings.has(:unmeasurable) or row.findings.has(:incomplete)
-  }
-
-  claim if succeeds {
-    result.size == listed.size and every at, row in listed {
-      result[at].task == row.task
-        and row.suggested == result[at].size
-        and result[at].count == copies_to_ship(row)
-    }
-  }
-
-  rows = @rows.filter(row => row.place != :host)
-  doubts = rows.filter_map(row => row.doubt().map(finding => (row.task, finding)))
-  if not doubts.is_empty() { fail InDoubt { tasks: doubts } }
-
-  rows.map(row => Allotment {
-    task: row.task,
-    size: row.suggested else panic("only an unmeasurable task has no size"),
-    count: row.counted_copies(),
-  })
 }

@@ -1,5 +1,7 @@
+import ./rows { Finding }
 import ./runs { Measurement, Status }
 import ./samples { run_of, stack }
+import ./sizing { Bytes }
 
 const usual = Policy { margin: :percent(25) }
 

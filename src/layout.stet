@@ -1,6 +1,8 @@
 // Lays a budget out as a table, with its total and notes below, or as just its sizes.
 import unicode { Align }
-import ./budget { Allotment, Budget, Row, growth, spare }
+import ./allotments { Allotment }
+import ./budget { Budget }
+import ./rows { Row, growth, spare }
 import ./runs { Status }
 import ./target { Target }
 import ./usage { Usage }

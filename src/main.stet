@@ -1,9 +1,9 @@
 import cli
 import error
 import io
-import ./budget { Policy }
 import ./record { Plan }
 import ./report
+import ./rows { Policy }
 import ./runs { Name }
 import ./sizing { Bytes, Margin }
 

@@ -1,5 +1,5 @@
 // A plain model of `report`, from README.md and NOTES.md. It shares no logic with the program.
-import ./budget { Policy }
+import ./rows { Policy }
 import ./runs { Measurement, Outcome, Run, Status }
 import ./sizing { Margin }
 import ./target { Target }

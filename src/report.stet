@@ -1,9 +1,10 @@
 // The `report` command: reads saved runs, and prints their budget.
 import error
 import io
-import system { unquoted_line }
-import ./budget { Budget, InDoubt, MixedPageSizes, Policy }
+import ./allotments { InDoubt, allot }
+import ./budget { Budget, MixedPageSizes }
 import ./layout
+import ./rows { Policy }
 import ./rules { can_be_sized, is_all_well, is_enough }
 import ./runs { Run }
 import ./sizing { Margin, has_room }
@@ -73,7 +74,7 @@ pub fn print(runs: [Run], baseline: [Run], policy: Policy, format: Format) -> Bo
 
   io.write_stdout(match format {
     :full => layout.render(budget)
-    :sizes => layout.render_sizes(budget.sizes())
+    :sizes => layout.render_sizes(allot(budget.rows))
   })
 
   not budget.needs_attention()

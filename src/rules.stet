@@ -1,6 +1,7 @@
 // What a right budget is, in the words that the report's claims use. None of this is built, and it
 // mustn't share logic with the code that it judges, or one slip would change both.
-import ./budget { Allotment, Policy, Row }
+import ./allotments { Allotment }
+import ./rows { Policy, Row }
 import ./runs { Measurement, Run }
 import ./sizing { Margin, PageSize, has_room }
 import ./target { Stacks, Target, fits_ram }
