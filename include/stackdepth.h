@@ -1,17 +1,6 @@
-/* Announces a test build's stacks to `stackdepth record`. Outside a recording, these do nothing.
+/* Announces a test build's stacks to `stackdepth record`. Outside a recording, it does nothing.
  * Build with -D_GNU_SOURCE -pthread -fstack-clash-protection. Without the last, a large frame can
  * step over the end of its stack unseen, and the task passes as ok with a size that's too small.
- *
- *   stackdepth_thread("can_rx");             first thing in a thread, or in main
- *
- *   stackdepth_task("can_rx", stack, size);  before a task runs on a stack of your own
- *   stackdepth_done(stack);                  before you free or reuse that stack
- *
- * A thread is done when it ends, and every task is done when its process calls exit or returns
- * from main. Call stackdepth_exit() yourself before _exit or exec.
- *
- * A forked child inherits each open stack, apart from those of other threads. So it too has to call
- * stackdepth_exit() before _exit or exec.
  *
  * You may clear the environment, but a program or a library that starts without STACKDEPTH_SOCKET
  * in it isn't heard.
@@ -36,6 +25,24 @@
 #include <sys/un.h>
 #include <unistd.h>
 
+/* Call this first thing in a thread, or in main. The task is done when its thread ends. */
+static inline void stackdepth_thread(const char *name);
+
+/* Call this before a task runs on a stack of your own, whose lowest address is `low`. */
+static inline void stackdepth_task(const char *name, void *low, size_t size);
+
+/* Call this before you free or reuse that stack. */
+static inline void stackdepth_done(void *low);
+
+/* Every task is done when its process calls exit or returns from main. Call this yourself before
+ * _exit or exec. So must a forked child, which inherits each open stack but those of other threads. */
+static inline void stackdepth_exit(void);
+
+/* That's all that a test build needs. Every name below that ends in _ is private, and the four calls
+ * are defined at the end. This code runs on the stacks that it measures, so its frames are kept small. */
+
+/* ---- What the sections share ---- */
+
 /* A program or a library has one of these, however many of its files include this header. */
 struct stackdepth_module_ {
   pthread_once_t address_once, start_once, keys_once;
@@ -54,6 +61,8 @@ static inline void stackdepth_require_(int is_ok, const char *message) {
   fputs(message, stderr);
   abort();
 }
+
+/* ---- Sending a message ---- */
 
 static inline void stackdepth_copy_address_(void) {
   struct stackdepth_module_ *self = &stackdepth_self_;
@@ -112,27 +121,67 @@ static inline void stackdepth_send_(const char *message, const char *name) {
   errno = saved_errno;
 }
 
-static inline void stackdepth_exit(void) { stackdepth_send_("exit", ""); }
-
-/* A destructor also runs when its library is unloaded, while the tasks go on. An atexit handler
- * tells the two apart: it runs before the destructors at exit, and after them in dlclose. */
-static int stackdepth_is_exiting_;
-
-static inline void stackdepth_note_exit_(void) { stackdepth_is_exiting_ = 1; }
-
-__attribute__((constructor)) static inline void stackdepth_watch_exit_(void) {
-  if (!stackdepth_is_recorded_()) return;
-  stackdepth_require_(atexit(stackdepth_note_exit_) == 0, "stackdepth: out of memory\n");
-}
-
-__attribute__((destructor)) static inline void stackdepth_destruct_(void) {
-  if (stackdepth_is_exiting_) stackdepth_exit();
-}
-
 /* This stands in for snprintf, which would add a kilobyte or two to the caller's depth. */
 static inline void stackdepth_put_address_(char *digits, uint64_t address) {
   for (int at = 15; at >= 0; at--, address >>= 4) digits[at] = "0123456789abcdef"[address & 15];
 }
+
+/* ---- Reporting a thread's end ---- */
+
+static inline void stackdepth_reset_lock_(void) {
+  const pthread_rwlock_t unlocked = PTHREAD_RWLOCK_WRITER_NONRECURSIVE_INITIALIZER_NP;
+  if (stackdepth_self_.ending_lock != NULL) *stackdepth_self_.ending_lock = unlocked;
+}
+
+/* A key's destructor runs before the C library gives an ended thread's pages back. */
+static inline void stackdepth_watch_thread_(void *low) {
+  struct stackdepth_module_ *self = &stackdepth_self_;
+  stackdepth_require_(pthread_setspecific(self->lock_key, self->ending_lock) != ENOMEM &&
+                          pthread_setspecific(self->end_key, low) != ENOMEM,
+                      "stackdepth: out of memory\n");
+}
+
+/* The program's own destructors use the stack too, so this sets its key again to run after them.
+ * It leaves the very last round to sanitizers, which forget the thread there. */
+static inline void stackdepth_end_thread_(void *low) {
+  static __thread int rounds;
+  if (++rounds < PTHREAD_DESTRUCTOR_ITERATIONS - 1) stackdepth_watch_thread_(low);
+  else stackdepth_done(low);
+  pthread_setspecific(stackdepth_self_.unlock_key, stackdepth_self_.ending_lock);
+}
+
+/* end_key goes first, so that its destructor never runs without the lock. */
+static inline void stackdepth_delete_keys_(void) {
+  pthread_key_delete(stackdepth_self_.end_key);
+  pthread_key_delete(stackdepth_self_.lock_key);
+  pthread_key_delete(stackdepth_self_.unlock_key);
+}
+
+#define STACKDEPTH_CREATE_KEY_(key, destructor)                                                \
+  stackdepth_require_(pthread_key_create(key, (void (*)(void *))(void (*)(void))destructor) == 0, \
+                      "stackdepth: no thread key is left\n")
+
+/* A library mustn't go while a thread is in its stackdepth_end_thread_, and that function can't guard
+ * its own first and last instructions. So the keys on each side of it have the C library take and
+ * release a lock. That's never freed, since a thread may still be waiting for it. */
+static inline void stackdepth_create_keys_(void) {
+  struct stackdepth_module_ *self = &stackdepth_self_;
+  void *lock =
+      mmap(NULL, sizeof(pthread_rwlock_t), PROT_READ | PROT_WRITE, MAP_PRIVATE | MAP_ANONYMOUS, -1, 0);
+  stackdepth_require_(lock != MAP_FAILED, "stackdepth: out of memory\n");
+  self->ending_lock = (pthread_rwlock_t *)lock;
+  stackdepth_reset_lock_();
+
+  /* Destructors run in the order of their keys, which rise unless another thread is deleting one. */
+  for (;; stackdepth_delete_keys_()) {
+    STACKDEPTH_CREATE_KEY_(&self->lock_key, pthread_rwlock_rdlock);
+    STACKDEPTH_CREATE_KEY_(&self->end_key, stackdepth_end_thread_);
+    STACKDEPTH_CREATE_KEY_(&self->unlock_key, pthread_rwlock_unlock);
+    if (self->lock_key < self->end_key && self->end_key < self->unlock_key) return;
+  }
+}
+
+/* ---- Reporting a fork ---- */
 
 /* The ticket ties a child to its fork, since its parent may have gone by the time that it speaks. */
 static __thread uint64_t stackdepth_ticket_;
@@ -167,11 +216,6 @@ static inline void stackdepth_in_parent_(void) {
   __atomic_sub_fetch(&stackdepth_self_.forks_under_way, 1, __ATOMIC_SEQ_CST);
 }
 
-static inline void stackdepth_reset_lock_(void) {
-  const pthread_rwlock_t unlocked = PTHREAD_RWLOCK_WRITER_NONRECURSIVE_INITIALIZER_NP;
-  if (stackdepth_self_.ending_lock != NULL) *stackdepth_self_.ending_lock = unlocked;
-}
-
 static inline void stackdepth_in_child_(void) {
   /* The other threads that were forking or ending aren't in the child. */
   stackdepth_self_.forks_under_way = stackdepth_self_.fork_senders = 0;
@@ -182,6 +226,8 @@ static inline void stackdepth_in_child_(void) {
   stackdepth_send_(message, "");
   errno = stackdepth_errno_before_fork_;
 }
+
+/* ---- Starting up ---- */
 
 /* This note lets a library see that the program itself has the header. */
 __asm__(".pushsection .note.stackdepth, \"a\", %note\n"
@@ -237,87 +283,21 @@ __attribute__((constructor(101))) static inline void stackdepth_start_(void) {
   pthread_once(&stackdepth_self_.start_once, stackdepth_start_once_);
 }
 
-/* `thread` is the thread whose own stack this is, or 0. */
-static inline void stackdepth_announce_(const char *name, void *low, size_t size, uintptr_t thread) {
+/* ---- Reporting an exit or an unloading ---- */
+
+/* A destructor also runs when its library is unloaded, while the tasks go on. An atexit handler
+ * tells the two apart: it runs before the destructors at exit, and after them in dlclose. */
+static int stackdepth_is_exiting_;
+
+static inline void stackdepth_note_exit_(void) { stackdepth_is_exiting_ = 1; }
+
+__attribute__((constructor)) static inline void stackdepth_watch_exit_(void) {
   if (!stackdepth_is_recorded_()) return;
-  stackdepth_start_();
-
-  /* A handler from a linked library's constructor would only run after the destructors. */
-  static pthread_once_t once = PTHREAD_ONCE_INIT;
-  pthread_once(&once, stackdepth_watch_exit_);
-
-  /* With transparent huge pages, one touch can make megabytes present. */
-  prctl(PR_SET_THP_DISABLE, 1UL, 0UL, 0UL, 0UL);
-
-  /* The program's header can report the forks and the exit, but not the end of a library's thread.
-   * That gives its stack back, unless it's main, the one thread that isn't kept in its own stack. */
-  int is_given_back = thread != 0 && thread - (uintptr_t)low < size;
-  int needs_library = is_given_back || !stackdepth_self_.has_program_header;
-
-  char message[] = "stack ................ ................ ................ ................ ";
-  stackdepth_put_address_(message + 6, thread);
-  stackdepth_put_address_(message + 23, needs_library ? (uintptr_t)&stackdepth_self_ : 0);
-  stackdepth_put_address_(message + 40, (uintptr_t)low);
-  stackdepth_put_address_(message + 57, (uintptr_t)low + size);
-  stackdepth_send_(message, name);
+  stackdepth_require_(atexit(stackdepth_note_exit_) == 0, "stackdepth: out of memory\n");
 }
 
-static inline void stackdepth_task(const char *name, void *low, size_t size) {
-  stackdepth_announce_(name, low, size, 0);
-}
-
-static inline void stackdepth_done(void *low) {
-  char message[] = "done ................";
-  stackdepth_put_address_(message + 5, (uintptr_t)low);
-  stackdepth_send_(message, "");
-}
-
-/* A key's destructor runs before the C library gives an ended thread's pages back. */
-static inline void stackdepth_watch_thread_(void *low) {
-  struct stackdepth_module_ *self = &stackdepth_self_;
-  stackdepth_require_(pthread_setspecific(self->lock_key, self->ending_lock) != ENOMEM &&
-                          pthread_setspecific(self->end_key, low) != ENOMEM,
-                      "stackdepth: out of memory\n");
-}
-
-/* The program's own destructors use the stack too, so this sets its key again to run after them.
- * It leaves the very last round to sanitizers, which forget the thread there. */
-static inline void stackdepth_end_thread_(void *low) {
-  static __thread int rounds;
-  if (++rounds < PTHREAD_DESTRUCTOR_ITERATIONS - 1) stackdepth_watch_thread_(low);
-  else stackdepth_done(low);
-  pthread_setspecific(stackdepth_self_.unlock_key, stackdepth_self_.ending_lock);
-}
-
-/* end_key goes first, so that its destructor never runs without the lock. */
-static inline void stackdepth_delete_keys_(void) {
-  pthread_key_delete(stackdepth_self_.end_key);
-  pthread_key_delete(stackdepth_self_.lock_key);
-  pthread_key_delete(stackdepth_self_.unlock_key);
-}
-
-#define STACKDEPTH_CREATE_KEY_(key, destructor)                                                \
-  stackdepth_require_(pthread_key_create(key, (void (*)(void *))(void (*)(void))destructor) == 0, \
-                      "stackdepth: no thread key is left\n")
-
-/* A library mustn't go while a thread is in its stackdepth_end_thread_, and that function can't guard
- * its own first and last instructions. So the keys on each side of it have the C library take and
- * release a lock. That's never freed, since a thread may still be waiting for it. */
-static inline void stackdepth_create_keys_(void) {
-  struct stackdepth_module_ *self = &stackdepth_self_;
-  void *lock =
-      mmap(NULL, sizeof(pthread_rwlock_t), PROT_READ | PROT_WRITE, MAP_PRIVATE | MAP_ANONYMOUS, -1, 0);
-  stackdepth_require_(lock != MAP_FAILED, "stackdepth: out of memory\n");
-  self->ending_lock = (pthread_rwlock_t *)lock;
-  stackdepth_reset_lock_();
-
-  /* Destructors run in the order of their keys, which rise unless another thread is deleting one. */
-  for (;; stackdepth_delete_keys_()) {
-    STACKDEPTH_CREATE_KEY_(&self->lock_key, pthread_rwlock_rdlock);
-    STACKDEPTH_CREATE_KEY_(&self->end_key, stackdepth_end_thread_);
-    STACKDEPTH_CREATE_KEY_(&self->unlock_key, pthread_rwlock_unlock);
-    if (self->lock_key < self->end_key && self->end_key < self->unlock_key) return;
-  }
+__attribute__((destructor)) static inline void stackdepth_destruct_(void) {
+  if (stackdepth_is_exiting_) stackdepth_exit();
 }
 
 /* This comes after the library's own destructors, which may end its tasks. It also runs at exit,
@@ -347,6 +327,35 @@ __attribute__((destructor(101))) static inline void stackdepth_unload_(void) {
   if (has_lock) pthread_rwlock_unlock(self->ending_lock);
 }
 
+/* ---- Announcing a stack ---- */
+
+/* `thread` is the thread whose own stack this is, or 0. */
+static inline void stackdepth_announce_(const char *name, void *low, size_t size, uintptr_t thread) {
+  if (!stackdepth_is_recorded_()) return;
+  stackdepth_start_();
+
+  /* A handler from a linked library's constructor would only run after the destructors. */
+  static pthread_once_t once = PTHREAD_ONCE_INIT;
+  pthread_once(&once, stackdepth_watch_exit_);
+
+  /* With transparent huge pages, one touch can make megabytes present. */
+  prctl(PR_SET_THP_DISABLE, 1UL, 0UL, 0UL, 0UL);
+
+  /* The program's header can report the forks and the exit, but not the end of a library's thread.
+   * That gives its stack back, unless it's main, the one thread that isn't kept in its own stack. */
+  int is_given_back = thread != 0 && thread - (uintptr_t)low < size;
+  int needs_library = is_given_back || !stackdepth_self_.has_program_header;
+
+  char message[] = "stack ................ ................ ................ ................ ";
+  stackdepth_put_address_(message + 6, thread);
+  stackdepth_put_address_(message + 23, needs_library ? (uintptr_t)&stackdepth_self_ : 0);
+  stackdepth_put_address_(message + 40, (uintptr_t)low);
+  stackdepth_put_address_(message + 57, (uintptr_t)low + size);
+  stackdepth_send_(message, name);
+}
+
+/* ---- The four calls ---- */
+
 static inline void stackdepth_thread(const char *name) {
   if (!stackdepth_is_recorded_()) return;
 
@@ -372,5 +381,17 @@ static inline void stackdepth_thread(const char *name) {
   }
   stackdepth_announce_(name, low, size, (uintptr_t)pthread_self());
 }
+
+static inline void stackdepth_task(const char *name, void *low, size_t size) {
+  stackdepth_announce_(name, low, size, 0);
+}
+
+static inline void stackdepth_done(void *low) {
+  char message[] = "done ................";
+  stackdepth_put_address_(message + 5, (uintptr_t)low);
+  stackdepth_send_(message, "");
+}
+
+static inline void stackdepth_exit(void) { stackdepth_send_("exit", ""); }
 
 #endif
