@@ -121,9 +121,17 @@ static inline void stackdepth_send_(const char *message, const char *name) {
   errno = saved_errno;
 }
 
+/* A message is a word, and then a blank for each of its numbers, which src/protocol.stet explains. */
+#define STACKDEPTH_BLANK_ " ................"
+
+/* Fills one blank, counting from 0, of a message that begins with `word`. Each sizeof counts a
+ * string's final zero, which for the word stands for the first blank's space. */
+#define STACKDEPTH_FILL_(message, word, blank, number) \
+  stackdepth_put_hex_(message + sizeof word + blank * (sizeof STACKDEPTH_BLANK_ - 1), number)
+
 /* This stands in for snprintf, which would add a kilobyte or two to the caller's depth. */
-static inline void stackdepth_put_address_(char *digits, uint64_t address) {
-  for (int at = 15; at >= 0; at--, address >>= 4) digits[at] = "0123456789abcdef"[address & 15];
+static inline void stackdepth_put_hex_(char *digits, uint64_t number) {
+  for (int at = 15; at >= 0; at--, number >>= 4) digits[at] = "0123456789abcdef"[number & 15];
 }
 
 /* ---- Reporting a thread's end ---- */
@@ -200,17 +208,17 @@ static inline void stackdepth_before_fork_(void) {
                       "stackdepth: can't get a random number\n");
   stackdepth_ticket_ >>= 8; /* The recorder reads numbers of 56 bits. */
 
-  char message[] = "forking ................ ................";
-  stackdepth_put_address_(message + 8, stackdepth_ticket_);
-  stackdepth_put_address_(message + 25, (uintptr_t)pthread_self());
+  char message[] = "forking" STACKDEPTH_BLANK_ STACKDEPTH_BLANK_;
+  STACKDEPTH_FILL_(message, "forking", 0, stackdepth_ticket_);
+  STACKDEPTH_FILL_(message, "forking", 1, (uintptr_t)pthread_self());
   stackdepth_send_about_fork_(message);
   errno = 0; /* Nothing else tells a handler that the fork has failed. */
 }
 
 static inline void stackdepth_in_parent_(void) {
-  char message[] = "forked ................ ................";
-  stackdepth_put_address_(message + 7, stackdepth_ticket_);
-  stackdepth_put_address_(message + 24, (unsigned)errno);
+  char message[] = "forked" STACKDEPTH_BLANK_ STACKDEPTH_BLANK_;
+  STACKDEPTH_FILL_(message, "forked", 0, stackdepth_ticket_);
+  STACKDEPTH_FILL_(message, "forked", 1, (unsigned)errno);
   stackdepth_send_about_fork_(message);
   if (errno == 0) errno = stackdepth_errno_before_fork_;
   __atomic_sub_fetch(&stackdepth_self_.forks_under_way, 1, __ATOMIC_SEQ_CST);
@@ -221,8 +229,8 @@ static inline void stackdepth_in_child_(void) {
   stackdepth_self_.forks_under_way = stackdepth_self_.fork_senders = 0;
   stackdepth_reset_lock_();
 
-  char message[] = "child ................";
-  stackdepth_put_address_(message + 6, stackdepth_ticket_);
+  char message[] = "child" STACKDEPTH_BLANK_;
+  STACKDEPTH_FILL_(message, "child", 0, stackdepth_ticket_);
   stackdepth_send_(message, "");
   errno = stackdepth_errno_before_fork_;
 }
@@ -307,8 +315,8 @@ __attribute__((destructor(101))) static inline void stackdepth_unload_(void) {
   struct stackdepth_module_ *self = &stackdepth_self_;
   if (self->is_program || __atomic_exchange_n(&self->is_unloaded, 1, __ATOMIC_SEQ_CST)) return;
 
-  char message[] = "unload ................";
-  stackdepth_put_address_(message + 7, (uintptr_t)self);
+  char message[] = "unload" STACKDEPTH_BLANK_;
+  STACKDEPTH_FILL_(message, "unload", 0, (uintptr_t)self);
   if (self->is_linked) stackdepth_exit();
   else stackdepth_send_(message, "");
 
@@ -346,11 +354,11 @@ static inline void stackdepth_announce_(const char *name, void *low, size_t size
   int is_given_back = thread != 0 && thread - (uintptr_t)low < size;
   int needs_library = is_given_back || !stackdepth_self_.has_program_header;
 
-  char message[] = "stack ................ ................ ................ ................ ";
-  stackdepth_put_address_(message + 6, thread);
-  stackdepth_put_address_(message + 23, needs_library ? (uintptr_t)&stackdepth_self_ : 0);
-  stackdepth_put_address_(message + 40, (uintptr_t)low);
-  stackdepth_put_address_(message + 57, (uintptr_t)low + size);
+  char message[] = "stack" STACKDEPTH_BLANK_ STACKDEPTH_BLANK_ STACKDEPTH_BLANK_ STACKDEPTH_BLANK_ " ";
+  STACKDEPTH_FILL_(message, "stack", 0, thread);
+  STACKDEPTH_FILL_(message, "stack", 1, needs_library ? (uintptr_t)&stackdepth_self_ : 0);
+  STACKDEPTH_FILL_(message, "stack", 2, (uintptr_t)low);
+  STACKDEPTH_FILL_(message, "stack", 3, (uintptr_t)low + size);
   stackdepth_send_(message, name);
 }
 
@@ -387,8 +395,8 @@ static inline void stackdepth_task(const char *name, void *low, size_t size) {
 }
 
 static inline void stackdepth_done(void *low) {
-  char message[] = "done ................";
-  stackdepth_put_address_(message + 5, (uintptr_t)low);
+  char message[] = "done" STACKDEPTH_BLANK_;
+  STACKDEPTH_FILL_(message, "done", 0, (uintptr_t)low);
   stackdepth_send_(message, "");
 }
 
