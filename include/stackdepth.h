@@ -43,11 +43,17 @@ static inline void stackdepth_exit(void);
 
 /* ---- What the sections share ---- */
 
-/* A program or a library has one of these, however many of its files include this header. */
+/* A module is a program or a library. Each has one of these, however many of its files include
+ * this header. */
 struct stackdepth_module_ {
   pthread_once_t address_once, start_once, keys_once;
   struct sockaddr_un address;
-  int has_address, is_program, is_linked, has_program_header, is_unloaded, forks_under_way, fork_senders;
+  int has_address;
+  int is_program;
+  int is_linked;          /* It came with the program, so it's never unloaded. */
+  int has_program_header; /* The program has this header too. */
+  int is_unloaded;        /* It's a library whose last destructor has begun, for either reason. */
+  int forks_under_way, fork_senders;
   pthread_key_t lock_key, end_key, unlock_key;
   pthread_rwlock_t *ending_lock;
 };
@@ -189,6 +195,15 @@ static inline void stackdepth_create_keys_(void) {
   }
 }
 
+/* Waits up to 10 s for the threads that are in stackdepth_end_thread_, and lets no more enter it. */
+static inline void stackdepth_stop_watching_threads_(void) {
+  if (stackdepth_self_.ending_lock == NULL) return;
+  struct timespec deadline = {time(NULL) + 10, 0};
+  int has_lock = pthread_rwlock_timedwrlock(stackdepth_self_.ending_lock, &deadline) == 0;
+  stackdepth_delete_keys_();
+  if (has_lock) pthread_rwlock_unlock(stackdepth_self_.ending_lock);
+}
+
 /* ---- Reporting a fork ---- */
 
 /* The ticket ties a child to its fork, since its parent may have gone by the time that it speaks. */
@@ -235,6 +250,16 @@ static inline void stackdepth_in_child_(void) {
   errno = stackdepth_errno_before_fork_;
 }
 
+/* Waits up to 10 s for the threads that are in these handlers, once the C library has dropped them. A
+ * fork that has been quiet for a while has lost its second handler, and will never report its end. */
+static inline void stackdepth_wait_for_forks_(void) {
+  for (int ms = 0, quiet_ms = 0; ms < 10000 && quiet_ms < 100; ms++, quiet_ms++) {
+    if (__atomic_load_n(&stackdepth_self_.forks_under_way, __ATOMIC_SEQ_CST) == 0) break;
+    if (__atomic_load_n(&stackdepth_self_.fork_senders, __ATOMIC_SEQ_CST) > 0) quiet_ms = 0;
+    usleep(1000);
+  }
+}
+
 /* ---- Starting up ---- */
 
 /* This note lets a library see that the program itself has the header. */
@@ -252,10 +277,11 @@ static inline int stackdepth_is_in_(const struct dl_phdr_info *module) {
   return 0;
 }
 
-/* The program is the first module that dl_iterate_phdr visits, and the only one without a name. */
+/* The program is the first module that dl_iterate_phdr visits, and the only one without a name. But
+ * a library from dlmopen sees only the modules that were loaded with it, and then this returns -1. */
 static inline int stackdepth_inspect_program_(struct dl_phdr_info *first, size_t size, void *unused) {
   (void)size, (void)unused;
-  if (first->dlpi_name[0] != '\0') return 1;
+  if (first->dlpi_name[0] != '\0') return -1;
   stackdepth_self_.is_program = stackdepth_is_in_(first);
   for (int at = 0; at < first->dlpi_phnum; at++) {
     const ElfW(Phdr) *segment = &first->dlpi_phdr[at];
@@ -269,18 +295,18 @@ static inline int stackdepth_inspect_program_(struct dl_phdr_info *first, size_t
 
 /* The modules from the program up to the dynamic linker came with the program, and are never
  * unloaded. A library that's preloaded or linked to the program is among them. */
-static inline int stackdepth_inspect_module_(struct dl_phdr_info *module, size_t size, void *visited) {
-  (void)size;
+static inline int stackdepth_inspect_module_(struct dl_phdr_info *module, size_t size, void *unused) {
+  (void)size, (void)unused;
   uintptr_t linker = getauxval(AT_BASE);
   if (linker == 0 || module->dlpi_addr == linker) return 1;
-  if (++*(int *)visited == 1 && module->dlpi_name[0] != '\0') return 1;
   return stackdepth_self_.is_linked = stackdepth_is_in_(module);
 }
 
 static inline void stackdepth_start_once_(void) {
-  int visited = 0;
-  dl_iterate_phdr(stackdepth_inspect_program_, NULL);
-  dl_iterate_phdr(stackdepth_inspect_module_, &visited);
+  if (dl_iterate_phdr(stackdepth_inspect_program_, NULL) > 0) {
+    dl_iterate_phdr(stackdepth_inspect_module_, NULL);
+  }
+
   int error = pthread_atfork(stackdepth_before_fork_, stackdepth_in_parent_, stackdepth_in_child_);
   stackdepth_require_(error == 0, "stackdepth: out of memory\n");
 }
@@ -291,48 +317,50 @@ __attribute__((constructor(101))) static inline void stackdepth_start_(void) {
   pthread_once(&stackdepth_self_.start_once, stackdepth_start_once_);
 }
 
-/* ---- Reporting an exit or an unloading ---- */
+/* ---- Telling an exit from an unloading ---- */
 
-/* A destructor also runs when its library is unloaded, while the tasks go on. An atexit handler
- * tells the two apart: it runs before the destructors at exit, and after them in dlclose. */
+/* A module's destructors run at the exit, which ends every task. They also run in dlclose, while the
+ * tasks go on. Two things tell which it is:
+ *
+ * 1. An atexit handler runs before the destructors at the exit, but after them in dlclose. So a
+ *    destructor that finds that the handler has run reports the exit.
+ * 2. A handler that a linked library adds before main runs too late for that. But such a library is
+ *    never unloaded, so its last destructor reports the exit too.
+ *
+ * Any other library's last destructor reports an unloading. That changes nothing if the exit has
+ * been reported, since its tasks are done by then. */
 static int stackdepth_is_exiting_;
 
 static inline void stackdepth_note_exit_(void) { stackdepth_is_exiting_ = 1; }
 
+/* The first announcement calls this again, since by then main has usually begun. */
 __attribute__((constructor)) static inline void stackdepth_watch_exit_(void) {
   if (!stackdepth_is_recorded_()) return;
   stackdepth_require_(atexit(stackdepth_note_exit_) == 0, "stackdepth: out of memory\n");
 }
 
-__attribute__((destructor)) static inline void stackdepth_destruct_(void) {
+__attribute__((destructor)) static inline void stackdepth_report_noted_exit_(void) {
   if (stackdepth_is_exiting_) stackdepth_exit();
 }
 
-/* This comes after the library's own destructors, which may end its tasks. It also runs at exit,
- * when a thread may have been suspended for good, so its waits have limits. If a linked library's
- * constructor made the announcements, this is the first that's heard of the exit. */
-__attribute__((destructor(101))) static inline void stackdepth_unload_(void) {
-  struct stackdepth_module_ *self = &stackdepth_self_;
-  if (self->is_program || __atomic_exchange_n(&self->is_unloaded, 1, __ATOMIC_SEQ_CST)) return;
-
+static inline void stackdepth_report_unloading_(void) {
   char message[] = "unload" STACKDEPTH_BLANK_;
-  STACKDEPTH_FILL_(message, "unload", 0, (uintptr_t)self);
-  if (self->is_linked) stackdepth_exit();
-  else stackdepth_send_(message, "");
+  STACKDEPTH_FILL_(message, "unload", 0, (uintptr_t)&stackdepth_self_);
+  stackdepth_send_(message, "");
+}
 
-  /* The C library has dropped the fork handlers by now, but another thread may still be in one. A
-   * fork that has been quiet for a while has lost its second handler, and will never report its end. */
-  for (int ms = 0, quiet_ms = 0; ms < 10000 && quiet_ms < 100; ms++, quiet_ms++) {
-    if (__atomic_load_n(&self->forks_under_way, __ATOMIC_SEQ_CST) == 0) break;
-    if (__atomic_load_n(&self->fork_senders, __ATOMIC_SEQ_CST) > 0) quiet_ms = 0;
-    usleep(1000);
-  }
+/* This comes after the library's own destructors, which may end its tasks. */
+__attribute__((destructor(101))) static inline void stackdepth_last_destructor_(void) {
+  if (stackdepth_self_.is_program) return;
+  if (__atomic_exchange_n(&stackdepth_self_.is_unloaded, 1, __ATOMIC_SEQ_CST)) return;
 
-  if (self->ending_lock == NULL) return;
-  struct timespec deadline = {time(NULL) + 10, 0};
-  int has_lock = pthread_rwlock_timedwrlock(self->ending_lock, &deadline) == 0;
-  stackdepth_delete_keys_();
-  if (has_lock) pthread_rwlock_unlock(self->ending_lock);
+  if (stackdepth_self_.is_linked) stackdepth_exit();
+  else stackdepth_report_unloading_();
+
+  /* The library's code may be about to go. These waits have limits, since at the exit a thread may
+   * have been suspended for good. */
+  stackdepth_wait_for_forks_();
+  stackdepth_stop_watching_threads_();
 }
 
 /* ---- Announcing a stack ---- */
@@ -342,9 +370,8 @@ static inline void stackdepth_announce_(const char *name, void *low, size_t size
   if (!stackdepth_is_recorded_()) return;
   stackdepth_start_();
 
-  /* A handler from a linked library's constructor would only run after the destructors. */
-  static pthread_once_t once = PTHREAD_ONCE_INIT;
-  pthread_once(&once, stackdepth_watch_exit_);
+  static pthread_once_t first_announcement = PTHREAD_ONCE_INIT;
+  pthread_once(&first_announcement, stackdepth_watch_exit_);
 
   /* With transparent huge pages, one touch can make megabytes present. */
   prctl(PR_SET_THP_DISABLE, 1UL, 0UL, 0UL, 0UL);

@@ -29,6 +29,7 @@ static void *follow(void *words) {
     if (is(step, "announce")) stackdepth_thread("main");
 #endif
     if (is(step, "load")) assert((plugin = dlopen("./plugin.so", RTLD_NOW)) != NULL);
+    if (is(step, "load_apart")) assert((plugin = dlmopen(LM_ID_NEWLM, "./plugin.so", RTLD_NOW)) != NULL);
     if (strncmp(step, "plugin_", 7) == 0) ((void (*)(void))dlsym(plugin, step))();
     if (is(step, "unload")) assert(dlclose(plugin) == 0);
     if (is(step, "clearenv")) clearenv();

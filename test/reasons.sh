@@ -83,5 +83,7 @@ for host in ./linked_host 'env LD_PRELOAD=./plugin.so ./bare_host'; do
   expect_deep main
 done
 
-follow ./bare_host load unload
-expect_text table 'main in s: its library was unloaded'
+for load in load load_apart; do
+  follow ./bare_host $load unload
+  expect_text table 'main in s: its library was unloaded'
+done
