@@ -1,4 +1,7 @@
 // Looks at another process's stacks through /proc.
+//
+// A process *leaves* an address space when it ends or becomes another program. The space is *freed*
+// when its last process leaves, which is later if it's shared, as with a child from vfork.
 import error
 import io
 import unix
@@ -34,7 +37,7 @@ fn ask_threads<T: Owned, E>(pid: Int, ask: fn(Int) -> T? fails E | io.Error) -> 
   none
 }
 
-// Returns none if the process has gone.
+// Returns none if the process has ended.
 pub fn AddressSpace.attach(pid: Int, page_size: PageSize) -> AddressSpace? {
   // This comes first, so that an exec in between can't tie the new program to the old page table.
   identity = try proc.stat(pid)?.identity
@@ -46,7 +49,7 @@ pub fn AddressSpace.attach(pid: Int, page_size: PageSize) -> AddressSpace? {
 
     // Some kernels open an exited thread's page table, and give it no entries.
     space = AddressSpace { pid, identity, page_size, page_table }
-    if space.is_gone() { none } else { space }
+    if space.is_freed() { none } else { space }
   })
 }
 
@@ -55,21 +58,19 @@ fn AddressSpace.entries(self, first: Int, count: Int) -> List<u64>? {
   if entries.size == count { entries } else { none }
 }
 
-// Whether no process has this memory any more.
-pub fn AddressSpace.is_gone(self) -> Bool { @entries(0, 1) is none }
+pub fn AddressSpace.is_freed(self) -> Bool { @entries(0, 1) is none }
 
-// Whether the process has ended, or become another program. Its memory outlives that if another
-// process shares it, as a parent does with a child from vfork. This costs more than `is_gone`.
-pub fn AddressSpace.is_left(self) -> Bool {
-  @is_gone() or not @identity.is_still(proc.stat(@pid)?.identity else return true)
+// This costs more than `is_freed`.
+pub fn AddressSpace.has_process_left(self) -> Bool {
+  @is_freed() or not @identity.is_still(proc.stat(@pid)?.identity else return true)
 }
 
-// These return none if the process has left the address space.
+// These return none if the process has left.
 fn AddressSpace.read(self, file: Str) -> List<u8>? {
   contents = try ask_threads(@pid, thread_id => proc.read(thread_id, file))
 
   // This comes after the read, so that the file is known to be whole, and this process's.
-  if @is_left() { none } else { contents }
+  if @has_process_left() { none } else { contents }
 }
 
 fn AddressSpace.flags(self) -> List<Flags>? { smaps.parse(try @read("smaps")) }
@@ -117,10 +118,10 @@ pub fn AddressSpace.look(self, edit listing: Listing, stack: Range) -> Look {
     listing = Listing { maps: @maps(), rereads: listing.rereads + 1 }
   }
 
-  maps = listing.maps else return :gone
+  maps = listing.maps else return :process_left
   match maps.backing(stack) {
-    :missing => :missing(@loss(maps, stack) else return :gone)
+    :missing => :missing(@loss(maps, stack) else return :process_left)
     :shared => :shared
-    :private => @survey(maps, stack) else :gone
+    :private => @survey(maps, stack) else :process_left
   }
 }

@@ -9,9 +9,9 @@ import ./sizing { Bytes }
 // brings in its last page, so the page table alone shows that.
 pub data MainStack { mapped_depth: Bytes, is_locked: Bool }
 
-// What one look at a stack found. It's `:missing` if it isn't all writable, and `:gone` if its
-// process has ended or become another program.
-pub type Look = seen(Survey, MainStack?) | shared | missing(Loss) | gone
+// What one look at a stack found. It's `:missing` if it isn't all writable, and `:process_left` if
+// its process has ended or become another program.
+pub type Look = seen(Survey, MainStack?) | shared | missing(Loss) | process_left
 
 fn Look.is_locked(self) -> Bool { self is :seen(_, some(main)) and main.is_locked }
 
@@ -63,7 +63,7 @@ pub fn Gauge.start(task: Name, range: Range, copies: Copies, look: Look) -> Gaug
 
   // A first look that saw no pages is no evidence of a depth.
   claim if result is some(gauge) and look is :shared { gauge.status is :shared_memory }
-  claim if result is some(gauge) and look is :gone {
+  claim if result is some(gauge) and look is :process_left {
     gauge.status is :unfinished and gauge.depth == 0
   }
 
@@ -89,7 +89,7 @@ pub fn Gauge.start(task: Name, range: Range, copies: Copies, look: Look) -> Gaug
     :seen(_, _) if look.is_locked() => :already_locked
     :seen(_, _) => :measured
     :shared => :shared_memory
-    :gone => :unfinished
+    :process_left => :unfinished
     :missing(_) => return none
   }
 
@@ -161,7 +161,7 @@ pub fn Gauge.observe(edit self, look: Look) {
       :intruded => look is :missing(:intruded) | :shared
       :protected => look is :missing(:protected)
       :locked => found_lock(look)
-      :unfinished => look is :gone
+      :unfinished => look is :process_left
       else => false
     }
   }
@@ -179,7 +179,7 @@ pub fn Gauge.observe(edit self, look: Look) {
     :missing(:protected) => @doubt(:protected)
     :missing(:intruded) => @doubt(:intruded)
     :shared => @doubt(if @main_at_start is none { :released } else { :intruded })
-    :gone => @doubt(:unfinished)
+    :process_left => @doubt(:unfinished)
   }
 }
 

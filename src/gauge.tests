@@ -25,15 +25,15 @@ test "a stack that grows" {
 }
 
 test "a stack that starts with nothing left to see is unmeasurable, whatever follows" {
-  later = each(at(4096), full, :gone, unmapped)
+  later = each(at(4096), full, :process_left, unmapped)
   expect reading([full, later]) == (:fully_present, none)
   expect reading([at(65536), later]) == (:last_present, none)
   expect reading([:shared, later]) == (:shared_memory, none)
 }
 
 test "a stack that's lost early keeps its depth, as a lower bound" {
-  expect reading([at(0), at(20480), :gone]) == (:unfinished, 20480)
-  expect reading([:gone]) == (:unfinished, 0)
+  expect reading([at(0), at(20480), :process_left]) == (:unfinished, 20480)
+  expect reading([:process_left]) == (:unfinished, 0)
   expect reading([at(0), at(20480), each(at(4096), unmapped, :shared)]) == (:released, 20480)
   expect reading([at(0), at(20480), at(4096), at(24576)]) == (:released, 24576)
 }
@@ -65,7 +65,7 @@ test "a touch of a shared last page is remembered, and outranks any other doubt"
   }
 
   touched: Look = :seen(survey, none)
-  other = each(at(4096), :gone, unmapped)
+  other = each(at(4096), :process_left, unmapped)
   expect reading([at(8192), touched]) == (:last_shared, 8192)
   expect reading([at(0), touched, other]) == (:last_shared, 8192)
   expect reading([at(0), at(20480), other, touched]) == (:last_shared, 20480)
@@ -90,9 +90,9 @@ type Offset = Int where 0 <= it < 9
 // Which of its pages are touched.
 type Memory = [Bool; 3]
 
-// `memory` is none once the process has gone.
+// `memory` is none once the process has left.
 fn look_at(range: Range, memory: Memory?) -> Look {
-  used = memory else return :gone
+  used = memory else return :process_left
   entries: List<u64> = used.map(is_used => if is_used { 1 << 63 } else { 0 })
   found = pages.survey(range, tiny_page, (first, count) => copy entries[first..first + count])
   :seen(found else panic("every read is answered"), none)

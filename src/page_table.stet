@@ -11,7 +11,7 @@ pub port PageTables {
   open(thread_id: Int) readonly -> PageTable fails Errno
 
   // Returns the entries of `count` pages from number `first` on. There are fewer at the end of user
-  // space, and none once the address space has gone.
+  // space, and none once the address space has been freed.
   PageTable.entries(self, first: Int, count: Int) readonly -> List<u64> fails Errno
     require 0 <= first <= 1 << 56, 0 < count <= 1 << 20
 }

@@ -164,7 +164,7 @@ spec fn matches_reads(found: Survey, range: Range, page_size: PageSize) -> Bool 
     }
 }
 
-// `read_entries(first, count)` returns that many entries, or none if the process has gone.
+// `read_entries(first, count)` returns that many entries, or none if the memory has been freed.
 pub fn survey<E>(
   range: Range,
   page_size: PageSize,

@@ -49,7 +49,7 @@ test "only the first of several reads has a shared last page" {
   }
 }
 
-test "a process that has gone has no survey" {
+test "memory that has been freed has no survey" {
   expect survey(Range { low: 0, high: 4096 }, 4096, (_, _) => none) is none
 }
 

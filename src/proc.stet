@@ -67,7 +67,7 @@ fn parse_stat(line: [u8]) -> Stat? {
 
 fn field(words: [[u8]], number: Int) -> [u8] { words.get(number - 3) else "".bytes }
 
-// Returns none if the process has gone.
+// Returns none if the process has ended.
 pub fn stat(pid: Int) -> Stat? {
   parse_stat(try read(pid, "stat"))
     else fail error.other("the state of process {pid} isn't in a known format")

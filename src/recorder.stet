@@ -8,32 +8,34 @@ import ./session { Label, Session, label_of, measured_as }
 import ./sizing { PageSize }
 
 // `active` has the ID of each process that has sent a message about its tasks, and not only about
-// forks. It moves to `gone` when the process ends or becomes another program.
+// forks. It moves to `active_before` when the process leaves its address space.
 pub type Recorder {
   page_size: PageSize,
   session: Session,
   spaces: Map<Int, AddressSpace>,
-  active: Set<Int>,
-  gone: Set<Int>,
+  active: Set<Int> = Set(),
+  active_before: Set<Int> = Set(),
 }
 
 pub fn Recorder.new(page_size: PageSize) -> Recorder {
-  Recorder { page_size, session: Session.new(), spaces: Map(), active: Set(), gone: Set() }
+  Recorder { page_size, session: Session.new(), spaces: Map() }
 }
 
-// Ends the tasks of a process that has gone, since its ID may be used again.
+// Ends the tasks of a process that has left, since its ID may be used again.
+fn Recorder.forget(edit self, pid: Int) {
+  @session.finish_process(pid, _ => :process_left)
+  _ = @spaces.swap_remove(pid)
+  if @active.swap_remove(pid) { @active_before.add(pid) }
+}
+
 fn Recorder.forget_if_left(edit self, pid: Int) {
-  if @spaces.get(pid) is some(space) and space.is_left() {
-    @session.finish_process(pid, _ => :gone)
-    _ = @spaces.swap_remove(pid)
-    if @active.swap_remove(pid) { @gone.add(pid) }
-  }
+  if @spaces.get(pid) is some(space) and space.has_process_left() { @forget(pid) }
 }
 
 // This is quick enough for every message, but misses a process whose memory lives on in another.
-fn Recorder.forget_gone(edit self) {
+fn Recorder.forget_freed(edit self) {
   for pid in @spaces.keys() {
-    if @spaces.get(pid) is some(space) and space.is_gone() { @forget_if_left(pid) }
+    if @spaces.get(pid) is some(space) and space.is_freed() { @forget(pid) }
   }
 }
 
@@ -51,21 +53,21 @@ fn Recorder.attach(edit self, pid: Int) -> Listing? {
 
 fn Recorder.handle_line(edit self, pid: Int, line: [u8]) {
   message = protocol.parse(line)
-  @forget_gone()
+  @forget_freed()
   var listing = @attach(pid) else {
-    // The sender has died, and `forget_gone` only knows the processes that were attached.
-    @session.handle(pid, message, _ => :gone)
-    return @session.finish_process(pid, _ => :gone)
+    // The sender has died, and `forget_freed` only knows the processes that were attached.
+    @session.handle(pid, message, _ => :process_left)
+    return @session.finish_process(pid, _ => :process_left)
   }
 
   space = @spaces.get(pid) else panic("it has just been attached")
   if message is :task(_, _, _) | :done(_) | :exit { @active.add(pid) }
   if message is :task(_, range, _)
-      and @gone.has(pid)
+      and @active_before.has(pid)
       and space.look(edit listing, range) is :missing(_) {
     // A thread may have sent this just before an exec took it and its stack away.
-    @session.handle(pid, message, _ => :gone)
-    return @session.handle(pid, :done(range.low), _ => :gone)
+    @session.handle(pid, message, _ => :process_left)
+    return @session.handle(pid, :done(range.low), _ => :process_left)
   }
 
   @session.handle(pid, message, range => space.look(edit listing, range))
@@ -80,15 +82,15 @@ pub fn Recorder.handle(edit self, pid: Int, line: [u8]) {
 
 // Looks at every stack, so that a crash still leaves a lower bound.
 pub fn Recorder.sample(edit self) {
-  @forget_gone()
-  var lost = List<Int>()
+  @forget_freed()
+  var may_have_left = List<Int>()
   for pid, space in @spaces {
     var listing = space.listing()
     @session.sample(pid, range => space.look(edit listing, range))
-    if listing.maps is none { lost.push(pid) }
+    if listing.maps is none { may_have_left.push(pid) }
   }
 
-  for pid in lost { @forget_if_left(pid) }
+  for pid in may_have_left { @forget_if_left(pid) }
 }
 
 // Measures every task as it stands, for a program that doesn't end by itself.

@@ -196,11 +196,11 @@ pub fn Session.abandon_all(edit self) {
   for stack in @forks.unclaimed() {
     invariant every kept in @from_children { @announced.has(label_of(kept)) }
 
-    heir = stack.gauge.inherit(:gone) else panic("only missing memory isn't inherited")
+    heir = stack.gauge.inherit(:process_left) else panic("only missing memory isn't inherited")
     @from_children.add(heir.measurement())
   }
 
-  while @watched.first()?.pid is some(pid) { @finish_process(pid, _ => :gone) }
+  while @watched.first()?.pid is some(pid) { @finish_process(pid, _ => :process_left) }
 }
 
 // Whether a message ends its own process's stack.

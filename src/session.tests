@@ -136,7 +136,7 @@ fn Session.follow(edit self, event: Event) {
     :done(slot) => :done(slot * 100)
     :exit => :exit
     :sample => return @sample(event.pid, range => event.look(range))
-    :crash => return @finish_process(event.pid, _ => :gone)
+    :crash => return @finish_process(event.pid, _ => :process_left)
   }
 
   @handle(event.pid, message, range => event.look(range))
@@ -166,7 +166,7 @@ test "a look that fails loses no stack, and doubles none" {
   session.hear(1, "task 10000 20000 can", 0)
   session.hear(1, "task 20000 30000 log", 0)
   expect session.finish_process(1, range => if range.low == 0x10000 {
-    :gone
+    :process_left
   } else {
     fail Unreadable {}
   }) fails Unreadable {}
