@@ -2,7 +2,8 @@
 import error
 import system { unquoted_line }
 import ./address_space { AddressSpace, Listing }
-import ./protocol { Refusal }
+import ./pages { Range }
+import ./protocol { Message, Refusal }
 import ./runs { Measurement }
 import ./session { Label, Session, label_of, measured_as }
 import ./sizing { PageSize }
@@ -51,31 +52,37 @@ fn Recorder.attach(edit self, pid: Int) -> Listing? {
   (try @spaces.get(pid)).listing()
 }
 
-fn Recorder.handle_line(edit self, pid: Int, line: [u8]) {
-  message = protocol.parse(line)
-  @forget_freed()
-  var listing = @attach(pid) else {
-    // The sender has died, and `forget_freed` only knows the processes that were attached.
-    @session.handle(pid, message, _ => :process_left)
-    return @session.finish_process(pid, _ => :process_left)
-  }
+// The message of a process that has died since still counts, but there's nothing left to look at.
+fn Recorder.handle_from_dead(edit self, pid: Int, message: Message) {
+  @session.handle(pid, message, _ => :process_left)
+  @session.finish_process(pid, _ => :process_left)
+}
 
+// A thread may announce its stack just before an exec takes them both away. That stack ends as a
+// lower bound, but the process's others are the new program's, and go on.
+fn Recorder.handle_overtaken(edit self, pid: Int, announcement: Message, stack: Range) {
+  @session.handle(pid, announcement, _ => :process_left)
+  @session.finish_stack(pid, stack.low, _ => :process_left)
+}
+
+fn Recorder.handle_message(edit self, pid: Int, message: Message) {
+  @forget_freed()
+  var listing = @attach(pid) else return @handle_from_dead(pid, message)
   space = @spaces.get(pid) else panic("it has just been attached")
   if message is :task(_, _, _) | :done(_) | :exit { @active.add(pid) }
-  if message is :task(_, range, _)
-      and @active_before.has(pid)
-      and space.look(edit listing, range) is :missing(_) {
-    // A thread may have sent this just before an exec took it and its stack away.
-    @session.handle(pid, message, _ => :process_left)
-    return @session.handle(pid, :done(range.low), _ => :process_left)
-  }
 
-  @session.handle(pid, message, range => space.look(edit listing, range))
+  if message is :task(_, stack, _)
+      and @active_before.has(pid)
+      and space.look(edit listing, stack) is :missing(_) {
+    @handle_overtaken(pid, message, stack)
+  } else {
+    @session.handle(pid, message, range => space.look(edit listing, range))
+  }
 }
 
 // A refused message fails the run, or its task would be silently missing from the budget.
 pub fn Recorder.handle(edit self, pid: Int, line: [u8]) {
-  @handle_line(pid, line) catch Refusal(refusal) {
+  @handle_message(pid, protocol.parse(line)) catch Refusal(refusal) {
     fail error.other("the program sent {line.utf8_lossy()}: {unquoted_line(refusal.reason)}")
   }
 }

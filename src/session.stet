@@ -4,7 +4,7 @@ part proofs/session
 
 import ./forks { Forks }
 import ./gauge { Gauge, Look }
-import ./pages { Range }
+import ./pages { Address, Range }
 import ./protocol { Id, Message, Owner, Refusal }
 import ./runs { Measurement, Name, Status }
 
@@ -176,6 +176,15 @@ fn Session.finish<E>(
   @end(pid, is_over)
 }
 
+// This may find no stack, as when a thread ends while its process is exiting.
+pub fn Session.finish_stack<E>(edit self, pid: Int, low: Address, look: fn(Range) -> Look fails E) {
+  claim (old @finished).is_prefix_of(@finished)
+  claim identical(@apart_from(pid), (old self).apart_from(pid))
+  claim if succeeds { has_obeyed(old self, self, pid, :done(low)) }
+
+  @finish(pid, (range, _) => range.low == low, look)
+}
+
 pub fn Session.finish_process<E>(edit self, pid: Int, look: fn(Range) -> Look fails E) {
   claim (old @finished).is_prefix_of(@finished)
   claim identical(@apart_from(pid), (old self).apart_from(pid))
@@ -313,8 +322,7 @@ pub fn Session.handle<E>(edit self, pid: Int, message: Message, look: fn(Range) 
       )
       @announce(pid, task, range, owner, look(range))
     }
-    // This may find no stack, as when a thread ends while its process is exiting.
-    :done(low) => @finish(pid, (range, _) => range.low == low, look)
+    :done(low) => @finish_stack(pid, low, look)
     :exit => @finish_process(pid, look)
     :unload(library) => @unload(pid, library, look)
     :forking(ticket, thread) => {
