@@ -5,13 +5,13 @@ import file_changes
 import io
 import sockets
 import system { unquoted_line }
-import tasks
 import unix { Machine }
 import ./inbox { Inbox }
-import ./job { Job, NeedsTerminal }
+import ./job { Job }
 import ./recorder { Recorder }
-import ./runs { Name, Outcome, Run }
+import ./runs { Name, Run }
 import ./sizing { PageSize }
+import ./watch { Watch }
 
 pub data Plan {
   scenario: Name,
@@ -20,12 +20,6 @@ pub data Plan {
   interval: Duration,
   duration: Duration?,
 }
-
-// How long a program has to obey SIGTERM before it's killed.
-const shutdown_time = 2s
-
-// The time between checks that the program isn't being held up.
-const check_interval = 250ms
 
 fn host_page_size() -> PageSize {
   :ok(memory) = Machine.memory() else fail error.other("can't find out the page size")
@@ -47,100 +41,11 @@ fn start(plan: Plan, socket: Path) -> Job {
   ])
 }
 
-// Answers the program's messages until it ends, or returns none if it's still running at
-// `deadline`.
-fn serve(
-  job: Job,
-  edit inbox: Inbox,
-  edit recorder: Recorder,
-  deadline: MonotonicTime,
-) -> Outcome? {
-  loop {
-    (_, change, _) = tasks.race(
-      () => inbox.wait(),
-      () => job.wait(),
-      () => tasks.sleep(deadline - Clock.monotonic()),
-    )
-
-    while inbox.next() is some(letter) {
-      recorder.handle(letter.pid, letter.line)
-      inbox.acknowledge(letter)
-    }
-
-    match change {
-      some(:ended(outcome)) => return outcome
-      some(:needs_terminal) => fail NeedsTerminal {}
-      none => if tasks.is_canceled() { fail error.other("interrupted") }
-    }
-
-    if Clock.monotonic() >= deadline { return none }
-  }
-}
-
-// What a program does as it shuts down isn't part of the scenario, but its messages need answers.
-fn shut_down(job: Job, edit inbox: Inbox) {
-  job.terminate()
-  deadline = Clock.monotonic() + shutdown_time
-  while job.is_running() and Clock.monotonic() < deadline and not tasks.is_canceled() {
-    _ = tasks.race(() => inbox.wait(), () => tasks.sleep(10ms))
-    while inbox.next() is some(letter) { inbox.acknowledge(letter) }
-  }
-}
-
-// `resumes` has a signal for each time that the recorder has been paused.
-fn watch(
-  plan: Plan,
-  job: Job,
-  edit inbox: Inbox,
-  edit recorder: Recorder,
-  resumes: sockets.SignalQueue,
-) -> Outcome {
-  var now = Clock.monotonic()
-  var end = now + (plan.duration else forever)
-  var next_sample = now + plan.interval, next_check = now + check_interval
-  loop {
-    deadline = min(min(next_sample, next_check), end)
-    if serve(job, edit inbox, edit recorder, deadline) is some(outcome) { return outcome }
-    before = replace(edit now, Clock.monotonic())
-
-    // The program may have been waiting for the recorder, and is owed that time.
-    if resumes.next(wait: 0s) is not none { end = end + (now - before) }
-
-    // A full inbox either clears soon, or fails its check.
-    if now >= end and inbox.is_full() { end = now + check_interval }
-
-    if now >= min(next_check, end) {
-      job.check()
-      inbox.check()
-      next_check = Clock.monotonic() + check_interval
-    }
-
-    if now >= end { break }
-    if now >= next_sample {
-      recorder.sample()
-      next_sample = Clock.monotonic() + plan.interval
-    }
-  }
-
-  recorder.finish_all()
-  shut_down(job, edit inbox)
-  :stopped
-}
-
 fn measure(plan: Plan, socket: Path) -> Run {
   page_size = host_page_size()
-  var inbox = Inbox.open(socket), recorder = Recorder.new(page_size)
-  job = start(plan, socket)
-  outcome = sockets.receive_signals(
-    [:cont],
-    resumes => watch(plan, job, edit inbox, edit recorder, resumes),
-  ) catch e {
-    job.kill()
-    fail e
-  }
-
-  job.kill()
-  stacks = recorder.into_measurements()
+  inbox = Inbox.open(socket)
+  watch = Watch.new(start(plan, socket), inbox, Recorder.new(page_size), plan.interval)
+  (outcome, stacks) = watch.measure(plan.duration)
   if stacks.is_empty() {
     fail error.other(
       "{plan.program} {unquoted_line(outcome.failure() else "ended")} without announcing a stack"
