@@ -1,38 +1,33 @@
 // The test build's processes, and their place at the terminal.
 import error
 import exec { Exec }
+import io
 import system
 import tasks
 import unix { Process, ProcessControl, SignalKind }
 import ./proc
 import ./runs { Outcome }
 
-// A job is a tree with a process group of its own, except in a terminal's foreground. A tree can't
-// be given the terminal, so there the job shares the recorder's group, and Ctrl-C reaches them
-// both. The recorder then has to find the job's other processes itself.
-pub type Job { child: exec.Child, place: Place }
+// What to run, and what to add to its environment. `program` is its name in messages.
+pub data Launch { program: Text, command: exec.Command, settings: List<exec.EnvVar> }
 
-type Place = no_terminal | background | foreground
+fn start_child(take launch: Launch, group: exec.ProcessGroup) -> exec.Child {
+  settings = take launch.settings
+  options = exec.Start { input: :inherit, output: :inherit, error: :inherit, group, settings }
+  match exec.start(launch.command, options) {
+    :started(child) => child
+    :not_runnable => fail error.other("{launch.program} isn't a program")
+    :failed(reason) => fail error.other("can't start {launch.program}: {reason}")
+  }
+}
 
-fn own_place() -> Place {
+// The recorder's place decides which kind of job it starts.
+pub type Place = no_terminal | background | foreground
+
+pub fn own_place() -> Place {
   own = proc.stat(Process.pid()) else fail error.other("the recorder can't find itself in /proc")
   foreground_group = own.foreground_group else return :no_terminal
   if foreground_group == own.group { :foreground } else { :background }
-}
-
-pub fn Job.start(program: Str, command: exec.Command, take settings: List<exec.EnvVar>) -> Job {
-  place = own_place()
-  if place is :foreground and Exec.adopt_orphans() is :failed(reason) {
-    fail error.other("can't keep track of the processes of {program}: {reason}")
-  }
-
-  group: exec.ProcessGroup = if place is :foreground { :inherit } else { :tree(0s) }
-  options = exec.Start { input: :inherit, output: :inherit, error: :inherit, group, settings }
-  match exec.start(command, options) {
-    :started(child) => Job { child, place }
-    :not_runnable => fail error.other("{program} isn't a program")
-    :failed(reason) => fail error.other("can't start {program}: {reason}")
-  }
 }
 
 // The kernel sends these to a group that reads a terminal, or sets its mode, in the background.
@@ -47,12 +42,35 @@ pub NeedsTerminal is Shown {
   }
 }
 
+// Fails if the terminal has stopped a process that `wait` doesn't hear of.
+fn check_terminal_stops() {
+  for _, process in proc.families([Process.pid()]) {
+    if process.stop_signal is some(signal) and is_terminal_stop(signal) { fail NeedsTerminal {} }
+  }
+}
+
+// A test build's first process, and all that it starts.
+pub trait Job: Owned {
+  first_process(self) -> read exec.Child
+
+  // Fails if any of it is waiting for the terminal.
+  check(self) fails NeedsTerminal | error.Error | io.Error
+
+  // Sends SIGTERM. A process that misses it is left to `kill`.
+  terminate(self) fails error.Error | io.Error
+
+  is_running(self) -> Bool fails error.Error
+
+  // Ends all that's left of it, even in a canceled task.
+  kill(self)
+}
+
 pub type Change = ended(Outcome) | needs_terminal
 
 // Returns none if it's canceled, which loses nothing.
 pub fn Job.wait(self) -> Change? {
   loop {
-    match Exec.wait(@child) {
+    match Exec.wait(@first_process()) {
       :exited(code) => return :ended(:exited(code))
       :killed(signal) => return :ended(:killed(signal))
       :stopped(signal) => if is_terminal_stop(signal) { return :needs_terminal }
@@ -62,47 +80,70 @@ pub fn Job.wait(self) -> Change? {
   }
 }
 
-fn reap_orphans() {
-  while Exec.reap() is :exited(_, _) | :killed(_, _) {}
+// The usual job, which has a process group of its own.
+pub type TreeJob { child: exec.Child, has_terminal: Bool }
+
+pub fn TreeJob.start(take launch: Launch, has_terminal: Bool) -> TreeJob {
+  TreeJob { child: start_child(launch, :tree(0s)), has_terminal }
 }
 
-// Fails if the terminal has stopped a process that `wait` doesn't hear of. It also frees the IDs of
-// adopted processes that have ended.
-pub fn Job.check(self) {
-  if @place is :no_terminal { return }
-  if @place is :foreground { reap_orphans() }
+pub TreeJob is Job {
+  fn first_process(self) -> read exec.Child { @child }
 
-  for _, process in proc.families([Process.pid()]) {
-    if process.stop_signal is some(signal) and is_terminal_stop(signal) { fail NeedsTerminal {} }
+  fn check(self) {
+    if @has_terminal { check_terminal_stops() }
   }
+
+  fn terminate(self) { _ = Exec.signal(@child, :term, true) }
+
+  fn is_running(self) -> Bool { not Exec.has_ended(@child) }
+
+  fn kill(self) { _ = exec.stop(@child, :kill, 0s) }
 }
 
-fn Job.orphans(self) -> List<Int> {
-  if @place is not :foreground { return [] }
+// A tree can't be given the terminal, so in its foreground the job shares the recorder's group, and
+// Ctrl-C reaches them both. The recorder then has to adopt the job's orphans, and find its other
+// processes itself.
+pub type ForegroundJob { child: exec.Child }
+
+pub fn ForegroundJob.start(take launch: Launch) -> ForegroundJob {
+  if Exec.adopt_orphans() is :failed(reason) {
+    fail error.other("can't keep track of the processes of {launch.program}: {reason}")
+  }
+
+  ForegroundJob { child: start_child(launch, :inherit) }
+}
+
+fn orphans() -> List<Int> {
   match Exec.adopted() {
     :ok(pids) => pids
     :failed(reason) => fail error.other("can't list the program's processes: {reason}")
   }
 }
 
-// Sends SIGTERM. A process that misses it is left to `kill`.
-pub fn Job.terminate(self) {
-  if @place is not :foreground {
-    _ = Exec.signal(@child, :term, true)
-    return
-  }
-
-  for pid, _ in proc.families([Exec.pid(@child)] + @orphans()) {
-    _ = ProcessControl.signal(pid, :term)
-  }
+// Frees the IDs of those that have ended.
+fn reap_orphans() {
+  while Exec.reap() is :exited(_, _) | :killed(_, _) {}
 }
 
-pub fn Job.is_running(self) -> Bool { not Exec.has_ended(@child) or not @orphans().is_empty() }
+pub ForegroundJob is Job {
+  fn first_process(self) -> read exec.Child { @child }
 
-// Ends all that's left of the job, even in a canceled task.
-pub fn Job.kill(self) {
-  _ = exec.stop(@child, :kill, 0s)
-  if @place is :foreground {
+  fn check(self) {
+    reap_orphans()
+    check_terminal_stops()
+  }
+
+  fn terminate(self) {
+    for pid, _ in proc.families([Exec.pid(@child)] + orphans()) {
+      _ = ProcessControl.signal(pid, :term)
+    }
+  }
+
+  fn is_running(self) -> Bool { not Exec.has_ended(@child) or not orphans().is_empty() }
+
+  fn kill(self) {
+    _ = exec.stop(@child, :kill, 0s)
     exec.stop_adopted(:kill, 0s) catch e {
       Log.line("stackdepth: can't end all of the program's processes: {e}")
     }

@@ -7,7 +7,7 @@ import sockets
 import system { unquoted_line }
 import unix { Machine }
 import ./inbox { Inbox }
-import ./job { Job }
+import ./job { ForegroundJob, Launch, TreeJob, own_place }
 import ./recorder { Recorder }
 import ./runs { Name, Run }
 import ./sizing { PageSize }
@@ -34,18 +34,29 @@ fn without_stack_reuse(tunables: Str) -> Text {
   if tunables.is_empty() { "{cache_size_tunable}=0" } else { "{tunables}:{cache_size_tunable}=0" }
 }
 
-fn start(plan: Plan, socket: Path) -> Job {
-  Job.start(plan.program, exec.any_program(plan.program, plan.arguments), [
-    exec.any_env("STACKDEPTH_SOCKET", "{socket}"),
-    exec.any_env("GLIBC_TUNABLES", without_stack_reuse(Env.get("GLIBC_TUNABLES") else "")),
-  ])
+fn launch_of(plan: Plan, socket: Path) -> Launch {
+  Launch {
+    program: plan.program,
+    command: exec.any_program(plan.program, plan.arguments),
+    settings: [
+      exec.any_env("STACKDEPTH_SOCKET", "{socket}"),
+      exec.any_env("GLIBC_TUNABLES", without_stack_reuse(Env.get("GLIBC_TUNABLES") else "")),
+    ],
+  }
 }
 
 fn measure(plan: Plan, socket: Path) -> Run {
   page_size = host_page_size()
-  inbox = Inbox.open(socket)
-  watch = Watch.new(start(plan, socket), inbox, Recorder.new(page_size), plan.interval)
-  (outcome, stacks) = watch.measure(plan.duration)
+  (inbox, recorder) = (Inbox.open(socket), Recorder.new(page_size))
+  launch = launch_of(plan, socket)
+  place = own_place()
+  (outcome, stacks) = if place is :foreground {
+    Watch.new(ForegroundJob.start(launch), inbox, recorder, plan.interval).measure(plan.duration)
+  } else {
+    tree = TreeJob.start(launch, has_terminal: place is :background)
+    Watch.new(tree, inbox, recorder, plan.interval).measure(plan.duration)
+  }
+
   if stacks.is_empty() {
     fail error.other(
       "{plan.program} {unquoted_line(outcome.failure() else "ended")} without announcing a stack"

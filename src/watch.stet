@@ -20,14 +20,20 @@ fn Chore.new(period: Duration) -> Chore { Chore { period, due: Clock.monotonic()
 
 fn Chore.put_off(edit self) { @due = Clock.monotonic() + @period }
 
-pub type Watch { job: Job, inbox: Inbox, recorder: Recorder, sampling: Chore, checking: Chore }
+pub type Watch<J: Job> {
+  job: J,
+  inbox: Inbox,
+  recorder: Recorder,
+  sampling: Chore,
+  checking: Chore,
+}
 
 pub fn Watch.new(
-  take job: Job,
+  take job: J,
   take inbox: Inbox,
   take recorder: Recorder,
   interval: Duration,
-) -> Watch {
+) -> Watch<J> {
   Watch { job, inbox, recorder, sampling: Chore(interval), checking: Chore(check_interval) }
 }
 
