@@ -1,11 +1,18 @@
 # stackdepth
 
-Estimates how deep each task's stack grows in a Linux test build, and combines test runs into a stack budget. The build announces each stack's range. `stackdepth record` runs it, and finds the deepest touched page in its page table, through /proc. `stackdepth report` merges the runs into a table of depths, margins and regressions.
+stackdepth tells you how much stack each task of a control unit needs, before the software moves to hardware with little memory. You run that software as a Linux program, called the *test build*, which announces where each task's stack is.
 
-`stet release -o out/stackdepth` builds it, and needs a C compiler. Keep the files in out/ together, and put that folder on your PATH.
+`stackdepth record` runs the test build through one scenario, and finds the deepest page that each task touched, from the page table in /proc. `stackdepth report` merges those runs into a table, which suggests a size for each stack, names the scenario that drove it deepest, and shows any that has grown.
+
+The numbers are measured on Linux, in whole pages, so the hardware's will differ. Read the [limits](#limits) before you rely on them. The report's arithmetic and its statuses are [proved](#whats-proved), and the work with Linux is [only tested](#whats-only-tested).
 
 ## Try it
-examples/ecu.c is a toy control unit. Each of its threads begins with a line like `stackdepth_thread("can_rx");`, from [include/stackdepth.h](include/stackdepth.h), which also has calls for stacks of your own.
+You need Linux, Stet and a C compiler. Run these commands from the top of this project. The first two build the tool and put it on your PATH. If you move it, keep the files in out/ together.
+
+    stet release -o out/stackdepth
+    export PATH="$PWD/out:$PATH"
+
+examples/ecu.c is a toy control unit. Each of its threads begins with a line like `stackdepth_thread("can_rx");`, from [include/stackdepth.h](include/stackdepth.h). Build it, record two scenarios, and report on them:
 
     cc -D_GNU_SOURCE -pthread -fstack-clash-protection -Iinclude -o ecu examples/ecu.c
     mkdir runs
@@ -13,15 +20,26 @@ examples/ecu.c is a toy control unit. Each of its threads begins with a line lik
     stackdepth record -s storm -o runs/storm.json ./ecu 40 2
     stackdepth report runs
 
-Build all of your code with `-fstack-clash-protection`, or [an overflow can pass as `ok`](#overflows).
+Your compiler may give other numbers, but the report looks like this:
 
-Keep those runs as the baseline, make the storm worse, and compare:
+    Host measurements in bytes. Page size: 4096. Margin: 25%.
+
+    TASK       STACK  DEEPEST  SCENARIO  MARGIN  SUGGESTED  STATUS
+    can_rx    131072    49152  storm      12288      61440  ok
+    logger    131072    32768  idle        8192      40960  ok
+    watchdog   32768     4096  idle        1024       8192  ok
+
+    Total suggested: 110592
+
+So can_rx has a stack of 131072 bytes, and used 49152 of them in the storm. Adding a margin of 25%, and rounding up to whole pages, gives it a suggested size of 61440.
+
+Now keep those runs as the baseline, make the storm worse, and compare:
 
     cp -r runs baseline
     stackdepth record -s storm -o runs/storm.json ./ecu 60 2
     stackdepth report runs --baseline baseline
 
-Your compiler may give other numbers:
+This report exits with 1, since can_rx has grown:
 
     Host measurements in bytes. Page size: 4096. Margin: 25%.
 
@@ -32,12 +50,20 @@ Your compiler may give other numbers:
 
     Total suggested: 139264
 
+## Preparing your own build
+Include stackdepth.h, and build all of your code with the example's flags. Without `-fstack-clash-protection`, an overflow can pass as `ok`. The header has four calls, which do nothing outside a recording.
+
+| Call | When to make it |
+|-|-|
+| `stackdepth_thread(name)` | Call it first thing in a thread, or in `main`. |
+| `stackdepth_task(name, low, size)` | Call it before a task runs on a stack of your own. Align that stack to pages, at both ends, if you can. |
+| `stackdepth_done(low)` | Call it before you free or reuse that stack. |
+| `stackdepth_exit()` | Call it before `_exit` or exec. Calling `exit` or returning from `main` ends every task without it. |
+
 ## Commands
 **`record -s SCENARIO -o FILE PROGRAM [ARGUMENTS...]`** runs the program, which may be a script, and may fork. `record` exits with 0 if the program does, with 1 if the program failed, and with 2 if nothing could be saved.
 - `--duration 30s` is for a program that never ends. After that long its tasks are measured, and it gets SIGTERM, and SIGKILL two seconds later. The time that `record` takes to answer its messages is part of that, but any time for which `record` is paused is added on.
 - `--interval 50ms` is the time between looks at running tasks. Those looks are all that's left after a crash.
-
-`record` exits with 2 rather than keep the program waiting for good. That happens if the program has about as many processes at once as `ulimit -Hn` allows open files, or keeps 256 connections to the socket open for a second without sending a line.
 
 **`report RUNS...`** takes files, or folders of .json files. It exits with 0 if every task is `ok`, no scenario failed, nothing is missing and any target fits its RAM, with 1 if something needs attention, and with 2 for input that it can't use, such as a saved run with a depth beyond its stack, or a link that leads out of a folder of runs. To report on a folder of links, name its files, as in `report runs/*.json`, and give each of a baseline's its own `--baseline`.
 - `--margin` is a percentage of the depth or a number of bytes. It's 25% by default.
@@ -47,6 +73,7 @@ Your compiler may give other numbers:
 
 | Status | Meaning |
 |-|-|
+| ok | None of the others applies. A task that the baseline doesn't have can be `ok` too. |
 | regression | It went deeper than in any run of the baseline, by more than the tolerance. |
 | unmeasurable | No scenario could measure it. Its stack was already fully present at the start, as after `mlockall` or a fill pattern. Or its last page was, as when it has a canary or isn't aligned to a page. Or it's in shared memory, or it's the main thread's and was already locked. |
 | incomplete | Some scenario may have gone deeper than was seen, so its depth, its suggested size and the total are marked `>=`. A note says why: a crash, pages that were given back or made unwritable, a range that was announced again or had other memory appear in it, a library that was unloaded, a main stack that was locked, a stack used to its last page, a shared last page that was touched, or one that was unmeasurable there. |
@@ -66,7 +93,7 @@ A host's stacks are usually far larger than the control unit's. Describe those i
     margin 50% can_rx
     host watchdog
 
-With the runs from above, `stackdepth report runs --target ecu.txt` then exits with 1:
+With the runs from above, `stackdepth report runs --target ecu.txt` then prints this, and exits with 1:
 
     Host measurements in bytes. Page size: 4096. Margin: 25%.
 
@@ -78,8 +105,6 @@ With the runs from above, `stackdepth report runs --target ecu.txt` then exits w
     Total suggested: 188416
     Target total: 180224 of 196608
 
-**Whole pages overstate small stacks.** With 4 KiB pages, a task that uses 300 bytes has a depth of 4096, so it's `over target` on a 1 KiB stack that it would fit. Suggested sizes are whole pages too, so their total isn't compared with the RAM.
-
 | Line | Meaning |
 |-|-|
 | `task SIZE COUNT NAME` | The hardware has COUNT stacks of SIZE bytes for this task. |
@@ -90,7 +115,7 @@ With the runs from above, `stackdepth report runs --target ecu.txt` then exits w
 Lines come in any order. SIZE, COUNT and BYTES are decimal, from 1 to 4294967296. Spaces or tabs separate fields, and NAME is the rest of the line. White space at a line's ends is ignored, and so are blank lines and those that start with `#`.
 
 - SPARE is SIZE less the depth and the margin, with no rounding to pages. It's marked `<=` in an incomplete row.
-- `Total suggested` leaves out host tasks, and counts a listed task by its COUNT or its measured copies, whichever is more.
+- `Total suggested` leaves out host tasks, and counts a listed task by its COUNT or its measured copies, whichever is more. It's in whole pages, so it isn't compared with the RAM.
 - `Target total` is the sum of each SIZE times its COUNT. If that's over the RAM, a note says so, and the report exits with 1.
 - A hardware task that's in no current run gets a note and no row, marks `Total suggested` with `>=`, and makes the report exit with 1.
 
@@ -112,58 +137,85 @@ The exit code is the table's, which is 1 here, since can_rx is over target. Save
 
 **If a task that would get a line is `incomplete` or `unmeasurable`, `--sizes` prints nothing, names that task on standard error, and exits with 2.** A line can't say that its size is only a lower bound, so a build would take it for enough. The table's notes say what went wrong. `--sizes` with `--baseline` is refused with 2 as well.
 
-## What the numbers mean
-These are host measurements, to the nearest page above. They have the host's call frames, its C library, its signal frames, the announcement itself and a thread's local storage, so the hardware's will differ. A path that no scenario takes isn't seen, and nor is the end of a buffer that's never touched. Stacks are taken to grow down.
+## How a run is measured
+A *look* is one reading of a stack's page table. `record` looks when a stack is announced, when its task is done, at each fork, and at each `--interval` in between. The depth reaches from the stack's top to the far end of its deepest touched page, and a page that's swapped out counts too. In a stack that's mapped from a file, as one in .data is, only a write is a touch.
 
-A thread is measured until it ends, including its cleanup handlers and two rounds of key destructors. Whatever runs after `exit` is called may be missed, and nothing is measured after `stackdepth_exit`, even if the exec that follows fails. Pages that a program touches and then gives back between two looks are missed too. Fill a stack with a pattern after its announcement, and it looks used up.
+A thread is measured until it ends, including its cleanup handlers and two rounds of key destructors.
 
-Some pages count that the task didn't touch, which makes its depth too high and can hide a regression. They are those that were present at its announcement, as in a stack that's reused after `stackdepth_done`. In the main stack's room to grow, they are also those of private memory that's mapped right against the stack, and anonymous read-only pages that have been read.
+### The environment and the terminal
+`record` names its socket in `STACKDEPTH_SOCKET`. The header copies that as its program or library starts, so a test build may clear or change its environment afterwards.
 
-glibc would give a new thread the stack of one that has ended, which may be larger than it asked for and partly touched. So `record` adds `glibc.pthread.stack_cache_size=0` to your `GLIBC_TUNABLES`, unless you've set that size yourself. A detached thread's stack may still be reused, which can hide `too small` or give a thread an earlier one's depth. So may the stacks of a parent's other threads, in a forked child.
+glibc would give a new thread the stack of one that has ended, which may be larger than it asked for and partly touched. So `record` adds `glibc.pthread.stack_cache_size=0` to your `GLIBC_TUNABLES`, unless you've set that size yourself.
 
-**Align your stacks to pages, at both ends, if you can.** A stack's last page is *shared* if any byte of it lies outside the announced range, as when stacks lie side by side in an array. Nobody can tell who touched such a page. If it's touched after the announcement, it adds nothing to the depth, which is that of the deepest touched page above it, or 0 if there's none. The row is then `incomplete`, and its margin, suggested size, `too small` and `regression` all go by that lower bound. So a real overflow into that page looks just like a neighbor's touch. Aligning stacks to pages avoids this limit. A touch of any other page counts, even if a neighbor made it in the stack's top page. In a stack that's mapped from a file, as one in .data is, only a write is a touch.
+The test build shares `record`'s standard streams and its terminal, so it can read from that and set its mode, as it does alone. Ctrl-C ends the recording and saves nothing, unless the build has turned that key off or given the terminal to another process group.
 
-A saved run keeps the depths that it was recorded with. If one from an earlier version counted a shared last page, record it again, or as a baseline it can hide a regression.
-
-## Overflows
-`record` only sees the pages in a stack's range. A large frame that's partly used, such as a buffer with a short string in it, can step over the last page and any guard page, and land in other memory. `-fstack-clash-protection` makes a function touch each page of its frame in turn, so an overflow reaches the last page or crashes, and the task is `incomplete`.
-
-**In code that's built without it, libraries included, such an overflow isn't seen.** The task is then `ok` with a size that's too small, and a task whose stack it wrote in may look deeper than it went. On 64-bit Arm, GCC takes the guard to be 64 KiB, so add `--param stack-clash-protection-guard-size=12` there.
-
-## Locked memory
-Locking a stack, as `mlockall` does, makes its pages present whether or not they're used. One that's locked before its announcement is `unmeasurable`, and one that's locked afterwards is `incomplete`. So leave the lock out of a test build, or add `MCL_ONFAULT`, which brings in no pages.
-
-The main thread's stack counts as locked once a look finds its deepest present page locked. From then on, only growth beyond what was mapped at its announcement, usually about 128 KiB, adds to its depth. **A lock that no look finds can still give it a depth that's too high and `ok`, and so hide a regression.** That's one that's lifted before the next look, or one that a parent held before its forked child announced the stack. Any other stack is present to its last page once it's locked, so it looks used up.
-
-## At a terminal
-The test build shares `record`'s terminal, so it can read from it and set its mode, as it does alone. Ctrl-C ends the recording and saves nothing, unless the build has turned that key off or given the terminal to another process group. A build that's stopped by `--duration` may leave its mode behind, which `stty sane` mends.
-
-A process can't use the terminal from the background, as after `record … &`, or under `timeout`, which makes a process group of its own. If one is stopped for trying, `record` says so, saves nothing and exits with 2. Start it with `< /dev/null` if it needs no keys. `record` can miss the stop of a process whose parent does job control itself.
-
-## The environment
-`record` names its socket in `STACKDEPTH_SOCKET`. The header copies that as its program or library starts, so a test build may clear or change its environment afterwards. **A program or a library that starts without the variable isn't heard,** as under `env -i`, or when it's run or loaded after `clearenv`. Its tasks then get no row, or are `ok` at the depth that they reached elsewhere, so pass the variable on.
-
-## Forks
+### Forks
 With the header, a child inherits every stack that's open at the fork, except those that `stackdepth_thread` announced for other threads. So do its own children. Its use counts for that task, and adds no copy. Whether the stack is measurable goes by the original announcement.
 
-If the child crashes, is still running when the program ends, or calls `_exit` or exec without `stackdepth_exit`, the inherited stacks that it left open are lower bounds. A child that announces an inherited stack itself gets a measurement of its own, which is a copy. A child from `vfork` runs in its parent's memory, so its use counts there, and a program that it execs is measured like any other. `system` and `posix_spawn` change no row. The header doesn't see a child that's made by `_Fork` or a raw system call, since those skip the fork handlers.
+If the child crashes, is still running when the program ends, or calls `_exit` or exec without `stackdepth_exit`, the inherited stacks that it left open are lower bounds. A child that announces an inherited stack itself gets a measurement of its own, which is a copy. A child from `vfork` runs in its parent's memory, so its use counts there, and a program that it execs is measured like any other. `system` and `posix_spawn` change no row.
 
-## Unloading a library
-A library with the header in it can be unloaded while the threads that it announced live on. The stacks that it announced and left open are then lower bounds, since nothing would report a thread's end or a fork. If the program itself has the header too, the main thread's stack and those from `stackdepth_task` are still measured to their end. A library that's linked to the program, or preloaded, is never taken for unloaded. One that only another library brings in may be, at the exit, if its first announcement came before `main`.
+### Unloading a library
+A library with the header in it can be unloaded while the threads that it announced live on. The stacks that it announced and left open are then lower bounds, since nothing would report a thread's end or a fork. If the program itself has the header too, the main thread's stack and those from `stackdepth_task` are still measured to their end. A library that's linked to the program, or preloaded, is never taken for unloaded.
 
-## Without the header
+### Without the header
 Connect to the Unix socket that `STACKDEPTH_SOCKET` names, send one line in one write, and wait for `ok`. Use a new connection for each line. Addresses are in hexadecimal.
 
 | Line | When |
 |-|-|
 | `task LOW HIGH NAME` | Before a task runs on the stack from LOW up to HIGH, which leaves out any guard page. |
-| `done LOW` | Before that stack is freed or reused. A thread has to send it before it ends, since the C library then discards its pages. Without it, the depth can be too low with no warning. |
+| `done LOW` | Before that stack is freed or reused. A thread has to send it before it ends, since the C library then discards its pages. |
 | `exit` | Before the process ends. All its tasks are then done. |
 
-Turn transparent huge pages off too, as the header does, or depths can be megabytes too high. A forked child has to announce each stack that it runs on, even one that it inherited, or its use isn't counted.
+Turn transparent huge pages off too, as the header does, and have a forked child announce each stack that it runs on, even one that it inherited.
+
+## Limits
+### A size can be too small, and still `ok`
+Some of these can also hide a regression, let a target pass, or make a task that ran look as if it `never ran`.
+
+- **The hardware's frames aren't the host's.** A depth has the host's call frames, its C library, its signal frames, the announcement itself and a thread's local storage. Stacks are taken to grow down.
+- **Only what a scenario does is seen.** That leaves out a path that none of them takes, and the end of a buffer that's never touched. A scenario that fails may stop before its deepest calls, and so may one with a short `--duration`, since starting 1,000 threads uses up about a second of it.
+- **An overflow isn't seen in code that's built without `-fstack-clash-protection`,** libraries included. A large frame that's partly used, such as a buffer with a short string in it, can step over the stack's last page and any guard page. With that flag, a function touches each page of its frame in turn, so an overflow reaches the last page or crashes, and the task is `incomplete`. On 64-bit Arm, GCC takes the guard to be 64 KiB, so add `--param stack-clash-protection-guard-size=12` there.
+- **`report` skips subfolders, and files that end in `.JSON`, without a word.** The scenarios in them don't count unless you name them yourself.
+- **A recording that exits with 2 leaves the earlier file,** which then passes for the current run. So check `record`'s exit code, or empty the folder first.
+- **A program or a library that starts without `STACKDEPTH_SOCKET` isn't heard,** as under `env -i`, or when it's run or loaded after `clearenv`. Its tasks then get no row, or are `ok` at the depth that they reached elsewhere, so pass the variable on.
+- **A child's use is missed if the header doesn't see its fork,** unless the child announces the stack itself. That goes for a build without the header, and for a child that's made by `_Fork` or a raw system call, since those skip the fork handlers.
+- **Pages that are touched and then given back between two looks are missed.** That happens to a thread that ends without sending `done`, in a build without the header.
+- **Whatever runs after `exit` is called may be missed,** such as a destructor. Nothing is measured after `stackdepth_exit`, even if the exec that follows fails.
+- **A process that's stopped at the terminal can go unnoticed** if its parent does job control itself. `--duration` then saves the run as a good one.
+- **A saved run is believed** if it has been written by hand, edited to other possible numbers, or had a measurement taken out.
+
+### `--sizes` can mislead a build
+- **It gives one page to a task that never ran,** or more if the margin is a larger number of bytes. It prints sizes after a failed scenario too.
+- **It doesn't say why it exits with 1.** The code is the same for those two cases as for a stack that has been outgrown, so run `report` without `--sizes` to find out.
+
+### A depth can be too high, or a regression hidden
+- **Growth over an unmeasurable baseline is `ok`,** with `-` as its change and no note.
+- **Pages that were present at the announcement count,** as in a stack that's reused after `stackdepth_done`.
+- **glibc may still reuse a detached thread's stack,** and in a forked child, those of the parent's other threads. That can give a thread an earlier one's depth, or a larger stack that hides `too small`.
+- **Other memory can count as the task's.** That goes for a neighbor's touch of the stack's top page, and for another task's overflow into it. In the main stack's room to grow, it also goes for private memory that's mapped right against the stack, and anonymous read-only pages that have been read.
+- **A lock that no look finds can make the main thread's depth too high, and still `ok`.** That's a lock that's lifted before the next look, or one that a parent held before its forked child announced the stack.
+- **Transparent huge pages can add megabytes,** in a build without the header that leaves them on.
+- **Whole pages overstate small stacks.** With 4 KiB pages, a task that uses 300 bytes has a depth of 4096, so it's `over target` on a 1 KiB stack that it would fit.
+- **A saved run keeps the depths that it was recorded with.** If one from an earlier version counted a shared last page, record it again, or as a baseline it can hide a regression.
+
+### Some stacks can't be measured in full
+- **A stack's last page is *shared* if any byte of it lies outside the announced range,** as when stacks lie side by side in an array. Nobody can tell who touched such a page, so a real overflow into it looks just like a neighbor's touch. If it's touched after the announcement, the depth is that of the deepest touched page above it, or 0 if there's none. The row is then `incomplete`, and its margin, suggested size, `too small` and `regression` all go by that lower bound. Aligning stacks to pages avoids this.
+- **Locking a stack, as `mlockall` does, makes its pages present whether or not they're used.** One that's locked before its announcement is `unmeasurable`, and one that's locked afterwards is `incomplete`. So leave the lock out of a test build, or add `MCL_ONFAULT`, which brings in no pages. The main thread's stack counts as locked once a look finds its deepest present page locked. From then on, only growth beyond what was mapped at its announcement, usually about 128 KiB, adds to its depth.
+- **A stack looks used up if it's filled with a pattern after its announcement.** So does one that's locked then, unless it's the main thread's. Its note says that it reached its last page, though the task may not have.
+- **A library that only another library brings in may be taken for unloaded** at the exit, if its first announcement came before `main`. Its tasks are then `incomplete`, with that note.
+
+### Some builds are hard to record
+- **The test build gets only the three standard open files.** So neither `<(make_input)` nor `3> results` reaches it, unless you put that in a script, and record the script.
+- **The build aborts if more threads announce at once than `ulimit -Sn` allows open files.** It says that the recorder didn't answer, and `record` exits with 1. Raising that limit mends it.
+- **With ThreadSanitizer, a build that has unloaded a library with the header crashes at its exit.**
+- **`stackdepth` itself crashes under `ulimit -s 256`.** To give just the build a small stack, set the limit inside, as in `record … sh -c 'ulimit -s 256; exec ./ecu 1 24'`.
+- **`record` exits with 2 rather than keep the build waiting for good.** That happens if the build has about as many processes at once as `ulimit -Hn` allows open files, or keeps 256 connections to the socket open for a second without sending a line.
+- **A process can't use the terminal from the background,** as after `record … &`, or under `timeout`, which makes a process group of its own. If one is stopped for trying, `record` says so, saves nothing and exits with 2. Start it with `< /dev/null` if it needs no keys.
+- **A build that's stopped by `--duration` may leave the terminal's mode behind,** which `stty sane` mends.
+- **Very many threads are slow,** though `record` sets no limit on them. Each message rereads the process's mappings, so the time can grow with their square: starting and ending 100 took 0.05 s, and 1,000 took 2 s. With 100 stacks open, each forked child took 2 ms.
 
 ## What's proved
-The proofs are about what was measured. *Complete* means that `record` saw no reason to doubt a measurement. It isn't proved that `record` notices every such reason, or hears of every task.
+Stet's prover has checked the rules below for every input. They're about what was measured. *Complete* means that `record` saw no reason to doubt a measurement. It isn't proved that `record` notices every such reason, or hears of every task.
 
 **For any runs and target that `report` has read:**
 - Each page size is a power of two from 4096 up, and each exit code or signal is in Linux's range. No stack is empty or smaller than its depth, and only one that's marked as used up is as deep as its size.
@@ -209,14 +261,10 @@ That each read gives as many entries as were asked for is checked at run time.
 - A stack that a child inherits is unmeasurable exactly when its parent's is.
 
 ## What's only tested
-Apart from what's named above: reading /proc, which includes finding locks and noticing an exec, taking each look at the right time, the command line, the socket, the terminal, the header, and writing and reading the JSON.
+Besides what's named above, these are only tested: reading /proc, which includes finding locks and noticing an exec, taking each look at the right time, the command line, the socket, the terminal, the header, and writing and reading the JSON.
 - The whole printed report and its exit code are compared with a plain model, on drawn runs, baselines, margins, tolerances and targets, and so is what `--sizes` prints. There are also models of the messages from two processes, of the mappings, and of the looks at a stack.
 - The scripts in test/ record real programs, with up to 500 threads at once. They cancel threads, fork from several threads at once, unload libraries as their threads end, and kill a process at each of its system calls.
 - They also clear the environment, share memory with a child, lock and overflow stacks, hold the recorder up, and run in a terminal's foreground and background.
 - Swapped pages are tested on a made-up page table, and not on a machine that swaps.
 
-A saved run that has been edited to other possible numbers, or has had a measurement taken out, is believed.
-
 src/page_table.c opens and reads the pagemap, which Stet's own file calls don't allow. It's trusted code that runs in the tool's process, and the proofs assume that it behaves.
-
-Each message rereads the process's mappings, so very many threads are slow: starting and ending 100 took 0.05 s, and 1,000 took 2 s. With 100 stacks open, each forked child took 2 ms.
