@@ -15,7 +15,7 @@ README.md lists the known limits of rules 2, 3 and 5 to 9.
 
 ## Other rules
 ### Recording
-- A message that can't be understood, a range that isn't writable memory, a run with no stacks, or a signal to `record` ends the run, and an earlier result is left as it was.
+- A message that can't be understood, a range that isn't writable memory, a run with no stacks, or a signal to `record` ends the run, and nothing is saved.
 - Once a process that has announced a stack, or sent `done` or `exit`, calls exec, a range of its that isn't writable gives a lower bound of 0 instead, since it may be the old program's. The same goes for a process ID that's used again.
 - The main thread's range may take in no other writable memory beyond a gap. Such a range ends the run, and if the memory only appears later, the measurement is a lower bound, with the note `other memory appeared in its range before the task was done`.
 - A stack that's made unwritable in part, as by a late guard page, has the note `part of its range was made unwritable before the task was done`. Its pages count as given back only if some were discarded, unmapped or replaced by shared memory.

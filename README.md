@@ -4,7 +4,7 @@ stackdepth tells you how much stack each task of a control unit needs, before th
 
 `stackdepth record` runs the test build through one scenario, and finds the deepest page that each task touched, from the page table in /proc. `stackdepth report` merges those runs into a table, which suggests a size for each stack, names the scenario that drove it deepest, and shows any that has grown.
 
-The numbers are measured on Linux, in whole pages, so the hardware's will differ. Read the [limits](#limits) before you rely on them. The report's arithmetic and its statuses are [proved](#whats-proved), and the work with Linux is [only tested](#whats-only-tested).
+The numbers are measured on Linux, in whole pages, so the hardware's will differ. Read the [limits](#limits) before you rely on them. That the suggested sizes and the statuses follow from what was measured is [proved](#whats-proved), and the work with Linux is [only tested](#whats-only-tested).
 
 ## Try it
 You need Linux, Stet and a C compiler. Run these commands from the top of this project. The first two build the tool and put it on your PATH. If you move it, keep the files in out/ together.
@@ -215,7 +215,7 @@ Some of these can also hide a regression, let a target pass, or make a task that
 - **Very many threads are slow,** though `record` sets no limit on them. Each message rereads the process's mappings, so the time can grow with their square: starting and ending 100 took 0.05 s, and 1,000 took 2 s. With 100 stacks open, each forked child took 2 ms.
 
 ## What's proved
-Stet's prover has checked the rules below for every input. They're about what was measured. *Complete* means that `record` saw no reason to doubt a measurement. It isn't proved that `record` notices every such reason, or hears of every task.
+Stet's prover has checked the rules that are listed below. They're about what was measured. *Complete* means that `record` saw no reason to doubt a measurement. It isn't proved that `record` notices every such reason, or hears of every task.
 
 **For any runs and target that `report` has read:**
 - Each page size is a power of two from 4096 up, and each exit code or signal is in Linux's range. No stack is empty or smaller than its depth, and only one that's marked as used up is as deep as its size.
